@@ -1,0 +1,45 @@
+import server/scenarios { anonymous, kill, start, stored_rows }
+import ./scenes { numbered, post_script, sign_up, with_server }
+
+test "a script is saved once for each idempotency key, and survives a crash" with scenarios {
+  with_server(() => {
+    ann = sign_up("ann").with_header("idempotency-key", "k")
+    first = post_script(ann, numbered(3))
+    expect first.status() == 201 and first.int_at("submitted_size") == 3
+
+    kill()
+    start([])
+    expect post_script(ann, numbered(3)).text_at("id") == first.text_at("id")
+    expect stored_rows("submissions").size == 1
+  })
+}
+
+test "a bad script is refused, and the reply names the field" with scenarios {
+  with_server(() => {
+    ann = sign_up("ann")
+    for (body, field) in [
+      (`{"signature":"","statements":[{"sql":"a"}]}`, "signature"),
+      (`{"signature":"boom","statements":[]}`, "statements"),
+      (`{"signature":"boom","statements":[{"sql":""}]}`, "statements[0].sql"),
+      (`{"signature":"boom","statements":[{"sql":"a","needs":[-1]}]}`, "statements[0].needs[0]"),
+      (
+        `{"signature":"boom","statements":[{"sql":"a"},{"sql":"b","needs":[1]}]}`,
+        "statements[1].needs",
+      ),
+    ] {
+      reply = ann.post("/scripts", body)
+      expect reply.status() == 400 and reply.text_at("field") == field
+    }
+
+    expect post_script(anonymous(), numbered(1)).status() == 401
+  })
+}
+
+test "a developer has at most 100 scripts" with scenarios {
+  with_server(() => {
+    ann = sign_up("ann")
+    for _ in 0..100 { expect post_script(ann, numbered(1)).status() == 201 }
+    expect post_script(ann, numbered(1)).text_at("error") == "too_many_scripts"
+    expect post_script(sign_up("bo"), numbered(1)).status() == 201
+  })
+}

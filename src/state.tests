@@ -1,0 +1,37 @@
+// These tests break each rule in `State.rules` on purpose. The routes never do, so nothing else
+// would notice if a rule were weakened or removed.
+import ./script { Statement }
+
+fn key() -> ScriptKey { ScriptKey { owner: "ann", id: "1" } }
+
+// Three statements, of which the last needs the first.
+fn submission() -> Submission {
+  script =
+    Script([Statement { sql: "a" }, Statement { sql: "b" }, Statement { sql: "c", needs: [0] }])
+  Submission { name: "", signature: "boom", script: Frozen.of(script) }
+}
+
+fn submitted() -> State {
+  var state = State {}
+  state.submissions.insert(key(), submission())
+  state
+}
+
+// Returns the name of the rule that refuses this edit, or "" if none does.
+fn refusal(before: State, make_edit: fn(edit State), user_id: Str = "ann") -> Text {
+  var after = copy before, tx = saved_state.fake_tx(user_id, Moment.epoch())
+  make_edit(edit after)
+  saved_state.run_rules(before, after, edit tx)
+  tx.broken_rule.map(rule => "{rule}") else ""
+}
+
+test "only its owner can change a script" {
+  expect refusal(submitted(), state => state.submissions.remove(key())) == ""
+  expect refusal(submitted(), state => state.submissions.remove(key()), "bo").contains("its owner")
+}
+
+test "a submission is never edited" {
+  edited = Submission { ..submission(), signature: "bang" }
+  expect refusal(submitted(), state => state.submissions.put(key(), edited))
+    .contains("never edited")
+}
