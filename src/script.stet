@@ -37,3 +37,86 @@ pub fn Script.new(take statements: List<Statement>) -> Script {
 }
 
 pub fn Script.size(self) -> Int { @statements.size }
+
+// Some of a script's statements: a candidate, or the best script so far.
+pub type Selection { pub readonly positions: List<Position> }
+  // The statements are in their original order, and none comes twice.
+  claim @positions.is_sorted()
+  claim every at in 1..@positions.size { @positions[at - 1] != @positions[at] }
+
+pub Selection is store.Row
+pub Selection is Equal
+
+pub fn Selection.size(self) -> Int { @positions.size }
+
+// Whether each selected statement is in this script, and comes with all that it needs.
+pub spec fn Script.is_runnable(self, selection: Selection) -> Bool {
+  every position in selection.positions {
+    position < @statements.size
+      and every need in @statements[position].needs { selection.positions.has(need) }
+  }
+}
+
+pub fn Script.whole(self) -> Selection {
+  claim result.size() == @size()
+  claim every at, position in result.positions { position == at }
+  claim @is_runnable(result)
+
+  positions = List.filled_by(@size(), position => Position(position))
+  prove every position in positions {
+    every need in @statements[position].needs { positions[need] == need }
+  }
+
+  Selection { positions }
+}
+
+// Removes the chunk `from.positions[start..end]`, and every statement that can't run without it.
+pub fn Script.without(self, from: Selection, start: Int, end: Int) -> Selection {
+  require 0 <= start < end <= from.size()
+  require every position in from.positions { position < @size() }
+  claim @is_runnable(result)
+  claim result.size() < from.size()
+  claim every position in result.positions { from.positions.has(position) }
+
+  // A statement stays exactly if it's outside the chunk, and all that it needs stays too.
+  claim every at, position in from.positions {
+    result.positions.has(position)
+      == (not (start <= at < end)
+        and every need in @statements[position].needs { result.positions.has(need) })
+  }
+
+  // A statement only needs earlier ones, so one pass follows chains of any length.
+  var kept = List<Position>(), is_kept = List.filled(@size(), false)
+  for at, position in from.positions {
+    invariant every i in at..from.size() {
+      every earlier in kept { earlier < from.positions[i] }
+    }
+
+    invariant every other in 0..@size() { is_kept[other] == kept.has(Position(other)) }
+    invariant every i in 0..at {
+      kept.has(from.positions[i])
+        == (not (start <= i < end)
+          and every need in @statements[from.positions[i]].needs { kept.has(need) })
+    }
+
+    if start <= at < end { continue }
+    if @statements[position].needs.all(need => is_kept[need]) {
+      kept.push(position)
+      is_kept[position] = true
+    }
+  }
+
+  Selection { positions: kept }
+}
+
+// The text of the selected statements, each with its position.
+pub data Line is Json { position: Position, sql: Text }
+
+pub fn Script.lines(self, selection: Selection) -> List<Line> {
+  claim result.size == selection.size()
+  claim every at, line in result {
+    line.position == selection.positions[at] and line.sql == @statements[line.position].sql
+  }
+
+  selection.positions.map(position => Line { position, sql: @statements[position].sql })
+}
