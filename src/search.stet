@@ -1,0 +1,164 @@
+// The search for a shorter script. It decides what to try next, and knows nothing of workers.
+//
+// It first has the whole script confirmed. Then it sweeps the best script from back to front,
+// removing one chunk at a time, and halves the chunks after each sweep. Single statements are swept
+// round and round, until every one of them has been ruled out since the last success.
+//
+// The cursor only moves past a candidate once that has been ruled out. So a candidate that was
+// abandoned, or whose worker went away, is offered again with no bookkeeping.
+import server/store
+import ./script { Script, Selection }
+
+// The most candidates that one call looks at. Each takes a pass over the script, and other writers
+// wait meanwhile. It's also how far workers can run ahead of the oldest unanswered candidate.
+pub const window = 64
+
+pub type Search = confirming | not_reproduced | confirmed(Progress)
+
+pub type Status = confirming | not_reproduced | shrinking | done
+
+pub type Progress { pub readonly best: Selection, cursor: Cursor }
+  claim @cursor.fits(@best.size())
+
+pub Progress is store.Row
+pub Progress is Equal
+
+// The next chunk to remove, which is the `chunk_size` statements of the best script before `end`.
+// `cleared` counts the single removals in a row that have been ruled out.
+data Cursor { chunk_size: Int, end: Int, cleared: Int = 0 }
+
+fn Cursor.fits(self, size: Int) -> Bool {
+  @chunk_size >= 1
+    and min(size, 1) <= @end <= size
+    and 0 <= @cleared <= size
+    and (@cleared == 0 or @chunk_size == 1)
+}
+
+fn half(size: Int) -> Int { max(size.ceil_div(2), 1) }
+
+// Moves to the chunk before this one, in a best script of `size` statements.
+fn Cursor.next(self, size: Int) -> Cursor {
+  cleared = if @chunk_size == 1 { @cleared + 1 } else { 0 }
+  if @end > @chunk_size {
+    Cursor { chunk_size: @chunk_size, end: @end - @chunk_size, cleared }
+  } else {
+    Cursor { chunk_size: half(@chunk_size), end: size, cleared }
+  }
+}
+
+fn Cursor.candidate(self, script: Script, best: Selection) -> Selection {
+  script.without(best, max(@end - @chunk_size, 0), @end)
+}
+
+fn Progress.new(take best: Selection) -> Progress {
+  cursor = Cursor { chunk_size: half(best.size()), end: best.size() }
+  Progress { best, cursor }
+}
+
+// Carries the sweep on from the same place in a shorter script. Starting it again after each
+// success would take a number of runs that's the square of the script's size.
+fn Progress.with_best(self, take shorter: Selection) -> Progress {
+  last_ahead = @best.positions[@cursor.end - 1]
+  end = shorter.positions.count(position => position <= last_ahead)
+  cursor = if end > 0 {
+    Cursor { chunk_size: min(@cursor.chunk_size, half(shorter.size())), end }
+  } else {
+    Cursor { chunk_size: half(min(@cursor.chunk_size, shorter.size())), end: shorter.size() }
+  }
+
+  Progress { best: shorter, cursor }
+}
+
+fn Progress.is_done(self) -> Bool { @cursor.cleared == @best.size() }
+
+pub fn Search.status(self) -> Status {
+  match self {
+    :confirming => :confirming
+    :not_reproduced => :not_reproduced
+    :confirmed(progress) => if progress.is_done() { :done } else { :shrinking }
+  }
+}
+
+pub fn Search.has_ended(self) -> Bool { @status() is :done | :not_reproduced }
+
+// There's no best script until a worker has reproduced the crash.
+pub fn Search.best(self) -> Selection? {
+  :confirmed(progress) = self else return none
+  progress.best
+}
+
+// Returns the first candidate that isn't taken, or none if there's nothing to try for now.
+pub fn Search.next_candidate(
+  self,
+  script: Script,
+  is_taken: readonly fn(Selection) -> Bool,
+) -> Selection? {
+  claim if result is some(candidate) {
+    script.is_runnable(candidate) and @wants(candidate) and not is_taken(candidate)
+  }
+
+  match self {
+    :not_reproduced => {}
+    :confirming => {
+      whole = script.whole()
+      if not is_taken(whole) { return whole }
+    }
+    :confirmed(progress) => {
+      var cursor = progress.cursor
+      for _ in 0..window {
+        invariant progress.cursor.cleared <= cursor.cleared and cursor.fits(progress.best.size())
+
+        if cursor.cleared == progress.best.size() { break }
+        candidate = cursor.candidate(script, progress.best)
+        if not is_taken(candidate) { return candidate }
+        cursor = cursor.next(progress.best.size())
+      }
+    }
+  }
+
+  none
+}
+
+// Whether this candidate would become the best script if it reproduced the crash. If not, it's
+// pointless to run.
+pub fn Search.wants(self, candidate: Selection) -> Bool {
+  match self {
+    :confirming => true
+    :not_reproduced => false
+    :confirmed(progress) => not progress.is_done() and candidate.size() < progress.best.size()
+  }
+}
+
+// Takes a candidate that has reproduced the crash, and returns whether it's now the best script.
+pub fn Search.adopt(edit self, candidate: Selection) -> Bool {
+  claim result == (old self).wants(candidate)
+  claim if result { @best() == some(candidate) } else { self == old self }
+
+  if not @wants(candidate) { return false }
+  self = :confirmed(match self {
+    :confirmed(progress) => progress.with_best(candidate)
+    :confirming | :not_reproduced => Progress(candidate)
+  })
+
+  true
+}
+
+// Moves past the candidates that are known not to reproduce the crash. It stops after a window of
+// them, so call it before `next_candidate` as well as after each result.
+pub fn Search.advance(edit self, script: Script, is_ruled_out: readonly fn(Selection) -> Bool) {
+  claim @best() == (old self).best()
+  claim if (old self).has_ended() { self == old self }
+
+  match edit self {
+    :not_reproduced => {}
+    :confirming => if is_ruled_out(script.whole()) { self = :not_reproduced }
+    :confirmed(progress) => progress.advance(script, is_ruled_out)
+  }
+}
+
+fn Progress.advance(edit self, script: Script, is_ruled_out: readonly fn(Selection) -> Bool) {
+  for _ in 0..window {
+    if @is_done() or not is_ruled_out(@cursor.candidate(script, @best)) { return }
+    @cursor = @cursor.next(@best.size())
+  }
+}
