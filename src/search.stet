@@ -71,6 +71,25 @@ fn Progress.with_best(self, take shorter: Selection) -> Progress {
 
 fn Progress.is_done(self) -> Bool { @cursor.cleared == @best.size() }
 
+// Whether the statement at `at` is among those behind the cursor that count as cleared.
+spec fn Progress.has_cleared(self, at: Int) -> Bool {
+  @cursor.end <= at < @cursor.end + @cursor.cleared
+    or at + @best.size() < @cursor.end + @cursor.cleared
+}
+
+// Whether the search takes it that the best script's statement at `at` can't be removed.
+pub spec fn Search.has_cleared(self, at: Int) -> Bool {
+  self is :confirmed(progress) and 0 <= at < progress.best.size() and progress.has_cleared(at)
+}
+
+// A search is done only once it has cleared every statement. `advance` clears one only if its
+// removal is ruled out, and `adopt` starts again with none.
+pub proof fn done_means_all_cleared(search: Search) {
+  claim if search.status() is :done and search.best() is some(best) {
+    every at in 0..best.size() { search.has_cleared(at) }
+  }
+}
+
 pub fn Search.status(self) -> Status {
   match self {
     :confirming => :confirming
@@ -134,6 +153,15 @@ pub fn Search.adopt(edit self, candidate: Selection) -> Bool {
   claim result == (old self).wants(candidate)
   claim if result { @best() == some(candidate) } else { self == old self }
 
+  // The best script only gets shorter, and until the end no shorter one is turned down.
+  claim if (old self).best() is some(earlier) {
+    result == (candidate.size() < earlier.size() and not (old self).has_ended())
+  }
+
+  claim if result {
+    every at in 0..candidate.size() { not @has_cleared(at) }
+  }
+
   if not @wants(candidate) { return false }
   self = :confirmed(match self {
     :confirmed(progress) => progress.with_best(candidate)
@@ -148,6 +176,14 @@ pub fn Search.adopt(edit self, candidate: Selection) -> Bool {
 pub fn Search.advance(edit self, script: Script, is_ruled_out: readonly fn(Selection) -> Bool) {
   claim @best() == (old self).best()
   claim if (old self).has_ended() { self == old self }
+  claim if self is :not_reproduced and old self is :confirming { is_ruled_out(script.whole()) }
+  claim if @best() is some(best) {
+    every at in 0..best.size() {
+      if @has_cleared(at) and not (old self).has_cleared(at) {
+        is_ruled_out(script.without(best, at, at + 1))
+      }
+    }
+  }
 
   match edit self {
     :not_reproduced => {}
@@ -157,7 +193,16 @@ pub fn Search.advance(edit self, script: Script, is_ruled_out: readonly fn(Selec
 }
 
 fn Progress.advance(edit self, script: Script, is_ruled_out: readonly fn(Selection) -> Bool) {
+  spec before = self
   for _ in 0..window {
+    invariant @best == before.best
+    invariant if before.is_done() { self == before }
+    invariant every at in 0..@best.size() {
+      if @has_cleared(at) and not before.has_cleared(at) {
+        is_ruled_out(script.without(@best, at, at + 1))
+      }
+    }
+
     if @is_done() or not is_ruled_out(@cursor.candidate(script, @best)) { return }
     @cursor = @cursor.next(@best.size())
   }
