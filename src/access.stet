@@ -1,11 +1,20 @@
 // Who may do what. A script belongs to the developer who submitted it. Handlers get its key only
 // from here, and the key begins with the caller's id, so nobody can name another's rows.
+import server/http { SignedIn }
 import server/saved_state { Tx }
-import ./state { ScriptKey }
+import ./state { ScriptKey, State }
 
 // The key of one of the scripts of whoever the change is for.
 pub fn key_to_write(tx: Tx, id: Str) -> ScriptKey {
   claim result.owner == tx.user_id
 
   ScriptKey { owner: tx.user_id, id }
+}
+
+// A worker's key acts for the developer who made it, but only on routes that have these options.
+pub const for_workers = http.Options { caller_kinds: ["_", "key"] }
+
+// The keys of all the caller's scripts, oldest first.
+pub fn own_keys(state: State, caller: SignedIn<Text>) -> List<ScriptKey> {
+  state.submissions.all_with_key(it => it.owner, caller.id).keys()
 }

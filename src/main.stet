@@ -12,10 +12,12 @@ import server/saved_state
 import ./accounts
 import ./script_routes
 import ./state { database }
+import ./worker_routes
 
 fn add_routes(edit router: http.Router<Text>) {
   accounts.add_routes(edit router)
   script_routes.add_routes(edit router)
+  worker_routes.add_routes(edit router)
   router.health("/healthz", () => true)
 }
 

@@ -25,3 +25,9 @@ pub fn post_script(developer: TestClient, statements: List<Statement>) -> Reply 
   body = json.object().put("signature", "boom").put("statements", statements).finish()
   developer.post("/scripts", body)
 }
+
+// Returns a client who has a new worker's key of this developer's.
+pub fn hire_worker(developer: TestClient) -> TestClient {
+  reply = developer.post("/worker-keys", `{"label":"rack 1"}`)
+  as_user("{developer.name}'s worker").with_header("authorization", "Bearer {reply.text_at("key")}")
+}

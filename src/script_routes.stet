@@ -37,6 +37,7 @@ fn submit(caller: SignedIn<Text>, request: Request, new: NewScript) -> Response 
     }
 
     state.submissions.insert(key, submission)
+    state.searches.insert(key, :confirming)
     Created(view(id, submission)).respond()
   })
 }

@@ -1,7 +1,9 @@
 // The stored data, and the rules that every change to it has to pass.
+import error
 import server/saved_state { Tx }
 import server/store
 import ./script { Script }
+import ./search { Search }
 
 pub const max_scripts = 100  // for each developer
 
@@ -24,19 +26,26 @@ pub SubmissionIndexes is store.Indexes<ScriptKey, Submission> {
 pub type State {
   pub submissions: store.Table<ScriptKey, Submission, store.InMemory, SubmissionIndexes> =
     store.Table(),
+  // A search is kept apart from its submission, since each change writes the whole row.
+  pub searches: store.Table<ScriptKey, Search> = store.Table(),
 }
 
 pub State is store.Tables
 
 pub const database = saved_state.Database<State>.new()
 
+pub fn State.submission(self, key: ScriptKey) -> Submission { error.found(@submissions.get(key)) }
+
+pub fn State.search(self, key: ScriptKey) -> Search { error.found(@searches.get(key)) }
+
 pub State is saved_state.Stored {
   keeps_members = true
 
   fn rules(before: State, after: State, edit tx: Tx) {
-    State { submissions } = after  // A new table won't compile until it's listed here.
+    State { submissions, searches } = after  // A new table won't compile until it's listed here.
 
     by_owner = submissions.all_changes(before.submissions, (key, _, _) => key.owner == tx.user_id)
+      and searches.all_changes(before.searches, (key, _, _) => key.owner == tx.user_id)
     tx.guard_rule("only its owner can change a script", by_owner)
 
     is_fixed =

@@ -14,6 +14,7 @@ fn submission() -> Submission {
 fn submitted() -> State {
   var state = State {}
   state.submissions.insert(key(), submission())
+  state.searches.insert(key(), :confirming)
   state
 }
 
@@ -28,6 +29,7 @@ fn refusal(before: State, make_edit: fn(edit State), user_id: Str = "ann") -> Te
 test "only its owner can change a script" {
   expect refusal(submitted(), state => state.submissions.remove(key())) == ""
   expect refusal(submitted(), state => state.submissions.remove(key()), "bo").contains("its owner")
+  expect refusal(submitted(), state => state.searches.remove(key()), "bo").contains("its owner")
 }
 
 test "a submission is never edited" {
