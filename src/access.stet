@@ -4,6 +4,13 @@ import server/http { SignedIn }
 import server/saved_state { Tx }
 import ./state { ScriptKey, State }
 
+// The key of one of the caller's scripts.
+pub fn key_to_read(caller: SignedIn<Text>, id: Str) -> ScriptKey {
+  claim result.owner == caller.id
+
+  ScriptKey { owner: caller.id, id }
+}
+
 // The key of one of the scripts of whoever the change is for.
 pub fn key_to_write(tx: Tx, id: Str) -> ScriptKey {
   claim result.owner == tx.user_id

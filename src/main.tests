@@ -2,12 +2,12 @@
 import server/access_test { Customer }
 import server/request_search
 import server/scenarios
-import ./scenes { hire_worker, log_in, numbered, post_script, sign_up, with_server }
+import ./scenes { hire_worker, log_in, must_claim, numbered, sign_up, submit, with_server }
 
 fn set_up_customer(name: Str) -> Customer {
   (developer, spare) = (sign_up(name), log_in(name))
   worker = hire_worker(developer)
-  _ = post_script(developer, numbered(2))
+  _ = must_claim(worker, submit(developer, numbered(2)))
   Customer {
     people: [developer, worker],
     leavers: [(spare, spare.new_request("POST", "/logout", ""))],

@@ -2,7 +2,7 @@
 import json
 import server/scenarios { Reply, TestClient, anonymous, as_user }
 import ./main
-import ./script { Statement }
+import ./script { Line, Position, Statement }
 
 pub fn with_server(scene: fn()) { scenarios.run(main.main, scene) }
 
@@ -30,4 +30,32 @@ pub fn post_script(developer: TestClient, statements: List<Statement>) -> Reply 
 pub fn hire_worker(developer: TestClient) -> TestClient {
   reply = developer.post("/worker-keys", `{"label":"rack 1"}`)
   as_user("{developer.name}'s worker").with_header("authorization", "Bearer {reply.text_at("key")}")
+}
+
+// Submits a script, and returns its path.
+pub fn submit(developer: TestClient, statements: List<Statement>) -> Text {
+  "/scripts/{post_script(developer, statements).text_at("id")}"
+}
+
+// A candidate that a worker has claimed and downloaded.
+pub data Claimed { path: Text, positions: List<Position> }
+
+// Returns none if the worker is told to wait, or that the search has ended.
+pub fn try_claim(worker: TestClient, script: Str) -> Claimed? {
+  reply = worker.post("{script}/claims", "")
+  if reply.status() == 204 { return none }
+  if reply.status() == 409 and reply.text_at("error") == "ended" { return none }
+  path = "{script}/claims/{reply.text_at("id")}"
+  Claimed { path, positions: positions_in(worker.get("{path}/statements")) }
+}
+
+pub fn must_claim(worker: TestClient, script: Str) -> Claimed {
+  try_claim(worker, script) else panic("there's nothing to claim")
+}
+
+// The positions of a reply's statements, which have to have the text that `numbered` gives them.
+pub fn positions_in(reply: Reply) -> List<Position> {
+  lines = json.try_decode<List<Line>>(reply.json_at("statements")) else panic("bad statements")
+  expect lines.all(line => line.sql == "s{line.position}")
+  lines.map(line => line.position)
 }

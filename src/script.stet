@@ -57,6 +57,24 @@ pub spec fn Script.is_runnable(self, selection: Selection) -> Bool {
   }
 }
 
+// The same test, for code that runs.
+pub fn Script.can_run(self, selection: Selection) -> Bool {
+  claim result == @is_runnable(selection)
+
+  var is_selected = List.filled(@size(), false)
+  for at, position in selection.positions {
+    invariant every earlier in selection.positions[..at] { earlier < @size() }
+    invariant every other in 0..@size() {
+      is_selected[other] == selection.positions[..at].has(Position(other))
+    }
+
+    if position >= @size() { return false }
+    is_selected[position] = true
+  }
+
+  selection.positions.all(position => @statements[position].needs.all(need => is_selected[need]))
+}
+
 pub fn Script.whole(self) -> Selection {
   claim result.size() == @size()
   claim every at, position in result.positions { position == at }

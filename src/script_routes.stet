@@ -5,7 +5,7 @@ import server/http { Created, Reply, Request, Response, SignedIn }
 import server/verbs { Verbs }
 import ./access
 import ./script { Invalid, Script, Statement }
-import ./state { Name, Signature, Submission, database, max_scripts }
+import ./state { LeaseSeconds, Name, Signature, Submission, database, max_scripts }
 
 pub fn add_routes(edit router: http.Router<Text>) {
   router.with(http.Options { max_body: 16 << 20, cpu: 2s }, group => {
@@ -13,7 +13,12 @@ pub fn add_routes(edit router: http.Router<Text>) {
   })
 }
 
-data NewScript is Json { name: Name = "", signature: Signature, statements: List<Statement> }
+data NewScript is Json {
+  name: Name = "",
+  signature: Signature,
+  lease_seconds: LeaseSeconds = 300,
+  statements: List<Statement>,
+}
 
 data ScriptView is Json { id: Text, name: Text, signature: Text, submitted_size: Int }
 
@@ -28,7 +33,13 @@ fn view(id: Str, submission: Submission) -> ScriptView {
 
 fn submit(caller: SignedIn<Text>, request: Request, new: NewScript) -> Response {
   script = Script(new.statements) catch e { fail refusal(e) }
-  submission = Submission { name: new.name, signature: new.signature, script: Frozen.of(script) }
+  submission = Submission {
+    name: new.name,
+    signature: new.signature,
+    lease_seconds: new.lease_seconds,
+    script: Frozen.of(script),
+  }
+
   database.write(request, caller, (state, tx) => {
     id = tx.new_id()
     key = access.key_to_write(tx, id)

@@ -2,6 +2,7 @@
 import error
 import server/saved_state { Tx }
 import server/store
+import ./attempt { Attempt, Fingerprint }
 import ./script { Script }
 import ./search { Search }
 
@@ -13,9 +14,15 @@ pub ScriptKey is Ordered
 
 pub type Name = Text where it.size <= 200
 pub type Signature = Text where 1 <= it.size <= 2_000
+pub type LeaseSeconds = Int where 1 <= it <= 86_400
 
 // What a developer sent. The script is frozen so that reading the row doesn't copy megabytes.
-pub data Submission { name: Name, signature: Signature, script: Frozen<Script> }
+pub data Submission {
+  name: Name,
+  signature: Signature,
+  lease_seconds: LeaseSeconds,
+  script: Frozen<Script>,
+}
 
 pub data SubmissionIndexes { owner: store.Index<Text> }
 
@@ -23,11 +30,21 @@ pub SubmissionIndexes is store.Indexes<ScriptKey, Submission> {
   fn add_keys(edit self, key: ScriptKey, _submission: Submission) { @owner.add(key.owner) }
 }
 
+pub data AttemptIndexes { leases: store.Index<(ScriptKey, Fingerprint, Moment)> }
+
+pub AttemptIndexes is store.Indexes<(ScriptKey, Text), Attempt> {
+  fn add_keys(edit self, key: (ScriptKey, Text), attempt: Attempt) {
+    @leases.add((key.0, attempt.fingerprint, attempt.expires_at))
+  }
+}
+
 pub type State {
   pub submissions: store.Table<ScriptKey, Submission, store.InMemory, SubmissionIndexes> =
     store.Table(),
   // A search is kept apart from its submission, since each change writes the whole row.
   pub searches: store.Table<ScriptKey, Search> = store.Table(),
+  pub attempts: store.Table<(ScriptKey, Text), Attempt, store.InMemory, AttemptIndexes> =
+    store.Table(),
 }
 
 pub State is store.Tables
@@ -38,18 +55,31 @@ pub fn State.submission(self, key: ScriptKey) -> Submission { error.found(@submi
 
 pub fn State.search(self, key: ScriptKey) -> Search { error.found(@searches.get(key)) }
 
+pub fn State.attempt(self, key: ScriptKey, id: Str) -> Attempt {
+  error.found(@attempts.get((key, id)))
+}
+
 pub State is saved_state.Stored {
   keeps_members = true
 
   fn rules(before: State, after: State, edit tx: Tx) {
-    State { submissions, searches } = after  // A new table won't compile until it's listed here.
+    // A new table won't compile until it's listed here.
+    State { submissions, searches, attempts } = after
 
     by_owner = submissions.all_changes(before.submissions, (key, _, _) => key.owner == tx.user_id)
       and searches.all_changes(before.searches, (key, _, _) => key.owner == tx.user_id)
+      and attempts.all_changes(before.attempts, ((key, _), _, _) => key.owner == tx.user_id)
     tx.guard_rule("only its owner can change a script", by_owner)
 
     is_fixed =
       submissions.all_changes(before.submissions, (_, was, now) => { was is none or now is none })
     tx.guard_rule("a submission is never edited", is_fixed)
+
+    is_runnable = attempts.all_changes(before.attempts, ((key, _), _, now) => {
+      attempt = now else return true
+      submissions.get(key) is some(submission) and submission.script.can_run(attempt.candidate)
+    })
+
+    tx.guard_rule("a candidate has all that its statements need", is_runnable)
   }
 }

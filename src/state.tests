@@ -1,6 +1,7 @@
 // These tests break each rule in `State.rules` on purpose. The routes never do, so nothing else
 // would notice if a rule were weakened or removed.
-import ./script { Statement }
+import ./attempt
+import ./script { Selection, Statement }
 
 fn key() -> ScriptKey { ScriptKey { owner: "ann", id: "1" } }
 
@@ -8,7 +9,7 @@ fn key() -> ScriptKey { ScriptKey { owner: "ann", id: "1" } }
 fn submission() -> Submission {
   script =
     Script([Statement { sql: "a" }, Statement { sql: "b" }, Statement { sql: "c", needs: [0] }])
-  Submission { name: "", signature: "boom", script: Frozen.of(script) }
+  Submission { name: "", signature: "boom", lease_seconds: 60, script: Frozen.of(script) }
 }
 
 fn submitted() -> State {
@@ -30,10 +31,32 @@ test "only its owner can change a script" {
   expect refusal(submitted(), state => state.submissions.remove(key())) == ""
   expect refusal(submitted(), state => state.submissions.remove(key()), "bo").contains("its owner")
   expect refusal(submitted(), state => state.searches.remove(key()), "bo").contains("its owner")
+  expect refusal(
+    submitted(),
+    state => state.attempts.put((key(), "a"), attempt_on(all_but(1))),
+    "bo",
+  ).contains("its owner")
 }
 
 test "a submission is never edited" {
   edited = Submission { ..submission(), signature: "bang" }
   expect refusal(submitted(), state => state.submissions.put(key(), edited))
     .contains("never edited")
+}
+
+fn attempt_on(candidate: Selection) -> Attempt {
+  Attempt { fingerprint: attempt.fingerprint_of(candidate), expires_at: Moment.epoch(), candidate }
+}
+
+// The selection that's left when one of the three statements is removed, whatever needs it.
+fn all_but(position: Int) -> Selection {
+  script = Script(List.filled(3, Statement { sql: "x" }))
+  script.without(script.whole(), position, position + 1)
+}
+
+test "a candidate has all that its statements need" {
+  expect refusal(submitted(), state => state.attempts.put((key(), "a"), attempt_on(all_but(1))))
+    == ""
+  expect refusal(submitted(), state => state.attempts.put((key(), "a"), attempt_on(all_but(0))))
+    .contains("statements need")
 }

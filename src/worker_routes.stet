@@ -1,12 +1,18 @@
 // The routes by which a worker finds a script, claims a candidate and reports what happened.
 import json { Json }
-import server/http { Request, SignedIn }
+import server/http { Request, Response, SignedIn }
 import server/verbs { Verbs }
 import ./access
+import ./script { Line }
 import ./state { database }
+import ./work
 
 pub fn add_routes(edit router: http.Router<Text>) {
-  router.with(access.for_workers, group => { group.read("GET /work", list_work) })
+  router.with(access.for_workers, group => {
+    group.read("GET /work", list_work)
+    group.write("POST /scripts/:id/claims", claim_candidate)
+    group.read("GET /scripts/:id/claims/:claim_id/statements", show_statements)
+  })
 }
 
 data Work is Json { id: Text, name: Text }
@@ -17,6 +23,34 @@ fn list_work(caller: SignedIn<Text>, request: Request) -> WorkList {
     unfinished = access.own_keys(state, caller).filter(key => not state.search(key).has_ended())
     WorkList {
       scripts: unfinished.map(key => Work { id: key.id, name: state.submission(key).name }),
+    }
+  })
+}
+
+data NewClaim is Json { id: Text, size: Int, expires_at: Moment }
+
+// The reply leaves out the statements, which may be megabytes. It's made while other writers wait,
+// and may be stored for an idempotency key.
+fn claim_candidate(caller: SignedIn<Text>, request: Request, id: Str) -> Response {
+  database.write(request, caller, (state, tx) => {
+    claim_id = tx.new_id()
+    key = access.key_to_write(tx, id)
+    attempt = work.claim_next(edit state, key, claim_id, tx.now) else return http.empty(204)
+    http.json_of(201, NewClaim {
+      id: claim_id,
+      size: attempt.candidate.size(),
+      expires_at: attempt.expires_at,
+    })
+  })
+}
+
+data Candidate is Json { statements: List<Line> }
+
+fn show_statements(caller: SignedIn<Text>, request: Request, id: Str, claim_id: Str) -> Candidate {
+  database.read(request, state => {
+    key = access.key_to_read(caller, id)
+    Candidate {
+      statements: state.submission(key).script.lines(state.attempt(key, claim_id).candidate),
     }
   })
 }
