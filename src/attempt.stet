@@ -1,4 +1,5 @@
-// An attempt is one worker's claim on one candidate.
+// An attempt is one worker's claim on one candidate, and later its report of what happened.
+import json { Json }
 import sha256
 import ./script { Selection }
 
@@ -11,4 +12,36 @@ pub fn fingerprint_of(candidate: Selection) -> Fingerprint {
   sha256.sha256(bytes)
 }
 
-pub data Attempt { fingerprint: Fingerprint, expires_at: Moment, candidate: Selection }
+pub type Signature = Text where 1 <= it.size <= 2_000
+
+// What a worker saw. If it didn't run the candidate to the end, it has abandoned it.
+pub type Outcome = crashed(Crashed) | no_crash | abandoned
+pub data Crashed { signature: Signature }
+pub Outcome is Json { tag = :member("outcome") }
+
+// What the service makes of that.
+pub type Verdict = reproduced | other_crash | no_crash | abandoned
+
+pub fn Outcome.verdict(self, wanted: Str) -> Verdict {
+  claim (result is :reproduced) == (self is :crashed(crash) and crash.signature == wanted)
+  claim (result is :other_crash) == (self is :crashed(crash) and crash.signature != wanted)
+  claim (result is :no_crash) == (self is :no_crash)
+
+  match self {
+    :crashed(crash) => if crash.signature == wanted { :reproduced } else { :other_crash }
+    :no_crash => :no_crash
+    :abandoned => :abandoned
+  }
+}
+
+pub table Verdict.rules_out(self) -> Bool {
+  :other_crash or :no_crash => true
+  :reproduced or :abandoned => false
+}
+
+pub data Report { outcome: Outcome, verdict: Verdict, is_adopted: Bool }
+
+// A candidate may take 40 KB, so it's only kept until its report comes.
+pub type Stage = claimed(Selection) | reported(Report)
+
+pub data Attempt { fingerprint: Fingerprint, expires_at: Moment, stage: Stage }

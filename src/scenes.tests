@@ -59,3 +59,25 @@ pub fn positions_in(reply: Reply) -> List<Position> {
   expect lines.all(line => line.sql == "s{line.position}")
   lines.map(line => line.position)
 }
+
+pub const passed = `{"outcome":"no_crash"}`
+pub const abandoned = `{"outcome":"abandoned"}`
+
+pub fn crashed(signature: Str) -> Text {
+  json.object().put("outcome", "crashed").put("signature", signature).finish()
+}
+
+pub fn report(worker: TestClient, claimed: Claimed, outcome: Str) -> Reply {
+  worker.post("{claimed.path}/report", outcome)
+}
+
+// Submits a script, has the worker reproduce its crash, and returns its path.
+pub fn submit_confirmed(
+  developer: TestClient,
+  worker: TestClient,
+  statements: List<Statement>,
+) -> Text {
+  script = submit(developer, statements)
+  expect report(worker, must_claim(worker, script), crashed("boom")).status() == 200
+  script
+}

@@ -4,8 +4,9 @@ import json { Json }
 import server/http { Created, Reply, Request, Response, SignedIn }
 import server/verbs { Verbs }
 import ./access
+import ./attempt { Signature }
 import ./script { Invalid, Script, Statement }
-import ./state { LeaseSeconds, Name, Signature, Submission, database, max_scripts }
+import ./state { LeaseSeconds, Name, Submission, database, max_scripts }
 
 pub fn add_routes(edit router: http.Router<Text>) {
   router.with(http.Options { max_body: 16 << 20, cpu: 2s }, group => {

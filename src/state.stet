@@ -2,7 +2,7 @@
 import error
 import server/saved_state { Tx }
 import server/store
-import ./attempt { Attempt, Fingerprint }
+import ./attempt { Attempt, Fingerprint, Signature }
 import ./script { Script }
 import ./search { Search }
 
@@ -13,7 +13,6 @@ pub data ScriptKey { owner: Text, id: Text }
 pub ScriptKey is Ordered
 
 pub type Name = Text where it.size <= 200
-pub type Signature = Text where 1 <= it.size <= 2_000
 pub type LeaseSeconds = Int where 1 <= it <= 86_400
 
 // What a developer sent. The script is frozen so that reading the row doesn't copy megabytes.
@@ -30,11 +29,19 @@ pub SubmissionIndexes is store.Indexes<ScriptKey, Submission> {
   fn add_keys(edit self, key: ScriptKey, _submission: Submission) { @owner.add(key.owner) }
 }
 
-pub data AttemptIndexes { leases: store.Index<(ScriptKey, Fingerprint, Moment)> }
+pub data AttemptIndexes {
+  leases: store.Index<(ScriptKey, Fingerprint, Moment)>,
+  ruled_out: store.Index<(ScriptKey, Fingerprint)>,  // the memory of what has been tried
+}
 
 pub AttemptIndexes is store.Indexes<(ScriptKey, Text), Attempt> {
   fn add_keys(edit self, key: (ScriptKey, Text), attempt: Attempt) {
-    @leases.add((key.0, attempt.fingerprint, attempt.expires_at))
+    match attempt.stage {
+      :claimed(_) => @leases.add((key.0, attempt.fingerprint, attempt.expires_at))
+      :reported(report) => if report.verdict.rules_out() {
+        @ruled_out.add((key.0, attempt.fingerprint))
+      }
+    }
   }
 }
 
@@ -76,8 +83,8 @@ pub State is saved_state.Stored {
     tx.guard_rule("a submission is never edited", is_fixed)
 
     is_runnable = attempts.all_changes(before.attempts, ((key, _), _, now) => {
-      attempt = now else return true
-      submissions.get(key) is some(submission) and submission.script.can_run(attempt.candidate)
+      some(:claimed(candidate)) = now?.stage else return true
+      submissions.get(key) is some(submission) and submission.script.can_run(candidate)
     })
 
     tx.guard_rule("a candidate has all that its statements need", is_runnable)

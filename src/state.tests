@@ -45,7 +45,11 @@ test "a submission is never edited" {
 }
 
 fn attempt_on(candidate: Selection) -> Attempt {
-  Attempt { fingerprint: attempt.fingerprint_of(candidate), expires_at: Moment.epoch(), candidate }
+  Attempt {
+    fingerprint: attempt.fingerprint_of(candidate),
+    expires_at: Moment.epoch(),
+    stage: :claimed(candidate),
+  }
 }
 
 // The selection that's left when one of the three statements is removed, whatever needs it.

@@ -1,30 +1,73 @@
-// What workers do to the stored state. Each of these runs inside one change.
+// What workers do to the stored state. Each public function runs inside one change.
 import error
-import ./attempt { Attempt, fingerprint_of }
-import ./script { Selection }
+import ./attempt { Attempt, Fingerprint, Outcome, Report, fingerprint_of }
+import ./script { Script, Selection }
+import ./search { Search }
 import ./state { ScriptKey, State }
 
-fn is_leased(state: State, key: ScriptKey, candidate: Selection, now: Moment) -> Bool {
-  fingerprint = fingerprint_of(candidate)
-  leases =
-    state.attempts.all_by(it => it.leases).under((key, fingerprint)).after((key, fingerprint, now))
-  leases.limit(1).count() > 0
+fn is_ruled_out(state: State, key: ScriptKey, fingerprint: Fingerprint) -> Bool {
+  state.attempts.count_by(it => it.ruled_out, (key, fingerprint)) > 0
 }
 
+fn is_leased(state: State, key: ScriptKey, fingerprint: Fingerprint, now: Moment) -> Bool {
+  leases = state.attempts.all_by(it => it.leases).under((key, fingerprint))
+  leases.after((key, fingerprint, now)).limit(1).count() > 0
+}
+
+// Moves the search past what has been ruled out, and saves it if it has changed.
+fn advance(edit state: State, key: ScriptKey, script: Script, edit search: Search) {
+  search.advance(script, candidate => is_ruled_out(state, key, fingerprint_of(candidate)))
+  if search != state.search(key) { state.searches.put(key, search) }
+}
+
+pub data Lease { candidate: Selection, expires_at: Moment }
+
 // Leases the next candidate under the new `id`, or returns none if there's none to try for now.
-pub fn claim_next(edit state: State, key: ScriptKey, id: Str, now: Moment) -> Attempt? {
-  (submission, search) = (state.submission(key), state.search(key))
+pub fn claim_next(edit state: State, key: ScriptKey, id: Str, now: Moment) -> Lease? {
+  submission = state.submission(key)
+  var search = state.search(key)
   if search.has_ended() {
     fail error.conflict("this script needs no more work", code: "ended")
   }
 
-  candidate = try search.next_candidate(submission.script, next => is_leased(state, key, next, now))
+  advance(edit state, key, submission.script, edit search)
+  candidate = try search.next_candidate(submission.script, next => {
+    fingerprint = fingerprint_of(next)
+    is_ruled_out(state, key, fingerprint) or is_leased(state, key, fingerprint, now)
+  })
+
+  expires_at = now + Duration.from_seconds(submission.lease_seconds)
   attempt = Attempt {
     fingerprint: fingerprint_of(candidate),
-    expires_at: now + Duration.from_seconds(submission.lease_seconds),
-    candidate,
+    expires_at,
+    stage: :claimed(candidate),
   }
 
   state.attempts.insert((key, id), attempt)
-  attempt
+  Lease { candidate, expires_at }
+}
+
+// Records what a worker saw. A report is evidence however late it comes, so the lease isn't
+// checked.
+pub fn record(edit state: State, key: ScriptKey, id: Str, outcome: Outcome) -> Report {
+  (submission, attempt) = (state.submission(key), state.attempt(key, id))
+  candidate = match attempt.stage {
+    :claimed(claimed) => claimed
+    :reported(earlier) => {
+      if earlier.outcome != outcome { fail already_reported() }
+      return earlier
+    }
+  }
+
+  var search = state.search(key)
+  verdict = outcome.verdict(submission.signature)
+  is_adopted = verdict is :reproduced and search.adopt(candidate)
+  report = Report { outcome, verdict, is_adopted }
+  state.attempts.put((key, id), Attempt { ..attempt, stage: :reported(report) })
+  advance(edit state, key, submission.script, edit search)
+  report
+}
+
+pub fn already_reported() -> error.Error {
+  error.conflict("this claim already has a report", code: "already_reported")
 }

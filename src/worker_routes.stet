@@ -3,6 +3,7 @@ import json { Json }
 import server/http { Request, Response, SignedIn }
 import server/verbs { Verbs }
 import ./access
+import ./attempt { Outcome, Verdict }
 import ./script { Line }
 import ./state { database }
 import ./work
@@ -12,6 +13,7 @@ pub fn add_routes(edit router: http.Router<Text>) {
     group.read("GET /work", list_work)
     group.write("POST /scripts/:id/claims", claim_candidate)
     group.read("GET /scripts/:id/claims/:claim_id/statements", show_statements)
+    group.write("POST /scripts/:id/claims/:claim_id/report", report_outcome)
   })
 }
 
@@ -35,11 +37,11 @@ fn claim_candidate(caller: SignedIn<Text>, request: Request, id: Str) -> Respons
   database.write(request, caller, (state, tx) => {
     claim_id = tx.new_id()
     key = access.key_to_write(tx, id)
-    attempt = work.claim_next(edit state, key, claim_id, tx.now) else return http.empty(204)
+    lease = work.claim_next(edit state, key, claim_id, tx.now) else return http.empty(204)
     http.json_of(201, NewClaim {
       id: claim_id,
-      size: attempt.candidate.size(),
-      expires_at: attempt.expires_at,
+      size: lease.candidate.size(),
+      expires_at: lease.expires_at,
     })
   })
 }
@@ -49,8 +51,22 @@ data Candidate is Json { statements: List<Line> }
 fn show_statements(caller: SignedIn<Text>, request: Request, id: Str, claim_id: Str) -> Candidate {
   database.read(request, state => {
     key = access.key_to_read(caller, id)
-    Candidate {
-      statements: state.submission(key).script.lines(state.attempt(key, claim_id).candidate),
-    }
+    :claimed(candidate) = state.attempt(key, claim_id).stage else fail work.already_reported()
+    Candidate { statements: state.submission(key).script.lines(candidate) }
+  })
+}
+
+data Receipt is Json { verdict: Verdict, adopted: Bool }
+
+fn report_outcome(
+  caller: SignedIn<Text>,
+  request: Request,
+  id: Str,
+  claim_id: Str,
+  outcome: Outcome,
+) -> Response {
+  database.write(request, caller, (state, tx) => {
+    report = work.record(edit state, access.key_to_write(tx, id), claim_id, outcome)
+    http.json_of(200, Receipt { verdict: report.verdict, adopted: report.is_adopted })
   })
 }

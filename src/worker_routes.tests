@@ -1,7 +1,8 @@
 import tasks
 import server/scenarios { wait }
 import ./scenes {
-  hire_worker, must_claim, numbered, post_script, sign_up, submit, try_claim, with_server,
+  abandoned, crashed, hire_worker, passed, report, submit_confirmed, must_claim, numbered,
+  post_script, sign_up, submit, try_claim, with_server,
 }
 
 test "a worker finds only its own developer's scripts" with scenarios {
@@ -33,5 +34,82 @@ test "of workers who claim at the same time, only one gets a candidate" with sce
     (worker, script) = (hire_worker(ann), submit(ann, numbered(3)))
     claims = simulate(only: [], () => tasks.map_index(3, _ => try_claim(worker, script)))
     expect claims.count(claimed => claimed is not none) == 1
+  })
+}
+
+test "a smaller failure is adopted, and what was ruled out isn't offered again" with scenarios {
+  with_server(() => {
+    ann = sign_up("ann")
+    worker = hire_worker(ann)
+    script = submit_confirmed(ann, worker, numbered(3))
+    var given = List<List<u16>>()
+    while try_claim(worker, script) is some(claimed) {
+      given.push(claimed.positions.map(position => u16(position)))
+      is_crash = claimed.positions.has(1) and claimed.positions.has(2)
+      reply = report(worker, claimed, if is_crash { crashed("boom") } else { passed })
+      expect reply.json_at("adopted") == "{is_crash}"
+    }
+
+    expect given == [[0], [1, 2], [1], [2]]
+    expect worker.get("/work").int_at("scripts.size") == 0
+  })
+}
+
+test "only the exact signature counts" with scenarios {
+  with_server(() => {
+    ann = sign_up("ann")
+    worker = hire_worker(ann)
+    script = submit_confirmed(ann, worker, numbered(8))
+    for signature in ["Boom", "boom ", "boom\n", "boo", "boom at 0x10"] {
+      reply = report(worker, must_claim(worker, script), crashed(signature))
+      expect reply.body == `{"verdict":"other_crash","adopted":false}`
+    }
+  })
+}
+
+test "an abandoned candidate is offered again at once" with scenarios {
+  with_server(() => {
+    ann = sign_up("ann")
+    (worker, script) = (hire_worker(ann), submit(ann, numbered(2)))
+    expect report(worker, must_claim(worker, script), abandoned).text_at("verdict") == "abandoned"
+    expect must_claim(worker, script).positions == [0, 1]
+  })
+}
+
+test "a report can be repeated, but not changed" with scenarios {
+  with_server(() => {
+    ann = sign_up("ann")
+    (worker, script) = (hire_worker(ann), submit(ann, numbered(2)))
+    claimed = must_claim(worker, script)
+    for bad in [
+      `{"outcome":"crashed"}`,
+      crashed(""),
+      `{"outcome":"no_crash","signature":"boom"}`,
+      `{}`,
+    ] {
+      expect report(worker, claimed, bad).status() == 400
+    }
+
+    for _ in 0..2 {
+      expect report(worker, claimed, crashed("boom")).body
+        == `{"verdict":"reproduced","adopted":true}`
+    }
+
+    expect report(worker, claimed, passed).text_at("error") == "already_reported"
+    expect worker.get("{claimed.path}/statements").text_at("error") == "already_reported"
+  })
+}
+
+test "a late crash is adopted, even though another worker has ruled its candidate out"
+    with scenarios {
+  with_server(() => {
+    ann = sign_up("ann")
+    worker = hire_worker(ann)
+    script = submit_confirmed(ann, worker, numbered(4))
+    slow = must_claim(worker, script)
+    wait(6m)
+    second = must_claim(worker, script)
+    expect second.positions == slow.positions and report(worker, second, passed).status() == 200
+    expect report(worker, slow, crashed("boom")).json_at("adopted") == "true"
   })
 }
