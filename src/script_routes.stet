@@ -5,12 +5,16 @@ import server/http { Created, Reply, Request, Response, SignedIn }
 import server/verbs { Verbs }
 import ./access
 import ./attempt { Signature }
-import ./script { Invalid, Script, Statement }
-import ./state { LeaseSeconds, Name, Submission, database, max_scripts }
+import ./script { Invalid, Line, Script, Statement }
+import ./search { Status }
+import ./state { LeaseSeconds, Name, ScriptKey, State, Submission, database, max_scripts }
 
 pub fn add_routes(edit router: http.Router<Text>) {
+  router.read("GET /scripts", list)
+  router.read("GET /scripts/:id", show)
+  router.read("GET /scripts/:id/best", show_best)
   router.with(http.Options { max_body: 16 << 20, cpu: 2s }, group => {
-    group.write("POST /scripts", submit)
+    group.write("POST /scripts", create)
   })
 }
 
@@ -21,18 +25,32 @@ data NewScript is Json {
   statements: List<Statement>,
 }
 
-data ScriptView is Json { id: Text, name: Text, signature: Text, submitted_size: Int }
+data ScriptView {
+  id: Text,
+  name: Text,
+  signature: Text,
+  status: Status,
+  submitted_size: Int,
+  best_size: Int?,
+  claims: Int,
+}
 
-fn view(id: Str, submission: Submission) -> ScriptView {
+ScriptView is Json { writes_null = true }
+
+fn view(state: State, key: ScriptKey) -> ScriptView {
+  (submission, search) = (state.submission(key), state.search(key))
   ScriptView {
-    id,
+    id: key.id,
     name: submission.name,
     signature: submission.signature,
+    status: search.status(),
     submitted_size: submission.script.size(),
+    best_size: search.best()?.size(),
+    claims: state.attempts.count_under(key),
   }
 }
 
-fn submit(caller: SignedIn<Text>, request: Request, new: NewScript) -> Response {
+fn create(caller: SignedIn<Text>, request: Request, new: NewScript) -> Response {
   script = Script(new.statements) catch e { fail refusal(e) }
   submission = Submission {
     name: new.name,
@@ -50,7 +68,7 @@ fn submit(caller: SignedIn<Text>, request: Request, new: NewScript) -> Response 
 
     state.submissions.insert(key, submission)
     state.searches.insert(key, :confirming)
-    Created(view(id, submission)).respond()
+    Created(view(state, key)).respond()
   })
 }
 
@@ -66,4 +84,32 @@ fn refusal(invalid: Invalid) -> error.Error {
       "statements[{position}].needs",
     )
   }
+}
+
+data ScriptList is Json { scripts: List<ScriptView> }
+
+fn list(caller: SignedIn<Text>, request: Request) -> ScriptList {
+  database.read(request, state => {
+    ScriptList { scripts: access.own_keys(state, caller).map(key => view(state, key)) }
+  })
+}
+
+fn show(caller: SignedIn<Text>, request: Request, id: Str) -> ScriptView {
+  database.read(request, state => view(state, access.key_to_read(caller, id)))
+}
+
+data Best is Json { status: Status, signature: Text, statements: List<Line> }
+
+fn show_best(caller: SignedIn<Text>, request: Request, id: Str) -> Best {
+  database.read(request, state => {
+    key = access.key_to_read(caller, id)
+    (submission, search) = (state.submission(key), state.search(key))
+    best =
+      search.best() else fail error.conflict("no worker has reproduced the crash", code: "no_best")
+    Best {
+      status: search.status(),
+      signature: submission.signature,
+      statements: submission.script.lines(best),
+    }
+  })
 }

@@ -1,5 +1,8 @@
-import server/scenarios { anonymous, kill, start, stored_rows }
-import ./scenes { numbered, post_script, sign_up, with_server }
+import server/scenarios { anonymous, kill, start }
+import ./scenes {
+  crashed, hire_worker, must_claim, passed, positions_in, report, submit, numbered, post_script,
+  sign_up, with_server,
+}
 
 test "a script is saved once for each idempotency key, and survives a crash" with scenarios {
   with_server(() => {
@@ -10,7 +13,7 @@ test "a script is saved once for each idempotency key, and survives a crash" wit
     kill()
     start([])
     expect post_script(ann, numbered(3)).text_at("id") == first.text_at("id")
-    expect stored_rows("submissions").size == 1
+    expect ann.get("/scripts").int_at("scripts.size") == 1
   })
 }
 
@@ -41,5 +44,31 @@ test "a developer has at most 100 scripts" with scenarios {
     for _ in 0..100 { expect post_script(ann, numbered(1)).status() == 201 }
     expect post_script(ann, numbered(1)).text_at("error") == "too_many_scripts"
     expect post_script(sign_up("bo"), numbered(1)).status() == 201
+  })
+}
+
+test "there's no best script until a worker has reproduced the crash" with scenarios {
+  with_server(() => {
+    ann = sign_up("ann")
+    (worker, script) = (hire_worker(ann), submit(ann, numbered(3)))
+    claimed = must_claim(worker, script)
+    expect ann.get(script).text_at("status") == "confirming"
+    expect ann.get(script).json_at("best_size") == "null"
+    expect ann.get("{script}/best").text_at("error") == "no_best"
+
+    _ = report(worker, claimed, crashed("boom"))
+    expect ann.get(script).text_at("status") == "shrinking"
+    expect positions_in(ann.get("{script}/best")) == [0, 1, 2]
+  })
+}
+
+test "a script that doesn't crash, or crashes differently, isn't shrunk" with scenarios {
+  with_server(() => {
+    ann = sign_up("ann")
+    (worker, script) = (hire_worker(ann), submit(ann, numbered(3)))
+    _ = report(worker, must_claim(worker, script), each(passed, crashed("bang")))
+    expect ann.get(script).text_at("status") == "not_reproduced"
+    expect ann.get("{script}/best").text_at("error") == "no_best"
+    expect worker.post("{script}/claims", "").text_at("error") == "ended"
   })
 }
