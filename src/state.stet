@@ -23,6 +23,10 @@ pub data Submission {
   script: Frozen<Script>,
 }
 
+pub fn Submission.lease_end(self, start: Moment) -> Moment {
+  start + Duration.from_seconds(@lease_seconds)
+}
+
 pub data SubmissionIndexes { owner: store.Index<Text> }
 
 pub SubmissionIndexes is store.Indexes<ScriptKey, Submission> {

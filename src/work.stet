@@ -36,7 +36,7 @@ pub fn claim_next(edit state: State, key: ScriptKey, id: Str, now: Moment) -> Le
     is_ruled_out(state, key, fingerprint) or is_leased(state, key, fingerprint, now)
   })
 
-  expires_at = now + Duration.from_seconds(submission.lease_seconds)
+  expires_at = submission.lease_end(now)
   attempt = Attempt {
     fingerprint: fingerprint_of(candidate),
     expires_at,
@@ -45,6 +45,23 @@ pub fn claim_next(edit state: State, key: ScriptKey, id: Str, now: Moment) -> Le
 
   state.attempts.insert((key, id), attempt)
   Lease { candidate, expires_at }
+}
+
+// Extends a lease, and returns its new end. This is also how a worker learns that its candidate has
+// been canceled. That isn't stored, since it follows from the best script and what was ruled out.
+pub fn renew(edit state: State, key: ScriptKey, id: Str, now: Moment) -> Moment {
+  attempt = state.attempt(key, id)
+  :claimed(candidate) = attempt.stage else fail already_reported()
+  if not state.search(key).wants(candidate) or is_ruled_out(state, key, attempt.fingerprint) {
+    fail error.conflict("this candidate is no longer needed", code: "canceled")
+  }
+
+  // Another worker may have the candidate by now.
+  if attempt.expires_at <= now { fail error.conflict("this lease has ended", code: "expired") }
+
+  expires_at = state.submission(key).lease_end(now)
+  state.attempts.put((key, id), Attempt { ..attempt, expires_at })
+  expires_at
 }
 
 // Records what a worker saw. A report is evidence however late it comes, so the lease isn't

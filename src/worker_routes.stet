@@ -13,6 +13,7 @@ pub fn add_routes(edit router: http.Router<Text>) {
     group.read("GET /work", list_work)
     group.write("POST /scripts/:id/claims", claim_candidate)
     group.read("GET /scripts/:id/claims/:claim_id/statements", show_statements)
+    group.write("POST /scripts/:id/claims/:claim_id/renew", renew_lease)
     group.write("POST /scripts/:id/claims/:claim_id/report", report_outcome)
   })
 }
@@ -53,6 +54,15 @@ fn show_statements(caller: SignedIn<Text>, request: Request, id: Str, claim_id: 
     key = access.key_to_read(caller, id)
     :claimed(candidate) = state.attempt(key, claim_id).stage else fail work.already_reported()
     Candidate { statements: state.submission(key).script.lines(candidate) }
+  })
+}
+
+data Renewed is Json { expires_at: Moment }
+
+fn renew_lease(caller: SignedIn<Text>, request: Request, id: Str, claim_id: Str) -> Response {
+  database.write(request, caller, (state, tx) => {
+    expires_at = work.renew(edit state, access.key_to_write(tx, id), claim_id, tx.now)
+    http.json_of(200, Renewed { expires_at })
   })
 }
 

@@ -1,8 +1,8 @@
 import tasks
-import server/scenarios { wait }
+import server/scenarios { TestClient, wait }
 import ./scenes {
-  abandoned, crashed, hire_worker, passed, report, submit_confirmed, must_claim, numbered,
-  post_script, sign_up, submit, try_claim, with_server,
+  Claimed, abandoned, crashed, hire_worker, passed, report, submit_confirmed, must_claim, numbered,
+  positions_in, post_script, sign_up, submit, try_claim, with_server,
 }
 
 test "a worker finds only its own developer's scripts" with scenarios {
@@ -111,5 +111,83 @@ test "a late crash is adopted, even though another worker has ruled its candidat
     second = must_claim(worker, script)
     expect second.positions == slow.positions and report(worker, second, passed).status() == 200
     expect report(worker, slow, crashed("boom")).json_at("adopted") == "true"
+  })
+}
+
+// Returns "renewed", or the code of the refusal.
+fn try_renew(worker: TestClient, claimed: Claimed) -> Text {
+  reply = worker.post("{claimed.path}/renew", "")
+  if reply.status() == 200 { "renewed" } else { reply.text_at("error") }
+}
+
+test "a lease lasts for as long as it's renewed in time" with scenarios {
+  with_server(() => {
+    ann = sign_up("ann")
+    worker = hire_worker(ann)
+    body = `{"signature":"boom","lease_seconds":10,"statements":[{"sql":"s0"}]}`
+    script = "/scripts/{ann.post("/scripts", body).text_at("id")}"
+    claimed = must_claim(worker, script)
+    for _ in 0..3 {
+      wait(9s)
+      expect try_claim(worker, script) is none and try_renew(worker, claimed) == "renewed"
+    }
+
+    wait(10s)
+    expect try_renew(worker, claimed) == "expired"
+
+    // The late report settles the candidate, so whoever has it now can stop.
+    second = must_claim(worker, script)
+    _ = report(worker, claimed, each(passed, crashed("boom")))
+    expect try_renew(worker, claimed) == "already_reported"
+      and try_renew(worker, second) == "canceled"
+  })
+}
+
+test "a success cancels just the candidates that can no longer beat it" with scenarios {
+  with_server(() => {
+    ann = sign_up("ann")
+    worker = hire_worker(ann)
+    script = submit_confirmed(ann, worker, numbered(8))
+    claims = List.filled_by(7, _ => must_claim(worker, script))
+    expect claims.map(claimed => claimed.positions.size) == [4, 4, 6, 6, 6, 6, 7]
+
+    _ = report(worker, claims[2], crashed("boom"))
+    expect claims.map(claimed => try_renew(worker, claimed))
+      == ["renewed", "renewed", "already_reported", "canceled", "canceled", "canceled", "canceled"]
+
+    // One that was canceled can't undo that, and one that wasn't can still win.
+    expect report(worker, claims[3], crashed("boom")).body
+      == `{"verdict":"reproduced","adopted":false}`
+    expect positions_in(ann.get("{script}/best")) == claims[2].positions
+    expect report(worker, claims[1], crashed("boom")).json_at("adopted") == "true"
+    expect positions_in(ann.get("{script}/best")) == [4, 5, 6, 7]
+  })
+}
+
+test "a candidate is canceled when another worker rules it out" with scenarios {
+  with_server(() => {
+    ann = sign_up("ann")
+    worker = hire_worker(ann)
+    script = submit_confirmed(ann, worker, numbered(4))
+    slow = must_claim(worker, script)
+    wait(6m)
+    second = must_claim(worker, script)
+    _ = report(worker, slow, passed)
+    expect try_renew(worker, second) == "canceled"
+  })
+}
+
+test "the end of a search cancels what's left, and is final" with scenarios {
+  with_server(() => {
+    ann = sign_up("ann")
+    worker = hire_worker(ann)
+    script = submit_confirmed(ann, worker, numbered(2))
+    slow = must_claim(worker, script)
+    wait(6m)
+    while try_claim(worker, script) is some(claimed) { _ = report(worker, claimed, passed) }
+
+    expect try_renew(worker, slow) == "canceled"
+    expect report(worker, slow, crashed("boom")).json_at("adopted") == "false"
+    expect ann.get(script).text_at("status") == "done" and ann.get(script).int_at("best_size") == 2
   })
 }
