@@ -10,6 +10,7 @@ import server/http
 import server/members
 import server/saved_state
 import ./accounts
+import ./crash_routes
 import ./script_routes
 import ./state { database }
 import ./worker_routes
@@ -17,6 +18,7 @@ import ./worker_routes
 fn add_routes(edit router: http.Router<Text>) {
   accounts.add_routes(edit router)
   script_routes.add_routes(edit router)
+  crash_routes.add_routes(edit router)
   worker_routes.add_routes(edit router)
   router.health("/healthz", () => true)
 }

@@ -33,6 +33,7 @@ data ScriptView {
   submitted_size: Int,
   best_size: Int?,
   claims: Int,
+  other_crashes: Int,
 }
 
 ScriptView is Json { writes_null = true }
@@ -47,6 +48,7 @@ fn view(state: State, key: ScriptKey) -> ScriptView {
     submitted_size: submission.script.size(),
     best_size: search.best()?.size(),
     claims: state.attempts.count_under(key),
+    other_crashes: state.other_crashes.count_under(key),
   }
 }
 

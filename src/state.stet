@@ -3,6 +3,7 @@ import error
 import server/saved_state { Tx }
 import server/store
 import ./attempt { Attempt, Fingerprint, Signature }
+import ./other_crash { OtherCrash }
 import ./script { Script }
 import ./search { Search }
 
@@ -56,6 +57,7 @@ pub type State {
   pub searches: store.Table<ScriptKey, Search> = store.Table(),
   pub attempts: store.Table<(ScriptKey, Text), Attempt, store.InMemory, AttemptIndexes> =
     store.Table(),
+  pub other_crashes: store.Table<(ScriptKey, Text), OtherCrash> = store.Table(),
 }
 
 pub State is store.Tables
@@ -75,11 +77,15 @@ pub State is saved_state.Stored {
 
   fn rules(before: State, after: State, edit tx: Tx) {
     // A new table won't compile until it's listed here.
-    State { submissions, searches, attempts } = after
+    State { submissions, searches, attempts, other_crashes } = after
 
     by_owner = submissions.all_changes(before.submissions, (key, _, _) => key.owner == tx.user_id)
       and searches.all_changes(before.searches, (key, _, _) => key.owner == tx.user_id)
       and attempts.all_changes(before.attempts, ((key, _), _, _) => key.owner == tx.user_id)
+      and other_crashes.all_changes(
+        before.other_crashes,
+        ((key, _), _, _) => key.owner == tx.user_id,
+      )
     tx.guard_rule("only its owner can change a script", by_owner)
 
     is_fixed =

@@ -1,6 +1,7 @@
 // What workers do to the stored state. Each public function runs inside one change.
 import error
-import ./attempt { Attempt, Fingerprint, Outcome, Report, fingerprint_of }
+import ./attempt { Attempt, Fingerprint, Outcome, Report, Signature, fingerprint_of }
+import ./other_crash { OtherCrash }
 import ./script { Script, Selection }
 import ./search { Search }
 import ./state { ScriptKey, State }
@@ -79,10 +80,21 @@ pub fn record(edit state: State, key: ScriptKey, id: Str, outcome: Outcome) -> R
   var search = state.search(key)
   verdict = outcome.verdict(submission.signature)
   is_adopted = verdict is :reproduced and search.adopt(candidate)
+  if verdict is :other_crash and outcome is :crashed(crash) {
+    save_other_crash(edit state, key, crash.signature, candidate)
+  }
+
   report = Report { outcome, verdict, is_adopted }
   state.attempts.put((key, id), Attempt { ..attempt, stage: :reported(report) })
   advance(edit state, key, submission.script, edit search)
   report
+}
+
+fn save_other_crash(edit state: State, key: ScriptKey, signature: Signature, candidate: Selection) {
+  crash_key = (key, other_crash.id_of(signature))
+  if not state.other_crashes.update(crash_key, crash => crash.see_again(candidate)) {
+    state.other_crashes.insert(crash_key, OtherCrash { signature, shortest: candidate })
+  }
 }
 
 pub fn already_reported() -> error.Error {
