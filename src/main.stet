@@ -11,6 +11,7 @@ import server/members
 import server/saved_state
 import ./accounts
 import ./crash_routes
+import ./deletion
 import ./script_routes
 import ./state { database }
 import ./worker_routes
@@ -20,6 +21,7 @@ fn add_routes(edit router: http.Router<Text>) {
   script_routes.add_routes(edit router)
   crash_routes.add_routes(edit router)
   worker_routes.add_routes(edit router)
+  deletion.add_sweeper(edit router)
   router.health("/healthz", () => true)
 }
 

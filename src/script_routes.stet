@@ -5,6 +5,7 @@ import server/http { Created, Reply, Request, Response, SignedIn }
 import server/verbs { Verbs }
 import ./access
 import ./attempt { Signature }
+import ./deletion
 import ./script { Invalid, Line, Script, Statement }
 import ./search { Status }
 import ./state { LeaseSeconds, Name, ScriptKey, State, Submission, database, max_scripts }
@@ -13,6 +14,7 @@ pub fn add_routes(edit router: http.Router<Text>) {
   router.read("GET /scripts", list)
   router.read("GET /scripts/:id", show)
   router.read("GET /scripts/:id/best", show_best)
+  router.write("DELETE /scripts/:id", delete)
   router.with(http.Options { max_body: 16 << 20, cpu: 2s }, group => {
     group.write("POST /scripts", create)
   })
@@ -113,5 +115,13 @@ fn show_best(caller: SignedIn<Text>, request: Request, id: Str) -> Best {
       signature: submission.signature,
       statements: submission.script.lines(best),
     }
+  })
+}
+
+fn delete(caller: SignedIn<Text>, request: Request, id: Str) -> Response {
+  database.write(request, caller, (state, tx) => {
+    tx.allow_when_full()  // This is how a developer makes room.
+    deletion.delete(edit state, access.key_to_write(tx, id), tx.now)
+    http.empty(204)
   })
 }

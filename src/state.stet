@@ -50,6 +50,14 @@ pub AttemptIndexes is store.Indexes<(ScriptKey, Text), Attempt> {
   }
 }
 
+// A deleted script whose attempts and other crashes are still to be removed.
+pub data Deletion { due: Moment }
+pub data DeletionIndexes { due: store.Due }
+
+pub DeletionIndexes is store.Indexes<ScriptKey, Deletion> {
+  fn add_keys(edit self, _key: ScriptKey, deletion: Deletion) { @due.add(deletion.due) }
+}
+
 pub type State {
   pub submissions: store.Table<ScriptKey, Submission, store.InMemory, SubmissionIndexes> =
     store.Table(),
@@ -58,6 +66,7 @@ pub type State {
   pub attempts: store.Table<(ScriptKey, Text), Attempt, store.InMemory, AttemptIndexes> =
     store.Table(),
   pub other_crashes: store.Table<(ScriptKey, Text), OtherCrash> = store.Table(),
+  pub deletions: store.Table<ScriptKey, Deletion, store.InMemory, DeletionIndexes> = store.Table(),
 }
 
 pub State is store.Tables
@@ -77,15 +86,18 @@ pub State is saved_state.Stored {
 
   fn rules(before: State, after: State, edit tx: Tx) {
     // A new table won't compile until it's listed here.
-    State { submissions, searches, attempts, other_crashes } = after
+    State { submissions, searches, attempts, other_crashes, deletions: _ } = after
 
+    // The sweeper has no user, and may only remove what a deleted script has left behind.
     by_owner = submissions.all_changes(before.submissions, (key, _, _) => key.owner == tx.user_id)
       and searches.all_changes(before.searches, (key, _, _) => key.owner == tx.user_id)
-      and attempts.all_changes(before.attempts, ((key, _), _, _) => key.owner == tx.user_id)
-      and other_crashes.all_changes(
-        before.other_crashes,
-        ((key, _), _, _) => key.owner == tx.user_id,
-      )
+      and attempts.all_changes(before.attempts, ((key, _), _, now) => {
+        key.owner == tx.user_id or (now is none and not submissions.has(key))
+      })
+      and other_crashes.all_changes(before.other_crashes, ((key, _), _, now) => {
+        key.owner == tx.user_id or (now is none and not submissions.has(key))
+      })
+
     tx.guard_rule("only its owner can change a script", by_owner)
 
     is_fixed =

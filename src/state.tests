@@ -64,3 +64,16 @@ test "a candidate has all that its statements need" {
   expect refusal(submitted(), state => state.attempts.put((key(), "a"), attempt_on(all_but(0))))
     .contains("statements need")
 }
+
+test "the sweeper can only remove what a deleted script has left behind" {
+  var before = submitted()
+  before.attempts.put((key(), "a"), attempt_on(all_but(1)))
+  before.other_crashes.put((key(), "a"), OtherCrash { signature: "bang", shortest: all_but(1) })
+  expect refusal(before, state => state.attempts.remove((key(), "a")), "").contains("its owner")
+  expect refusal(before, state => state.other_crashes.remove((key(), "a")), "")
+    .contains("its owner")
+
+  before.submissions.remove(key())
+  expect refusal(before, state => state.attempts.remove((key(), "a")), "") == ""
+  expect refusal(before, state => state.other_crashes.remove((key(), "a")), "") == ""
+}
