@@ -36,13 +36,17 @@ pub SubmissionIndexes is store.Indexes<ScriptKey, Submission> {
 
 pub data AttemptIndexes {
   leases: store.Index<(ScriptKey, Fingerprint, Moment)>,
+  unreported: store.Index<(ScriptKey, Moment)>,
   ruled_out: store.Index<(ScriptKey, Fingerprint)>,  // the memory of what has been tried
 }
 
 pub AttemptIndexes is store.Indexes<(ScriptKey, Text), Attempt> {
   fn add_keys(edit self, key: (ScriptKey, Text), attempt: Attempt) {
     match attempt.stage {
-      :claimed(_) => @leases.add((key.0, attempt.fingerprint, attempt.expires_at))
+      :claimed(_) => {
+        @leases.add((key.0, attempt.fingerprint, attempt.expires_at))
+        @unreported.add((key.0, attempt.expires_at))
+      }
       :reported(report) => if report.verdict.rules_out() {
         @ruled_out.add((key.0, attempt.fingerprint))
       }

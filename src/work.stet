@@ -2,6 +2,7 @@
 import error
 import ./attempt { Attempt, Fingerprint, Outcome, Report, Signature, fingerprint_of }
 import ./other_crash { OtherCrash }
+import ./quotas
 import ./script { Script, Selection }
 import ./search { Search }
 import ./state { ScriptKey, State }
@@ -37,6 +38,7 @@ pub fn claim_next(edit state: State, key: ScriptKey, id: Str, now: Moment) -> Le
     is_ruled_out(state, key, fingerprint) or is_leased(state, key, fingerprint, now)
   })
 
+  quotas.make_room_for_claim(edit state, key, now)
   expires_at = submission.lease_end(now)
   attempt = Attempt {
     fingerprint: fingerprint_of(candidate),

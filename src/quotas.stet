@@ -1,0 +1,37 @@
+// Limits on what one script may store. They only refuse new claims, so that no report is turned
+// away.
+import error
+import ./state { ScriptKey, State }
+
+pub data Quotas {
+  claims: Int = 1_000_000,
+  other_crashes: Int = 10_000,
+  unreported_claims: Int = 1_000,  // Each of these holds a whole candidate.
+}
+
+// Fails unless the script has room for another claim. Workers that died never report, so to make
+// room this may forget the claim whose lease ended longest ago.
+pub fn make_room_for_claim(
+  edit state: State,
+  key: ScriptKey,
+  now: Moment,
+  quotas: Quotas = Quotas {},
+) {
+  if state.attempts.count_under(key) >= quotas.claims {
+    fail error.conflict("this script has had too many claims", code: "over_quota")
+  }
+
+  if state.other_crashes.count_under(key) >= quotas.other_crashes {
+    fail error.conflict("this script has too many other crashes", code: "over_quota")
+  }
+
+  if state.attempts.all_by(it => it.unreported).under(key).count() < quotas.unreported_claims {
+    return
+  }
+
+  lapsed = state.attempts.all_by(it => it.unreported).under(key).through((key, now)).limit(1).keys()
+  [(_, id)] = lapsed
+    else fail error.conflict("report or abandon some claims first", code: "too_many_unreported")
+
+  state.attempts.remove((key, id))
+}
