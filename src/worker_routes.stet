@@ -11,10 +11,14 @@ import ./work
 pub fn add_routes(edit router: http.Router<Text>) {
   router.with(access.for_workers, group => {
     group.read("GET /work", list_work)
-    group.write("POST /scripts/:id/claims", claim_candidate)
     group.read("GET /scripts/:id/claims/:claim_id/statements", show_statements)
     group.write("POST /scripts/:id/claims/:claim_id/renew", renew_lease)
-    group.write("POST /scripts/:id/claims/:claim_id/report", report_outcome)
+
+    // On the largest script, building two windows of candidates takes about 0.2 s.
+    group.with(http.Options { cpu: 1s }, searching => {
+      searching.write("POST /scripts/:id/claims", claim_candidate)
+      searching.write("POST /scripts/:id/claims/:claim_id/report", report_outcome)
+    })
   })
 }
 
