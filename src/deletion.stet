@@ -22,6 +22,8 @@ pub fn delete(edit state: State, key: ScriptKey, now: Moment) {
 }
 
 fn sweep(edit state: State, edit _tx: Tx, key: ScriptKey) {
+  if state.submissions.has(key) { panic("a deleted script's id is never used again") }
+
   _ = state.attempts.remove_range(:under(key), batch_size)
   _ = state.other_crashes.remove_range(:under(key), batch_size)
   if state.attempts.count_under(key) + state.other_crashes.count_under(key) == 0 {

@@ -1,9 +1,10 @@
-// The stored data, and the rules that every change to it has to pass.
+// The stored data. Every change to it has to pass the rules in rules.stet.
 import error
 import server/saved_state { Tx }
 import server/store
 import ./attempt { Attempt, Fingerprint, Signature }
 import ./other_crash { OtherCrash }
+import ./rules
 import ./script { Script }
 import ./search { Search }
 
@@ -90,29 +91,39 @@ pub State is saved_state.Stored {
 
   fn rules(before: State, after: State, edit tx: Tx) {
     // A new table won't compile until it's listed here.
-    State { submissions, searches, attempts, other_crashes, deletions: _ } = after
+    State { submissions: _, searches: _, attempts: _, other_crashes: _, deletions: _ } = after
 
-    // The sweeper has no user, and may only remove what a deleted script has left behind.
-    by_owner = submissions.all_changes(before.submissions, (key, _, _) => key.owner == tx.user_id)
-      and searches.all_changes(before.searches, (key, _, _) => key.owner == tx.user_id)
-      and attempts.all_changes(before.attempts, ((key, _), _, now) => {
-        key.owner == tx.user_id or (now is none and not submissions.has(key))
-      })
-      and other_crashes.all_changes(before.other_crashes, ((key, _), _, now) => {
-        key.owner == tx.user_id or (now is none and not submissions.has(key))
-      })
-
-    tx.guard_rule("only its owner can change a script", by_owner)
+    by_owner = tx.keeps_rule(
+      "only its owner can change a script",
+      rules.only_owner_changes(before, after, tx.user_id),
+    )
+    proved require by_owner
 
     is_fixed =
-      submissions.all_changes(before.submissions, (_, was, now) => { was is none or now is none })
-    tx.guard_rule("a submission is never edited", is_fixed)
+      tx.keeps_rule("a submission is never edited", rules.submissions_are_fixed(before, after))
+    proved require is_fixed
 
-    is_runnable = attempts.all_changes(before.attempts, ((key, _), _, now) => {
-      some(:claimed(candidate)) = now?.stage else return true
-      submissions.get(key) is some(submission) and submission.script.can_run(candidate)
-    })
+    is_runnable = tx.keeps_rule(
+      "a candidate has all that its statements need",
+      rules.candidates_can_run(before, after),
+    )
+    proved require is_runnable
 
-    tx.guard_rule("a candidate has all that its statements need", is_runnable)
+    is_shorter =
+      tx.keeps_rule("the best script only gets shorter", rules.best_only_shrinks(before, after))
+    proved require is_shorter
+
+    is_reproduced = tx.keeps_rule(
+      "the best script has reproduced the signature",
+      rules.best_was_reproduced(before, after),
+    )
+    proved require is_reproduced
+
+    is_saved =
+      tx.keeps_rule("a different crash is saved", rules.other_crashes_are_saved(before, after))
+    proved require is_saved
+
+    is_final = tx.keeps_rule("the end of a search is final", rules.ends_are_final(before, after))
+    proved require is_final
   }
 }

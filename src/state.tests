@@ -1,6 +1,7 @@
 // These tests break each rule in `State.rules` on purpose. The routes never do, so nothing else
 // would notice if a rule were weakened or removed.
 import ./attempt
+import ./search { Search }
 import ./script { Selection, Statement }
 
 fn key() -> ScriptKey { ScriptKey { owner: "ann", id: "1" } }
@@ -76,4 +77,78 @@ test "the sweeper can only remove what a deleted script has left behind" {
   before.submissions.remove(key())
   expect refusal(before, state => state.attempts.remove((key(), "a")), "") == ""
   expect refusal(before, state => state.other_crashes.remove((key(), "a")), "") == ""
+}
+
+fn whole() -> Selection { submission().script.whole() }
+
+fn search_with(best: Selection) -> Search {
+  var search = Search.confirming
+  _ = search.adopt(best)
+  search
+}
+
+// A state in which a worker has claimed `candidate`.
+fn with_claim(best: Selection, candidate: Selection) -> State {
+  var state = submitted()
+  state.searches.put(key(), search_with(best))
+  state.attempts.put((key(), "a"), attempt_on(candidate))
+  state
+}
+
+// Saves a report of that claim's crash, and makes `best` the best script.
+fn report_crash(edit state: State, signature: Signature, best: Selection) {
+  report = attempt.Report {
+    outcome: :crashed(attempt.Crashed { signature }),
+    verdict: :reproduced,
+    is_adopted: true,
+  }
+
+  _ = state.attempts.update((key(), "a"), row => row.stage = :reported(report))
+  state.searches.put(key(), search_with(best))
+}
+
+test "a claimed candidate stays the same" {
+  before = with_claim(whole(), all_but(1))
+  expect refusal(before, state => state.attempts.put((key(), "a"), attempt_on(all_but(2))))
+    .contains("statements need")
+}
+
+test "the best script only gets shorter" {
+  expect refusal(
+    with_claim(whole(), all_but(1)),
+    state => report_crash(edit state, "boom", all_but(1)),
+  ) == ""
+
+  no_shorter = each(whole(), all_but(2))
+  before = with_claim(all_but(1), no_shorter)
+  expect refusal(before, state => report_crash(edit state, "boom", no_shorter)).contains("shorter")
+  expect refusal(before, state => state.searches.put(key(), :confirming)).contains("shorter")
+  expect refusal(before, state => state.searches.remove(key())).contains("shorter")
+}
+
+test "the best script has reproduced the signature" {
+  before = with_claim(whole(), all_but(1))
+  expect refusal(before, state => state.searches.put(key(), search_with(all_but(1))))
+    .contains("reproduced")
+  expect refusal(before, state => report_crash(edit state, "bang", all_but(1)))
+    .contains("reproduced")
+  expect refusal(before, state => report_crash(edit state, "boom", all_but(2)))
+    .contains("reproduced")
+}
+
+test "a different crash is saved, and kept" {
+  var before = with_claim(whole(), all_but(1))
+  expect refusal(before, state => report_crash(edit state, "bang", whole()))
+    .contains("different crash")
+
+  crash_key = (key(), other_crash.id_of("bang"))
+  before.other_crashes.put(crash_key, OtherCrash { signature: "bang", shortest: all_but(1) })
+  expect refusal(before, state => report_crash(edit state, "bang", whole())) == ""
+  expect refusal(before, state => state.other_crashes.remove(crash_key)).contains("different crash")
+}
+
+test "the end of a search is final" {
+  var before = with_claim(whole(), whole())
+  before.searches.put(key(), :not_reproduced)
+  expect refusal(before, state => report_crash(edit state, "boom", whole())).contains("final")
 }

@@ -26,6 +26,8 @@ pub data Lease { candidate: Selection, expires_at: Moment }
 
 // Leases the next candidate under the new `id`, or returns none if there's none to try for now.
 pub fn claim_next(edit state: State, key: ScriptKey, id: Str, now: Moment) -> Lease? {
+  require not state.attempts.has((key, id))
+
   submission = state.submission(key)
   var search = state.search(key)
   if search.has_ended() {
@@ -70,6 +72,8 @@ pub fn renew(edit state: State, key: ScriptKey, id: Str, now: Moment) -> Moment 
 // Records what a worker saw. A report is evidence however late it comes, so the lease isn't
 // checked.
 pub fn record(edit state: State, key: ScriptKey, id: Str, outcome: Outcome) -> Report {
+  claim if succeeds { result.outcome == outcome }
+
   (submission, attempt) = (state.submission(key), state.attempt(key, id))
   candidate = match attempt.stage {
     :claimed(claimed) => claimed

@@ -1,0 +1,75 @@
+// The rules that every change has to pass, whichever route or job makes it. They test what workers
+// sent, and not the verdicts that the code came to.
+import ./other_crash
+import ./script { Selection }
+import ./state { ScriptKey, State }
+
+// The sweeper has no user, and may only remove what a deleted script has left behind.
+pub fn only_owner_changes(before: State, after: State, user_id: Str) -> Bool {
+  after.submissions.all_changes(before.submissions, (key, _, _) => key.owner == user_id)
+    and after.searches.all_changes(before.searches, (key, _, _) => key.owner == user_id)
+    and after.attempts.all_changes(before.attempts, ((key, _), _, now) => {
+      key.owner == user_id or (now is none and not after.submissions.has(key))
+    })
+    and after.other_crashes.all_changes(before.other_crashes, ((key, _), _, now) => {
+      key.owner == user_id or (now is none and not after.submissions.has(key))
+    })
+}
+
+pub fn submissions_are_fixed(before: State, after: State) -> Bool {
+  after.submissions.all_changes(before.submissions, (_, was, now) => was is none or now is none)
+}
+
+// A candidate can run when it's claimed, and stays the same until its report.
+pub fn candidates_can_run(before: State, after: State) -> Bool {
+  after.attempts.all_changes(before.attempts, ((key, _), was, now) => {
+    some(:claimed(candidate)) = now?.stage else return true
+    if was is some(earlier) { return earlier.stage == :claimed(candidate) }
+    after.submissions.get(key) is some(submission) and submission.script.can_run(candidate)
+  })
+}
+
+pub fn best_only_shrinks(before: State, after: State) -> Bool {
+  after.searches.all_changes(before.searches, (key, was, now) => {
+    search = now else return not after.submissions.has(key)
+    earlier = was?.best() else return true
+    search.best() is some(best) and (best == earlier or best.size() < earlier.size())
+  })
+}
+
+pub fn best_was_reproduced(before: State, after: State) -> Bool {
+  after.searches.all_changes(before.searches, (key, was, now) => {
+    best = now?.best() else return true
+    was?.best() == some(best) or reports_reproduction(before, after, key, best)
+  })
+}
+
+// Whether this change has a report that `candidate` crashed with the script's own signature.
+fn reports_reproduction(before: State, after: State, key: ScriptKey, candidate: Selection) -> Bool {
+  submission = after.submissions.get(key) else return false
+  not after.attempts.all_changes(before.attempts, ((script_key, _), was, now) => {
+    some(:claimed(claimed)) = was?.stage else return true
+    some(:reported(report)) = now?.stage else return true
+    :crashed(crash) = report.outcome else return true
+    not (script_key == key and claimed == candidate and crash.signature == submission.signature)
+  })
+}
+
+// It's saved with its report, and kept for as long as its script is.
+pub fn other_crashes_are_saved(before: State, after: State) -> Bool {
+  after.attempts.all_changes(before.attempts, ((key, _), _, now) => {
+    some(:reported(report)) = now?.stage else return true
+    :crashed(crash) = report.outcome else return true
+    after.submissions.get(key)?.signature == some(crash.signature)
+      or after.other_crashes.has((key, other_crash.id_of(crash.signature)))
+  })
+    and after.other_crashes.all_changes(before.other_crashes, ((key, _), _, now) => {
+      now is not none or not after.submissions.has(key)
+    })
+}
+
+pub fn ends_are_final(before: State, after: State) -> Bool {
+  after.searches.all_changes(before.searches, (_, was, now) => {
+    now is none or not (was is some(search) and search.has_ended())
+  })
+}
