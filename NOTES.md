@@ -12,3 +12,18 @@
 5. No candidate has a statement without those that it needs.
 6. I'm only told that it's done once no single removal works, and that answer is final.
 7. Nobody but me and my workers can see or change my scripts.
+
+## Other rules
+- Anyone who can reach the service may join. A worker's key works on all of its developer's scripts and claims.
+- The first candidate is the whole script. Nothing else is offered until a worker has reproduced its crash.
+- Signatures are compared byte for byte, so a worker has to strip addresses and other noise from them.
+- A statement may not need itself or a later one. Removing a statement also removes all that need it, and that counts as a single removal.
+- The empty script is a candidate like any other, and is the result if it crashes.
+- A candidate is canceled once it's no shorter than the best script, another claim has ruled it out, or the search has ended. One that's still shorter goes on, and may win even though it has statements that the best script has dropped.
+- A candidate whose lease ends, or which is abandoned, is offered again. A lease that has ended can't be renewed.
+- A late report counts, even on a canceled claim. A crash with the right signature outweighs another worker's run without it, unless the search has ended.
+- A claim has one report. A different second one gets 409 `already_reported`, and so does a download of its statements.
+- Workers can run at most 64 candidates ahead of a script's oldest unanswered one. So a worker that goes silent may hold up the others until its lease ends.
+- Other crashes are kept for each script, one for each signature.
+- A script that has had 1,000,000 claims, or has 10,000 other crashes, gets no more claims (409 `over_quota`). Its best script can still be read, and submitted as a new one.
+- A script keeps at most 1,000 claims that have no report. A new claim then makes it forget the one whose lease ended longest ago, whose report gets 404. If no lease has ended, the new claim gets 409 `too_many_unreported`.

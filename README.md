@@ -1,5 +1,87 @@
 # Script shrinker
 
-An HTTP service that shrinks a database crash script, by giving smaller candidates to outside test machines and keeping those that fail the same way.
+An HTTP service that shrinks a database crash script. A developer submits her statements, says which need earlier ones, and gives the crash's signature. Her workers claim smaller candidates, run them and report what happened. The service keeps those that crash the same way, until no single statement can be removed. It never runs any SQL itself.
 
-    stet build && tmp/main    # serves http://127.0.0.1:8080, and saves in data/
+    stet build && tmp/main
+
+That serves http://127.0.0.1:8080 and saves in data/. Set `HOST`, `PORT` and `DATA` to change those, and `HOSTS` to the names that it's called by.
+
+## An example
+This shrinks five statements to three. The pretend engine crashes if it runs both the insert and the vacuum.
+
+```sh
+api=http://127.0.0.1:8080
+field() { python3 -c "import json, sys; print(json.load(sys.stdin)['$1'])"; }
+
+ann="Authorization: Bearer $(curl -s $api/join --json '{"name": "ann", "password": "a long password"}' | field token)"
+worker="Authorization: Bearer $(curl -s $api/worker-keys -H "$ann" --json '{"label": "rack 1"}' | field key)"
+
+script=$api/scripts/$(curl -s $api/scripts -H "$ann" --json '{
+  "signature": "SIGSEGV in btree_merge",
+  "statements": [
+    {"sql": "CREATE TABLE t (a int)"},
+    {"sql": "SELECT 1"},
+    {"sql": "INSERT INTO t VALUES (1)", "needs": [0]},
+    {"sql": "SELECT * FROM t", "needs": [0]},
+    {"sql": "VACUUM"}
+  ]}' | field id)
+
+# A worker. A real one would wait and ask again after a 204, and renew its lease during a long run.
+while reply=$(curl -sf -X POST $script/claims -H "$worker"); do
+  claim=$script/claims/$(echo "$reply" | field id)
+  if curl -s $claim/statements -H "$worker" | grep -q 'INSERT.*VACUUM'
+  then outcome='{"outcome": "crashed", "signature": "SIGSEGV in btree_merge"}'
+  else outcome='{"outcome": "no_crash"}'
+  fi
+  curl -s -o /dev/null $claim/report -H "$worker" --json "$outcome"
+done
+
+curl -s $script/best -H "$ann"
+```
+```json
+{"status":"done","signature":"SIGSEGV in btree_merge","statements":[{"position":0,"sql":"CREATE TABLE t (a int)"},{"position":2,"sql":"INSERT INTO t VALUES (1)"},{"position":4,"sql":"VACUUM"}]}
+```
+
+## Routes
+Callers send a bearer token. A refusal's body is `{"error": CODE, "message": …}`.
+
+| For a developer | |
+|-|-|
+| `POST /join`, `/login`, `/logout` | The first two take `name` and `password`, and return a `token` |
+| `POST /worker-keys` | Takes a `label`, and returns a worker's `key`. From ten minutes after logging in, it needs the `password` too |
+| `GET /worker-keys`, `DELETE /worker-keys/:id` | List and revoke those keys |
+| `POST /scripts` | Takes `signature` and `statements`, and optionally `name` and `lease_seconds` (300). `needs` lists the positions of earlier statements, counted from 0 |
+| `GET /scripts`, `GET /scripts/:id` | Progress. The `status` is `confirming`, and then either `not_reproduced`, or `shrinking` and at last `done` |
+| `GET /scripts/:id/best` | The best script so far, or 409 `no_best` if the crash hasn't been reproduced |
+| `GET /scripts/:id/other-crashes` | The different crashes. For the next page, pass its `next` as `from` |
+| `GET /scripts/:id/other-crashes/:crash_id` | One of them, with the shortest script that caused it |
+| `DELETE /scripts/:id` | Stops the search, and deletes the script and its other crashes |
+
+| For her workers | |
+|-|-|
+| `GET /work` | Her scripts that still need work |
+| `POST /scripts/:id/claims` | 201 with a claim's `id`, `size` and `expires_at`, 204 if there's nothing to try for now, or 409 `ended` |
+| `GET /scripts/:id/claims/:claim_id/statements` | The candidate to run, on a fresh database |
+| `POST /scripts/:id/claims/:claim_id/renew` | Extends the lease. After 409 `canceled`, stop and report `abandoned`. After 409 `expired`, a report is still taken |
+| `POST /scripts/:id/claims/:claim_id/report` | Takes an `outcome`: `crashed` with a `signature`, `no_crash` or `abandoned`. Returns the `verdict`, and whether the candidate was `adopted`. It's safe to repeat |
+
+A developer may have 100 scripts. Each may have 20,000 statements and 200,000 needs, in 16 MiB of JSON, with a name of 200 bytes, a signature of 2,000 bytes and a lease of a day.
+
+## What's proved, and what's tested
+The service takes a worker's word for what happened, and the proofs take the store's word for what's saved.
+
+**Proved for every route and job,** and checked again at every change (src/rules.stet):
+- The best script only gets shorter.
+- A candidate only becomes the best script along with a report that it crashed with exactly the submitted signature.
+- A report of a different crash is only saved along with an entry among the other crashes, which stays until the script is deleted. What that entry shows is only tested.
+- No candidate is claimed that has a statement without those it needs.
+- Once a search is `done` or `not_reproduced`, it never changes. Nor does a submitted script.
+- Only a change that's made for a script's owner can alter it.
+
+**Proved of the core** (src/script.stet and src/search.stet):
+- Every candidate and best script has its statements in their original order, with their original text, and none twice.
+- Removing a chunk takes out that chunk and whatever needs it, and nothing else.
+- Until the search ends, it adopts any shorter reproduction that it's given.
+- It's only `done` once it has been told, of each statement in the best script, that removing it and whatever needs it was ruled out. Finding those results among the reports, by a SHA-256 hash, is only tested.
+
+**Only tested:** that a search does finish, and in few runs; that a ruled-out candidate isn't offered again; leases, cancellation and quotas; that developers can't read each other's scripts, and a worker's key only works on workers' routes; and that acknowledged reports survive crashes and disk faults. test/largest.py shrinks the largest allowed script on the built server.
