@@ -144,3 +144,19 @@ test "claims carry the search through more remembered candidates than one call l
   expect empty_claims > 0 and state.search(key).status() is :done
   expect state.search(key).best()?.size() == 201
 }
+
+test "of crashes that are reported at the same time, the shortest wins" with scenarios {
+  with_server(() => {
+    ann = sign_up("ann")
+    worker = hire_worker(ann)
+    script = submit_confirmed(ann, worker, numbered(4))
+    claims = List.filled_by(3, _ => must_claim(worker, script))
+    expect claims.map(claimed => claimed.positions.size) == [2, 2, 3]
+
+    replies =
+      simulate(only: [], () => tasks.map_index(3, i => report(worker, claims[i], crashed("boom"))))
+    winners = [0, 1].filter(i => replies[i].json_at("adopted") == "true")
+    expect winners.size == 1
+    expect positions_in(ann.get("{script}/best")) == claims[winners[0]].positions
+  })
+}
