@@ -17,6 +17,15 @@ pub fn make_room_for_claim(
   now: Moment,
   quotas: Quotas = Quotas {},
 ) {
+  // All that it can do is forget claims of this script that have no report.
+  claim identical(state, State { ..old state, attempts: state.attempts })
+  claim every row_key: (ScriptKey, Text) {
+    identical(state.attempts.row(row_key), (old state).attempts.row(row_key))
+      or (row_key.0 == key
+        and state.attempts.row(row_key) is none
+        and (old state).attempts.row(row_key)?.stage is some(:claimed(_)))
+  }
+
   if state.attempts.count_under(key) >= quotas.claims {
     fail error.conflict("this script has had too many claims", code: "over_quota")
   }
@@ -30,8 +39,10 @@ pub fn make_room_for_claim(
   }
 
   lapsed = state.attempts.all_by(it => it.unreported).under(key).through((key, now)).limit(1).keys()
-  [(_, id)] = lapsed
+  [oldest] = lapsed
     else fail error.conflict("report or abandon some claims first", code: "too_many_unreported")
 
-  state.attempts.remove((key, id))
+  prove state.attempts.row(oldest)?.stage is some(:claimed(_))
+  prove oldest.0 == key
+  state.attempts.remove(oldest)
 }

@@ -1,5 +1,6 @@
 // The rules that every change has to pass, whichever route or job makes it. They test what workers
 // sent, and not the verdicts that the code came to.
+import ./attempt { Report, fingerprint_of }
 import ./other_crash
 import ./script { Selection }
 import ./state { ScriptKey, State }
@@ -26,6 +27,41 @@ pub fn candidates_can_run(before: State, after: State) -> Bool {
     some(:claimed(candidate)) = now?.stage else return true
     if was is some(earlier) { return earlier.stage == :claimed(candidate) }
     after.submissions.get(key) is some(submission) and submission.script.can_run(candidate)
+  })
+}
+
+// A report outlives its candidate, and only the fingerprint then says what was run.
+pub fn fingerprints_match(before: State, after: State) -> Bool {
+  after.attempts.all_changes(before.attempts, (_, was, now) => {
+    attempt = now else return true
+    if was is some(earlier) { return attempt.fingerprint == earlier.fingerprint }
+    attempt.stage is :claimed(candidate) and attempt.fingerprint == fingerprint_of(candidate)
+  })
+}
+
+pub fn verdicts_match(before: State, after: State) -> Bool {
+  after.attempts.all_changes(before.attempts, ((key, _), _, now) => {
+    some(:reported(report)) = now?.stage else return true
+    after.submissions.get(key) is some(submission) and is_fair(report, submission.signature)
+  })
+}
+
+// This doesn't call `Outcome.verdict`, or a mistake there would change the rule with the code.
+pub fn is_fair(report: Report, wanted: Str) -> Bool {
+  if report.is_adopted and report.verdict is not :reproduced { return false }
+  match report.verdict {
+    :reproduced => report.outcome is :crashed(crash) and crash.signature == wanted
+    :other_crash => report.outcome is :crashed(crash) and crash.signature != wanted
+    :no_crash => report.outcome is :no_crash
+    :abandoned => report.outcome is :abandoned
+  }
+}
+
+// A report is never edited, and is only removed once its script has been deleted.
+pub fn reports_are_kept(before: State, after: State) -> Bool {
+  after.attempts.all_changes(before.attempts, ((key, _), was, now) => {
+    some(:reported(_)) = was?.stage else return true
+    now is none and not after.submissions.has(key)
   })
 }
 

@@ -109,6 +109,19 @@ pub State is saved_state.Stored {
     )
     proved require is_runnable
 
+    is_identified = tx.keeps_rule(
+      "an attempt has the fingerprint of the candidate that was claimed",
+      rules.fingerprints_match(before, after),
+    )
+    proved require is_identified
+
+    is_fair =
+      tx.keeps_rule("a verdict follows from what was reported", rules.verdicts_match(before, after))
+    proved require is_fair
+
+    is_kept = tx.keeps_rule("a report is kept as it is", rules.reports_are_kept(before, after))
+    proved require is_kept
+
     is_shorter =
       tx.keeps_rule("the best script only gets shorter", rules.best_only_shrinks(before, after))
     proved require is_shorter

@@ -1,6 +1,6 @@
 // These tests break each rule in `State.rules` on purpose. The routes never do, so nothing else
 // would notice if a rule were weakened or removed.
-import ./attempt
+import ./attempt { Crashed, Outcome, Report, Verdict }
 import ./search { Search }
 import ./script { Selection, Statement }
 
@@ -95,15 +95,17 @@ fn with_claim(best: Selection, candidate: Selection) -> State {
   state
 }
 
+fn crash(signature: Signature) -> Outcome { :crashed(Crashed { signature }) }
+
+// Saves a report of that claim.
+fn save_report(edit state: State, outcome: Outcome, verdict: Verdict, is_adopted: Bool = false) {
+  report = Report { outcome, verdict, is_adopted }
+  _ = state.attempts.update((key(), "a"), row => row.stage = :reported(report))
+}
+
 // Saves a report of that claim's crash, and makes `best` the best script.
 fn report_crash(edit state: State, signature: Signature, best: Selection) {
-  report = attempt.Report {
-    outcome: :crashed(attempt.Crashed { signature }),
-    verdict: :reproduced,
-    is_adopted: true,
-  }
-
-  _ = state.attempts.update((key(), "a"), row => row.stage = :reported(report))
+  save_report(edit state, crash(signature), crash(signature).verdict("boom"))
   state.searches.put(key(), search_with(best))
 }
 
@@ -111,6 +113,45 @@ test "a claimed candidate stays the same" {
   before = with_claim(whole(), all_but(1))
   expect refusal(before, state => state.attempts.put((key(), "a"), attempt_on(all_but(2))))
     .contains("statements need")
+}
+
+test "an attempt has the fingerprint of the candidate that was claimed" {
+  before = with_claim(whole(), all_but(1))
+  mislabeled = Attempt { ..attempt_on(all_but(1)), fingerprint: attempt.fingerprint_of(whole()) }
+  expect refusal(before, state => state.attempts.put((key(), each("a", "b")), mislabeled))
+    .contains("fingerprint")
+
+  // Nor can a report be saved without a claim.
+  report = Report { outcome: :no_crash, verdict: :no_crash, is_adopted: false }
+  unclaimed = Attempt { ..attempt_on(all_but(1)), stage: :reported(report) }
+  expect refusal(before, state => state.attempts.put((key(), "b"), unclaimed))
+    .contains("fingerprint")
+}
+
+test "a verdict follows from what was reported" {
+  (outcome, fair) = each(
+    (crash("boom"), Verdict.reproduced),
+    (crash("bang"), Verdict.other_crash),
+    (Outcome.no_crash, Verdict.no_crash),
+    (Outcome.abandoned, Verdict.abandoned),
+  )
+
+  (verdict, is_adopted) = (each(Verdict.all), each(false, true))
+  before = with_claim(whole(), all_but(1))
+  expect refusal(before, state => save_report(edit state, outcome, verdict, is_adopted))
+      .contains("verdict")
+    == (verdict != fair or (is_adopted and fair is not :reproduced))
+}
+
+test "a report is kept as it is, until its script is deleted" {
+  var before = with_claim(whole(), all_but(1))
+  save_report(edit before, :no_crash, :no_crash)
+  expect refusal(before, state => save_report(edit state, :abandoned, :abandoned))
+    .contains("report is kept")
+  expect refusal(before, state => state.attempts.remove((key(), "a"))).contains("report is kept")
+
+  before.submissions.remove(key())
+  expect refusal(before, state => state.attempts.remove((key(), "a"))) == ""
 }
 
 test "the best script only gets shorter" {
