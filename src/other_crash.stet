@@ -11,6 +11,7 @@ pub fn id_of(signature: Str) -> Text { codec.hex(sha256.sha256(signature)) }
 
 pub fn OtherCrash.see_again(edit self, candidate: Selection) {
   claim @signature == old @signature
+  claim @shortest == candidate or @shortest == old @shortest
   claim @shortest.size() == min(candidate.size(), (old @shortest).size())
 
   @times_seen += 1

@@ -76,32 +76,56 @@ pub fn best_only_shrinks(before: State, after: State) -> Bool {
 pub fn best_was_reproduced(before: State, after: State) -> Bool {
   after.searches.all_changes(before.searches, (key, was, now) => {
     best = now?.best() else return true
-    was?.best() == some(best) or reports_reproduction(before, after, key, best)
+    if was?.best() == some(best) { return true }
+    submission = after.submissions.get(key) else return false
+    reports_crash(before, after, key, best, submission.signature)
   })
 }
 
-// Whether this change has a report that `candidate` crashed with the script's own signature.
-fn reports_reproduction(before: State, after: State, key: ScriptKey, candidate: Selection) -> Bool {
-  submission = after.submissions.get(key) else return false
+// Whether this change has a report that `candidate` crashed with `signature`.
+fn reports_crash(
+  before: State,
+  after: State,
+  key: ScriptKey,
+  candidate: Selection,
+  signature: Str,
+) -> Bool {
   not after.attempts.all_changes(before.attempts, ((script_key, _), was, now) => {
     some(:claimed(claimed)) = was?.stage else return true
     some(:reported(report)) = now?.stage else return true
     :crashed(crash) = report.outcome else return true
-    not (script_key == key and claimed == candidate and crash.signature == submission.signature)
+    not (script_key == key and claimed == candidate and crash.signature == signature)
   })
 }
 
-// It's saved with its report, and kept for as long as its script is.
+// It's saved with its report, under its own signature and with a script that's no longer than the
+// candidate. It's then kept for as long as the submitted script is.
 pub fn other_crashes_are_saved(before: State, after: State) -> Bool {
-  after.attempts.all_changes(before.attempts, ((key, _), _, now) => {
+  after.attempts.all_changes(before.attempts, ((key, _), was, now) => {
+    some(:claimed(candidate)) = was?.stage else return true
     some(:reported(report)) = now?.stage else return true
     :crashed(crash) = report.outcome else return true
-    after.submissions.get(key)?.signature == some(crash.signature)
-      or after.other_crashes.has((key, other_crash.id_of(crash.signature)))
+    if after.submissions.get(key)?.signature == some(crash.signature) { return true }
+    entry = after.other_crashes.get((key, other_crash.id_of(crash.signature))) else return false
+    entry.signature == crash.signature and entry.shortest.size() <= candidate.size()
   })
-    and after.other_crashes.all_changes(before.other_crashes, ((key, _), _, now) => {
-      now is not none or not after.submissions.has(key)
+    and after.other_crashes.all_changes(before.other_crashes, ((key, _), was, now) => {
+      entry = now else return not after.submissions.has(key)
+      earlier = was else return true
+      entry.signature == earlier.signature and entry.shortest.size() <= earlier.shortest.size()
     })
+}
+
+// An entry is never for the submitted signature, and only shows a script that caused its crash.
+pub fn other_crashes_happened(before: State, after: State) -> Bool {
+  after.other_crashes.all_changes(before.other_crashes, ((key, id), was, now) => {
+    entry = now else return true
+    submission = after.submissions.get(key) else return false
+    id == other_crash.id_of(entry.signature)
+      and entry.signature != submission.signature
+      and (was?.shortest == some(entry.shortest)
+        or reports_crash(before, after, key, entry.shortest, entry.signature))
+  })
 }
 
 pub fn ends_are_final(before: State, after: State) -> Bool {

@@ -136,6 +136,12 @@ pub State is saved_state.Stored {
       tx.keeps_rule("a different crash is saved", rules.other_crashes_are_saved(before, after))
     proved require is_saved
 
+    has_happened = tx.keeps_rule(
+      "another crash only shows a script that caused it",
+      rules.other_crashes_happened(before, after),
+    )
+    proved require has_happened
+
     is_final = tx.keeps_rule("the end of a search is final", rules.ends_are_final(before, after))
     proved require is_final
   }

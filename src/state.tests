@@ -188,6 +188,52 @@ test "a different crash is saved, and kept" {
   expect refusal(before, state => state.other_crashes.remove(crash_key)).contains("different crash")
 }
 
+// Saves a report that the claim crashed with "bang", and this entry under that signature's id.
+fn report_bang(edit state: State, signature: Signature, shortest: Selection) {
+  save_report(edit state, crash("bang"), :other_crash)
+  state.other_crashes.put((key(), other_crash.id_of("bang")), OtherCrash { signature, shortest })
+}
+
+test "a different crash's entry has its signature, and its shortest script" {
+  var before = with_claim(whole(), all_but(1))
+  expect refusal(before, state => report_bang(edit state, "bang", all_but(1))) == ""
+  expect refusal(before, state => report_bang(edit state, "pop", all_but(1)))
+    .contains("different crash")
+
+  crash_key = (key(), other_crash.id_of("bang"))
+  longer = OtherCrash { signature: "bang", shortest: whole() }
+  before.other_crashes.put(crash_key, longer)
+  expect refusal(before, state => report_bang(edit state, "bang", all_but(1))) == ""
+  expect refusal(before, state => report_bang(edit state, "bang", whole()))
+    .contains("different crash")
+
+  before.other_crashes.put(crash_key, OtherCrash { signature: "bang", shortest: all_but(1) })
+  edited = each(longer, OtherCrash { signature: "pop", shortest: all_but(1) })
+  expect refusal(before, state => state.other_crashes.put(crash_key, edited))
+    .contains("different crash")
+}
+
+test "another crash only shows a script that caused it" {
+  before = with_claim(whole(), all_but(1))
+  expect refusal(before, state => report_bang(edit state, "bang", all_but(2))).contains("caused it")
+
+  entry = OtherCrash { signature: "bang", shortest: all_but(1) }
+  crash_key = (key(), other_crash.id_of("bang"))
+  expect refusal(before, state => state.other_crashes.put(crash_key, entry)).contains("caused it")
+
+  // There's one entry for each signature, and none for the submitted one.
+  expect refusal(before, state => {
+    report_bang(edit state, "bang", all_but(1))
+    state.other_crashes.put((key(), "again"), entry)
+  }).contains("caused it")
+
+  expect refusal(before, state => {
+    report_crash(edit state, "boom", all_but(1))
+    boom = OtherCrash { ..entry, signature: "boom" }
+    state.other_crashes.put((key(), other_crash.id_of("boom")), boom)
+  }).contains("caused it")
+}
+
 test "the end of a search is final" {
   var before = with_claim(whole(), whole())
   before.searches.put(key(), :not_reproduced)

@@ -98,9 +98,12 @@ pub fn record(edit state: State, key: ScriptKey, id: Str, outcome: Outcome) -> R
 
 fn save_other_crash(edit state: State, key: ScriptKey, signature: Signature, candidate: Selection) {
   crash_key = (key, other_crash.id_of(signature))
-  if not state.other_crashes.update(crash_key, crash => crash.see_again(candidate)) {
-    state.other_crashes.insert(crash_key, OtherCrash { signature, shortest: candidate })
-  }
+  var crash = state.other_crashes.get(crash_key)
+    else return state.other_crashes.insert(crash_key, OtherCrash { signature, shortest: candidate })
+
+  if crash.signature != signature { panic("no two signatures have the same SHA-256 hash") }
+  crash.see_again(candidate)
+  state.other_crashes.put(crash_key, crash)
 }
 
 pub fn already_reported() -> error.Error {
