@@ -6,10 +6,29 @@ import ./script { Selection }
 // Stands for a candidate in an index, where its thousands of positions wouldn't fit.
 pub type Fingerprint = [u8; 32]
 
-pub fn fingerprint_of(candidate: Selection) -> Fingerprint {
+pub fn fingerprint_of(candidate: Selection) -> Fingerprint { sha256.sha256(bytes_of(candidate)) }
+
+fn bytes_of(candidate: Selection) -> List<u8> {
+  claim result.size == 2 * candidate.size()
+  claim every at, position in candidate.positions { result.le16(2 * at) == some(u16(position)) }
+
   var bytes = List<u8>()
-  for position in candidate.positions { bytes.put_le16(position) }
-  sha256.sha256(bytes)
+  for at, position in candidate.positions {
+    invariant bytes.size == 2 * at
+    invariant every i in 0..at { bytes.le16(2 * i) == some(u16(candidate.positions[i])) }
+
+    bytes.put_le16(position)
+  }
+
+  bytes
+}
+
+// Two candidates only have the same fingerprint if they're the same, or SHA-256 has a collision.
+pub proof fn fingerprints_differ(one: Selection, other: Selection) {
+  claim if one != other and fingerprint_of(one) == fingerprint_of(other) {
+    bytes_of(one) != bytes_of(other)
+      and sha256.sha256(bytes_of(one)) == sha256.sha256(bytes_of(other))
+  }
 }
 
 pub type Signature = Text where 1 <= it.size <= 2_000
