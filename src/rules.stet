@@ -21,6 +21,14 @@ pub fn submissions_are_fixed(before: State, after: State) -> Bool {
   after.submissions.all_changes(before.submissions, (_, was, now) => was is none or now is none)
 }
 
+// Otherwise it would be judged by the reports on a deleted script that had the same id.
+pub fn scripts_start_afresh(before: State, after: State) -> Bool {
+  after.submissions.all_changes(before.submissions, (key, was, now) => {
+    if was is not none or now is none { return true }
+    after.attempts.count_under(key) == 0 and after.other_crashes.count_under(key) == 0
+  })
+}
+
 // A candidate can run when it's claimed, and stays the same until its report.
 pub fn candidates_can_run(before: State, after: State) -> Bool {
   after.attempts.all_changes(before.attempts, ((key, _), was, now) => {
@@ -79,6 +87,18 @@ pub fn best_was_reproduced(before: State, after: State) -> Bool {
     if was?.best() == some(best) { return true }
     submission = after.submissions.get(key) else return false
     reports_crash(before, after, key, best, submission.signature)
+  })
+}
+
+// Until the search ends, no reported reproduction is shorter than the best script.
+pub fn reproductions_are_adopted(before: State, after: State) -> Bool {
+  after.attempts.all_changes(before.attempts, ((key, _), was, now) => {
+    some(:claimed(candidate)) = was?.stage else return true
+    some(:reported(report)) = now?.stage else return true
+    :crashed(crash) = report.outcome else return true
+    after.submissions.get(key)?.signature != some(crash.signature)
+      or (before.searches.get(key) is some(search) and search.has_ended())
+      or (after.searches.get(key)?.best() is some(best) and best.size() <= candidate.size())
   })
 }
 

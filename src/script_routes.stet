@@ -70,6 +70,10 @@ fn create(caller: SignedIn<Text>, request: Request, new: NewScript) -> Response 
       fail error.conflict("delete one of your scripts first", code: "too_many_scripts")
     }
 
+    if state.attempts.count_under(key) + state.other_crashes.count_under(key) > 0 {
+      panic("a deleted script's id is never used again")
+    }
+
     state.submissions.insert(key, submission)
     state.searches.insert(key, :confirming)
     Created(view(state, key)).respond()

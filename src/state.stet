@@ -103,6 +103,10 @@ pub State is saved_state.Stored {
       tx.keeps_rule("a submission is never edited", rules.submissions_are_fixed(before, after))
     proved require is_fixed
 
+    is_fresh =
+      tx.keeps_rule("a new script has no history", rules.scripts_start_afresh(before, after))
+    proved require is_fresh
+
     is_runnable = tx.keeps_rule(
       "a candidate has all that its statements need",
       rules.candidates_can_run(before, after),
@@ -131,6 +135,12 @@ pub State is saved_state.Stored {
       rules.best_was_reproduced(before, after),
     )
     proved require is_reproduced
+
+    is_adopted = tx.keeps_rule(
+      "a shorter reproduction is adopted",
+      rules.reproductions_are_adopted(before, after),
+    )
+    proved require is_adopted
 
     is_saved =
       tx.keeps_rule("a different crash is saved", rules.other_crashes_are_saved(before, after))

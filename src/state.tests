@@ -79,6 +79,19 @@ test "the sweeper can only remove what a deleted script has left behind" {
   expect refusal(before, state => state.other_crashes.remove((key(), "a")), "") == ""
 }
 
+test "a new script has no history" {
+  var before = State {}
+  expect refusal(before, state => state.submissions.insert(key(), submission())) == ""
+
+  if each(true, false) {
+    before.attempts.put((key(), "a"), attempt_on(all_but(1)))
+  } else {
+    before.other_crashes.put((key(), "a"), OtherCrash { signature: "bang", shortest: all_but(1) })
+  }
+
+  expect refusal(before, state => state.submissions.insert(key(), submission())).contains("history")
+}
+
 fn whole() -> Selection { submission().script.whole() }
 
 fn search_with(best: Selection) -> Search {
@@ -175,6 +188,19 @@ test "the best script has reproduced the signature" {
     .contains("reproduced")
   expect refusal(before, state => report_crash(edit state, "boom", all_but(2)))
     .contains("reproduced")
+}
+
+test "a shorter reproduction is adopted" {
+  expect refusal(
+    with_claim(whole(), all_but(1)),
+    state => report_crash(edit state, "boom", whole()),
+  ).contains("adopted")
+
+  // One that's no shorter needn't be.
+  expect refusal(
+    with_claim(all_but(2), all_but(1)),
+    state => report_crash(edit state, "boom", all_but(2)),
+  ) == ""
 }
 
 test "a different crash is saved, and kept" {
