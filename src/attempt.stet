@@ -12,9 +12,10 @@ fn bytes_of(candidate: Selection) -> List<u8> {
   claim result.size == 2 * candidate.size()
   claim every at, position in candidate.positions { result.le16(2 * at) == some(u16(position)) }
 
+  proof script.selections_are_bounded(candidate)
   var bytes = List<u8>()
   for at, position in candidate.positions {
-    invariant bytes.size == 2 * at
+    invariant bytes.size == 2 * at and bytes.size <= 2 * script.max_statements
     invariant every i in 0..at { bytes.le16(2 * i) == some(u16(candidate.positions[i])) }
 
     bytes.put_le16(position)

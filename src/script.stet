@@ -49,6 +49,12 @@ pub Selection is Equal
 
 pub fn Selection.size(self) -> Int { @positions.size }
 
+pub proof fn selections_are_bounded(selection: Selection) {
+  claim selection.size() <= max_statements
+
+  prove every at, position in selection.positions { at <= position }
+}
+
 // Whether each selected statement is in this script, and comes with all that it needs.
 pub spec fn Script.is_runnable(self, selection: Selection) -> Bool {
   every position in selection.positions {
@@ -76,6 +82,7 @@ pub fn Script.can_run(self, selection: Selection) -> Bool {
 }
 
 pub fn Script.whole(self) -> Selection {
+  claim never panics
   claim result.size() == @size()
   claim every at, position in result.positions { position == at }
   claim @is_runnable(result)
@@ -92,6 +99,7 @@ pub fn Script.whole(self) -> Selection {
 pub fn Script.without(self, from: Selection, start: Int, end: Int) -> Selection {
   require 0 <= start < end <= from.size()
   require every position in from.positions { position < @size() }
+  claim never panics
   claim @is_runnable(result)
   claim result.size() < from.size()
   claim every position in result.positions { from.positions.has(position) }

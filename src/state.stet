@@ -3,6 +3,7 @@ import error
 import server/saved_state { Tx }
 import server/store
 import ./attempt { Attempt, Fingerprint, Signature }
+import ./evidence
 import ./other_crash { OtherCrash }
 import ./rules
 import ./script { Script }
@@ -154,5 +155,9 @@ pub State is saved_state.Stored {
 
     is_final = tx.keeps_rule("the end of a search is final", rules.ends_are_final(before, after))
     proved require is_final
+
+    if not tx.skips_proof {
+      proved require if evidence.is_sound(before) { evidence.is_sound(after) }
+    }
   }
 }

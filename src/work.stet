@@ -1,6 +1,7 @@
 // What workers do to the stored state. Each public function runs inside one change.
 import error
 import ./attempt { Attempt, Fingerprint, Outcome, Report, Signature, fingerprint_of }
+import ./evidence
 import ./other_crash { OtherCrash }
 import ./quotas
 import ./script { Script, Selection }
@@ -8,6 +9,10 @@ import ./search { Search }
 import ./state { ScriptKey, State }
 
 fn is_ruled_out(state: State, key: ScriptKey, fingerprint: Fingerprint) -> Bool {
+  claim if result and evidence.verdicts_are_fair(state) and state.submissions.has(key) {
+    evidence.has_miss(state, key, fingerprint)
+  }
+
   state.attempts.count_by(it => it.ruled_out, (key, fingerprint)) > 0
 }
 
@@ -27,6 +32,7 @@ pub data Lease { candidate: Selection, expires_at: Moment }
 // Leases the next candidate under the new `id`, or returns none if there's none to try for now.
 pub fn claim_next(edit state: State, key: ScriptKey, id: Str, now: Moment) -> Lease? {
   require not state.attempts.has((key, id))
+  claim if succeeds and evidence.is_sound(old state) { evidence.is_sound(state) }
 
   submission = state.submission(key)
   var search = state.search(key)
@@ -73,6 +79,7 @@ pub fn renew(edit state: State, key: ScriptKey, id: Str, now: Moment) -> Moment 
 // checked.
 pub fn record(edit state: State, key: ScriptKey, id: Str, outcome: Outcome) -> Report {
   claim if succeeds { result.outcome == outcome }
+  claim if succeeds and evidence.is_sound(old state) { evidence.is_sound(state) }
 
   (submission, attempt) = (state.submission(key), state.attempt(key, id))
   candidate = match attempt.stage {
