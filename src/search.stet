@@ -7,7 +7,7 @@
 // The cursor only moves past a candidate once that has been ruled out. So a candidate that was
 // abandoned, or whose worker went away, is offered again with no bookkeeping.
 import server/store
-import ./script { Script, Selection }
+import ./script { Script, Selection, max_statements }
 
 // The most candidates that one call looks at. Each takes a pass over the script, and other writers
 // wait meanwhile. It's also how far workers can run ahead of the oldest unanswered candidate.
@@ -106,6 +106,40 @@ pub fn Search.best(self) -> Selection? {
   progress.best
 }
 
+// How far a search is from its end: the best script's size, the chunks' size and what's left of the
+// sweep. No part is negative, so it can't go down for ever.
+pub fn Search.distance(self) -> (Int, Int, Int) {
+  claim result.0 >= 0 and result.1 >= 0 and result.2 >= 0
+  claim (result == (0, 0, 0)) == @has_ended()
+
+  match self {
+    :confirming => (max_statements + 1, 0, 0)
+    :not_reproduced => (0, 0, 0)
+    :confirmed(progress) => progress.distance()
+  }
+}
+
+fn Progress.distance(self) -> (Int, Int, Int) {
+  if @is_done() { return (0, 0, 0) }
+  left = if @cursor.chunk_size == 1 { @best.size() - @cursor.cleared } else { @cursor.end }
+  (@best.size(), @cursor.chunk_size, left)
+}
+
+// The candidate at the cursor. Whatever its result is, that moves the search on.
+pub fn Search.awaited(self, script: Script) -> Selection? {
+  claim (result is none) == @has_ended()
+
+  match self {
+    :confirming => script.whole()
+    :not_reproduced => none
+    :confirmed(progress) => if progress.is_done() {
+      none
+    } else {
+      progress.cursor.candidate(script, progress.best)
+    }
+  }
+}
+
 // Returns the first candidate that isn't taken, or none if there's nothing to try for now.
 pub fn Search.next_candidate(
   self,
@@ -116,6 +150,8 @@ pub fn Search.next_candidate(
     script.is_runnable(candidate) and @wants(candidate) and not is_taken(candidate)
   }
 
+  claim if @awaited(script) is some(awaited) and not is_taken(awaited) { result == some(awaited) }
+
   match self {
     :not_reproduced => {}
     :confirming => {
@@ -124,8 +160,13 @@ pub fn Search.next_candidate(
     }
     :confirmed(progress) => {
       var cursor = progress.cursor
-      for _ in 0..window {
+      for step in 0..window {
         invariant progress.cursor.cleared <= cursor.cleared and cursor.fits(progress.best.size())
+        invariant if step == 0 {
+          cursor == progress.cursor
+        } else {
+          is_taken(progress.cursor.candidate(script, progress.best))
+        }
 
         if cursor.cleared == progress.best.size() { break }
         candidate = cursor.candidate(script, progress.best)
@@ -162,7 +203,10 @@ pub fn Search.adopt(edit self, candidate: Selection) -> Bool {
     every at in 0..candidate.size() { not @has_cleared(at) }
   }
 
+  claim if result { @distance() < (old self).distance() }
+
   if not @wants(candidate) { return false }
+  proof script.selections_are_bounded(candidate)
   self = :confirmed(match self {
     :confirmed(progress) => progress.with_best(candidate)
     :confirming | :not_reproduced => Progress(candidate)
@@ -185,6 +229,13 @@ pub fn Search.advance(edit self, script: Script, is_ruled_out: readonly fn(Selec
     }
   }
 
+  // It moves exactly if the candidate that it awaits is ruled out, and only toward its end.
+  claim if (old self).awaited(script) is some(awaited) and is_ruled_out(awaited) {
+    @distance() < (old self).distance()
+  } else {
+    self == old self
+  }
+
   match edit self {
     :not_reproduced => {}
     :confirming => if is_ruled_out(script.whole()) { self = :not_reproduced }
@@ -194,8 +245,14 @@ pub fn Search.advance(edit self, script: Script, is_ruled_out: readonly fn(Selec
 
 fn Progress.advance(edit self, script: Script, is_ruled_out: readonly fn(Selection) -> Bool) {
   spec before = self
-  for _ in 0..window {
+  for step in 0..window {
     invariant @best == before.best
+    invariant if step == 0 {
+      self == before
+    } else {
+      @distance() < before.distance() and is_ruled_out(before.cursor.candidate(script, @best))
+    }
+
     invariant if before.is_done() { self == before }
     invariant every at in 0..@best.size() {
       if @has_cleared(at) and not before.has_cleared(at) {
@@ -206,4 +263,26 @@ fn Progress.advance(edit self, script: Script, is_ruled_out: readonly fn(Selecti
     if @is_done() or not is_ruled_out(@cursor.candidate(script, @best)) { return }
     @cursor = @cursor.next(@best.size())
   }
+}
+
+// Every search ends, whatever its candidates' results are. Nothing calls this.
+pub fn searches_end(
+  take search: Search,
+  script: Script,
+  crashes: readonly fn(Selection) -> Bool,
+) -> Bool {
+  claim terminates
+  claim result
+
+  while search.next_candidate(script, _ => false) is some(candidate) {
+    decreases (search.distance().0, search.distance().1, search.distance().2)
+
+    if crashes(candidate) {
+      _ = search.adopt(candidate)
+    } else {
+      search.advance(script, other => other == candidate)
+    }
+  }
+
+  search.has_ended()
 }
