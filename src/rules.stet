@@ -153,3 +153,10 @@ pub fn ends_are_final(before: State, after: State) -> Bool {
     now is none or not (was is some(search) and search.has_ended())
   })
 }
+
+pub fn searches_move_forward(before: State, after: State) -> Bool {
+  after.searches.all_changes(before.searches, (_, was, now) => {
+    (some(earlier), some(later)) = (was, now) else return true
+    later.distance() < earlier.distance()
+  })
+}

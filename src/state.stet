@@ -156,6 +156,12 @@ pub State is saved_state.Stored {
     is_final = tx.keeps_rule("the end of a search is final", rules.ends_are_final(before, after))
     proved require is_final
 
+    is_nearer = tx.keeps_rule(
+      "a search only moves toward its end",
+      rules.searches_move_forward(before, after),
+    )
+    proved require is_nearer
+
     if not tx.skips_proof {
       proved require if evidence.is_sound(before) { evidence.is_sound(after) }
     }

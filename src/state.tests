@@ -265,3 +265,13 @@ test "the end of a search is final" {
   before.searches.put(key(), :not_reproduced)
   expect refusal(before, state => report_crash(edit state, "boom", whole())).contains("final")
 }
+
+test "a search only moves toward its end" {
+  var before = with_claim(whole(), all_but(1)), advanced = search_with(whole())
+  advanced.advance(submission().script, candidate => candidate.positions == [0])
+  expect refusal(before, state => state.searches.put(key(), advanced)) == ""
+
+  before.searches.put(key(), advanced)
+  expect refusal(before, state => state.searches.put(key(), search_with(whole())))
+    .contains("toward its end")
+}
