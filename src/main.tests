@@ -2,8 +2,12 @@
 import json
 import server/access_test { Customer }
 import server/request_search
-import server/scenarios
-import ./scenes { crashed, hire_worker, log_in, sign_up, with_server }
+import server/scenarios { anonymous }
+import server/two_worlds
+import ./scenes {
+  crashed, hire_worker, log_in, must_claim, numbered, passed, post_script, report, sign_up,
+  submit_confirmed, with_server,
+}
 import ./script { Statement }
 
 // Each text has the customer's name in it, since that's how a leak is recognized.
@@ -33,4 +37,28 @@ test "each route keeps developers apart" with scenarios {
 
 test "no sequence of requests breaks a rule" (seed: request_search.Seed) with scenarios {
   request_search.run(with_server, seed, set_up_customer)
+}
+
+test "nobody else can tell that a developer has a script, or what happened to it" with scenarios {
+  set_time_limit(5m)
+  two_worlds.run(with_server, worlds => {
+    (ann, bo) = (sign_up("ann"), sign_up("bo"))
+    (anns_worker, bos_worker) = (hire_worker(ann), hire_worker(bo))
+    _ = worlds.secretly(owner: ann, outsiders: [bo, bos_worker, anonymous()], () => {
+      reply = post_script(ann, numbered(4))
+      script = "/scripts/{reply.text_at("id")}"
+      for outcome in [crashed("boom"), crashed("bang"), passed] {
+        _ = report(anns_worker, must_claim(anns_worker, script), outcome)
+      }
+
+      _ = must_claim(anns_worker, script)
+      reply
+    })
+
+    // Bo's script is the same, so its candidates have the same fingerprints and its crash the same
+    // id.
+    script = submit_confirmed(bo, bos_worker, numbered(4))
+    _ = report(bos_worker, must_claim(bos_worker, script), crashed("bang"))
+    for _ in 0..2 { _ = must_claim(bos_worker, script) }
+  })
 }
