@@ -15,6 +15,7 @@
 
 ## Other rules
 - Anyone who can reach the service may join. A worker's key works on all of its developer's scripts and claims.
+- Scripts are listed in the order of their submission, by the server's clock. Two from the same millisecond may come in either order.
 - The first candidate is the whole script. Nothing else is offered until a worker has reproduced its crash.
 - Signatures are compared byte for byte, so a worker has to strip addresses and other noise from them.
 - A statement may not need itself or a later one. Removing a statement also removes all that need it, and that counts as a single removal.

@@ -1,5 +1,6 @@
 // Who may do what. A script belongs to the developer who submitted it. Handlers get its key only
 // from here, and the key begins with the caller's id, so nobody can name another's rows.
+import codec
 import server/http { SignedIn }
 import server/saved_state { Tx }
 import ./state { ScriptKey, State }
@@ -17,6 +18,10 @@ pub fn key_to_write(tx: Tx, id: Str) -> ScriptKey {
 
   ScriptKey { owner: tx.user_id, id }
 }
+
+// An id for a script or a claim, which sorts by time. `tx.new_id()` won't do, since its counter
+// shows how many other ids were made in the same millisecond.
+pub fn new_id(now: Moment) -> Text { "{now.micros().hex(14)}{codec.hex(Random.bytes(9))}" }
 
 // A worker's key acts for the developer who made it, but only on routes that have these options.
 pub const for_workers = http.Options { caller_kinds: ["_", "key"] }

@@ -1,5 +1,6 @@
 // Tests of the whole server. These find each route by themselves.
 import json
+import tasks
 import server/access_test { Customer }
 import server/request_search
 import server/scenarios { anonymous }
@@ -60,5 +61,19 @@ test "nobody else can tell that a developer has a script, or what happened to it
     script = submit_confirmed(bo, bos_worker, numbered(4))
     _ = report(bos_worker, must_claim(bos_worker, script), crashed("bang"))
     for _ in 0..2 { _ = must_claim(bos_worker, script) }
+  })
+}
+
+test "an id doesn't count what other developers did at the same time" with scenarios {
+  with_server(() => {
+    developers = [sign_up("ann"), sign_up("bo"), sign_up("cy"), sign_up("di")]
+    scripts = tasks.map_index(4, i => post_script(developers[i], numbered(1)).text_at("id"))
+    claims =
+      tasks.map_index(4, i => developers[i].post("/scripts/{scripts[i]}/claims", "").text_at("id"))
+
+    // The part that isn't random is a whole number of milliseconds, which some of these share.
+    stamps = (scripts + claims).map(id => id[..14].parse_digits(16) else panic("a bad id"))
+    expect stamps.all(micros => micros % 1_000 == 0)
+    expect Set.of(stamps[..4]).size < 4 and Set.of(stamps[4..]).size < 4
   })
 }

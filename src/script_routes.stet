@@ -64,7 +64,7 @@ fn create(caller: SignedIn<Text>, request: Request, new: NewScript) -> Response 
   }
 
   database.write(request, caller, (state, tx) => {
-    id = tx.new_id()
+    id = access.new_id(tx.now)
     key = access.key_to_write(tx, id)
     if state.submissions.count_by(it => it.owner, key.owner) >= max_scripts {
       fail error.conflict("delete one of your scripts first", code: "too_many_scripts")

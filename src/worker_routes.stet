@@ -40,7 +40,7 @@ data NewClaim is Json { id: Text, size: Int, expires_at: Moment }
 // and may be stored for an idempotency key.
 fn claim_candidate(caller: SignedIn<Text>, request: Request, id: Str) -> Response {
   database.write(request, caller, (state, tx) => {
-    claim_id = tx.new_id()
+    claim_id = access.new_id(tx.now)
     key = access.key_to_write(tx, id)
     lease = work.claim_next(edit state, key, claim_id, tx.now) else return http.empty(204)
     http.json_of(201, NewClaim {
