@@ -17,13 +17,15 @@ pub fn make_room_for_claim(
   now: Moment,
   quotas: Quotas = Quotas {},
 ) {
-  // All that it can do is forget claims of this script that have no report.
+  // All that it can do is forget claims of this script whose leases ended with no report.
   claim identical(state, State { ..old state, attempts: state.attempts })
   claim every row_key: (ScriptKey, Text) {
     identical(state.attempts.row(row_key), (old state).attempts.row(row_key))
       or (row_key.0 == key
         and state.attempts.row(row_key) is none
-        and (old state).attempts.row(row_key)?.stage is some(:claimed(_)))
+        and (old state).attempts.row(row_key) is some(forgotten)
+        and forgotten.stage is :claimed(_)
+        and forgotten.expires_at <= now)
   }
 
   if state.attempts.count_under(key) >= quotas.claims {
@@ -34,15 +36,14 @@ pub fn make_room_for_claim(
     fail error.conflict("this script has too many other crashes", code: "over_quota")
   }
 
-  if state.attempts.all_by(it => it.unreported).under(key).count() < quotas.unreported_claims {
-    return
+  if state.attempts.count_by(it => it.unreported, key) < quotas.unreported_claims { return }
+
+  unreported = state.attempts.all_with_key(it => it.unreported, key).keys()
+  lease_ends = unreported.map(row_key => state.lease_end(row_key))
+  oldest = lease_ends.find_min_by(lease_end => lease_end) else panic("the quota isn't 0")
+  if lease_ends[oldest] > now {
+    fail error.conflict("report or abandon some claims first", code: "too_many_unreported")
   }
 
-  lapsed = state.attempts.all_by(it => it.unreported).under(key).through((key, now)).limit(1).keys()
-  [oldest] = lapsed
-    else fail error.conflict("report or abandon some claims first", code: "too_many_unreported")
-
-  prove state.attempts.row(oldest)?.stage is some(:claimed(_))
-  prove oldest.0 == key
-  state.attempts.remove(oldest)
+  state.attempts.remove(unreported[oldest])
 }

@@ -37,8 +37,8 @@ pub SubmissionIndexes is store.Indexes<ScriptKey, Submission> {
 }
 
 pub data AttemptIndexes {
-  leases: store.Index<(ScriptKey, Fingerprint, Moment)>,
-  unreported: store.Index<(ScriptKey, Moment)>,
+  leases: store.Index<(ScriptKey, Fingerprint)>,
+  unreported: store.Index<ScriptKey>,
   ruled_out: store.Index<(ScriptKey, Fingerprint)>,  // the memory of what has been tried
 }
 
@@ -46,8 +46,8 @@ pub AttemptIndexes is store.Indexes<(ScriptKey, Text), Attempt> {
   fn add_keys(edit self, key: (ScriptKey, Text), attempt: Attempt) {
     match attempt.stage {
       :claimed(_) => {
-        @leases.add((key.0, attempt.fingerprint, attempt.expires_at))
-        @unreported.add((key.0, attempt.expires_at))
+        @leases.add((key.0, attempt.fingerprint))
+        @unreported.add(key.0)
       }
       :reported(report) => if report.verdict.rules_out() {
         @ruled_out.add((key.0, attempt.fingerprint))
@@ -85,6 +85,11 @@ pub fn State.search(self, key: ScriptKey) -> Search { error.found(@searches.get(
 
 pub fn State.attempt(self, key: ScriptKey, id: Str) -> Attempt {
   error.found(@attempts.get((key, id)))
+}
+
+// This doesn't copy the attempt's candidate, as `attempt` does.
+pub fn State.lease_end(self, row_key: (ScriptKey, Text)) -> Moment {
+  @attempts.read(row_key, attempt => attempt.expires_at) else panic("an index only has rows' keys")
 }
 
 pub State is saved_state.Stored {

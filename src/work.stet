@@ -17,8 +17,15 @@ fn is_ruled_out(state: State, key: ScriptKey, fingerprint: Fingerprint) -> Bool 
 }
 
 fn is_leased(state: State, key: ScriptKey, fingerprint: Fingerprint, now: Moment) -> Bool {
-  leases = state.attempts.all_by(it => it.leases).under((key, fingerprint))
-  leases.after((key, fingerprint, now)).limit(1).count() > 0
+  claim result == any id: Text {
+    state.attempts.row((key, id)) is some(attempt)
+      and attempt.stage is :claimed(_)
+      and attempt.fingerprint == fingerprint
+      and attempt.expires_at > now
+  }
+
+  leases = state.attempts.all_with_key(it => it.leases, (key, fingerprint)).keys()
+  leases.any(lease => state.lease_end(lease) > now)
 }
 
 // Moves the search past what has been ruled out, and saves it if it has changed.
