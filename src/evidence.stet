@@ -44,12 +44,15 @@ pub spec fn is_backed(state: State, key: ScriptKey) -> Bool {
   }
 }
 
-// A claim's candidate may become the best script, so it only has statements that exist.
-pub spec fn claims_are_in_range(state: State) -> Bool {
+// A claim has its candidate's fingerprint. That may become the best script, so it only has
+// statements that exist.
+pub spec fn claims_are_valid(state: State) -> Bool {
   every row_key: (ScriptKey, Text) {
-    if state.attempts.row(row_key)?.stage is some(:claimed(candidate))
+    if state.attempts.row(row_key) is some(attempt)
+        and attempt.stage is :claimed(candidate)
         and state.submissions.row(row_key.0) is some(submission) {
-      every position in candidate.positions { position < submission.script.size() }
+      attempt.fingerprint == fingerprint_of(candidate)
+        and every position in candidate.positions { position < submission.script.size() }
     }
   }
 }
@@ -57,7 +60,7 @@ pub spec fn claims_are_in_range(state: State) -> Bool {
 // `State.rules` proves that every change keeps this true.
 pub spec fn is_sound(state: State) -> Bool {
   verdicts_are_fair(state)
-    and claims_are_in_range(state)
+    and claims_are_valid(state)
     and every key: ScriptKey { is_backed(state, key) }
 }
 

@@ -12,6 +12,7 @@ import server/saved_state
 import ./accounts
 import ./crash_routes
 import ./deletion
+import ./finishing
 import ./script_routes
 import ./state { database }
 import ./worker_routes

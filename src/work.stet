@@ -9,14 +9,14 @@ import ./search { Search }
 import ./state { ScriptKey, State }
 
 fn is_ruled_out(state: State, key: ScriptKey, fingerprint: Fingerprint) -> Bool {
-  claim if result and evidence.verdicts_are_fair(state) and state.submissions.has(key) {
-    evidence.has_miss(state, key, fingerprint)
+  claim if evidence.verdicts_are_fair(state) and state.submissions.has(key) {
+    result == evidence.has_miss(state, key, fingerprint)
   }
 
   state.attempts.count_by(it => it.ruled_out, (key, fingerprint)) > 0
 }
 
-fn is_leased(state: State, key: ScriptKey, fingerprint: Fingerprint, now: Moment) -> Bool {
+pub fn is_leased(state: State, key: ScriptKey, fingerprint: Fingerprint, now: Moment) -> Bool {
   claim result == any id: Text {
     state.attempts.row((key, id)) is some(attempt)
       and attempt.stage is :claimed(_)
@@ -40,6 +40,13 @@ pub data Lease { candidate: Selection, expires_at: Moment }
 pub fn claim_next(edit state: State, key: ScriptKey, id: Str, now: Moment) -> Lease? {
   require not state.attempts.has((key, id))
   claim if succeeds and evidence.is_sound(old state) { evidence.is_sound(state) }
+
+  // The candidate is saved as it's offered, and is neither ruled out nor under a live lease.
+  claim if succeeds and result is some(lease) {
+    state.attempts.row((key, id))?.stage == some(:claimed(lease.candidate))
+      and not is_ruled_out(old state, key, fingerprint_of(lease.candidate))
+      and not is_leased(old state, key, fingerprint_of(lease.candidate), now)
+  }
 
   submission = state.submission(key)
   var search = state.search(key)
