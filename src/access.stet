@@ -28,5 +28,10 @@ pub const for_workers = http.Options { caller_kinds: ["_", "key"] }
 
 // The keys of all the caller's scripts, oldest first.
 pub fn own_keys(state: State, caller: SignedIn<Text>) -> List<ScriptKey> {
+  claim result.strictly_sorted((a, b) => a < b)
+  claim every key: ScriptKey {
+    result.has(key) == (key.owner == caller.id and state.submissions.row(key) is not none)
+  }
+
   state.submissions.all_with_key(it => it.owner, caller.id).keys()
 }

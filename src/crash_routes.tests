@@ -55,5 +55,11 @@ test "other crashes are listed in pages" with scenarios {
     second = ann.get("{script}/other-crashes?limit=2&from={first.text_at("next")}")
     expect first.int_at("crashes.size") == 2 and second.int_at("crashes.size") == 1
     expect second.json_at("next") == "null"
+
+    listed = [(first, 0), (first, 1), (second, 0)].map(
+      ((page, at)) => page.text_at("crashes.{at}.signature")
+    )
+    expect listed.sorted() == ["a", "b", "c"]
+    expect ann.get("{script}/other-crashes?limit=3").json_at("next") == "null"
   })
 }

@@ -3,7 +3,7 @@
 import ./attempt { Attempt, Fingerprint, fingerprint_of }
 import ./rules
 import ./search
-import ./state { ScriptKey, State, Submission }
+import ./state { RowKey, ScriptKey, State, Submission }
 
 // Whether a worker has run this candidate to the end, and hasn't seen it crash with `wanted`.
 spec fn is_miss(attempt: Attempt, fingerprint: Fingerprint, wanted: Str) -> Bool {
@@ -22,7 +22,7 @@ pub spec fn has_miss(state: State, key: ScriptKey, fingerprint: Fingerprint) -> 
 
 // The search finds what's ruled out by its verdict, so each verdict has to fit its outcome.
 pub spec fn verdicts_are_fair(state: State) -> Bool {
-  every row_key: (ScriptKey, Text) {
+  every row_key: RowKey {
     if state.attempts.row(row_key)?.stage is some(:reported(report))
         and state.submissions.row(row_key.0) is some(submission) {
       rules.is_fair(report, submission.signature)
@@ -47,7 +47,7 @@ pub spec fn is_backed(state: State, key: ScriptKey) -> Bool {
 // A claim has its candidate's fingerprint. That may become the best script, so it only has
 // statements that exist.
 pub spec fn claims_are_valid(state: State) -> Bool {
-  every row_key: (ScriptKey, Text) {
+  every row_key: RowKey {
     if state.attempts.row(row_key) is some(attempt)
         and attempt.stage is :claimed(candidate)
         and state.submissions.row(row_key.0) is some(submission) {

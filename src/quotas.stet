@@ -1,7 +1,7 @@
 // Limits on what one script may store. They only refuse new claims, so that no report is turned
 // away.
 import error
-import ./state { ScriptKey, State }
+import ./state { RowKey, ScriptKey, State }
 
 pub data Quotas {
   claims: Int = 1_000_000,
@@ -19,7 +19,7 @@ pub fn make_room_for_claim(
 ) {
   // All that it can do is forget claims of this script whose leases ended with no report.
   claim identical(state, State { ..old state, attempts: state.attempts })
-  claim every row_key: (ScriptKey, Text) {
+  claim every row_key: RowKey {
     identical(state.attempts.row(row_key), (old state).attempts.row(row_key))
       or (row_key.0 == key
         and state.attempts.row(row_key) is none

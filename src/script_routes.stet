@@ -27,7 +27,7 @@ data NewScript is Json {
   statements: List<Statement>,
 }
 
-data ScriptView {
+pub data ScriptView {
   id: Text,
   name: Text,
   signature: Text,
@@ -94,32 +94,40 @@ fn refusal(invalid: Invalid) -> error.Error {
   }
 }
 
-data ScriptList is Json { scripts: List<ScriptView> }
+pub data ScriptList is Json { scripts: List<ScriptView> }
 
 fn list(caller: SignedIn<Text>, request: Request) -> ScriptList {
-  database.read(request, state => {
-    ScriptList { scripts: access.own_keys(state, caller).map(key => view(state, key)) }
-  })
+  database.read(request, state => list_reply(state, caller))
+}
+
+pub fn list_reply(state: State, caller: SignedIn<Text>) -> ScriptList {
+  ScriptList { scripts: access.own_keys(state, caller).map(key => view(state, key)) }
 }
 
 fn show(caller: SignedIn<Text>, request: Request, id: Str) -> ScriptView {
-  database.read(request, state => view(state, access.key_to_read(caller, id)))
+  database.read(request, state => show_reply(state, caller, id))
 }
 
-data Best is Json { status: Status, signature: Text, statements: List<Line> }
+pub fn show_reply(state: State, caller: SignedIn<Text>, id: Str) -> ScriptView {
+  view(state, access.key_to_read(caller, id))
+}
+
+pub data Best is Json { status: Status, signature: Text, statements: List<Line> }
 
 fn show_best(caller: SignedIn<Text>, request: Request, id: Str) -> Best {
-  database.read(request, state => {
-    key = access.key_to_read(caller, id)
-    (submission, search) = (state.submission(key), state.search(key))
-    best =
-      search.best() else fail error.conflict("no worker has reproduced the crash", code: "no_best")
-    Best {
-      status: search.status(),
-      signature: submission.signature,
-      statements: submission.script.lines(best),
-    }
-  })
+  database.read(request, state => best_reply(state, caller, id))
+}
+
+pub fn best_reply(state: State, caller: SignedIn<Text>, id: Str) -> Best {
+  key = access.key_to_read(caller, id)
+  (submission, search) = (state.submission(key), state.search(key))
+  best =
+    search.best() else fail error.conflict("no worker has reproduced the crash", code: "no_best")
+  Best {
+    status: search.status(),
+    signature: submission.signature,
+    statements: submission.script.lines(best),
+  }
 }
 
 fn delete(caller: SignedIn<Text>, request: Request, id: Str) -> Response {

@@ -15,6 +15,9 @@ pub const max_scripts = 100  // for each developer
 pub data ScriptKey { owner: Text, id: Text }
 pub ScriptKey is Ordered
 
+// The key of an attempt or another crash.
+pub type RowKey = (ScriptKey, Text)
+
 pub type Name = Text where it.size <= 200
 pub type LeaseSeconds = Int where 1 <= it <= 86_400
 
@@ -88,7 +91,7 @@ pub fn State.attempt(self, key: ScriptKey, id: Str) -> Attempt {
 }
 
 // This doesn't copy the attempt's candidate, as `attempt` does.
-pub fn State.lease_end(self, row_key: (ScriptKey, Text)) -> Moment {
+pub fn State.lease_end(self, row_key: RowKey) -> Moment {
   @attempts.read(row_key, attempt => attempt.expires_at) else panic("an index only has rows' keys")
 }
 

@@ -5,7 +5,7 @@ import server/verbs { Verbs }
 import ./access
 import ./attempt { Outcome, Verdict }
 import ./script { Line }
-import ./state { database }
+import ./state { ScriptKey, State, database }
 import ./work
 
 pub fn add_routes(edit router: http.Router<Text>) {
@@ -22,16 +22,21 @@ pub fn add_routes(edit router: http.Router<Text>) {
   })
 }
 
-data Work is Json { id: Text, name: Text }
-data WorkList is Json { scripts: List<Work> }
+pub data Work is Json { id: Text, name: Text }
+pub data WorkList is Json { scripts: List<Work> }
 
 fn list_work(caller: SignedIn<Text>, request: Request) -> WorkList {
-  database.read(request, state => {
-    unfinished = access.own_keys(state, caller).filter(key => not state.search(key).has_ended())
-    WorkList {
-      scripts: unfinished.map(key => Work { id: key.id, name: state.submission(key).name }),
-    }
-  })
+  database.read(request, state => work_reply(state, caller))
+}
+
+pub fn work_reply(state: State, caller: SignedIn<Text>) -> WorkList {
+  found = access.own_keys(state, caller).map(key => work_on(state, key))
+  WorkList { scripts: found.filter_map(unfinished => unfinished) }
+}
+
+fn work_on(state: State, key: ScriptKey) -> Work? {
+  if state.search(key).has_ended() { return none }
+  Work { id: key.id, name: state.submission(key).name }
 }
 
 data NewClaim is Json { id: Text, size: Int, expires_at: Moment }
@@ -51,14 +56,16 @@ fn claim_candidate(caller: SignedIn<Text>, request: Request, id: Str) -> Respons
   })
 }
 
-data Candidate is Json { statements: List<Line> }
+pub data Candidate is Json { statements: List<Line> }
 
 fn show_statements(caller: SignedIn<Text>, request: Request, id: Str, claim_id: Str) -> Candidate {
-  database.read(request, state => {
-    key = access.key_to_read(caller, id)
-    :claimed(candidate) = state.attempt(key, claim_id).stage else fail work.already_reported()
-    Candidate { statements: state.submission(key).script.lines(candidate) }
-  })
+  database.read(request, state => statements_reply(state, caller, id, claim_id))
+}
+
+pub fn statements_reply(state: State, caller: SignedIn<Text>, id: Str, claim_id: Str) -> Candidate {
+  key = access.key_to_read(caller, id)
+  :claimed(candidate) = state.attempt(key, claim_id).stage else fail work.already_reported()
+  Candidate { statements: state.submission(key).script.lines(candidate) }
 }
 
 data Renewed is Json { expires_at: Moment }
