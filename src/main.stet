@@ -13,6 +13,7 @@ import ./accounts
 import ./crash_routes
 import ./deletion
 import ./finishing
+import ./privacy
 import ./script_routes
 import ./state { database }
 import ./worker_routes

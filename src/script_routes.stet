@@ -40,8 +40,8 @@ pub data ScriptView {
 
 ScriptView is Json { writes_null = true }
 
-fn view(state: State, key: ScriptKey) -> ScriptView {
-  (submission, search) = (state.submission(key), state.search(key))
+fn view(state: State, key: ScriptKey) -> ScriptView? {
+  (submission, search) = (try state.submissions.get(key), try state.searches.get(key))
   ScriptView {
     id: key.id,
     name: submission.name,
@@ -76,7 +76,7 @@ fn create(caller: SignedIn<Text>, request: Request, new: NewScript) -> Response 
 
     state.submissions.insert(key, submission)
     state.searches.insert(key, :confirming)
-    Created(view(state, key)).respond()
+    Created(error.found(view(state, key))).respond()
   })
 }
 
@@ -101,7 +101,8 @@ fn list(caller: SignedIn<Text>, request: Request) -> ScriptList {
 }
 
 pub fn list_reply(state: State, caller: SignedIn<Text>) -> ScriptList {
-  ScriptList { scripts: access.own_keys(state, caller).map(key => view(state, key)) }
+  views = access.own_keys(state, caller).map(key => view(state, key))
+  ScriptList { scripts: views.map(found => error.found(found)) }
 }
 
 fn show(caller: SignedIn<Text>, request: Request, id: Str) -> ScriptView {
@@ -109,7 +110,7 @@ fn show(caller: SignedIn<Text>, request: Request, id: Str) -> ScriptView {
 }
 
 pub fn show_reply(state: State, caller: SignedIn<Text>, id: Str) -> ScriptView {
-  view(state, access.key_to_read(caller, id))
+  error.found(view(state, access.key_to_read(caller, id)))
 }
 
 pub data Best is Json { status: Status, signature: Text, statements: List<Line> }

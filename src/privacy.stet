@@ -1,0 +1,73 @@
+// Proves that what a developer or her workers are told depends on her own rows alone. So nobody
+// else's scripts show through a count, an order or a refusal. Nothing calls this code.
+import error
+import server/http { SignedIn }
+import ./access
+import ./agreement { agree }
+import ./crash_routes
+import ./script_routes
+import ./state { State }
+import ./worker_routes
+
+type Answer<T> = replied(T) | refused(error.Error)
+
+fn answer<T>(reply: fn() -> T fails error.Error) -> Answer<T> {
+  :replied(reply() catch refusal { return :refused(refusal) })
+}
+
+// Whether both states get the same reply, or the same refusal.
+fn reads_alike<T>(
+  one: State,
+  other: State,
+  reply: fn(State) -> T fails error.Error,
+) -> ProofOnly<Bool> {
+  (first, second) = (answer(() => reply(one)), answer(() => reply(other)))
+  proof_only(identical(first, second))
+}
+
+// Every route that reads the tables, with its inputs.
+pub type Read =
+  | scripts
+  | progress(id: Text)
+  | best(id: Text)
+  | crashes(id: Text, wanted: crash_routes.Wanted)
+  | crash(id: Text, crash_id: Text)
+  | work
+  | statements(id: Text, claim_id: Text)
+
+// `fails nothing` makes sure that refusals are caught, and compared too.
+pub fn reads_agree(
+  one: State,
+  other: State,
+  caller: SignedIn<Text>,
+  request: Read,
+) -> ProofOnly<Bool> fails nothing {
+  proved require agree(one, other, caller.id)
+  claim result
+
+  match request {
+    :scripts => {
+      proof agreement.of_own_keys(one, other, caller)
+      agreement.of_all_counts(one, other, caller)
+      reads_alike(one, other, state => script_routes.list_reply(state, caller))
+    }
+    :progress(id) => {
+      agreement.of_counts(one, other, access.key_to_read(caller, id))
+      reads_alike(one, other, state => script_routes.show_reply(state, caller, id))
+    }
+    :best(id) => reads_alike(one, other, state => script_routes.best_reply(state, caller, id))
+    :crashes(id, wanted) => {
+      key = access.key_to_read(caller, id)
+      proof agreement.of_crash_pages(one, other, key, (key, wanted.from), wanted.limit + 1)
+      reads_alike(one, other, state => crash_routes.list_reply(state, caller, id, wanted))
+    }
+    :crash(id, crash_id) =>
+      reads_alike(one, other, state => crash_routes.show_reply(state, caller, id, crash_id))
+    :work => {
+      proof agreement.of_own_keys(one, other, caller)
+      reads_alike(one, other, state => worker_routes.work_reply(state, caller))
+    }
+    :statements(id, claim_id) =>
+      reads_alike(one, other, state => worker_routes.statements_reply(state, caller, id, claim_id))
+  }
+}
