@@ -140,6 +140,30 @@ pub fn Search.awaited(self, script: Script) -> Selection? {
   }
 }
 
+// The search as it would be once the candidate that it awaits was ruled out.
+fn Search.passed(self) -> Search {
+  :confirmed(progress) = self else return :not_reproduced
+  if progress.is_done() { return self }
+  :confirmed(Progress { ..progress, cursor: progress.cursor.next(progress.best.size()) })
+}
+
+// The same, for `count` candidates in a row.
+pub spec fn Search.ahead(self, count: Int) -> Search {
+  if count <= 0 { self } else { @ahead(count - 1).passed() }
+}
+
+// Whether `count` is how many of the next candidates in a row pass this test, up to a window.
+pub spec fn Search.skips(
+  self,
+  script: Script,
+  count: Int,
+  is_skipped: fn(Selection) -> Bool,
+) -> Bool {
+  (every step in 0..count {
+    @ahead(step).awaited(script) is some(earlier) and is_skipped(earlier)
+  }) and (count == window or not (@ahead(count).awaited(script) is some(next) and is_skipped(next)))
+}
+
 // Returns the first candidate that isn't taken, or none if there's nothing to try for now.
 pub fn Search.next_candidate(
   self,
@@ -151,6 +175,10 @@ pub fn Search.next_candidate(
   }
 
   claim if @awaited(script) is some(awaited) and not is_taken(awaited) { result == some(awaited) }
+  claim any count in 0..=window {
+    @skips(script, count, is_taken)
+      and result == if count == window { none } else { @ahead(count).awaited(script) }
+  }
 
   match self {
     :not_reproduced => {}
@@ -166,6 +194,13 @@ pub fn Search.next_candidate(
           cursor == progress.cursor
         } else {
           is_taken(progress.cursor.candidate(script, progress.best))
+        }
+
+        invariant @ahead(step) is :confirmed(later)
+          and later.best == progress.best
+          and later.cursor == cursor
+        invariant every earlier in 0..step {
+          @ahead(earlier).awaited(script) is some(taken) and is_taken(taken)
         }
 
         if cursor.cleared == progress.best.size() { break }
@@ -236,14 +271,32 @@ pub fn Search.advance(edit self, script: Script, is_ruled_out: readonly fn(Selec
     self == old self
   }
 
+  claim any count in 0..=window {
+    (old self).skips(script, count, is_ruled_out) and self == (old self).ahead(count)
+  }
+
   match edit self {
     :not_reproduced => {}
     :confirming => if is_ruled_out(script.whole()) { self = :not_reproduced }
     :confirmed(progress) => progress.advance(script, is_ruled_out)
   }
+
+  prove if old self is :not_reproduced { (old self).skips(script, 0, is_ruled_out) }
+  prove if old self is :confirming and self is :confirming {
+    (old self).skips(script, 0, is_ruled_out)
+  }
+
+  prove if old self is :confirming and self is :not_reproduced {
+    (old self).skips(script, 1, is_ruled_out) and self == (old self).ahead(1)
+  }
 }
 
 fn Progress.advance(edit self, script: Script, is_ruled_out: readonly fn(Selection) -> Bool) {
+  claim any count in 0..=window {
+    Search.confirmed(old self).skips(script, count, is_ruled_out)
+      and Search.confirmed(old self).ahead(count) == :confirmed(self)
+  }
+
   spec before = self
   for step in 0..window {
     invariant @best == before.best
@@ -260,9 +313,21 @@ fn Progress.advance(edit self, script: Script, is_ruled_out: readonly fn(Selecti
       }
     }
 
-    if @is_done() or not is_ruled_out(@cursor.candidate(script, @best)) { return }
+    invariant Search.confirmed(before).ahead(step) == :confirmed(self)
+    invariant every earlier in 0..step {
+      Search.confirmed(before).ahead(earlier).awaited(script) is some(passed)
+        and is_ruled_out(passed)
+    }
+
+    if @is_done() or not is_ruled_out(@cursor.candidate(script, @best)) {
+      prove Search.confirmed(before).skips(script, step, is_ruled_out)
+      return
+    }
+
     @cursor = @cursor.next(@best.size())
   }
+
+  prove Search.confirmed(before).skips(script, window, is_ruled_out)
 }
 
 // Every search ends, whatever its candidates' results are. Nothing calls this.
