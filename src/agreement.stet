@@ -55,6 +55,16 @@ pub fn of_all_counts(one: State, other: State, caller: SignedIn<Text>) {
   }
 }
 
+pub fn of_script_counts(one: State, other: State, owner: Text) {
+  proved require agree(one, other, owner)
+  claim one.submissions.count_by(it => it.owner, owner)
+    == other.submissions.count_by(it => it.owner, owner)
+
+  first = one.submissions.all_with_key(it => it.owner, owner).keys()
+  second = other.submissions.all_with_key(it => it.owner, owner).keys()
+  proof same_members_sorted(first, second, (a, b) => a < b)
+}
+
 fn of_keys(one: [RowKey], other: [RowKey]) {
   proved require one.strictly_sorted((a, b) => a < b) and other.strictly_sorted((a, b) => a < b)
   proved require (every key in one { other.has(key) }) and every key in other { one.has(key) }

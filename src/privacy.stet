@@ -1,12 +1,14 @@
 // Proves that what a developer or her workers are told depends on her own rows alone. So nobody
 // else's scripts show through a count, an order or a refusal. Nothing calls this code.
 import error
-import server/http { SignedIn }
+import server/http { Response, SignedIn }
+import server/saved_state { Tx }
 import ./access
 import ./agreement { agree }
+import ./attempt { Outcome }
 import ./crash_routes
 import ./script_routes
-import ./state { State }
+import ./state { State, Submission }
 import ./worker_routes
 
 type Answer<T> = replied(T) | refused(error.Error)
@@ -70,4 +72,67 @@ pub fn reads_agree(
     :statements(id, claim_id) =>
       reads_alike(one, other, state => worker_routes.statements_reply(state, caller, id, claim_id))
   }
+}
+
+// The same for a write, which also has to leave her rows the same in both, or a later request could
+// tell them apart. The store undoes a write that's refused.
+fn writes_alike(
+  edit one: State,
+  edit other: State,
+  owner: Str,
+  reply: fn(edit State) -> Response fails error.Error,
+) -> ProofOnly<Bool> {
+  first = answer(() => reply(edit one))
+  second = answer(() => reply(edit other))
+  proof_only(identical(first, second) and (first is :refused(_) or agree(one, other, owner)))
+}
+
+pub fn submissions_agree(
+  edit one: State,
+  edit other: State,
+  tx: Tx,
+  new_id: Str,
+  submission: Submission,
+) -> ProofOnly<Bool> fails nothing {
+  proved require agree(one, other, tx.user_id)
+  claim result
+
+  agreement.of_script_counts(one, other, tx.user_id)
+  writes_alike(
+    edit one,
+    edit other,
+    tx.user_id,
+    state => script_routes.create_reply(edit state, tx, new_id, submission),
+  )
+}
+
+pub fn deletions_agree(edit one: State, edit other: State, tx: Tx, id: Str) -> ProofOnly<Bool>
+    fails nothing {
+  proved require agree(one, other, tx.user_id)
+  claim result
+
+  writes_alike(
+    edit one,
+    edit other,
+    tx.user_id,
+    state => script_routes.delete_reply(edit state, tx, id),
+  )
+}
+
+pub fn renewals_agree(
+  edit one: State,
+  edit other: State,
+  tx: Tx,
+  id: Str,
+  claim_id: Str,
+) -> ProofOnly<Bool> fails nothing {
+  proved require agree(one, other, tx.user_id)
+  claim result
+
+  writes_alike(
+    edit one,
+    edit other,
+    tx.user_id,
+    state => worker_routes.renew_reply(edit state, tx, id, claim_id),
+  )
 }

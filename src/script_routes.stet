@@ -2,6 +2,7 @@
 import error
 import json { Json }
 import server/http { Created, Reply, Request, Response, SignedIn }
+import server/saved_state { Tx }
 import server/verbs { Verbs }
 import ./access
 import ./attempt { Signature }
@@ -64,20 +65,23 @@ fn create(caller: SignedIn<Text>, request: Request, new: NewScript) -> Response 
   }
 
   database.write(request, caller, (state, tx) => {
-    id = access.new_id(tx.now)
-    key = access.key_to_write(tx, id)
-    if state.submissions.count_by(it => it.owner, key.owner) >= max_scripts {
-      fail error.conflict("delete one of your scripts first", code: "too_many_scripts")
-    }
-
-    if state.attempts.count_under(key) + state.other_crashes.count_under(key) > 0 {
-      panic("a deleted script's id is never used again")
-    }
-
-    state.submissions.insert(key, submission)
-    state.searches.insert(key, :confirming)
-    Created(error.found(view(state, key))).respond()
+    create_reply(edit state, tx, access.new_id(tx.now), submission)
   })
+}
+
+pub fn create_reply(edit state: State, tx: Tx, new_id: Str, submission: Submission) -> Response {
+  key = access.key_to_write(tx, new_id)
+  if state.submissions.count_by(it => it.owner, key.owner) >= max_scripts {
+    fail error.conflict("delete one of your scripts first", code: "too_many_scripts")
+  }
+
+  if state.attempts.count_under(key) + state.other_crashes.count_under(key) > 0 {
+    panic("a deleted script's id is never used again")
+  }
+
+  state.submissions.insert(key, submission)
+  state.searches.insert(key, :confirming)
+  Created(error.found(view(state, key))).respond()
 }
 
 fn refusal(invalid: Invalid) -> error.Error {
@@ -134,7 +138,11 @@ pub fn best_reply(state: State, caller: SignedIn<Text>, id: Str) -> Best {
 fn delete(caller: SignedIn<Text>, request: Request, id: Str) -> Response {
   database.write(request, caller, (state, tx) => {
     tx.allow_when_full()  // This is how a developer makes room.
-    deletion.delete(edit state, access.key_to_write(tx, id), tx.now)
-    http.empty(204)
+    delete_reply(edit state, tx, id)
   })
+}
+
+pub fn delete_reply(edit state: State, tx: Tx, id: Str) -> Response {
+  deletion.delete(edit state, access.key_to_write(tx, id), tx.now)
+  http.empty(204)
 }

@@ -9,6 +9,13 @@ import ./search { Search }
 import ./state { ScriptKey, State }
 
 fn is_ruled_out(state: State, key: ScriptKey, fingerprint: Fingerprint) -> Bool {
+  claim result == any id: Text {
+    state.attempts.row((key, id)) is some(attempt)
+      and attempt.fingerprint == fingerprint
+      and attempt.stage is :reported(report)
+      and report.verdict.rules_out()
+  }
+
   claim if evidence.verdicts_are_fair(state) and state.submissions.has(key) {
     result == evidence.has_miss(state, key, fingerprint)
   }

@@ -1,6 +1,7 @@
 // The routes by which a worker finds a script, claims a candidate and reports what happened.
 import json { Json }
 import server/http { Request, Response, SignedIn }
+import server/saved_state { Tx }
 import server/verbs { Verbs }
 import ./access
 import ./attempt { Outcome, Verdict }
@@ -45,14 +46,17 @@ data NewClaim is Json { id: Text, size: Int, expires_at: Moment }
 // and may be stored for an idempotency key.
 fn claim_candidate(caller: SignedIn<Text>, request: Request, id: Str) -> Response {
   database.write(request, caller, (state, tx) => {
-    claim_id = access.new_id(tx.now)
-    key = access.key_to_write(tx, id)
-    lease = work.claim_next(edit state, key, claim_id, tx.now) else return http.empty(204)
-    http.json_of(201, NewClaim {
-      id: claim_id,
-      size: lease.candidate.size(),
-      expires_at: lease.expires_at,
-    })
+    claim_reply(edit state, tx, id, access.new_id(tx.now))
+  })
+}
+
+pub fn claim_reply(edit state: State, tx: Tx, id: Str, claim_id: Str) -> Response {
+  key = access.key_to_write(tx, id)
+  lease = work.claim_next(edit state, key, claim_id, tx.now) else return http.empty(204)
+  http.json_of(201, NewClaim {
+    id: claim_id,
+    size: lease.candidate.size(),
+    expires_at: lease.expires_at,
   })
 }
 
@@ -71,10 +75,12 @@ pub fn statements_reply(state: State, caller: SignedIn<Text>, id: Str, claim_id:
 data Renewed is Json { expires_at: Moment }
 
 fn renew_lease(caller: SignedIn<Text>, request: Request, id: Str, claim_id: Str) -> Response {
-  database.write(request, caller, (state, tx) => {
-    expires_at = work.renew(edit state, access.key_to_write(tx, id), claim_id, tx.now)
-    http.json_of(200, Renewed { expires_at })
-  })
+  database.write(request, caller, (state, tx) => renew_reply(edit state, tx, id, claim_id))
+}
+
+pub fn renew_reply(edit state: State, tx: Tx, id: Str, claim_id: Str) -> Response {
+  expires_at = work.renew(edit state, access.key_to_write(tx, id), claim_id, tx.now)
+  http.json_of(200, Renewed { expires_at })
 }
 
 data Receipt is Json { verdict: Verdict, adopted: Bool }
@@ -86,8 +92,20 @@ fn report_outcome(
   claim_id: Str,
   outcome: Outcome,
 ) -> Response {
-  database.write(request, caller, (state, tx) => {
-    report = work.record(edit state, access.key_to_write(tx, id), claim_id, outcome)
-    http.json_of(200, Receipt { verdict: report.verdict, adopted: report.is_adopted })
-  })
+  database.write(
+    request,
+    caller,
+    (state, tx) => report_reply(edit state, tx, id, claim_id, outcome),
+  )
+}
+
+pub fn report_reply(
+  edit state: State,
+  tx: Tx,
+  id: Str,
+  claim_id: Str,
+  outcome: Outcome,
+) -> Response {
+  report = work.record(edit state, access.key_to_write(tx, id), claim_id, outcome)
+  http.json_of(200, Receipt { verdict: report.verdict, adopted: report.is_adopted })
 }
