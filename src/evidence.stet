@@ -2,7 +2,7 @@
 // at each change would mean building every candidate again.
 import ./attempt { Attempt, Fingerprint, fingerprint_of }
 import ./rules
-import ./search
+import ./search { Search }
 import ./state { RowKey, ScriptKey, State, Submission }
 
 // Whether a worker has run this candidate to the end, and hasn't seen it crash with `wanted`.
@@ -30,9 +30,8 @@ pub spec fn verdicts_are_fair(state: State) -> Bool {
   }
 }
 
-// Whether there's a report behind all that this script's search has given up on.
-pub spec fn is_backed(state: State, key: ScriptKey) -> Bool {
-  search = state.searches.row(key) else return true
+// Whether there's a report behind all that this search has given up on.
+pub spec fn is_backed(state: State, key: ScriptKey, search: Search) -> Bool {
   submission = state.submissions.row(key) else return false
   script = submission.script
   if search is :not_reproduced { return has_miss(state, key, fingerprint_of(script.whole())) }
@@ -59,9 +58,9 @@ pub spec fn claims_are_valid(state: State) -> Bool {
 
 // `State.rules` proves that every change keeps this true.
 pub spec fn is_sound(state: State) -> Bool {
-  verdicts_are_fair(state)
-    and claims_are_valid(state)
-    and every key: ScriptKey { is_backed(state, key) }
+  verdicts_are_fair(state) and claims_are_valid(state) and every key: ScriptKey {
+    if state.searches.row(key) is some(search) { is_backed(state, key, search) }
+  }
 }
 
 pub proof fn new_state_is_sound() { claim is_sound(State {}) }

@@ -152,16 +152,9 @@ pub spec fn Search.ahead(self, count: Int) -> Search {
   if count <= 0 { self } else { @ahead(count - 1).passed() }
 }
 
-// Whether `count` is how many of the next candidates in a row pass this test, up to a window.
-pub spec fn Search.skips(
-  self,
-  script: Script,
-  count: Int,
-  is_skipped: fn(Selection) -> Bool,
-) -> Bool {
-  (every step in 0..count {
-    @ahead(step).awaited(script) is some(earlier) and is_skipped(earlier)
-  }) and (count == window or not (@ahead(count).awaited(script) is some(next) and is_skipped(next)))
+// What `question` says of the candidate that the search awaits.
+fn Search.ask(self, script: Script, question: readonly fn(Selection) -> Bool) -> Bool? {
+  question(try @awaited(script))
 }
 
 // Returns the first candidate that isn't taken, or none if there's nothing to try for now.
@@ -176,10 +169,12 @@ pub fn Search.next_candidate(
 
   claim if @awaited(script) is some(awaited) and not is_taken(awaited) { result == some(awaited) }
   claim any count in 0..=window {
-    @skips(script, count, is_taken)
-      and result == if count == window { none } else { @ahead(count).awaited(script) }
+    result == (if count == window { none } else { @ahead(count).awaited(script) })
+      and (every step in 0..count { @ahead(step).ask(script, is_taken) == some(true) })
   }
 
+  prove @ahead(0) == self
+  prove if self is :confirming { @ahead(1) == :not_reproduced }
   match self {
     :not_reproduced => {}
     :confirming => {
@@ -199,9 +194,7 @@ pub fn Search.next_candidate(
         invariant @ahead(step) is :confirmed(later)
           and later.best == progress.best
           and later.cursor == cursor
-        invariant every earlier in 0..step {
-          @ahead(earlier).awaited(script) is some(taken) and is_taken(taken)
-        }
+        invariant every earlier in 0..step { @ahead(earlier).ask(script, is_taken) == some(true) }
 
         if cursor.cleared == progress.best.size() { break }
         candidate = cursor.candidate(script, progress.best)
@@ -272,7 +265,11 @@ pub fn Search.advance(edit self, script: Script, is_ruled_out: readonly fn(Selec
   }
 
   claim any count in 0..=window {
-    (old self).skips(script, count, is_ruled_out) and self == (old self).ahead(count)
+    self == (old self).ahead(count)
+      and (every step in 0..count {
+        (old self).ahead(step).ask(script, is_ruled_out) == some(true)
+      })
+      and (count == window or @has_ended() or @ask(script, is_ruled_out) == some(false))
   }
 
   match edit self {
@@ -281,20 +278,22 @@ pub fn Search.advance(edit self, script: Script, is_ruled_out: readonly fn(Selec
     :confirmed(progress) => progress.advance(script, is_ruled_out)
   }
 
-  prove if old self is :not_reproduced { (old self).skips(script, 0, is_ruled_out) }
-  prove if old self is :confirming and self is :confirming {
-    (old self).skips(script, 0, is_ruled_out)
+  prove if old self is :confirming {
+    (old self).ahead(0) == :confirming and (old self).ahead(1) == :not_reproduced
   }
 
-  prove if old self is :confirming and self is :not_reproduced {
-    (old self).skips(script, 1, is_ruled_out) and self == (old self).ahead(1)
-  }
+  prove (old self).ahead(0) == old self
 }
 
 fn Progress.advance(edit self, script: Script, is_ruled_out: readonly fn(Selection) -> Bool) {
   claim any count in 0..=window {
-    Search.confirmed(old self).skips(script, count, is_ruled_out)
-      and Search.confirmed(old self).ahead(count) == :confirmed(self)
+    Search.confirmed(old self).ahead(count) == :confirmed(self)
+      and (every step in 0..count {
+        Search.confirmed(old self).ahead(step).ask(script, is_ruled_out) == some(true)
+      })
+      and (count == window
+        or @is_done()
+        or Search.confirmed(self).ask(script, is_ruled_out) == some(false))
   }
 
   spec before = self
@@ -315,19 +314,12 @@ fn Progress.advance(edit self, script: Script, is_ruled_out: readonly fn(Selecti
 
     invariant Search.confirmed(before).ahead(step) == :confirmed(self)
     invariant every earlier in 0..step {
-      Search.confirmed(before).ahead(earlier).awaited(script) is some(passed)
-        and is_ruled_out(passed)
+      Search.confirmed(before).ahead(earlier).ask(script, is_ruled_out) == some(true)
     }
 
-    if @is_done() or not is_ruled_out(@cursor.candidate(script, @best)) {
-      prove Search.confirmed(before).skips(script, step, is_ruled_out)
-      return
-    }
-
+    if @is_done() or not is_ruled_out(@cursor.candidate(script, @best)) { return }
     @cursor = @cursor.next(@best.size())
   }
-
-  prove Search.confirmed(before).skips(script, window, is_ruled_out)
 }
 
 // Every search ends, whatever its candidates' results are. Nothing calls this.

@@ -2,6 +2,7 @@
 import error
 import ./attempt { Attempt, Fingerprint, Outcome, Report, Signature, fingerprint_of }
 import ./evidence
+import ./model
 import ./other_crash { OtherCrash }
 import ./quotas
 import ./script { Script, Selection }
@@ -9,13 +10,7 @@ import ./search { Search }
 import ./state { ScriptKey, State }
 
 fn is_ruled_out(state: State, key: ScriptKey, fingerprint: Fingerprint) -> Bool {
-  claim result == any id: Text {
-    state.attempts.row((key, id)) is some(attempt)
-      and attempt.fingerprint == fingerprint
-      and attempt.stage is :reported(report)
-      and report.verdict.rules_out()
-  }
-
+  claim result == model.has_ruling(state, key, fingerprint)
   claim if evidence.verdicts_are_fair(state) and state.submissions.has(key) {
     result == evidence.has_miss(state, key, fingerprint)
   }
@@ -24,21 +19,58 @@ fn is_ruled_out(state: State, key: ScriptKey, fingerprint: Fingerprint) -> Bool 
 }
 
 pub fn is_leased(state: State, key: ScriptKey, fingerprint: Fingerprint, now: Moment) -> Bool {
-  claim result == any id: Text {
-    state.attempts.row((key, id)) is some(attempt)
-      and attempt.stage is :claimed(_)
-      and attempt.fingerprint == fingerprint
-      and attempt.expires_at > now
-  }
+  claim result == model.has_lease(state, key, fingerprint, now)
 
   leases = state.attempts.all_with_key(it => it.leases, (key, fingerprint)).keys()
   leases.any(lease => state.lease_end(lease) > now)
 }
 
-// Moves the search past what has been ruled out, and saves it if it has changed.
-fn advance(edit state: State, key: ScriptKey, script: Script, edit search: Search) {
-  search.advance(script, candidate => is_ruled_out(state, key, fingerprint_of(candidate)))
+// The search once it has moved past what has been ruled out.
+fn advanced(state: State, key: ScriptKey, script: Script, search: Search) -> Search {
+  claim result == model.advanced(state, key, script, search)
+  claim if search.awaited(script) is some(awaited)
+      and model.has_ruling(state, key, fingerprint_of(awaited)) {
+    result.distance() < search.distance()
+  } else {
+    result == search
+  }
+
+  claim if evidence.verdicts_are_fair(state)
+      and state.submissions.row(key) is some(submission)
+      and submission.script.statements == script.statements
+      and evidence.is_backed(state, key, search) {
+    evidence.is_backed(state, key, result)
+  }
+
+  var moved = search
+  moved.advance(script, candidate => is_ruled_out(state, key, fingerprint_of(candidate)))
+  moved
+}
+
+// A search's row may take 40 KB, so it's only written if it has changed.
+fn save_search(edit state: State, key: ScriptKey, search: Search) {
+  claim if succeeds
+      and evidence.is_sound(old state)
+      and evidence.is_backed(old state, key, search) {
+    evidence.is_sound(state)
+  }
+
   if search != state.search(key) { state.searches.put(key, search) }
+}
+
+fn free_candidate(
+  state: State,
+  key: ScriptKey,
+  script: Script,
+  search: Search,
+  now: Moment,
+) -> Selection? {
+  claim result == model.free_candidate(state, key, script, search, now)
+
+  search.next_candidate(script, candidate => {
+    fingerprint = fingerprint_of(candidate)
+    is_ruled_out(state, key, fingerprint) or is_leased(state, key, fingerprint, now)
+  })
 }
 
 pub data Lease { candidate: Selection, expires_at: Moment }
@@ -56,18 +88,18 @@ pub fn claim_next(edit state: State, key: ScriptKey, id: Str, now: Moment) -> Le
   }
 
   submission = state.submission(key)
-  var search = state.search(key)
-  if search.has_ended() {
+  if state.search(key).has_ended() {
     fail error.conflict("this script needs no more work", code: "ended")
   }
 
-  advance(edit state, key, submission.script, edit search)
-  candidate = try search.next_candidate(submission.script, next => {
-    fingerprint = fingerprint_of(next)
-    is_ruled_out(state, key, fingerprint) or is_leased(state, key, fingerprint, now)
-  })
+  search = advanced(state, key, submission.script, state.search(key))
+  found = free_candidate(state, key, submission.script, search, now)
+  save_search(edit state, key, search)
+  prove if evidence.is_sound(old state) { evidence.is_sound(state) }
+  candidate = try found
 
   quotas.make_room_for_claim(edit state, key, now)
+  prove if evidence.is_sound(old state) { evidence.is_sound(state) }
   expires_at = submission.lease_end(now)
   attempt = Attempt {
     fingerprint: fingerprint_of(candidate),
@@ -120,7 +152,9 @@ pub fn record(edit state: State, key: ScriptKey, id: Str, outcome: Outcome) -> R
 
   report = Report { outcome, verdict, is_adopted }
   state.attempts.put((key, id), Attempt { ..attempt, stage: :reported(report) })
-  advance(edit state, key, submission.script, edit search)
+  prove if evidence.is_sound(old state) { evidence.is_sound(state) }
+  prove if evidence.is_sound(old state) { evidence.is_backed(state, key, search) }
+  save_search(edit state, key, advanced(state, key, submission.script, search))
   report
 }
 
