@@ -65,6 +65,21 @@ pub fn of_script_counts(one: State, other: State, owner: Text) {
   proof same_members_sorted(first, second, (a, b) => a < b)
 }
 
+pub fn of_unreported(one: State, other: State, key: ScriptKey) {
+  proved require agree(one, other, key.owner)
+  claim one.attempts.count_by(it => it.unreported, key)
+    == other.attempts.count_by(it => it.unreported, key)
+  claim identical(
+    one.attempts.all_with_key(it => it.unreported, key).keys(),
+    other.attempts.all_with_key(it => it.unreported, key).keys(),
+  )
+
+  of_keys(
+    one.attempts.all_with_key(it => it.unreported, key).keys(),
+    other.attempts.all_with_key(it => it.unreported, key).keys(),
+  )
+}
+
 fn of_keys(one: [RowKey], other: [RowKey]) {
   proved require one.strictly_sorted((a, b) => a < b) and other.strictly_sorted((a, b) => a < b)
   proved require (every key in one { other.has(key) }) and every key in other { one.has(key) }

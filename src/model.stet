@@ -94,6 +94,8 @@ pub proof fn advances_agree(
   search: Search,
 ) {
   require have_same_attempts(one, other, key)
+
+  about advanced(one, key, script, search), advanced(other, key, script, search)
   claim advanced(one, key, script, search) == advanced(other, key, script, search)
 
   prove every fingerprint: Fingerprint {
@@ -110,6 +112,9 @@ pub proof fn candidates_agree(
   now: Moment,
 ) {
   require have_same_attempts(one, other, key)
+
+  about free_candidate(one, key, script, search, now),
+    free_candidate(other, key, script, search, now)
   claim free_candidate(one, key, script, search, now)
     == free_candidate(other, key, script, search, now)
 

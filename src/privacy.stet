@@ -7,8 +7,9 @@ import ./access
 import ./agreement { agree }
 import ./attempt { Outcome }
 import ./crash_routes
+import ./quotas { Quotas }
 import ./script_routes
-import ./state { State, Submission }
+import ./state { ScriptKey, State, Submission }
 import ./worker_routes
 
 type Answer<T> = replied(T) | refused(error.Error)
@@ -134,5 +135,55 @@ pub fn renewals_agree(
     edit other,
     tx.user_id,
     state => worker_routes.renew_reply(edit state, tx, id, claim_id),
+  )
+}
+
+fn quotas_agree(one: State, other: State, key: ScriptKey, now: Moment) {
+  proved require agree(one, other, key.owner)
+  claim identical(
+    answer(() => quotas.claim_to_forget(one, key, now, Quotas {})),
+    answer(() => quotas.claim_to_forget(other, key, now, Quotas {})),
+  )
+
+  agreement.of_counts(one, other, key)
+  agreement.of_unreported(one, other, key)
+}
+
+pub fn claims_agree(
+  edit one: State,
+  edit other: State,
+  tx: Tx,
+  id: Str,
+  claim_id: Str,
+) -> ProofOnly<Bool> fails nothing {
+  proved require agree(one, other, tx.user_id)
+  claim result
+
+  key = access.key_to_write(tx, id)
+  quotas_agree(one, other, key, tx.now)
+  writes_alike(
+    edit one,
+    edit other,
+    tx.user_id,
+    state => worker_routes.claim_reply(edit state, tx, id, claim_id),
+  )
+}
+
+pub fn reports_agree(
+  edit one: State,
+  edit other: State,
+  tx: Tx,
+  id: Str,
+  claim_id: Str,
+  outcome: Outcome,
+) -> ProofOnly<Bool> fails nothing {
+  proved require agree(one, other, tx.user_id)
+  claim result
+
+  writes_alike(
+    edit one,
+    edit other,
+    tx.user_id,
+    state => worker_routes.report_reply(edit state, tx, id, claim_id, outcome),
   )
 }

@@ -28,6 +28,11 @@ pub fn make_room_for_claim(
         and forgotten.expires_at <= now)
   }
 
+  if claim_to_forget(state, key, now, quotas) is some(lapsed) { state.attempts.remove(lapsed) }
+}
+
+// Returns none if there's room already.
+pub fn claim_to_forget(state: State, key: ScriptKey, now: Moment, quotas: Quotas) -> RowKey? {
   if state.attempts.count_under(key) >= quotas.claims {
     fail error.conflict("this script has had too many claims", code: "over_quota")
   }
@@ -36,7 +41,7 @@ pub fn make_room_for_claim(
     fail error.conflict("this script has too many other crashes", code: "over_quota")
   }
 
-  if state.attempts.count_by(it => it.unreported, key) < quotas.unreported_claims { return }
+  if state.attempts.count_by(it => it.unreported, key) < quotas.unreported_claims { return none }
 
   unreported = state.attempts.all_with_key(it => it.unreported, key).keys()
   lease_ends = unreported.map(row_key => state.lease_end(row_key))
@@ -45,5 +50,5 @@ pub fn make_room_for_claim(
     fail error.conflict("report or abandon some claims first", code: "too_many_unreported")
   }
 
-  state.attempts.remove(unreported[oldest])
+  unreported[oldest]
 }
