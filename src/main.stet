@@ -19,6 +19,8 @@ import ./state { database }
 import ./worker_routes
 
 fn add_routes(edit router: http.Router<Text>) {
+  claim before http.Router.adds(_, route, _) { privacy.is_listed(route.text) }
+
   accounts.add_routes(edit router)
   script_routes.add_routes(edit router)
   crash_routes.add_routes(edit router)

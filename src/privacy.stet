@@ -12,6 +12,20 @@ import ./script_routes
 import ./state { ScriptKey, State, Submission }
 import ./worker_routes
 
+// main.stet proves that there are no other routes, so that a new one can't be left out unnoticed.
+pub table is_listed(route: Str) -> Bool {
+  // These are proved below.
+  "GET /scripts" or "GET /scripts/:id" or "GET /scripts/:id/best" => true
+  "GET /scripts/:id/other-crashes" or "GET /scripts/:id/other-crashes/:crash_id" => true
+  "GET /work" or "GET /scripts/:id/claims/:claim_id/statements" => true
+  "POST /scripts" or "DELETE /scripts/:id" or "POST /scripts/:id/claims" => true
+  "POST /scripts/:id/claims/:claim_id/renew" or "POST /scripts/:id/claims/:claim_id/report" => true
+  // These don't read the scripts' tables.
+  "POST /join" or "POST /login" or "POST /logout" or "GET /healthz" => true
+  "GET /worker-keys" or "POST /worker-keys" or "DELETE /worker-keys/:id" => true
+  else => false
+}
+
 type Answer<T> = replied(T) | refused(error.Error)
 
 fn answer<T>(reply: fn() -> T fails error.Error) -> Answer<T> {
