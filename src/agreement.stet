@@ -47,12 +47,7 @@ pub fn of_all_counts(one: State, other: State, caller: SignedIn<Text>) {
   proved require agree(one, other, caller.id)
   claim every key in access.own_keys(one, caller) { have_same_counts(one, other, key) }
 
-  keys = access.own_keys(one, caller)
-  for at, key in keys {
-    invariant every i in 0..at { have_same_counts(one, other, keys[i]) }
-
-    of_counts(one, other, key)
-  }
+  for key in access.own_keys(one, caller) { of_counts(one, other, key) }
 }
 
 pub fn of_script_counts(one: State, other: State, owner: Text) {
@@ -120,8 +115,5 @@ proof fn pages_are_equal(one: [RowKey], other: [RowKey], count: Int) {
   require other.size <= count, other.strictly_sorted((a, b) => a < b), skips_none(other, one, count)
   claim identical(one, other)
 
-  if one.size > 0 and other.size > 0 {
-    prove one[0] == other[0]
-    pages_are_equal(one[1..], other[1..], count - 1)
-  }
+  if one.size > 0 and other.size > 0 { pages_are_equal(one[1..], other[1..], count - 1) }
 }

@@ -16,7 +16,6 @@ fn bytes_of(candidate: Selection) -> List<u8> {
   var bytes = List<u8>()
   for at, position in candidate.positions {
     invariant bytes.size == 2 * at and bytes.size <= 2 * script.max_statements
-    invariant every i in 0..at { bytes.le16(2 * i) == some(u16(candidate.positions[i])) }
 
     bytes.put_le16(position)
   }

@@ -97,10 +97,6 @@ pub proof fn advances_agree(
 
   about advanced(one, key, script, search), advanced(other, key, script, search)
   claim advanced(one, key, script, search) == advanced(other, key, script, search)
-
-  prove every fingerprint: Fingerprint {
-    has_ruling(one, key, fingerprint) == has_ruling(other, key, fingerprint)
-  }
 }
 
 pub proof fn candidates_agree(

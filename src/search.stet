@@ -125,7 +125,8 @@ fn Progress.distance(self) -> (Int, Int, Int) {
   (@best.size(), @cursor.chunk_size, left)
 }
 
-// The candidate at the cursor. Whatever its result is, that moves the search on.
+// The candidate at the cursor. Whatever its result is, that moves the search on. Only proofs call
+// it.
 pub fn Search.awaited(self, script: Script) -> Selection? {
   claim (result is none) == @has_ended()
 
@@ -140,7 +141,7 @@ pub fn Search.awaited(self, script: Script) -> Selection? {
   }
 }
 
-// The search as it would be once the candidate that it awaits was ruled out.
+// The search as it would be once the candidate that it awaits was ruled out. Only claims call it.
 fn Search.passed(self) -> Search {
   :confirmed(progress) = self else return :not_reproduced
   if progress.is_done() { return self }
@@ -152,7 +153,8 @@ pub spec fn Search.ahead(self, count: Int) -> Search {
   if count <= 0 { self } else { @ahead(count - 1).passed() }
 }
 
-// What `question` says of the candidate that the search awaits.
+// What `question` says of the candidate that the search awaits. Its answer is optional so that
+// a claim can tell `false` from a call that doesn't return.
 fn Search.ask(self, script: Script, question: readonly fn(Selection) -> Bool) -> Bool? {
   question(try @awaited(script))
 }
@@ -298,6 +300,7 @@ fn Progress.advance(edit self, script: Script, is_ruled_out: readonly fn(Selecti
 
   spec before = self
   for step in 0..window {
+    // Only the cursor moves.
     invariant @best == before.best
     invariant if step == 0 {
       self == before
@@ -306,6 +309,8 @@ fn Progress.advance(edit self, script: Script, is_ruled_out: readonly fn(Selecti
     }
 
     invariant if before.is_done() { self == before }
+
+    // This is why `done` means that no single removal works.
     invariant every at in 0..@best.size() {
       if @has_cleared(at) and not before.has_cleared(at) {
         is_ruled_out(script.without(@best, at, at + 1))

@@ -1,4 +1,4 @@
-// What workers do to the stored state. Each public function runs inside one change.
+// What workers do to the stored state. Each of these runs inside one change.
 import error
 import ./attempt { Attempt, Fingerprint, Outcome, Report, Signature, fingerprint_of }
 import ./evidence
@@ -95,7 +95,6 @@ pub fn claim_next(edit state: State, key: ScriptKey, id: Str, now: Moment) -> Le
   search = advanced(state, key, submission.script, state.search(key))
   found = free_candidate(state, key, submission.script, search, now)
   save_search(edit state, key, search)
-  prove if evidence.is_sound(old state) { evidence.is_sound(state) }
   candidate = try found
 
   quotas.make_room_for_claim(edit state, key, now)
@@ -153,7 +152,6 @@ pub fn record(edit state: State, key: ScriptKey, id: Str, outcome: Outcome) -> R
   report = Report { outcome, verdict, is_adopted }
   state.attempts.put((key, id), Attempt { ..attempt, stage: :reported(report) })
   prove if evidence.is_sound(old state) { evidence.is_sound(state) }
-  prove if evidence.is_sound(old state) { evidence.is_backed(state, key, search) }
   save_search(edit state, key, advanced(state, key, submission.script, search))
   report
 }
