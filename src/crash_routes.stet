@@ -66,13 +66,14 @@ spec fn is_in_range(
 }
 
 fn summary(state: State, row_key: RowKey) -> Summary {
-  crash = state.other_crashes.get(row_key) else panic("a walk only has rows' keys")
-  Summary {
+  found = state.other_crashes.read(row_key, crash => Summary {
     id: row_key.1,
     signature: crash.signature,
     times_seen: crash.times_seen,
     size: crash.shortest.size(),
-  }
+  })
+
+  found else panic("a walk only has rows' keys")
 }
 
 pub data Detail is Json { signature: Text, times_seen: Int, statements: List<Line> }
