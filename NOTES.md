@@ -8,10 +8,11 @@
 1. My best script only ever gets shorter.
 2. My best script, and every candidate, has only my statements, in the order that I gave them.
 3. My best script is one that a worker ran and saw crash with exactly my signature.
-4. A different crash is saved separately, and never counts as success.
+4. A different crash is saved separately, with a script that caused it, and never counts as success.
 5. No candidate has a statement without those that it needs.
 6. I'm only told that it's done once no single removal works, and that answer is final.
-7. Nobody but me and my workers can see or change my scripts.
+7. Nobody but me and my workers can see or change my scripts, or learn of them from a count, an order or a refusal.
+8. My search finishes if my workers keep reporting results, unless it reaches a quota.
 
 ## Other rules
 - Anyone who can reach the service may join. A worker's key works on all of its developer's scripts and claims.

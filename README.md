@@ -68,20 +68,29 @@ Callers send a bearer token. A refusal's body is `{"error": CODE, "message": …
 A developer may have 100 scripts. Each may have 20,000 statements and 200,000 needs, in 16 MiB of JSON, with a name of 200 bytes, a signature of 2,000 bytes and a lease of a day.
 
 ## What's proved, and what's tested
-The service takes a worker's word for what happened, and the proofs take the store's word for what's saved.
+The service takes a worker's word for what happened. The proofs take the store's word for what's saved, and say nothing of a request that panics or runs out of time or memory, which saves nothing.
 
 **Proved for every route and job,** and checked again at every change (src/rules.stet):
 - The best script only gets shorter.
-- A candidate only becomes the best script along with a report that it crashed with exactly the submitted signature.
-- A report of a different crash is only saved along with an entry among the other crashes, which stays until the script is deleted. What that entry shows is only tested.
+- A candidate only becomes the best script along with a report that it crashed with exactly the submitted signature. Until the search ends, no such report on a shorter candidate is passed over.
+- A report is only saved on a claim, keeps that candidate's fingerprint, and has the verdict that follows from its outcome. It's never edited, and stays until the script is deleted.
+- A different crash is never marked as adopted. It's saved with its report, in an entry that has its signature and the shortest candidate that was reported to cause it. The entry stays until the script is deleted. Its `times_seen` is only tested. That two signatures don't share a SHA-256 hash is checked at each report.
 - No candidate is claimed that has a statement without those it needs.
-- Once a search is `done` or `not_reproduced`, it never changes. Nor does a submitted script.
+- A search only moves toward its end. Once it's `done` or `not_reproduced`, it never changes. Nor does a submitted script, and a new one starts with no reports or crashes.
 - Only a change that's made for a script's owner can alter it.
 
-**Proved of the core** (src/script.stet and src/search.stet):
+**Proved for every route and job,** from an empty store on, but not checked as the server runs (src/evidence.stet):
+- A search is only `done` if, for each statement in its best script, there's a saved report that the crash didn't happen without that statement and whatever needs it. It's only `not_reproduced` if there's such a report on the whole script. A report names its candidate by a fingerprint, which two candidates only share if SHA-256 has a collision.
+
+**Proved of the search** (src/script.stet, src/search.stet, src/work.stet and src/finishing.stet):
 - Every candidate and best script has its statements in their original order, with their original text, and none twice.
 - Removing a chunk takes out that chunk and whatever needs it, and nothing else.
-- Until the search ends, it adopts any shorter reproduction that it's given.
-- It's only `done` once it has been told, of each statement in the best script, that removing it and whatever needs it was ruled out. Finding those results among the reports, by a SHA-256 hash, is only tested.
+- A candidate isn't offered once it's ruled out, or while it's under a live lease. To make room for a claim, only one whose lease ended with no report is forgotten.
+- A search finishes if its workers keep claiming, and reporting results. At each point it awaits one candidate. A claim moves the search on, or gets that candidate, or finds it under a live lease. Any result for that candidate moves it on, and it can only move so many times. A claim on an unfinished script that's under its quotas isn't refused, and nor is a claim's first report. How many runs it takes isn't proved, so a quota could stop it first.
 
-**Only tested:** that a search does finish, and in few runs; that a ruled-out candidate isn't offered again; leases, cancellation and quotas; that developers can't read each other's scripts, and a worker's key only works on workers' routes; and that acknowledged reports survive crashes and disk faults. test/largest.py shrinks the largest allowed script on the built server.
+**Proved of each route for scripts, claims and crashes** (src/privacy.stet):
+- Its reply or refusal is the same whatever other developers have stored, and so is what it saves for the caller. So no count, order or refusal shows anything about another's scripts.
+- That's proved of the function that the route runs on the tables, for a given caller, time and new id. Signing in, making ids, the handlers' few other lines and the accounts' routes are only tested, by running the server with and without a developer's script and comparing what outsiders are sent. A route that isn't listed in src/privacy.stet fails the proof.
+- Developers share a machine, so one can still slow another's requests, or fill the disk or the memory.
+
+**Only tested:** that each route sends the right rows of the caller's own; that a search takes few runs; renewing leases, cancellation and the quotas' refusals; that a deleted script's rows are all removed; that a worker's key only works on workers' routes; and that acknowledged reports survive crashes and disk faults. test/largest.py shrinks the largest allowed script on the built server.
