@@ -68,7 +68,7 @@ Callers send a bearer token. A refusal's body is `{"error": CODE, "message": …
 A developer may have 100 scripts. Each may have 20,000 statements and 200,000 needs, in 16 MiB of JSON, with a name of 200 bytes, a signature of 2,000 bytes and a lease of a day.
 
 ## What's proved, and what's tested
-The service takes a worker's word for what happened. The proofs take the store's word for what's saved, and say nothing of a request that panics or runs out of time or memory, which saves nothing.
+The service takes a worker's word for what happened. The proofs take the store's word for what's saved, and say nothing of a request that panics or runs out of time or memory.
 
 **Proved for every route and job,** and checked again at every change (src/rules.stet):
 - The best script only gets shorter.
@@ -90,7 +90,7 @@ The service takes a worker's word for what happened. The proofs take the store's
 
 **Proved of each route for scripts, claims and crashes** (src/privacy.stet):
 - Its reply or refusal is the same whatever other developers have stored, and so is what it saves for the caller. So no count, order or refusal shows anything about another's scripts.
-- That's proved of the function that the route runs on the tables, for a given caller, time and new id. Signing in, making ids, the handlers' few other lines and the accounts' routes are only tested, by running the server with and without a developer's script and comparing what outsiders are sent. A route that isn't listed in src/privacy.stet fails the proof.
+- That's proved of the function that the route runs on the tables, for a given caller, time and new id. Signing in, making ids, the handlers' few other lines and the accounts' routes are only tested, mainly by running the server with and without a developer's script and comparing what outsiders are sent. A route that isn't listed in src/privacy.stet fails the proof.
 - Developers share a machine, so one can still slow another's requests, or fill the disk or the memory.
 
 **Only tested:** that each route sends the right rows of the caller's own; that a search takes few runs; renewing leases, cancellation and the quotas' refusals; that a deleted script's rows are all removed; that a worker's key only works on workers' routes; and that acknowledged reports survive crashes and disk faults. test/largest.py shrinks the largest allowed script on the built server.
