@@ -21,6 +21,29 @@ pub type Script { pub readonly statements: List<Statement> }
 pub Script is store.Row
 pub Script is Equal
 
+// A list that the store reads back may have twice the room that it needs, and then what fitted in
+// memory before a restart wouldn't fit after it. So this stand-in keeps a `copy`, which has none to
+// spare. It tests the type's claims and nothing else, so that all that was saved can be read.
+data SavedScript { statements: List<Statement> }
+
+pub Script is StandIn {
+  fn stand_in(self) -> SavedScript { SavedScript { statements: copy @statements } }
+
+  fn from_stand_in(take saved: SavedScript) -> Script? {
+    claim every script: Script {
+      if script.stand_in() == old saved { result == some(script) }
+    }
+
+    statements = copy saved.statements
+    if not (1 <= statements.size <= max_statements) { return none }
+    for position, statement in statements {
+      if statement.needs.any(need => need >= position) { return none }
+    }
+
+    Script { statements }
+  }
+}
+
 pub type Invalid = empty | too_many_statements | too_many_needs | need_not_earlier(position: Int)
 
 pub fn Script.new(take statements: List<Statement>) -> Script {
@@ -46,6 +69,26 @@ pub type Selection { pub readonly positions: List<Position> }
 
 pub Selection is store.Row
 pub Selection is Equal
+
+// As for `SavedScript`, this is so that a loaded selection has no room to spare.
+data SavedSelection { positions: List<Position> }
+
+pub Selection is StandIn {
+  fn stand_in(self) -> SavedSelection { SavedSelection { positions: copy @positions } }
+
+  fn from_stand_in(take saved: SavedSelection) -> Selection? {
+    claim every selection: Selection {
+      if selection.stand_in() == old saved { result == some(selection) }
+    }
+
+    positions = copy saved.positions
+    for at in 1..positions.size {
+      if positions[at - 1] >= positions[at] { return none }
+    }
+
+    Selection { positions }
+  }
+}
 
 pub fn Selection.size(self) -> Int { @positions.size }
 
