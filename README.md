@@ -82,9 +82,10 @@ The service takes a worker's word for what happened. The proofs take the store's
 **Proved for every route and job,** from an empty store on, but not checked as the server runs (src/evidence.stet):
 - A search is only `done` if, for each statement in its best script, there's a saved report that the crash didn't happen without that statement and whatever needs it. It's only `not_reproduced` if there's such a report on the whole script. A report names its candidate by a fingerprint, which two candidates only share if SHA-256 has a collision.
 
-**Proved of the search** (src/script.stet, src/search.stet, src/work.stet and src/finishing.stet):
+**Proved of the search** (src/script.stet, src/search.stet, src/work.stet, src/finishing.stet and the routes' `…_reply` functions):
 - Every candidate and best script has its statements in their original order, with their original text, and none twice.
 - Removing a chunk takes out that chunk and whatever needs it, and nothing else.
+- A report that's acknowledged has been saved, with the outcome that the worker sent, even if its claim was late or canceled.
 - A candidate isn't offered once it's ruled out, or while it's under a live lease. To make room for a claim, only one whose lease ended with no report is forgotten.
 - A search finishes if its workers keep claiming, and reporting results. At each point it awaits one candidate. A claim moves the search on, or gets that candidate, or finds it under a live lease. Any result for that candidate moves it on, and it can only move so many times. A claim on an unfinished script that's under its quotas isn't refused, and nor is a claim's first report. How many runs it takes isn't proved, so a quota could stop it first.
 

@@ -106,6 +106,12 @@ pub fn report_reply(
   claim_id: Str,
   outcome: Outcome,
 ) -> Response {
+  // The rules only judge reports that are saved, so one that's acknowledged has to be.
+  claim if succeeds {
+    state.attempts.row((access.key_to_write(tx, id), claim_id))?.stage is some(:reported(saved))
+      and saved.outcome == outcome
+  }
+
   report = work.record(edit state, access.key_to_write(tx, id), claim_id, outcome)
   http.json_of(200, Receipt { verdict: report.verdict, adopted: report.is_adopted })
 }
