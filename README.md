@@ -87,6 +87,7 @@ The service takes a worker's word for what happened. The proofs take the store's
 - Removing a chunk takes out that chunk and whatever needs it, and nothing else.
 - A report that's acknowledged has been saved, with the outcome that the worker sent, even if its claim was late or canceled.
 - A candidate isn't offered once it's ruled out, or while it's under a live lease. To make room for a claim, only one whose lease ended with no report is forgotten.
+- A lease lasts for `lease_seconds` from its claim or renewal. It can be renewed exactly if it's live, the search hasn't ended, and its candidate is neither ruled out nor as long as the best script.
 - A search finishes if its workers keep claiming, and reporting results. At each point it awaits one candidate. A claim moves the search on, or gets that candidate, or finds it under a live lease. Any result for that candidate moves it on, and it can only move so many times. A claim on an unfinished script that's under its quotas isn't refused, and nor is a claim's first report. How many runs it takes isn't proved, so a quota could stop it first.
 
 **Proved of each route for scripts, claims and crashes** (src/privacy.stet):
@@ -94,4 +95,4 @@ The service takes a worker's word for what happened. The proofs take the store's
 - That's proved of the function that the route runs on the tables, for a given caller, time and new id. Signing in, making ids, the handlers' few other lines and the accounts' routes are only tested, mainly by running the server with and without a developer's script and comparing what outsiders are sent. A route that isn't listed in src/privacy.stet fails the proof.
 - Developers share a machine, so one can still slow another's requests, or fill the disk or the memory.
 
-**Only tested:** that each route sends the right rows of the caller's own; that a search takes few runs; renewing leases, cancellation and the quotas' refusals; that a deleted script's rows are all removed; that a worker's key only works on workers' routes; and that acknowledged reports survive crashes and disk faults. test/largest.py shrinks the largest allowed script on the built server.
+**Only tested:** that each route sends the right rows of the caller's own; that a search takes few runs; which error a refused renewal gets; the quotas' refusals; that a deleted script's rows are all removed; that a worker's key only works on workers' routes; and that acknowledged reports survive crashes and disk faults. test/largest.py shrinks the largest allowed script on the built server.

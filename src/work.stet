@@ -73,6 +73,13 @@ fn free_candidate(
   })
 }
 
+// Whether this claim is saved with a lease that ends at `end`, a whole `lease_seconds` from now.
+spec fn is_held_until(state: State, key: ScriptKey, id: Str, now: Moment, end: Moment) -> Bool {
+  state.attempts.row((key, id))?.expires_at == some(end)
+    and state.submissions.row(key) is some(submission)
+    and end == now + Duration.from_seconds(submission.lease_seconds)
+}
+
 pub data Lease { candidate: Selection, expires_at: Moment }
 
 // Leases the next candidate under the new `id`, or returns none if there's none to try for now.
@@ -85,6 +92,7 @@ pub fn claim_next(edit state: State, key: ScriptKey, id: Str, now: Moment) -> Le
     state.attempts.row((key, id))?.stage == some(:claimed(lease.candidate))
       and not is_ruled_out(old state, key, fingerprint_of(lease.candidate))
       and not is_leased(old state, key, fingerprint_of(lease.candidate), now)
+      and is_held_until(state, key, id, now, lease.expires_at)
   }
 
   submission = state.submission(key)
@@ -113,6 +121,20 @@ pub fn claim_next(edit state: State, key: ScriptKey, id: Str, now: Moment) -> Le
 // Extends a lease, and returns its new end. This is also how a worker learns that its candidate has
 // been canceled. That isn't stored, since it follows from the best script and what was ruled out.
 pub fn renew(edit state: State, key: ScriptKey, id: Str, now: Moment) -> Moment {
+  // A worker is told to go on exactly if its lease is live, and its run could still be of use.
+  claim if (old state).attempts.row((key, id)) is some(held)
+      and held.stage is :claimed(running)
+      and (old state).searches.row(key) is some(search)
+      and (old state).submissions.has(key) {
+    succeeds
+      == (held.expires_at > now
+        and not search.has_ended()
+        and not (search.best() is some(best) and best.size() <= running.size())
+        and not model.has_ruling(old state, key, held.fingerprint))
+  }
+
+  claim if succeeds { is_held_until(state, key, id, now, result) }
+
   attempt = state.attempt(key, id)
   :claimed(candidate) = attempt.stage else fail already_reported()
   if not state.search(key).wants(candidate) or is_ruled_out(state, key, attempt.fingerprint) {
