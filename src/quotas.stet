@@ -28,6 +28,17 @@ pub fn make_room_for_claim(
         and forgotten.expires_at <= now)
   }
 
+  // Workers that died can't block a script. Below the other quotas, one ended lease makes room.
+  claim every id: Text {
+    if (old state).attempts.count_in(:under(key)) < quotas.claims
+        and (old state).other_crashes.count_in(:under(key)) < quotas.other_crashes
+        and (old state).attempts.row((key, id)) is some(attempt)
+        and attempt.stage is :claimed(_)
+        and attempt.expires_at <= now {
+      succeeds
+    }
+  }
+
   if claim_to_forget(state, key, now, quotas) is some(lapsed) { state.attempts.remove(lapsed) }
 }
 
