@@ -84,6 +84,7 @@ The service takes a worker's word for what happened. The proofs take the store's
 
 **Proved of the search** (src/script.stet, src/search.stet, src/work.stet, src/finishing.stet and the routes' `…_reply` functions):
 - Every candidate and best script has its statements in their original order, with their original text, and none twice.
+- A developer is sent her saved best script and status, and a worker the candidate that it claimed.
 - Removing a chunk takes out that chunk and whatever needs it, and nothing else.
 - A report that's acknowledged has been saved, with the outcome that the worker sent, even if its claim was late or canceled.
 - A candidate isn't offered once it's ruled out, or while it's under a live lease. To make room for a claim, only one whose lease ended with no report is forgotten, and one such claim is enough, so dead workers can't use up a script's 1,000 unreported claims.
@@ -95,4 +96,4 @@ The service takes a worker's word for what happened. The proofs take the store's
 - That's proved of the function that the route runs on the tables, for a given caller, time and new id. Signing in, making ids, the handlers' few other lines and the accounts' routes are only tested, mainly by running the server with and without a developer's script and comparing what outsiders are sent. A route that isn't listed in src/privacy.stet fails the proof.
 - Developers share a machine, so one can still slow another's requests, or fill the disk or the memory.
 
-**Only tested:** that each route sends the right rows of the caller's own; that a search takes few runs; which error a refused renewal gets; the quotas' refusals; that a deleted script's rows are all removed; that a worker's key only works on workers' routes; and that acknowledged reports survive crashes and disk faults. test/largest.py shrinks the largest allowed script on the built server.
+**Only tested:** that the other routes send the right rows of the caller's own; that a search takes few runs; which error a refused renewal gets; the quotas' refusals; that a deleted script's rows are all removed; that a worker's key only works on workers' routes; and that acknowledged reports survive crashes and disk faults. test/largest.py shrinks the largest allowed script on the built server.

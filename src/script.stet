@@ -181,11 +181,14 @@ pub fn Script.without(self, from: Selection, start: Int, end: Int) -> Selection 
 // The text of the selected statements, each with its position.
 pub data Line is Json { position: Position, sql: Text }
 
-pub fn Script.lines(self, selection: Selection) -> List<Line> {
-  claim result.size == selection.size()
-  claim every at, line in result {
+pub spec fn Script.is_shown_by(self, selection: Selection, lines: [Line]) -> Bool {
+  lines.size == selection.size() and every at, line in lines {
     line.position == selection.positions[at] and line.sql == @statements[line.position].sql
   }
+}
+
+pub fn Script.lines(self, selection: Selection) -> List<Line> {
+  claim @is_shown_by(selection, result)
 
   selection.positions.map(position => Line { position, sql: @statements[position].sql })
 }

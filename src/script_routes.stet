@@ -124,6 +124,14 @@ fn show_best(caller: SignedIn<Text>, request: Request, id: Str) -> Best {
 }
 
 pub fn best_reply(state: State, caller: SignedIn<Text>, id: Str) -> Best {
+  claim if succeeds {
+    state.submissions.row(access.key_to_read(caller, id)) is some(submitted)
+      and state.searches.row(access.key_to_read(caller, id)) is some(saved)
+      and saved.best() is some(saved_best)
+      and submitted.script.is_shown_by(saved_best, result.statements)
+      and result.status == saved.status()
+  }
+
   key = access.key_to_read(caller, id)
   (submission, search) = (state.submission(key), state.search(key))
   best =

@@ -67,6 +67,14 @@ fn show_statements(caller: SignedIn<Text>, request: Request, id: Str, claim_id: 
 }
 
 pub fn statements_reply(state: State, caller: SignedIn<Text>, id: Str, claim_id: Str) -> Candidate {
+  // A report is taken to be about the saved candidate, so that has to be what the worker runs.
+  claim if succeeds {
+    state.submissions.row(access.key_to_read(caller, id)) is some(submitted)
+      and state.attempts.row((access.key_to_read(caller, id), claim_id))?.stage
+        is some(:claimed(saved))
+      and submitted.script.is_shown_by(saved, result.statements)
+  }
+
   key = access.key_to_read(caller, id)
   :claimed(candidate) = state.attempt(key, claim_id).stage else fail work.already_reported()
   Candidate { statements: state.submission(key).script.lines(candidate) }
