@@ -4,7 +4,7 @@ An HTTP service that shrinks a database crash script. A developer submits her st
 
     stet build && tmp/main
 
-That serves http://127.0.0.1:8080 and saves in data/. Set `HOST`, `PORT` and `DATA` to change those, and `HOSTS` to the names that it's called by.
+That serves http://127.0.0.1:8080 and saves in data/. Set `HOST`, `PORT` and `DATA` to change those, and `HOSTS` to the names that it's called by. All of the data is also kept in memory, up to three quarters of `STET_MEMORY` or of the machine's.
 
 ## An example
 This shrinks five statements to three. The pretend engine crashes if it runs both the insert and the vacuum.
@@ -84,11 +84,11 @@ The service takes a worker's word for what happened. The proofs take the store's
 
 **Proved of the search** (src/script.stet, src/search.stet, src/work.stet, src/finishing.stet and the routes' `…_reply` functions):
 - Every candidate and best script has its statements in their original order, with their original text, and none twice.
-- A developer is sent her saved best script and status, and a worker the candidate that it claimed.
+- `GET /scripts/:id/best` sends the saved best script and status, and a claim's `statements` are those of its saved candidate.
 - Removing a chunk takes out that chunk and whatever needs it, and nothing else.
 - A report that's acknowledged has been saved, with the outcome that the worker sent, even if its claim was late or canceled.
 - A candidate isn't offered once it's ruled out, or while it's under a live lease. To make room for a claim, only one whose lease ended with no report is forgotten, and one such claim is enough, so dead workers can't use up a script's 1,000 unreported claims.
-- A lease lasts for `lease_seconds` from its claim or renewal. It can be renewed exactly if it's live, the search hasn't ended, and its candidate is neither ruled out nor as long as the best script.
+- A lease lasts for `lease_seconds` from its claim or renewal. It can be renewed exactly if it's live, the search hasn't ended, and its candidate is neither ruled out nor at least as long as the best script.
 - A search finishes if its workers keep claiming, and reporting results. At each point it awaits one candidate. A claim moves the search on, or gets that candidate, or finds it under a live lease. Any result for that candidate moves it on, and it can only move so many times. A claim on an unfinished script that's under its quotas isn't refused, and nor is a claim's first report. How many runs it takes isn't proved, so a quota could stop it first.
 
 **Proved of each route for scripts, claims and crashes** (src/privacy.stet):
@@ -96,4 +96,4 @@ The service takes a worker's word for what happened. The proofs take the store's
 - That's proved of the function that the route runs on the tables, for a given caller, time and new id. Signing in, making ids, the handlers' few other lines and the accounts' routes are only tested, mainly by running the server with and without a developer's script and comparing what outsiders are sent. A route that isn't listed in src/privacy.stet fails the proof.
 - Developers share a machine, so one can still slow another's requests, or fill the disk or the memory.
 
-**Only tested:** that the other routes send the right rows of the caller's own; that a search takes few runs; which error a refused renewal gets; the quotas' refusals; that a deleted script's rows are all removed; that a worker's key only works on workers' routes; and that acknowledged reports survive crashes and disk faults. test/largest.py shrinks the largest allowed script on the built server.
+**Only tested:** that the other routes send the right rows of the caller's own; that a search takes few runs when few statements matter; which error a refused renewal gets; the quotas' refusals; that a deleted script's rows are all removed; that a worker's key only works on workers' routes; and that acknowledged reports survive crashes and disk faults. test/largest.py shrinks the largest allowed script on the built server, and test/restart.py checks that what fitted in its memory fits after a restart.
