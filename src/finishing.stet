@@ -5,18 +5,15 @@ import ./evidence
 import ./state { ScriptKey, State }
 import ./work
 
-// A claim on an unfinished script that's under its quotas is never refused. It moves the search on,
-// or else the candidate that the search awaits is out: with this worker, or under a live lease.
+// A claim on an unfinished script is never refused, unless too many are unreported. It moves the
+// search on, or else the candidate that it awaits is out: with this worker, or under a live lease.
 pub fn claims_make_progress(edit state: State, key: ScriptKey, id: Str, now: Moment) -> Bool {
   claim succeeds and result
 
   submission = state.submissions.get(key) else return true
   before = state.searches.get(key) else return true
   awaited = before.awaited(submission.script) else return true
-  if state.attempts.has((key, id))
-      or state.attempts.count_under(key) >= 1_000_000
-      or state.other_crashes.count_under(key) >= 10_000
-      or state.attempts.count_by(it => it.unreported, key) >= 1_000 {
+  if state.attempts.has((key, id)) or state.attempts.count_by(it => it.unreported, key) >= 1_000 {
     return true
   }
 
