@@ -5,7 +5,6 @@ The spec is silent on each of these.
 - **Who may join, and how much may they store?** Anyone who can reach the service may join, and everything is kept in memory. One account's 100 scripts can take 2 GB, and each script's other crashes 400 MB more. Once memory is three quarters full, every developer's submissions, claims and reports of other crashes get 507, and only a script's owner can delete it. So for now, run it where only trusted people can reach it. The alternative is invitations, with a quota of bytes for each account.
 - **Candidates that hang, or take their machine down.** The service can't tell these from a worker that went away, so it offers them again without end, and the search stays at `shrinking`. A worker should time a hang out and report it, as no crash or as a crash with a signature of its own. The alternative is to give a candidate up after a few ended leases, but `done` would then no longer mean that every removal was run.
 - **Crashes that only happen sometimes.** One run without the crash rules a candidate out, and that includes the submitted script. So a flaky crash gives a longer result, or none: one that happens half the time ends as `not_reproduced` half the time. A worker can run a candidate several times before it reports. The alternative is a number of runs for each script.
-- **Should a search that reaches a quota say so?** It stays at `shrinking` and in `GET /work`, and only its claims say `over_quota`, so a worker has to skip it. 6,000 statements can get there if all are needed and each other crash has a new signature. So can about 1,700 that can only be removed in one order, which takes a number of runs that's the square of their count. The alternative is a final status such as `stopped`, or higher quotas.
 - **Are two candidates with the same text the same?** What has been tried is remembered by positions. So shrinking 2,000 identical inserts to 500 takes 1,001 runs, of just 14 different texts. The alternative is to remember by text, which would change the saved fingerprints.
 
 ## Rules that must always hold
@@ -16,7 +15,8 @@ The spec is silent on each of these.
 5. No candidate has a statement without those that it needs.
 6. I'm only told that it's done once no single removal works, and that answer is final.
 7. Nobody but me and my workers can see or change my scripts, or learn of them from a count, an order or a refusal.
-8. My search finishes if my workers keep reporting results, unless it reaches a quota.
+8. My search ends if my workers keep reporting results.
+9. `stopped` is final, and loses neither my best script nor my other crashes.
 
 ## Other rules
 - Anyone who can reach the service may join. A worker's key works on all of its developer's scripts and claims.
@@ -31,5 +31,5 @@ The spec is silent on each of these.
 - A claim has one report. A different second one gets 409 `already_reported`, and so does a download of its statements.
 - Workers can run at most 64 candidates ahead of a script's oldest unanswered one. So a worker that goes silent may hold up the others until its lease ends.
 - Other crashes are kept for each script, one for each signature.
-- A script that has had 1,000,000 claims, or has 10,000 other crashes, gets no more claims (409 `over_quota`). Its best script can still be read, and submitted as a new one with its needs numbered afresh.
+- A script that has had 1,000,000 claims, or has 10,000 other crashes, is stopped by the next claim that would have got a candidate. That claim gets 204. The reason is `too_many_claims` or `too_many_other_crashes`, and the first if both hold. Its best script can still be read, and submitted as a new one with its needs numbered afresh.
 - A script keeps at most 1,000 claims that have no report. A new claim then makes it forget the one whose lease ended longest ago, whose report gets 404. If no lease has ended, the new claim gets 409 `too_many_unreported`.

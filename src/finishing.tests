@@ -1,6 +1,7 @@
 // Searches that can't be finished, which have to end all the same.
 import ./attempt { Crashed, Signature }
 import ./other_crash { OtherCrash }
+import ./quotas { Quotas }
 import ./scenes { numbered }
 import ./script { Script }
 import ./state { Submission }
@@ -45,5 +46,43 @@ test "a search with 10,000 other crashes ends at its next claim" {
   _ = work.record(edit state, key(), "last", crash("bang"))
 
   expect work.claim_next(edit state, key(), "over", at(0)) is none
-  expect state.search(key()).has_ended()
+  expect state.search(key()).stop_reason() == :too_many_other_crashes
+  expect state.search(key()).best() == some(shortest)
+  expect state.other_crashes.size() == 10_000
+}
+
+test "a search that has had all its claims stops, and then only saves late reports" {
+  var state = confirmed(4)
+  limits = Quotas { claims: 3 }
+  for id in ["a", "b"] {
+    expect work.claim_next(edit state, key(), id, at(0), limits) is not none
+  }
+
+  expect work.claim_next(edit state, key(), "c", at(0), limits) is none
+  stopped = state.search(key())
+  expect stopped.stop_reason() == :too_many_claims and stopped.best()?.size() == 4
+
+  expect work.claim_next(edit state, key(), "d", at(0), limits) fails e and e.code == "ended"
+  expect work.renew(edit state, key(), "a", at(0)) fails e and e.code == "canceled"
+  expect work.record(edit state, key(), "a", crash("bang")).verdict is :other_crash
+  expect not work.record(edit state, key(), "b", crash("boom")).is_adopted
+  expect state.other_crashes.size() == 1 and state.search(key()) == stopped
+}
+
+test "a quota only stops a search that has a candidate to offer" {
+  var state = confirmed(1)
+  limits = Quotas { claims: 2 }
+  expect work.claim_next(edit state, key(), "a", at(0), limits) is not none
+  expect work.claim_next(edit state, key(), "b", at(0), limits) is none
+  _ = work.record(edit state, key(), "a", :no_crash)
+  expect state.search(key()).status() is :done
+}
+
+test "too many unreported claims stop nothing" {
+  var state = confirmed(4)
+  limits = Quotas { unreported_claims: 1 }
+  expect work.claim_next(edit state, key(), "a", at(0), limits) is not none
+  expect work.claim_next(edit state, key(), "b", at(0), limits) fails e
+    and e.code == "too_many_unreported"
+  expect state.search(key()).status() is :shrinking
 }

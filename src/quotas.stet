@@ -1,6 +1,7 @@
-// Limits on what one script may store. They only refuse new claims, so that no report is turned
-// away.
+// Limits on what one script may store. They're only tested at a new claim, so that no report is
+// turned away.
 import error
+import ./search { StopReason }
 import ./state { RowKey, ScriptKey, State }
 
 pub data Quotas {
@@ -9,14 +10,16 @@ pub data Quotas {
   unreported_claims: Int = 1_000,  // Each of these holds a whole candidate.
 }
 
+// The quota that this script has used up, if any. Its search can't go on.
+pub fn reached(state: State, key: ScriptKey, quotas: Quotas) -> StopReason? {
+  if state.attempts.count_under(key) >= quotas.claims { return :too_many_claims }
+  if state.other_crashes.count_under(key) >= quotas.other_crashes { return :too_many_other_crashes }
+  none
+}
+
 // Fails unless the script has room for another claim. Workers that died never report, so to make
 // room this may forget the claim whose lease ended longest ago.
-pub fn make_room_for_claim(
-  edit state: State,
-  key: ScriptKey,
-  now: Moment,
-  quotas: Quotas = Quotas {},
-) {
+pub fn make_room_for_claim(edit state: State, key: ScriptKey, now: Moment, quotas: Quotas) {
   // All that it can do is forget claims of this script whose leases ended with no report.
   claim identical(state, State { ..old state, attempts: state.attempts })
   claim every row_key: RowKey {
@@ -28,11 +31,9 @@ pub fn make_room_for_claim(
         and forgotten.expires_at <= now)
   }
 
-  // Workers that died can't block a script. Below the other quotas, one ended lease makes room.
+  // Workers that died can't block a script. One ended lease makes room.
   claim every id: Text {
-    if (old state).attempts.count_in(:under(key)) < quotas.claims
-        and (old state).other_crashes.count_in(:under(key)) < quotas.other_crashes
-        and (old state).attempts.row((key, id)) is some(attempt)
+    if (old state).attempts.row((key, id)) is some(attempt)
         and attempt.stage is :claimed(_)
         and attempt.expires_at <= now {
       succeeds
@@ -44,14 +45,6 @@ pub fn make_room_for_claim(
 
 // Returns none if there's room already.
 pub fn claim_to_forget(state: State, key: ScriptKey, now: Moment, quotas: Quotas) -> RowKey? {
-  if state.attempts.count_under(key) >= quotas.claims {
-    fail error.conflict("this script has had too many claims", code: "over_quota")
-  }
-
-  if state.other_crashes.count_under(key) >= quotas.other_crashes {
-    fail error.conflict("this script has too many other crashes", code: "over_quota")
-  }
-
   if state.attempts.count_by(it => it.unreported, key) < quotas.unreported_claims { return none }
 
   unreported = state.attempts.all_with_key(it => it.unreported, key).keys()

@@ -26,18 +26,15 @@ fn busy_state() -> State {
   state
 }
 
-test "a script at its quota gets no more claims" {
+test "a script has room below its quotas, and at both the claims are the reason" {
   var state = busy_state()
-  make_room_for_claim(edit state, key(), at(30), Quotas {
-    claims: 4,
-    other_crashes: 2,
-    unreported_claims: 3,
-  })
+  roomy = Quotas { claims: 4, other_crashes: 2, unreported_claims: 3 }
+  make_room_for_claim(edit state, key(), at(30), roomy)
+  expect state.attempts.size() == 3 and reached(state, key(), roomy) is none
 
-  expect state.attempts.size() == 3
-
-  quotas = each(Quotas { claims: 3 }, Quotas { other_crashes: 1 })
-  expect make_room_for_claim(edit state, key(), at(30), quotas) fails e and e.code == "over_quota"
+  expect reached(state, key(), Quotas { claims: 3 }) == :too_many_claims
+  expect reached(state, key(), Quotas { other_crashes: 1 }) == :too_many_other_crashes
+  expect reached(state, key(), Quotas { claims: 3, other_crashes: 1 }) == :too_many_claims
 }
 
 test "only an unreported claim whose lease has ended is forgotten, oldest first" {

@@ -8,7 +8,7 @@ import ./access
 import ./attempt { Signature }
 import ./deletion
 import ./script { Invalid, Line, Script, Statement }
-import ./search { Status }
+import ./search { Status, StopReason }
 import ./state { LeaseSeconds, Name, ScriptKey, State, Submission, database, max_scripts }
 
 pub fn add_routes(edit router: http.Router<Text>) {
@@ -33,6 +33,7 @@ pub data ScriptView {
   name: Text,
   signature: Text,
   status: Status,
+  stop_reason: StopReason?,
   submitted_size: Int,
   best_size: Int?,
   claims: Int,
@@ -48,6 +49,7 @@ fn view(state: State, key: ScriptKey) -> ScriptView? {
     name: submission.name,
     signature: submission.signature,
     status: search.status(),
+    stop_reason: search.stop_reason(),
     submitted_size: submission.script.size(),
     best_size: search.best()?.size(),
     claims: state.attempts.count_under(key),

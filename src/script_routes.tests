@@ -58,6 +58,7 @@ test "there's no best script until a worker has reproduced the crash" with scena
 
     _ = report(worker, claimed, crashed("boom"))
     expect ann.get(script).text_at("status") == "shrinking"
+    expect ann.get(script).json_at("stop_reason") == "null"
     expect positions_in(ann.get("{script}/best")) == [0, 1, 2]
   })
 }

@@ -13,9 +13,14 @@ import ./script { Script, Selection, max_statements }
 // wait meanwhile. It's also how far workers can run ahead of the oldest unanswered candidate.
 pub const window = 64
 
-pub type Search = confirming | not_reproduced | confirmed(Progress)
+pub type Search = confirming | not_reproduced | confirmed(Progress) | stopped(Stop)
 
-pub type Status = confirming | not_reproduced | shrinking | done
+pub type Status = confirming | not_reproduced | shrinking | done | stopped
+
+pub type StopReason = too_many_claims | too_many_other_crashes
+
+// What's left of a search that couldn't go on.
+pub data Stop { reason: StopReason, best: Selection? }
 
 pub type Progress { pub readonly best: Selection, cursor: Cursor }
   claim @cursor.fits(@best.size())
@@ -95,15 +100,31 @@ pub fn Search.status(self) -> Status {
     :confirming => :confirming
     :not_reproduced => :not_reproduced
     :confirmed(progress) => if progress.is_done() { :done } else { :shrinking }
+    :stopped(_) => :stopped
   }
 }
 
-pub fn Search.has_ended(self) -> Bool { @status() is :done | :not_reproduced }
+pub fn Search.stop_reason(self) -> StopReason? {
+  claim (result is not none) == (@status() is :stopped)
+
+  :stopped(stop) = self else return none
+  stop.reason
+}
+
+pub fn Search.has_ended(self) -> Bool { @status() is :done | :not_reproduced | :stopped }
 
 // There's no best script until a worker has reproduced the crash.
 pub fn Search.best(self) -> Selection? {
-  :confirmed(progress) = self else return none
-  progress.best
+  match self {
+    :confirming | :not_reproduced => none
+    :confirmed(progress) => progress.best
+    :stopped(stop) => stop.best
+  }
+}
+
+// This search, ended early with the best script that it has.
+pub fn Search.stopped_for(self, reason: StopReason) -> Search {
+  :stopped(Stop { reason, best: @best() })
 }
 
 // How far a search is from its end: the best script's size, the chunks' size and what's left of the
@@ -114,7 +135,7 @@ pub fn Search.distance(self) -> (Int, Int, Int) {
 
   match self {
     :confirming => (max_statements + 1, 0, 0)
-    :not_reproduced => (0, 0, 0)
+    :not_reproduced | :stopped(_) => (0, 0, 0)
     :confirmed(progress) => progress.distance()
   }
 }
@@ -132,7 +153,7 @@ pub fn Search.awaited(self, script: Script) -> Selection? {
 
   match self {
     :confirming => script.whole()
-    :not_reproduced => none
+    :not_reproduced | :stopped(_) => none
     :confirmed(progress) => if progress.is_done() {
       none
     } else {
@@ -143,8 +164,8 @@ pub fn Search.awaited(self, script: Script) -> Selection? {
 
 // The search as it would be once the candidate that it awaits was ruled out. Only claims call it.
 fn Search.passed(self) -> Search {
+  if @has_ended() { return self }
   :confirmed(progress) = self else return :not_reproduced
-  if progress.is_done() { return self }
   :confirmed(Progress { ..progress, cursor: progress.cursor.next(progress.best.size()) })
 }
 
@@ -178,7 +199,7 @@ pub fn Search.next_candidate(
   prove @ahead(0) == self
   prove if self is :confirming { @ahead(1) == :not_reproduced }
   match self {
-    :not_reproduced => {}
+    :not_reproduced | :stopped(_) => {}
     :confirming => {
       whole = script.whole()
       if not is_taken(whole) { return whole }
@@ -214,7 +235,7 @@ pub fn Search.next_candidate(
 pub fn Search.wants(self, candidate: Selection) -> Bool {
   match self {
     :confirming => true
-    :not_reproduced => false
+    :not_reproduced | :stopped(_) => false
     :confirmed(progress) => not progress.is_done() and candidate.size() < progress.best.size()
   }
 }
@@ -239,7 +260,7 @@ pub fn Search.adopt(edit self, candidate: Selection) -> Bool {
   proof script.selections_are_bounded(candidate)
   self = :confirmed(match self {
     :confirmed(progress) => progress.with_best(candidate)
-    :confirming | :not_reproduced => Progress(candidate)
+    :confirming | :not_reproduced | :stopped(_) => Progress(candidate)
   })
 
   true
@@ -275,7 +296,7 @@ pub fn Search.advance(edit self, script: Script, is_ruled_out: readonly fn(Selec
   }
 
   match edit self {
-    :not_reproduced => {}
+    :not_reproduced | :stopped(_) => {}
     :confirming => if is_ruled_out(script.whole()) { self = :not_reproduced }
     :confirmed(progress) => progress.advance(script, is_ruled_out)
   }

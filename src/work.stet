@@ -4,7 +4,7 @@ import ./attempt { Attempt, Fingerprint, Outcome, Report, Signature, fingerprint
 import ./evidence
 import ./model
 import ./other_crash { OtherCrash }
-import ./quotas
+import ./quotas { Quotas }
 import ./script { Script, Selection }
 import ./search { Search }
 import ./state { ScriptKey, State }
@@ -83,7 +83,14 @@ spec fn is_held_until(state: State, key: ScriptKey, id: Str, now: Moment, end: M
 pub data Lease { candidate: Selection, expires_at: Moment }
 
 // Leases the next candidate under the new `id`, or returns none if there's none to try for now.
-pub fn claim_next(edit state: State, key: ScriptKey, id: Str, now: Moment) -> Lease? {
+// If a quota leaves no room for that candidate, the search stops instead.
+pub fn claim_next(
+  edit state: State,
+  key: ScriptKey,
+  id: Str,
+  now: Moment,
+  limits: Quotas = Quotas {},
+) -> Lease? {
   require not state.attempts.has((key, id))
   claim if succeeds and evidence.is_sound(old state) { evidence.is_sound(state) }
 
@@ -102,10 +109,15 @@ pub fn claim_next(edit state: State, key: ScriptKey, id: Str, now: Moment) -> Le
 
   search = advanced(state, key, submission.script, state.search(key))
   found = free_candidate(state, key, submission.script, search, now)
+  if found is not none and quotas.reached(state, key, limits) is some(reason) {
+    save_search(edit state, key, search.stopped_for(reason))
+    return none
+  }
+
   save_search(edit state, key, search)
   candidate = try found
 
-  quotas.make_room_for_claim(edit state, key, now)
+  quotas.make_room_for_claim(edit state, key, now, limits)
   prove if evidence.is_sound(old state) { evidence.is_sound(state) }
   expires_at = submission.lease_end(now)
   attempt = Attempt {
