@@ -1,8 +1,13 @@
 // Searches that can't be finished, which have to end all the same.
+import json
+import server/scenarios { TestClient, kill, start, wait }
 import ./attempt { Crashed, Signature }
 import ./other_crash { OtherCrash }
 import ./quotas { Quotas }
-import ./scenes { numbered }
+import ./scenes {
+  Claimed, crashed, hire_worker, must_claim, numbered, passed, positions_in, report, sign_up,
+  try_claim, with_server,
+}
 import ./script { Script }
 import ./state { Submission }
 
@@ -85,4 +90,68 @@ test "too many unreported claims stop nothing" {
   expect work.claim_next(edit state, key(), "b", at(0), limits) fails e
     and e.code == "too_many_unreported"
   expect state.search(key()).status() is :shrinking
+}
+
+// Submits a script whose leases last for a second, and returns its path.
+fn submit_hurried(developer: TestClient, size: Size) -> Text {
+  body =
+    json.object().put("signature", "boom").put("lease_seconds", 1).put("statements", numbered(size))
+  "/scripts/{developer.post("/scripts", body.finish()).text_at("id")}"
+}
+
+// Claims a candidate, and lets its lease end with no report.
+fn lose_claim(worker: TestClient, script: Str) -> Claimed {
+  claimed = must_claim(worker, script)
+  wait(1s)
+  claimed
+}
+
+fn expect_no_result(developer: TestClient, script: Str) {
+  progress = developer.get(script)
+  expect progress.text_at("status") == "stopped" and progress.text_at("stop_reason") == "no_result"
+  expect developer.get("/scripts").json_at("scripts.0") == progress.body
+}
+
+test "a submitted script that loses three claims stops its search for good" with scenarios {
+  with_server(() => {
+    ann = sign_up("ann")
+    (worker, script) = (hire_worker(ann), submit_hurried(ann, 2))
+    lost = List.filled_by(3, _ => lose_claim(worker, script))
+    expect lost.all(claimed => claimed.positions == [0, 1])
+
+    expect worker.post("{script}/claims", "").status() == 204
+    expect_no_result(ann, script)
+    expect ann.get("{script}/best").text_at("error") == "no_best"
+    expect worker.get("/work").int_at("scripts.size") == 0
+    expect worker.post("{script}/claims", "").text_at("error") == "ended"
+
+    expect report(worker, lost[0], crashed("boom")).body
+      == `{"verdict":"reproduced","adopted":false}`
+    expect_no_result(ann, script)
+    kill()
+    start([])
+    expect_no_result(ann, script)
+  })
+}
+
+test "a removal that never gets a result is handed out three times, across restarts"
+    with scenarios {
+  with_server(() => {
+    ann = sign_up("ann")
+    (worker, script) = (hire_worker(ann), submit_hurried(ann, 2))
+    _ = report(worker, must_claim(worker, script), crashed("boom"))
+    expect must_claim(worker, script).positions == [0]
+    _ = report(worker, must_claim(worker, script), passed)
+    wait(1s)
+    for _ in 0..2 {
+      expect lose_claim(worker, script).positions == [0]
+      kill()
+      start([])
+    }
+
+    expect worker.post("{script}/claims", "").status() == 204
+    expect_no_result(ann, script)
+    best = ann.get("{script}/best")
+    expect best.text_at("status") == "stopped" and positions_in(best) == [0, 1]
+  })
 }
