@@ -3,7 +3,6 @@
 ## Open questions
 The spec is silent on each of these.
 - **Who may join, and how much may they store?** Anyone who can reach the service may join, and everything is kept in memory. One account's 100 scripts can take 2 GB, and each script's other crashes 400 MB more. Once memory is three quarters full, every developer's submissions, claims and reports of other crashes get 507, and only a script's owner can delete it. So for now, run it where only trusted people can reach it. The alternative is invitations, with a quota of bytes for each account.
-- **Candidates that hang, or take their machine down.** The service can't tell these from a worker that went away, so it offers them again without end, and the search stays at `shrinking`. A worker should time a hang out and report it, as no crash or as a crash with a signature of its own. The alternative is to give a candidate up after a few ended leases, but `done` would then no longer mean that every removal was run.
 - **Crashes that only happen sometimes.** One run without the crash rules a candidate out, and that includes the submitted script. So a flaky crash gives a longer result, or none: one that happens half the time ends as `not_reproduced` half the time. A worker can run a candidate several times before it reports. The alternative is a number of runs for each script.
 - **Are two candidates with the same text the same?** What has been tried is remembered by positions. So shrinking 2,000 identical inserts to 500 takes 1,001 runs, of just 14 different texts. The alternative is to remember by text, which would change the saved fingerprints.
 
@@ -13,9 +12,9 @@ The spec is silent on each of these.
 3. My best script is one that a worker ran and saw crash with exactly my signature.
 4. A different crash is saved separately, with a script that caused it, and never counts as success.
 5. No candidate has a statement without those that it needs.
-6. I'm only told that it's done once no single removal works, and that answer is final.
+6. I'm only told `done` if a worker really ran every single removal from my best script, and none of them works. That answer is final.
 7. Nobody but me and my workers can see or change my scripts, or learn of them from a count, an order or a refusal.
-8. My search ends if my workers keep reporting results.
+8. My search ends if my workers keep claiming, and each claim either gets a result or is lost.
 9. `stopped` is final, and loses neither my best script nor my other crashes.
 
 ## Other rules
@@ -27,6 +26,9 @@ The spec is silent on each of these.
 - The empty script is a candidate like any other, and is the result if it crashes.
 - A candidate is canceled once it's no shorter than the best script, another claim has ruled it out, or the search has ended. One that's still shorter goes on, and may win even though it has statements that the best script has dropped.
 - A candidate whose lease ends, or which is abandoned, is offered again. A lease that has ended can't be renewed.
+- A claim is lost when its lease has ended and it has no report. Any late report, even `abandoned`, means that it's no longer lost.
+- When a candidate with three lost claims would be offered, it's given up instead, and is never offered again. A late result on it counts like any other.
+- When nothing is left to try, the search is `done` if a report has ruled out every single removal from the best script. Otherwise it's `stopped` with `no_result`, as it is when the submitted script is given up.
 - A late report counts, even on a canceled claim. A crash with the right signature outweighs another worker's run without it, unless the search has ended.
 - A claim has one report. A different second one gets 409 `already_reported`, and so does a download of its statements.
 - Workers can run at most 64 candidates ahead of a script's oldest unanswered one. So a worker that goes silent may hold up the others until its lease ends.

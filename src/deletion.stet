@@ -26,7 +26,8 @@ fn sweep(edit state: State, edit _tx: Tx, key: ScriptKey) {
 
   _ = state.attempts.remove_range(:under(key), batch_size)
   _ = state.other_crashes.remove_range(:under(key), batch_size)
-  if state.attempts.count_under(key) + state.other_crashes.count_under(key) == 0 {
+  _ = state.losses.remove_range(:under(key), batch_size)
+  if not state.has_history(key) {
     state.deletions.remove(key)
   } else {
     _ = state.deletions.update(key, deletion => deletion.due += 1ms)

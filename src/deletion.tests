@@ -1,4 +1,6 @@
+import sha256
 import server/scenarios { becomes_true, kill, start, stored_rows }
+import ./state { Losses }
 import ./attempt { Attempt, Report }
 import ./scenes {
   crashed, hire_worker, must_claim, numbered, report, sign_up, submit_confirmed, with_server,
@@ -39,11 +41,14 @@ test "a long history is removed in batches" {
       expires_at: tx.now,
       stage,
     })
+
+    state.losses.insert((key, sha256.sha256("{number}")), Losses { is_given_up: true })
   }
 
   state.deletions.put(key, Deletion { due: tx.now })
   sweep(edit state, edit tx, key)
   expect state.attempts.size() == 1 and state.deletions.get(key)?.due == tx.now + 1ms
+  expect state.losses.size() == 1
   sweep(edit state, edit tx, key)
-  expect state.attempts.size() == 0 and state.deletions.size() == 0
+  expect state.attempts.size() == 0 and state.losses.size() == 0 and state.deletions.size() == 0
 }

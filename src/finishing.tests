@@ -1,14 +1,15 @@
 // Searches that can't be finished, which have to end all the same.
 import json
+import tasks
 import server/scenarios { TestClient, kill, start, wait }
 import ./attempt { Crashed, Signature }
 import ./other_crash { OtherCrash }
 import ./quotas { Quotas }
 import ./scenes {
-  Claimed, crashed, hire_worker, must_claim, numbered, passed, positions_in, report, sign_up,
-  try_claim, with_server,
+  Claimed, abandoned, crashed, hire_worker, must_claim, numbered, passed, positions_in, report,
+  sign_up, submit, try_claim, with_server,
 }
-import ./script { Script }
+import ./script { Position, Script }
 import ./state { Submission }
 
 fn key() -> ScriptKey { ScriptKey { owner: "ann", id: "1" } }
@@ -154,4 +155,133 @@ test "a removal that never gets a result is handed out three times, across resta
     best = ann.get("{script}/best")
     expect best.text_at("status") == "stopped" and positions_in(best) == [0, 1]
   })
+}
+
+test "an abandoned claim isn't lost" with scenarios {
+  with_server(() => {
+    ann = sign_up("ann")
+    (worker, script) = (hire_worker(ann), submit_hurried(ann, 2))
+    for _ in 0..2 { _ = lose_claim(worker, script) }
+    for _ in 0..5 { _ = report(worker, must_claim(worker, script), abandoned) }
+    wait(1s)
+
+    eighth = must_claim(worker, script)
+    expect eighth.positions == [0, 1]
+    expect report(worker, eighth, crashed("boom")).json_at("adopted") == "true"
+    expect ann.get(script).text_at("status") == "shrinking"
+    expect ann.get(script).json_at("stop_reason") == "null"
+  })
+}
+
+test "a search is done though its chunks were given up, if every single removal was run"
+    with scenarios {
+  with_server(() => {
+    ann = sign_up("ann")
+    (worker, script) = (hire_worker(ann), submit_hurried(ann, 4))
+    _ = report(worker, must_claim(worker, script), crashed("boom"))
+    var lost = List<List<Position>>()
+    while try_claim(worker, script) is some(claimed) {
+      if claimed.positions.size == 2 {
+        lost.push(claimed.positions)
+      } else {
+        _ = report(worker, claimed, passed)
+      }
+
+      wait(1s)
+    }
+
+    expect lost == [[0, 1], [0, 1], [0, 1], [2, 3], [2, 3], [2, 3]]
+    expect ann.get(script).text_at("status") == "done" and ann.get(script).int_at("best_size") == 4
+    expect ann.get(script).json_at("stop_reason") == "null"
+  })
+}
+
+test "a late result on a candidate that was given up still counts" with scenarios {
+  with_server(() => {
+    ann = sign_up("ann")
+    (worker, script) = (hire_worker(ann), submit_hurried(ann, 2))
+    _ = report(worker, must_claim(worker, script), crashed("boom"))
+    (first, held) = (must_claim(worker, script), must_claim(worker, script))
+    expect first.positions == [0] and held.positions == [1]
+    for lost in 1..=3 {
+      for _ in 0..2 {
+        wait(500ms)
+        expect worker.post("{held.path}/renew", "").status() == 200
+      }
+
+      expect try_claim(worker, script)?.positions
+        == if lost < 3 { some(first.positions) } else { none }
+    }
+
+    expect ann.get(script).text_at("status") == "shrinking"
+    if each(true, false) {
+      for claimed in [first, held] { _ = report(worker, claimed, passed) }
+      expect ann.get(script).text_at("status") == "done"
+      expect positions_in(ann.get("{script}/best")) == [0, 1]
+    } else {
+      expect report(worker, first, crashed("boom")).json_at("adopted") == "true"
+      expect positions_in(ann.get("{script}/best")) == [0]
+    }
+  })
+}
+
+test "workers who claim at the same time don't get a candidate a fourth time" with scenarios {
+  with_server(() => {
+    ann = sign_up("ann")
+    (worker, script) = (hire_worker(ann), submit(ann, numbered(2)))
+    _ = report(worker, must_claim(worker, script), crashed("boom"))
+    for _ in 0..3 {
+      expect must_claim(worker, script).positions == [0]
+      wait(5m)
+    }
+
+    claims = simulate(only: [], () => tasks.map_index(3, _ => try_claim(worker, script)))
+    expect claims.filter_map(claimed => claimed?.positions) == [[1]]
+  })
+}
+
+// Returns the positions of the candidate that this claim gets.
+fn claim_at(
+  edit state: State,
+  id: Str,
+  now: Moment,
+  limits: Quotas = Quotas {},
+) -> List<Position>? {
+  work.claim_next(edit state, key(), id, now, limits)?.candidate.positions
+}
+
+test "abandoning a lost claim spares its candidate, unless that has been given up" {
+  // A worker holds [0], so the cursor doesn't reach [1].
+  var state = confirmed(2)
+  expect claim_at(edit state, "held", at(0)) == some([0])
+  for lost in 0..3 {
+    expect claim_at(edit state, "lost {lost}", at(lost)) == some([1])
+    for step in [500ms, 1s] { _ = work.renew(edit state, key(), "held", at(lost) + step) }
+  }
+
+  is_given_up = each(false, true)
+  if is_given_up { expect claim_at(edit state, "fourth", at(3)) is none }
+  _ = work.record(edit state, key(), "lost 0", :abandoned)
+  expect (claim_at(edit state, "again", at(3)) is none) == is_given_up
+}
+
+test "a long search ends with its last report, and is done if the late result has come" {
+  var state = confirmed(200), lost = List<Text>()
+  for number in 0..1_000 {
+    positions = claim_at(edit state, "{number}", at(number)) else break
+    if positions.size == 199 and not positions.has(199) {
+      lost.push("{number}")
+      continue
+    }
+
+    if positions.size == 199 and not positions.has(0) and each(true, false) {
+      _ = work.record(edit state, key(), lost[0], :no_crash)
+      lost.clear()
+    }
+
+    _ = work.record(edit state, key(), "{number}", :no_crash)
+    if state.search(key()).has_ended() { break }
+  }
+
+  expect state.search(key()).status() == if lost.is_empty() { :done } else { :stopped }
 }

@@ -15,6 +15,9 @@ pub fn only_owner_changes(before: State, after: State, user_id: Str) -> Bool {
     and after.other_crashes.all_changes(before.other_crashes, ((key, _), _, now) => {
       key.owner == user_id or (now is none and not after.submissions.has(key))
     })
+    and after.losses.all_changes(before.losses, ((key, _), _, now) => {
+      key.owner == user_id or (now is none and not after.submissions.has(key))
+    })
 }
 
 pub fn submissions_are_fixed(before: State, after: State) -> Bool {
@@ -25,7 +28,9 @@ pub fn submissions_are_fixed(before: State, after: State) -> Bool {
 pub fn scripts_start_afresh(before: State, after: State) -> Bool {
   after.submissions.all_changes(before.submissions, (key, was, now) => {
     if was is not none or now is none { return true }
-    after.attempts.count_under(key) == 0 and after.other_crashes.count_under(key) == 0
+    after.attempts.count_under(key) == 0
+      and after.other_crashes.count_under(key) == 0
+      and after.losses.count_under(key) == 0
   })
 }
 

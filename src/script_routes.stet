@@ -77,9 +77,7 @@ pub fn create_reply(edit state: State, tx: Tx, new_id: Str, submission: Submissi
     fail error.conflict("delete one of your scripts first", code: "too_many_scripts")
   }
 
-  if state.attempts.count_under(key) + state.other_crashes.count_under(key) > 0 {
-    panic("a deleted script's id is never used again")
-  }
+  if state.has_history(key) { panic("a deleted script's id is never used again") }
 
   state.submissions.insert(key, submission)
   state.searches.insert(key, :confirming)

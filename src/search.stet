@@ -2,11 +2,13 @@
 //
 // It first has the whole script confirmed. Then it sweeps the best script from back to front,
 // removing one chunk at a time, and halves the chunks after each sweep. Single statements are swept
-// round and round, until every one of them has been ruled out since the last success.
+// round and round, until every one of them has been settled since the last success.
 //
-// The cursor only moves past a candidate once that has been ruled out. So a candidate that was
-// abandoned, or whose worker went away, is offered again with no bookkeeping.
+// A candidate is settled once it has been ruled out or given up, and only then does the cursor move
+// past it. So one that was abandoned, or whose worker went away, is offered again with no
+// bookkeeping.
 import server/store
+import ./attempt { Fingerprint, fingerprint_of }
 import ./script { Script, Selection, max_statements }
 
 // The most candidates that one call looks at. Each takes a pass over the script, and other writers
@@ -17,19 +19,25 @@ pub type Search = confirming | not_reproduced | confirmed(Progress) | stopped(St
 
 pub type Status = confirming | not_reproduced | shrinking | done | stopped
 
-pub type StopReason = too_many_claims | too_many_other_crashes
+pub type StopReason = no_result | too_many_claims | too_many_other_crashes
 
-// What's left of a search that couldn't go on.
+// What's left of a search that was cut short. One that swept to its end keeps its `Progress`.
 pub data Stop { reason: StopReason, best: Selection? }
 
-pub type Progress { pub readonly best: Selection, cursor: Cursor }
+// `unanswered` has the cleared removals that were given up, and hadn't been ruled out when the
+// cursor last moved. It saves building every candidate again to tell whether the search is done.
+pub type Progress {
+  pub readonly best: Selection,
+  cursor: Cursor,
+  unanswered: List<Fingerprint> = [],
+}
   claim @cursor.fits(@best.size())
 
 pub Progress is store.Row
 pub Progress is Equal
 
 // The next chunk to remove, which is the `chunk_size` statements of the best script before `end`.
-// `cleared` counts the single removals in a row that have been ruled out.
+// `cleared` counts the single removals in a row that have been settled.
 data Cursor { chunk_size: Int, end: Int, cleared: Int = 0 }
 
 fn Cursor.fits(self, size: Int) -> Bool {
@@ -74,7 +82,12 @@ fn Progress.with_best(self, take shorter: Selection) -> Progress {
   Progress { best: shorter, cursor }
 }
 
-fn Progress.is_done(self) -> Bool { @cursor.cleared == @best.size() }
+// Whether there's nothing left to try.
+fn Progress.is_swept(self) -> Bool { @cursor.cleared == @best.size() }
+
+fn Progress.status(self) -> Status {
+  if not @is_swept() { :shrinking } else if @unanswered.is_empty() { :done } else { :stopped }
+}
 
 // Whether the statement at `at` is among those behind the cursor that count as cleared.
 spec fn Progress.has_cleared(self, at: Int) -> Bool {
@@ -99,7 +112,7 @@ pub fn Search.status(self) -> Status {
   match self {
     :confirming => :confirming
     :not_reproduced => :not_reproduced
-    :confirmed(progress) => if progress.is_done() { :done } else { :shrinking }
+    :confirmed(progress) => progress.status()
     :stopped(_) => :stopped
   }
 }
@@ -107,8 +120,8 @@ pub fn Search.status(self) -> Status {
 pub fn Search.stop_reason(self) -> StopReason? {
   claim (result is not none) == (@status() is :stopped)
 
-  :stopped(stop) = self else return none
-  stop.reason
+  if self is :stopped(stop) { return stop.reason }
+  if @status() is :stopped { :no_result } else { none }
 }
 
 pub fn Search.has_ended(self) -> Bool { @status() is :done | :not_reproduced | :stopped }
@@ -141,7 +154,7 @@ pub fn Search.distance(self) -> (Int, Int, Int) {
 }
 
 fn Progress.distance(self) -> (Int, Int, Int) {
-  if @is_done() { return (0, 0, 0) }
+  if @is_swept() { return (0, 0, 0) }
   left = if @cursor.chunk_size == 1 { @best.size() - @cursor.cleared } else { @cursor.end }
   (@best.size(), @cursor.chunk_size, left)
 }
@@ -154,7 +167,7 @@ pub fn Search.awaited(self, script: Script) -> Selection? {
   match self {
     :confirming => script.whole()
     :not_reproduced | :stopped(_) => none
-    :confirmed(progress) => if progress.is_done() {
+    :confirmed(progress) => if progress.is_swept() {
       none
     } else {
       progress.cursor.candidate(script, progress.best)
@@ -176,33 +189,42 @@ pub spec fn Search.ahead(self, count: Int) -> Search {
 
 // What `question` says of the candidate that the search awaits. Its answer is optional so that
 // a claim can tell `false` from a call that doesn't return.
-fn Search.ask(self, script: Script, question: readonly fn(Selection) -> Bool) -> Bool? {
-  question(try @awaited(script))
+fn Search.ask(self, script: Script, question: readonly fn(Fingerprint) -> Bool) -> Bool? {
+  question(fingerprint_of(try @awaited(script)))
 }
 
-// Returns the first candidate that isn't taken, or none if there's nothing to try for now.
+// A candidate to offer, or none if there's nothing to try for now, and those that came before it.
+pub data Next { candidate: Selection?, skipped: List<Fingerprint> }
+
+// Finds the first candidate that isn't taken.
 pub fn Search.next_candidate(
   self,
   script: Script,
-  is_taken: readonly fn(Selection) -> Bool,
-) -> Selection? {
-  claim if result is some(candidate) {
-    script.is_runnable(candidate) and @wants(candidate) and not is_taken(candidate)
+  is_taken: readonly fn(Fingerprint) -> Bool,
+) -> Next {
+  claim if result.candidate is some(candidate) {
+    script.is_runnable(candidate) and @wants(candidate) and not is_taken(fingerprint_of(candidate))
   }
 
-  claim if @awaited(script) is some(awaited) and not is_taken(awaited) { result == some(awaited) }
+  claim if @awaited(script) is some(awaited) and not is_taken(fingerprint_of(awaited)) {
+    result.candidate == some(awaited)
+  }
+
   claim any count in 0..=window {
-    result == (if count == window { none } else { @ahead(count).awaited(script) })
+    result.candidate == (if count == window { none } else { @ahead(count).awaited(script) })
       and (every step in 0..count { @ahead(step).ask(script, is_taken) == some(true) })
   }
 
   prove @ahead(0) == self
   prove if self is :confirming { @ahead(1) == :not_reproduced }
+  var skipped = List<Fingerprint>()
   match self {
     :not_reproduced | :stopped(_) => {}
     :confirming => {
       whole = script.whole()
-      if not is_taken(whole) { return whole }
+      fingerprint = fingerprint_of(whole)
+      if not is_taken(fingerprint) { return Next { candidate: whole, skipped } }
+      skipped.push(fingerprint)
     }
     :confirmed(progress) => {
       var cursor = progress.cursor
@@ -211,7 +233,7 @@ pub fn Search.next_candidate(
         invariant if step == 0 {
           cursor == progress.cursor
         } else {
-          is_taken(progress.cursor.candidate(script, progress.best))
+          is_taken(fingerprint_of(progress.cursor.candidate(script, progress.best)))
         }
 
         invariant @ahead(step) is :confirmed(later)
@@ -221,13 +243,15 @@ pub fn Search.next_candidate(
 
         if cursor.cleared == progress.best.size() { break }
         candidate = cursor.candidate(script, progress.best)
-        if not is_taken(candidate) { return candidate }
+        fingerprint = fingerprint_of(candidate)
+        if not is_taken(fingerprint) { return Next { candidate, skipped } }
+        skipped.push(fingerprint)
         cursor = cursor.next(progress.best.size())
       }
     }
   }
 
-  none
+  Next { candidate: none, skipped }
 }
 
 // Whether this candidate would become the best script if it reproduced the crash. If not, it's
@@ -236,7 +260,7 @@ pub fn Search.wants(self, candidate: Selection) -> Bool {
   match self {
     :confirming => true
     :not_reproduced | :stopped(_) => false
-    :confirmed(progress) => not progress.is_done() and candidate.size() < progress.best.size()
+    :confirmed(progress) => not progress.is_swept() and candidate.size() < progress.best.size()
   }
 }
 
@@ -266,22 +290,30 @@ pub fn Search.adopt(edit self, candidate: Selection) -> Bool {
   true
 }
 
-// Moves past the candidates that are known not to reproduce the crash. It stops after a window of
-// them, so call it before `next_candidate` as well as after each result.
-pub fn Search.advance(edit self, script: Script, is_ruled_out: readonly fn(Selection) -> Bool) {
+// Moves past the candidates that are settled. It pauses after a window of them, so call it before
+// `next_candidate` as well as after each result.
+pub fn Search.advance(
+  edit self,
+  script: Script,
+  is_settled: readonly fn(Fingerprint) -> Bool,
+  is_ruled_out: readonly fn(Fingerprint) -> Bool,
+) {
   claim @best() == (old self).best()
   claim if (old self).has_ended() { self == old self }
-  claim if self is :not_reproduced and old self is :confirming { is_ruled_out(script.whole()) }
+  claim if self is :not_reproduced and old self is :confirming {
+    is_ruled_out(fingerprint_of(script.whole()))
+  }
+
   claim if @best() is some(best) {
     every at in 0..best.size() {
       if @has_cleared(at) and not (old self).has_cleared(at) {
-        is_ruled_out(script.without(best, at, at + 1))
+        is_settled(fingerprint_of(script.without(best, at, at + 1)))
       }
     }
   }
 
-  // It moves exactly if the candidate that it awaits is ruled out, and only toward its end.
-  claim if (old self).awaited(script) is some(awaited) and is_ruled_out(awaited) {
+  // It moves exactly if the candidate that it awaits is settled, and only toward its end.
+  claim if (old self).awaited(script) is some(awaited) and is_settled(fingerprint_of(awaited)) {
     @distance() < (old self).distance()
   } else {
     self == old self
@@ -289,16 +321,25 @@ pub fn Search.advance(edit self, script: Script, is_ruled_out: readonly fn(Selec
 
   claim any count in 0..=window {
     self == (old self).ahead(count)
-      and (every step in 0..count {
-        (old self).ahead(step).ask(script, is_ruled_out) == some(true)
-      })
-      and (count == window or @has_ended() or @ask(script, is_ruled_out) == some(false))
+      and (every step in 0..count { (old self).ahead(step).ask(script, is_settled) == some(true) })
+      and (count == window or @has_ended() or @ask(script, is_settled) == some(false))
   }
 
   match edit self {
     :not_reproduced | :stopped(_) => {}
-    :confirming => if is_ruled_out(script.whole()) { self = :not_reproduced }
-    :confirmed(progress) => progress.advance(script, is_ruled_out)
+    :confirming => {
+      whole = fingerprint_of(script.whole())
+      if is_settled(whole) {
+        self = if is_ruled_out(whole) { :not_reproduced } else { @stopped_for(:no_result) }
+      }
+    }
+    :confirmed(progress) => {
+      start = progress.cursor
+      progress.advance(script, is_settled)
+      if progress.cursor != start {
+        progress.unanswered.retain(removal => not is_ruled_out(removal))
+      }
+    }
   }
 
   prove if old self is :confirming {
@@ -308,15 +349,16 @@ pub fn Search.advance(edit self, script: Script, is_ruled_out: readonly fn(Selec
   prove (old self).ahead(0) == old self
 }
 
-fn Progress.advance(edit self, script: Script, is_ruled_out: readonly fn(Selection) -> Bool) {
+// Each single removal that it passes is left as unanswered.
+fn Progress.advance(edit self, script: Script, is_settled: readonly fn(Fingerprint) -> Bool) {
   claim any count in 0..=window {
     Search.confirmed(old self).ahead(count) == :confirmed(self)
       and (every step in 0..count {
-        Search.confirmed(old self).ahead(step).ask(script, is_ruled_out) == some(true)
+        Search.confirmed(old self).ahead(step).ask(script, is_settled) == some(true)
       })
       and (count == window
-        or @is_done()
-        or Search.confirmed(self).ask(script, is_ruled_out) == some(false))
+        or @is_swept()
+        or Search.confirmed(self).ask(script, is_settled) == some(false))
   }
 
   spec before = self
@@ -326,44 +368,50 @@ fn Progress.advance(edit self, script: Script, is_ruled_out: readonly fn(Selecti
     invariant if step == 0 {
       self == before
     } else {
-      @distance() < before.distance() and is_ruled_out(before.cursor.candidate(script, @best))
+      @distance() < before.distance()
+        and is_settled(fingerprint_of(before.cursor.candidate(script, @best)))
     }
 
-    invariant if before.is_done() { self == before }
+    invariant if before.is_swept() { self == before }
 
     // This is why `done` means that no single removal works.
     invariant every at in 0..@best.size() {
       if @has_cleared(at) and not before.has_cleared(at) {
-        is_ruled_out(script.without(@best, at, at + 1))
+        is_settled(fingerprint_of(script.without(@best, at, at + 1)))
       }
     }
 
     invariant Search.confirmed(before).ahead(step) == :confirmed(self)
     invariant every earlier in 0..step {
-      Search.confirmed(before).ahead(earlier).ask(script, is_ruled_out) == some(true)
+      Search.confirmed(before).ahead(earlier).ask(script, is_settled) == some(true)
     }
 
-    if @is_done() or not is_ruled_out(@cursor.candidate(script, @best)) { return }
+    if @is_swept() { return }
+    fingerprint = fingerprint_of(@cursor.candidate(script, @best))
+    if not is_settled(fingerprint) { return }
+    if @cursor.chunk_size == 1 { @unanswered.push(fingerprint) }
     @cursor = @cursor.next(@best.size())
   }
 }
 
-// Every search ends, whatever its candidates' results are. Nothing calls this.
+// Every search ends, whatever its candidates' results are, and whichever are given up. Nothing
+// calls this.
 pub fn searches_end(
   take search: Search,
   script: Script,
   crashes: readonly fn(Selection) -> Bool,
+  is_ruled_out: readonly fn(Fingerprint) -> Bool,
 ) -> Bool {
   claim terminates
   claim result
 
-  while search.next_candidate(script, _ => false) is some(candidate) {
+  while search.next_candidate(script, _ => false).candidate is some(candidate) {
     decreases (search.distance().0, search.distance().1, search.distance().2)
 
     if crashes(candidate) {
       _ = search.adopt(candidate)
     } else {
-      search.advance(script, other => other == candidate)
+      search.advance(script, other => other == fingerprint_of(candidate), is_ruled_out)
     }
   }
 

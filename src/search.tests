@@ -4,17 +4,19 @@ import ./script { Position, Statement }
 fn independent(count: Size) -> Script { Script(List.filled(count, Statement { sql: "x" })) }
 
 // A search with the results that it has been given.
-type Run { script: Script, search: Search = :confirming, ruled_out: Set<List<Position>> = Set() }
+type Run { script: Script, search: Search = :confirming, ruled_out: Set<Fingerprint> = Set() }
 
 fn Run.next(edit self, out: [Selection] = []) -> Selection? {
-  @search.advance(@script, candidate => @ruled_out.has(candidate.positions))
-  @search.next_candidate(@script, candidate => {
-    out.has(candidate) or @ruled_out.has(candidate.positions)
-  })
+  @search.advance(@script, fingerprint => @ruled_out.has(fingerprint), _ => true)
+  taken = out.map(candidate => fingerprint_of(candidate))
+  @search.next_candidate(
+    @script,
+    fingerprint => taken.has(fingerprint) or @ruled_out.has(fingerprint),
+  ).candidate
 }
 
 fn Run.answer(edit self, candidate: Selection, crashed: Bool) {
-  if crashed { _ = @search.adopt(candidate) } else { _ = @ruled_out.add(candidate.positions) }
+  if crashed { _ = @search.adopt(candidate) } else { _ = @ruled_out.add(fingerprint_of(candidate)) }
 }
 
 // Runs one worker to the end, and returns the candidates that it was given.

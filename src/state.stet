@@ -59,7 +59,10 @@ pub AttemptIndexes is store.Indexes<(ScriptKey, Text), Attempt> {
   }
 }
 
-// A deleted script whose attempts and other crashes are still to be removed.
+// What has come of a candidate's lost claims. Most candidates have no row.
+pub data Losses { is_given_up: Bool = false }
+
+// A deleted script whose other rows are still to be removed.
 pub data Deletion { due: Moment }
 pub data DeletionIndexes { due: store.Due }
 
@@ -75,6 +78,7 @@ pub type State {
   pub attempts: store.Table<(ScriptKey, Text), Attempt, store.InMemory, AttemptIndexes> =
     store.Table(),
   pub other_crashes: store.Table<(ScriptKey, Text), OtherCrash> = store.Table(),
+  pub losses: store.Table<(ScriptKey, Fingerprint), Losses> = store.Table(),
   pub deletions: store.Table<ScriptKey, Deletion, store.InMemory, DeletionIndexes> = store.Table(),
 }
 
@@ -90,6 +94,17 @@ pub fn State.attempt(self, key: ScriptKey, id: Str) -> Attempt {
   error.found(@attempts.get((key, id)))
 }
 
+pub fn State.losses_of(self, key: ScriptKey, fingerprint: Fingerprint) -> Losses {
+  @losses.get((key, fingerprint)) else Losses {}
+}
+
+// Whether any claim on this script has left a row behind.
+pub fn State.has_history(self, key: ScriptKey) -> Bool {
+  @attempts.count_under(key) > 0
+    or @other_crashes.count_under(key) > 0
+    or @losses.count_under(key) > 0
+}
+
 // This doesn't copy the attempt's candidate, as `attempt` does.
 pub fn State.lease_end(self, row_key: RowKey) -> Moment {
   @attempts.read(row_key, attempt => attempt.expires_at) else panic("an index only has rows' keys")
@@ -100,7 +115,8 @@ pub State is saved_state.Stored {
 
   fn rules(before: State, after: State, edit tx: Tx) {
     // A new table won't compile until it's listed here.
-    State { submissions: _, searches: _, attempts: _, other_crashes: _, deletions: _ } = after
+    State { submissions: _, searches: _, attempts: _, other_crashes: _, losses: _, deletions: _ } =
+      after
 
     by_owner = tx.keeps_rule(
       "only its owner can change a script",

@@ -268,7 +268,12 @@ test "the end of a search is final" {
 
 test "a search only moves toward its end" {
   var before = with_claim(whole(), all_but(1)), advanced = search_with(whole())
-  advanced.advance(submission().script, candidate => candidate.positions == [0])
+  script = submission().script
+  advanced.advance(
+    script,
+    fingerprint => fingerprint == attempt.fingerprint_of(script.without(whole(), 1, 3)),
+    _ => true,
+  )
   expect refusal(before, state => state.searches.put(key(), advanced)) == ""
 
   before.searches.put(key(), advanced)

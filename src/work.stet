@@ -2,11 +2,12 @@
 import error
 import ./attempt { Attempt, Fingerprint, Outcome, Report, Signature, fingerprint_of }
 import ./evidence
+import ./losses
 import ./model
 import ./other_crash { OtherCrash }
 import ./quotas { Quotas }
 import ./script { Script, Selection }
-import ./search { Search }
+import ./search { Next, Search }
 import ./state { ScriptKey, State }
 
 fn is_ruled_out(state: State, key: ScriptKey, fingerprint: Fingerprint) -> Bool {
@@ -25,7 +26,16 @@ pub fn is_leased(state: State, key: ScriptKey, fingerprint: Fingerprint, now: Mo
   leases.any(lease => state.lease_end(lease) > now)
 }
 
-// The search once it has moved past what has been ruled out.
+fn is_settled(state: State, key: ScriptKey, fingerprint: Fingerprint) -> Bool {
+  is_ruled_out(state, key, fingerprint) or losses.is_given_up(state, key, fingerprint)
+}
+
+// Whether a candidate still needs a run, and nobody is running it.
+fn is_open(state: State, key: ScriptKey, fingerprint: Fingerprint, now: Moment) -> Bool {
+  not is_settled(state, key, fingerprint) and not is_leased(state, key, fingerprint, now)
+}
+
+// The search once it has moved past what has been settled.
 fn advanced(state: State, key: ScriptKey, script: Script, search: Search) -> Search {
   claim result == model.advanced(state, key, script, search)
   claim if search.awaited(script) is some(awaited)
@@ -43,7 +53,11 @@ fn advanced(state: State, key: ScriptKey, script: Script, search: Search) -> Sea
   }
 
   var moved = search
-  moved.advance(script, candidate => is_ruled_out(state, key, fingerprint_of(candidate)))
+  moved.advance(
+    script,
+    fingerprint => is_settled(state, key, fingerprint),
+    fingerprint => is_ruled_out(state, key, fingerprint),
+  )
   moved
 }
 
@@ -64,12 +78,12 @@ fn free_candidate(
   script: Script,
   search: Search,
   now: Moment,
-) -> Selection? {
-  claim result == model.free_candidate(state, key, script, search, now)
+) -> Next {
+  claim result.candidate == model.free_candidate(state, key, script, search, now)
 
-  search.next_candidate(script, candidate => {
-    fingerprint = fingerprint_of(candidate)
-    is_ruled_out(state, key, fingerprint) or is_leased(state, key, fingerprint, now)
+  search.next_candidate(script, fingerprint => {
+    not is_open(state, key, fingerprint, now)
+      or losses.has_lost_too_many(state, key, fingerprint, now)
   })
 }
 
@@ -107,15 +121,25 @@ pub fn claim_next(
     fail error.conflict("this script needs no more work", code: "ended")
   }
 
-  search = advanced(state, key, submission.script, state.search(key))
-  found = free_candidate(state, key, submission.script, search, now)
-  if found is not none and quotas.reached(state, key, limits) is some(reason) {
+  caught_up = advanced(state, key, submission.script, state.search(key))
+  next = free_candidate(state, key, submission.script, caught_up, now)
+
+  // These would have been offered, but for their lost claims.
+  hopeless = next.skipped.filter(fingerprint => is_open(state, key, fingerprint, now))
+  for fingerprint in hopeless { losses.give_up(edit state, key, fingerprint) }
+  search = if hopeless.is_empty() {
+    caught_up
+  } else {
+    advanced(state, key, submission.script, caught_up)
+  }
+
+  if next.candidate is not none and quotas.reached(state, key, limits) is some(reason) {
     save_search(edit state, key, search.stopped_for(reason))
     return none
   }
 
   save_search(edit state, key, search)
-  candidate = try found
+  candidate = try next.candidate
 
   quotas.make_room_for_claim(edit state, key, now, limits)
   prove if evidence.is_sound(old state) { evidence.is_sound(state) }

@@ -1,0 +1,25 @@
+// Giving up on a candidate whose workers never come back. A claim is lost when its lease has ended
+// and it has no report.
+import ./attempt { Fingerprint }
+import ./state { Losses, ScriptKey, State }
+
+pub const max_lost_claims = 3
+
+pub fn is_given_up(state: State, key: ScriptKey, fingerprint: Fingerprint) -> Bool {
+  state.losses_of(key, fingerprint).is_given_up
+}
+
+pub fn has_lost_too_many(
+  state: State,
+  key: ScriptKey,
+  fingerprint: Fingerprint,
+  now: Moment,
+) -> Bool {
+  unreported = state.attempts.all_with_key(it => it.leases, (key, fingerprint)).keys()
+  unreported.count(row_key => state.lease_end(row_key) <= now) >= max_lost_claims
+}
+
+// This is saved, since a late report means that its claim is no longer lost.
+pub fn give_up(edit state: State, key: ScriptKey, fingerprint: Fingerprint) {
+  state.losses.put((key, fingerprint), Losses { is_given_up: true })
+}
