@@ -34,4 +34,4 @@ The spec is silent on each of these.
 - Workers can run at most 64 candidates ahead of a script's oldest unanswered one. So a worker that goes silent may hold up the others until its lease ends.
 - Other crashes are kept for each script, one for each signature.
 - A script that has had 1,000,000 claims, or has 10,000 other crashes, is stopped by the next claim that would have got a candidate. That claim gets 204. The reason is `too_many_claims` or `too_many_other_crashes`, and the first if both hold. Its best script can still be read, and submitted as a new one with its needs numbered afresh.
-- A script keeps at most 1,000 claims that have no report. A new claim then makes it forget the one whose lease ended longest ago, whose report gets 404. If no lease has ended, the new claim gets 409 `too_many_unreported`.
+- A script keeps at most 1,000 claims that have no report. A new claim then makes it forget the one whose lease ended longest ago, whose report gets 404. That one still counts as lost for its candidate, but not toward the 1,000,000. If no lease has ended, the new claim gets 409 `too_many_unreported`.

@@ -2,6 +2,7 @@
 // what it was handed and what it reported, and the search is judged by those.
 import random
 import ./attempt { Crashed, Outcome }
+import ./quotas { Quotas }
 import ./scenes { numbered }
 import ./script { Position, Script }
 import ./state { ScriptKey, State, Submission }
@@ -16,6 +17,7 @@ data Job { id: Text, positions: List<Position>, expires_at: Moment }
 
 type Farm {
   seed: u32,
+  limits: Quotas,
   state: State = State {},
   now: Moment = Moment.epoch(),
   claims: Int = 0,
@@ -24,8 +26,8 @@ type Farm {
   thrice_lost: Set<List<Position>> = Set(),
 }
 
-fn Farm.new(seed: u32) -> Farm {
-  var farm = Farm { seed }
+fn Farm.new(seed: u32, unreported_claims: Int) -> Farm {
+  var farm = Farm { seed, limits: Quotas { unreported_claims } }
   script = Frozen.of(Script(numbered(size)))
   farm.state.submissions.insert(key(), Submission {
     name: "",
@@ -56,7 +58,15 @@ fn Farm.has_ended(self) -> Bool { @state.search(key()).has_ended() }
 fn Farm.take_one(edit self) -> Bool {
   @claims += 1
   id = "{@claims}"
-  lease = work.claim_next(edit @state, key(), id, @now) else return false
+  var changed = copy @state  // The store undoes a change that's refused.
+  offered = work.claim_next(edit changed, key(), id, @now, @limits) catch e {
+    expect e.code == "too_many_unreported"
+    expect @jobs.count(job => job.expires_at > @now) == @limits.unreported_claims
+    return false
+  }
+
+  @state = changed
+  lease = offered else return false
   positions = lease.candidate.positions
   expect @lost_claims(positions) < 3
   @jobs.push(Job { id, positions, expires_at: lease.expires_at })
@@ -64,6 +74,7 @@ fn Farm.take_one(edit self) -> Bool {
 }
 
 fn Farm.report(edit self, at: Int, abandons: Bool = false) {
+  if not @state.attempts.has((key(), @jobs[at].id)) { return }  // It's forgotten, and stays lost.
   job = @jobs.remove(at)
   outcome = if abandons { Outcome.abandoned } else { @fate(job.positions).0 }
   _ = work.record(edit @state, key(), job.id, outcome)
@@ -96,9 +107,10 @@ type Step = take_some(Small) | answer(Small) | abandon(Small) | let_leases_end
 
 test "however claims are lost, the search ends, and is only done if every removal was run" (
   seed: u32,
+  room: Small,
   steps: List<Step>,
 ) {
-  var farm = Farm(seed)
+  var farm = Farm(seed, unreported_claims: room + 1)
   for step in steps {
     if farm.has_ended() { break }
     match step {
@@ -128,6 +140,6 @@ test "however claims are lost, the search ends, and is only done if every remova
 
   // Whatever comes in late changes nothing.
   ended = farm.state.search(key())
-  while not farm.jobs.is_empty() { farm.report(0) }
+  for at in reverse 0..farm.jobs.size { farm.report(at) }
   expect farm.state.search(key()) == ended
 }

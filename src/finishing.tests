@@ -285,3 +285,11 @@ test "a long search ends with its last report, and is done if the late result ha
 
   expect state.search(key()).status() == if lost.is_empty() { :done } else { :stopped }
 }
+
+test "lost claims count after they're forgotten, and what's given up stays so" {
+  var state = confirmed(2)
+  limits = Quotas { unreported_claims: 1 }
+  given = List.filled_by(7, second => claim_at(edit state, "{second}", at(second), limits))
+  expect given == [some([0]), some([0]), some([0]), some([1]), some([1]), some([1]), none]
+  expect state.attempts.size() == 2 and state.search(key()).stop_reason() == :no_result
+}

@@ -1,6 +1,7 @@
 // Limits on what one script may store. They're only tested at a new claim, so that no report is
 // turned away.
 import error
+import ./losses
 import ./search { StopReason }
 import ./state { RowKey, ScriptKey, State }
 
@@ -21,7 +22,7 @@ pub fn reached(state: State, key: ScriptKey, quotas: Quotas) -> StopReason? {
 // room this may forget the claim whose lease ended longest ago.
 pub fn make_room_for_claim(edit state: State, key: ScriptKey, now: Moment, quotas: Quotas) {
   // All that it can do is forget claims of this script whose leases ended with no report.
-  claim identical(state, State { ..old state, attempts: state.attempts })
+  claim identical(state, State { ..old state, attempts: state.attempts, losses: state.losses })
   claim every row_key: RowKey {
     identical(state.attempts.row(row_key), (old state).attempts.row(row_key))
       or (row_key.0 == key
@@ -40,7 +41,7 @@ pub fn make_room_for_claim(edit state: State, key: ScriptKey, now: Moment, quota
     }
   }
 
-  if claim_to_forget(state, key, now, quotas) is some(lapsed) { state.attempts.remove(lapsed) }
+  if claim_to_forget(state, key, now, quotas) is some(lapsed) { losses.forget(edit state, lapsed) }
 }
 
 // Returns none if there's room already.
