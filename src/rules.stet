@@ -165,3 +165,29 @@ pub fn searches_move_forward(before: State, after: State) -> Bool {
     later.distance() < earlier.distance()
   })
 }
+
+// A candidate that was given up stays so until its script is deleted, and gets no new claim.
+pub fn giving_up_is_final(before: State, after: State) -> Bool {
+  after.losses.all_changes(before.losses, ((key, _), was, now) => {
+    losses = now else return not after.submissions.has(key)
+    losses.is_given_up or was?.is_given_up != some(true)
+  })
+    and after.attempts.all_changes(before.attempts, ((key, _), was, now) => {
+      (none, some(attempt)) = (was, now) else return true
+      not before.losses_of(key, attempt.fingerprint).is_given_up
+    })
+}
+
+// A claim that's removed with no report is added to its candidate's count, which never goes down.
+pub fn lost_claims_are_counted(before: State, after: State) -> Bool {
+  after.attempts.all_changes(before.attempts, ((key, _), was, now) => {
+    (some(attempt), none) = (was, now) else return true
+    not after.submissions.has(key)
+      or after.losses_of(key, attempt.fingerprint).forgotten
+        > before.losses_of(key, attempt.fingerprint).forgotten
+  })
+    and after.losses.all_changes(before.losses, (_, was, now) => {
+      (some(earlier), some(later)) = (was, now) else return true
+      later.forgotten >= earlier.forgotten
+    })
+}

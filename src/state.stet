@@ -187,6 +187,18 @@ pub State is saved_state.Stored {
     )
     proved require is_nearer
 
+    stays_given_up = tx.keeps_rule(
+      "a candidate that was given up is never offered again",
+      rules.giving_up_is_final(before, after),
+    )
+    proved require stays_given_up
+
+    is_counted = tx.keeps_rule(
+      "a forgotten claim still counts as lost",
+      rules.lost_claims_are_counted(before, after),
+    )
+    proved require is_counted
+
     if not tx.skips_proof {
       proved require if evidence.is_sound(before) { evidence.is_sound(after) }
     }

@@ -39,6 +39,14 @@ test "only its owner can change a script" {
   ).contains("its owner")
 }
 
+fn losses_key() -> (ScriptKey, Fingerprint) { (key(), attempt.fingerprint_of(all_but(1))) }
+
+test "only its owner can give up a script's candidate" {
+  expect refusal(submitted(), state => state.losses.put(losses_key(), Losses {})) == ""
+  expect refusal(submitted(), state => state.losses.put(losses_key(), Losses {}), "bo")
+    .contains("its owner")
+}
+
 test "a submission is never edited" {
   edited = Submission { ..submission(), signature: "bang" }
   expect refusal(submitted(), state => state.submissions.put(key(), edited))
@@ -83,10 +91,13 @@ test "a new script has no history" {
   var before = State {}
   expect refusal(before, state => state.submissions.insert(key(), submission())) == ""
 
-  if each(true, false) {
-    before.attempts.put((key(), "a"), attempt_on(all_but(1)))
-  } else {
-    before.other_crashes.put((key(), "a"), OtherCrash { signature: "bang", shortest: all_but(1) })
+  match each(0..3) {
+    0 => before.attempts.put((key(), "a"), attempt_on(all_but(1)))
+    1 => before.other_crashes.put((key(), "a"), OtherCrash {
+      signature: "bang",
+      shortest: all_but(1),
+    })
+    else => before.losses.put(losses_key(), Losses {})
   }
 
   expect refusal(before, state => state.submissions.insert(key(), submission())).contains("history")
@@ -262,7 +273,7 @@ test "another crash only shows a script that caused it" {
 
 test "the end of a search is final" {
   var before = with_claim(whole(), whole())
-  before.searches.put(key(), :not_reproduced)
+  before.searches.put(key(), each(Search.not_reproduced, Search.confirming.stopped_for(:no_result)))
   expect refusal(before, state => report_crash(edit state, "boom", whole())).contains("final")
 }
 
@@ -279,4 +290,42 @@ test "a search only moves toward its end" {
   before.searches.put(key(), advanced)
   expect refusal(before, state => state.searches.put(key(), search_with(whole())))
     .contains("toward its end")
+}
+
+test "stopping a search keeps its best script, and its reason is final" {
+  var before = with_claim(whole(), all_but(1))
+  stopped = search_with(whole()).stopped_for(:too_many_claims)
+  expect refusal(before, state => state.searches.put(key(), stopped)) == ""
+  expect refusal(
+    before,
+    state => state.searches.put(key(), Search.confirming.stopped_for(:too_many_claims)),
+  ).contains("shorter")
+
+  before.searches.put(key(), stopped)
+  expect refusal(before, state => state.searches.put(key(), stopped.stopped_for(:no_result)))
+    .contains("final")
+}
+
+test "a candidate that was given up is never offered again" {
+  var before = submitted()
+  before.losses.put(losses_key(), Losses { is_given_up: true })
+  expect refusal(before, state => state.attempts.put((key(), "a"), attempt_on(all_but(2)))) == ""
+  expect refusal(before, state => state.attempts.put((key(), "a"), attempt_on(all_but(1))))
+    .contains("given up")
+  expect refusal(before, state => state.losses.put(losses_key(), Losses {})).contains("given up")
+  expect refusal(before, state => state.losses.remove(losses_key())).contains("given up")
+
+  before.submissions.remove(key())
+  expect refusal(before, state => state.losses.remove(losses_key()), "") == ""
+}
+
+test "a forgotten claim still counts as lost" {
+  var before = with_claim(whole(), all_but(1))
+  before.losses.put(losses_key(), Losses { forgotten: 1 })
+  expect refusal(before, state => state.attempts.remove((key(), "a"))).contains("as lost")
+  expect refusal(before, state => state.losses.put(losses_key(), Losses {})).contains("as lost")
+  expect refusal(before, state => {
+    state.attempts.remove((key(), "a"))
+    state.losses.put(losses_key(), Losses { forgotten: 2 })
+  }) == ""
 }
