@@ -3,6 +3,7 @@
 import server/http { SignedIn }
 import server/store
 import ./access
+import ./attempt { Fingerprint }
 import ./crash_routes
 import ./state { RowKey, ScriptKey, State }
 
@@ -20,6 +21,9 @@ pub spec fn agree(one: State, other: State, owner: Str) -> Bool {
           and identical(one.other_crashes.row(key), other.other_crashes.row(key))
       }
     }
+    and every key: (ScriptKey, Fingerprint) {
+      if key.0.owner == owner { identical(one.losses.row(key), other.losses.row(key)) }
+    }
 }
 
 pub proof fn of_own_keys(one: State, other: State, caller: SignedIn<Text>) {
@@ -32,6 +36,7 @@ pub proof fn of_own_keys(one: State, other: State, caller: SignedIn<Text>) {
 pub spec fn have_same_counts(one: State, other: State, key: ScriptKey) -> Bool {
   one.attempts.count_in(:under(key)) == other.attempts.count_in(:under(key))
     and one.other_crashes.count_in(:under(key)) == other.other_crashes.count_in(:under(key))
+    and one.losses.count_in(:under(key)) == other.losses.count_in(:under(key))
 }
 
 // This is ordinary code, since a lemma can't suppose that `keys_in` returns.
@@ -41,6 +46,8 @@ pub fn of_counts(one: State, other: State, key: ScriptKey) {
 
   of_keys(one.attempts.keys_in(:under(key)), other.attempts.keys_in(:under(key)))
   of_keys(one.other_crashes.keys_in(:under(key)), other.other_crashes.keys_in(:under(key)))
+  (first, second) = (one.losses.keys_in(:under(key)), other.losses.keys_in(:under(key)))
+  proof same_members_sorted(first, second, (a, b) => a < b)
 }
 
 pub fn of_all_counts(one: State, other: State, caller: SignedIn<Text>) {

@@ -1,5 +1,5 @@
-// Proves that a search only ends on the word of saved reports. None of this runs, since checking it
-// at each change would mean building every candidate again.
+// Proves that a search is only `done` or `not_reproduced` on the word of saved reports. None of
+// this runs, since checking it at each change would mean building every candidate again.
 import ./attempt { Attempt, Fingerprint, fingerprint_of }
 import ./rules
 import ./search { Search }
@@ -30,7 +30,7 @@ pub spec fn verdicts_are_fair(state: State) -> Bool {
   }
 }
 
-// Whether there's a report behind all that this search has given up on.
+// Whether there's a report behind all that this search takes to be ruled out.
 pub spec fn is_backed(state: State, key: ScriptKey, search: Search) -> Bool {
   submission = state.submissions.row(key) else return false
   script = submission.script
@@ -38,7 +38,8 @@ pub spec fn is_backed(state: State, key: ScriptKey, search: Search) -> Bool {
   best = search.best() else return true
   (every position in best.positions { position < script.size() }) and every at in 0..best.size() {
     if search.has_cleared(at) {
-      has_miss(state, key, fingerprint_of(script.without(best, at, at + 1)))
+      removal = fingerprint_of(script.without(best, at, at + 1))
+      has_miss(state, key, removal) or search.is_unanswered(removal)
     }
   }
 }

@@ -1,6 +1,7 @@
 // Giving up on a candidate whose workers never come back. A claim is lost when its lease has ended
 // and it has no report.
 import ./attempt { Fingerprint }
+import ./model
 import ./state { Losses, RowKey, ScriptKey, State }
 
 pub const max_lost_claims = 3
@@ -15,25 +16,108 @@ pub fn has_lost_too_many(
   fingerprint: Fingerprint,
   now: Moment,
 ) -> Bool {
+  claim result == model.has_lost_three(state, key, fingerprint, now)
+
   unreported = state.attempts.all_with_key(it => it.leases, (key, fingerprint)).keys()
-  lapsed = unreported.count(row_key => state.lease_end(row_key) <= now)
-  state.losses_of(key, fingerprint).forgotten >= max_lost_claims - lapsed
+  lost = unreported.filter(row_key => state.lease_end(row_key) <= now)
+  prove every id: Text {
+    lost.has((key, id)) == model.is_lost(state, key, fingerprint, now, id)
+  }
+
+  prove every at in 0..lost.size {
+    lost[at].0 == key and model.is_lost(state, key, fingerprint, now, lost[at].1)
+  }
+
+  prove lost.strictly_sorted((a, b) => a < b)
+  prove if lost.size >= 1 { model.is_lost(state, key, fingerprint, now, lost[0].1) }
+  prove if lost.size >= 2 {
+    model.is_lost(state, key, fingerprint, now, lost[1].1) and lost[0].1 != lost[1].1
+  }
+
+  prove if lost.size >= 3 {
+    model.is_lost(state, key, fingerprint, now, lost[2].1)
+      and lost[0].1 != lost[2].1
+      and lost[1].1 != lost[2].1
+  }
+
+  state.losses_of(key, fingerprint).forgotten >= max_lost_claims - lost.size
 }
 
 // This is saved, since a late report means that its claim is no longer lost.
-pub fn give_up(edit state: State, key: ScriptKey, fingerprint: Fingerprint) {
-  state.losses.put((key, fingerprint), Losses {
-    ..state.losses_of(key, fingerprint),
-    is_given_up: true,
-  })
+pub fn give_up(edit state: State, key: ScriptKey, candidates: [Fingerprint]) {
+  claim identical(state, State { ..old state, losses: state.losses })
+  claim are_given_up(old state, state, key, candidates)
+
+  spec before = state
+  for at, fingerprint in candidates {
+    invariant identical(state, State { ..before, losses: state.losses })
+    invariant are_given_up(before, state, key, candidates[..at])
+
+    state.losses.put((key, fingerprint), Losses {
+      ..state.losses_of(key, fingerprint),
+      is_given_up: true,
+    })
+  }
+}
+
+// Whether the only change to the table of losses is that these candidates are given up.
+pub spec fn are_given_up(
+  before: State,
+  after: State,
+  key: ScriptKey,
+  candidates: [Fingerprint],
+) -> Bool {
+  every row_key: (ScriptKey, Fingerprint) {
+    after.losses.row(row_key)
+      == if row_key.0 == key and candidates.has(row_key.1) {
+        some(Losses { is_given_up: true, forgotten: before.losses.row(row_key)?.forgotten else 0 })
+      } else {
+        before.losses.row(row_key)
+      }
+  }
 }
 
 // Removes a lost claim, which still counts against its candidate.
 pub fn forget(edit state: State, row_key: RowKey) {
+  claim is_forgotten(old state, state, row_key)
+
   fingerprint = state.attempts.read(row_key, attempt => attempt.fingerprint)
     else panic("only a saved claim is forgotten")
   var losses = state.losses_of(row_key.0, fingerprint)
   losses.forgotten += 1
   state.losses.put((row_key.0, fingerprint), losses)
   state.attempts.remove(row_key)
+}
+
+// Whether just this claim has gone, and its candidate's count is one higher.
+pub spec fn is_forgotten(before: State, after: State, row_key: RowKey) -> Bool {
+  attempt = before.attempts.row(row_key) else return false
+  losses_key = (row_key.0, attempt.fingerprint)
+  was = before.losses.row(losses_key) else Losses {}
+  after.attempts.differs_only_at(before.attempts, row_key)
+    and after.attempts.row(row_key) is none
+    and after.losses.differs_only_at(before.losses, losses_key)
+    and after.losses.row(losses_key) is some(losses)
+    and losses.is_given_up == was.is_given_up
+    and losses.forgotten == was.forgotten + 1
+}
+
+// For privacy.stet: giving up the same candidates keeps a script's rows the same in two states.
+pub proof fn give_ups_agree(
+  one: State,
+  other: State,
+  one_after: State,
+  other_after: State,
+  key: ScriptKey,
+  candidates: [Fingerprint],
+) {
+  require model.have_same_history(one, other, key)
+  require are_given_up(one, one_after, key, candidates),
+    are_given_up(other, other_after, key, candidates)
+  require identical(one.attempts, one_after.attempts),
+    identical(other.attempts, other_after.attempts)
+
+  about are_given_up(one, one_after, key, candidates),
+    are_given_up(other, other_after, key, candidates)
+  claim model.have_same_history(one_after, other_after, key)
 }

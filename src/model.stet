@@ -1,5 +1,6 @@
-// A slow, plain version of how work.stet consults a script's attempts. It's proved to give the same
-// answers, and it reads rows with no index or loop, so a proof can compare it in two states.
+// A slow, plain version of how work.stet consults a script's attempts and losses. It's proved to
+// give the same answers, and it reads rows with no index or loop, so a proof can compare it in two
+// states.
 import ./attempt { Fingerprint, fingerprint_of }
 import ./script { Script, Selection }
 import ./search { Search, window }
@@ -23,8 +24,56 @@ pub spec fn has_lease(state: State, key: ScriptKey, fingerprint: Fingerprint, no
   }
 }
 
+pub spec fn is_given_up(state: State, key: ScriptKey, fingerprint: Fingerprint) -> Bool {
+  state.losses.row((key, fingerprint)) is some(losses) and losses.is_given_up
+}
+
+// Whether this is a claim on that candidate whose lease has ended with no report.
+pub spec fn is_lost(
+  state: State,
+  key: ScriptKey,
+  fingerprint: Fingerprint,
+  now: Moment,
+  id: Text,
+) -> Bool {
+  state.attempts.row((key, id)) is some(attempt)
+    and attempt.fingerprint == fingerprint
+    and attempt.stage is :claimed(_)
+    and attempt.expires_at <= now
+}
+
+// Each of the three is either a saved claim, or one that was forgotten.
+pub spec fn has_lost_three(
+  state: State,
+  key: ScriptKey,
+  fingerprint: Fingerprint,
+  now: Moment,
+) -> Bool {
+  opaque
+
+  forgotten = state.losses.row((key, fingerprint))?.forgotten else 0
+  forgotten >= 3 or any first: Text {
+    is_lost(state, key, fingerprint, now, first)
+      and (forgotten >= 2 or any second: Text {
+        is_lost(state, key, fingerprint, now, second)
+          and second != first
+          and (forgotten >= 1 or any third: Text {
+            is_lost(state, key, fingerprint, now, third) and third != first and third != second
+          })
+      })
+  }
+}
+
+pub spec fn is_settled(state: State, key: ScriptKey, fingerprint: Fingerprint) -> Bool {
+  has_ruling(state, key, fingerprint) or is_given_up(state, key, fingerprint)
+}
+
+pub spec fn is_open(state: State, key: ScriptKey, fingerprint: Fingerprint, now: Moment) -> Bool {
+  not is_settled(state, key, fingerprint) and not has_lease(state, key, fingerprint, now)
+}
+
 pub spec fn is_taken(state: State, key: ScriptKey, fingerprint: Fingerprint, now: Moment) -> Bool {
-  has_ruling(state, key, fingerprint) or has_lease(state, key, fingerprint, now)
+  not is_open(state, key, fingerprint, now) or has_lost_three(state, key, fingerprint, now)
 }
 
 // How many of the next candidates in a row are skipped, up to a window of them.
@@ -34,33 +83,31 @@ spec fn skip_count(search: Search, script: Script, is_skipped: fn(Selection) -> 
   ) else window
 }
 
-pub spec fn advanced(state: State, key: ScriptKey, script: Script, search: Search) -> Search {
+pub spec fn settled_count(state: State, key: ScriptKey, script: Script, search: Search) -> Int {
   opaque
 
   claim every count in 0..=window {
     if (every step in 0..count {
       search.ahead(step).awaited(script) is some(passed)
-        and has_ruling(state, key, fingerprint_of(passed))
+        and is_settled(state, key, fingerprint_of(passed))
     })
         and (count == window
           or not (search.ahead(count).awaited(script) is some(next)
-            and has_ruling(state, key, fingerprint_of(next)))) {
-      result == search.ahead(count)
+            and is_settled(state, key, fingerprint_of(next)))) {
+      result == count
     }
   }
 
-  search.ahead(
-    skip_count(search, script, candidate => has_ruling(state, key, fingerprint_of(candidate)))
-  )
+  skip_count(search, script, candidate => is_settled(state, key, fingerprint_of(candidate)))
 }
 
-pub spec fn free_candidate(
+pub spec fn taken_count(
   state: State,
   key: ScriptKey,
   script: Script,
   search: Search,
   now: Moment,
-) -> Selection? {
+) -> Int {
   opaque
 
   claim every count in 0..=window {
@@ -71,19 +118,62 @@ pub spec fn free_candidate(
         and (count == window
           or not (search.ahead(count).awaited(script) is some(next)
             and is_taken(state, key, fingerprint_of(next), now))) {
-      result == if count == window { none } else { search.ahead(count).awaited(script) }
+      result == count
     }
   }
 
-  count =
-    skip_count(search, script, candidate => is_taken(state, key, fingerprint_of(candidate), now))
-  if count == window { none } else { search.ahead(count).awaited(script) }
+  skip_count(search, script, candidate => is_taken(state, key, fingerprint_of(candidate), now))
 }
 
-pub spec fn have_same_attempts(one: State, other: State, key: ScriptKey) -> Bool {
-  every id: Text {
-    identical(one.attempts.row((key, id)), other.attempts.row((key, id)))
+// Whether `moved` is what `search` comes to, once it has moved past what's settled.
+pub spec fn is_advanced(
+  state: State,
+  key: ScriptKey,
+  script: Script,
+  search: Search,
+  moved: Search,
+) -> Bool {
+  opaque
+
+  count = settled_count(state, key, script, search)
+  if count == 0 { return moved == search }
+  if search is :confirming {
+    return moved
+      == if has_ruling(state, key, fingerprint_of(script.whole())) {
+        :not_reproduced
+      } else {
+        search.stopped_for(:no_result)
+      }
   }
+
+  moved.is_with_unanswered(
+    search.ahead(count),
+    unanswered(state, key, search.in_doubt(script, count)),
+  )
+}
+
+pub spec fn unanswered(state: State, key: ScriptKey, removals: [Fingerprint]) -> [Fingerprint] {
+  removals.filter(removal => not has_ruling(state, key, removal))
+}
+
+pub spec fn open_among(
+  state: State,
+  key: ScriptKey,
+  candidates: [Fingerprint],
+  now: Moment,
+) -> [Fingerprint] {
+  opaque
+
+  candidates.filter(fingerprint => is_open(state, key, fingerprint, now))
+}
+
+pub spec fn have_same_history(one: State, other: State, key: ScriptKey) -> Bool {
+  (every id: Text {
+    identical(one.attempts.row((key, id)), other.attempts.row((key, id)))
+  })
+    and every fingerprint: Fingerprint {
+      identical(one.losses.row((key, fingerprint)), other.losses.row((key, fingerprint)))
+    }
 }
 
 pub proof fn advances_agree(
@@ -92,11 +182,27 @@ pub proof fn advances_agree(
   key: ScriptKey,
   script: Script,
   search: Search,
+  first: Search,
+  second: Search,
 ) {
-  require have_same_attempts(one, other, key)
+  require have_same_history(one, other, key)
+  require is_advanced(one, key, script, search, first),
+    is_advanced(other, key, script, search, second)
 
-  about advanced(one, key, script, search), advanced(other, key, script, search)
-  claim advanced(one, key, script, search) == advanced(other, key, script, search)
+  about is_advanced(one, key, script, search, first),
+    is_advanced(other, key, script, search, second)
+  claim first == second
+
+  prove settled_count(one, key, script, search) == settled_count(other, key, script, search) by {
+    unfold settled_count(one, key, script, search)
+    unfold settled_count(other, key, script, search)
+  }
+
+  filter_same(
+    search.in_doubt(script, settled_count(one, key, script, search)),
+    removal => not has_ruling(one, key, removal),
+    removal => not has_ruling(other, key, removal),
+  )
 }
 
 pub proof fn candidates_agree(
@@ -107,14 +213,31 @@ pub proof fn candidates_agree(
   search: Search,
   now: Moment,
 ) {
-  require have_same_attempts(one, other, key)
+  require have_same_history(one, other, key)
 
-  about free_candidate(one, key, script, search, now),
-    free_candidate(other, key, script, search, now)
-  claim free_candidate(one, key, script, search, now)
-    == free_candidate(other, key, script, search, now)
+  about taken_count(one, key, script, search, now), taken_count(other, key, script, search, now)
+  claim taken_count(one, key, script, search, now) == taken_count(other, key, script, search, now)
 
   prove every fingerprint: Fingerprint {
     is_taken(one, key, fingerprint, now) == is_taken(other, key, fingerprint, now)
   }
+}
+
+pub proof fn open_ones_agree(
+  one: State,
+  other: State,
+  key: ScriptKey,
+  candidates: [Fingerprint],
+  now: Moment,
+) {
+  require have_same_history(one, other, key)
+
+  about open_among(one, key, candidates, now), open_among(other, key, candidates, now)
+  claim open_among(one, key, candidates, now) == open_among(other, key, candidates, now)
+
+  filter_same(
+    candidates,
+    fingerprint => is_open(one, key, fingerprint, now),
+    fingerprint => is_open(other, key, fingerprint, now),
+  )
 }

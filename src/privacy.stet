@@ -11,6 +11,8 @@ import ./quotas { Quotas }
 import ./script_routes
 import ./state { ScriptKey, State, Submission }
 import ./worker_routes
+import ./work
+import ./script { Selection }
 
 // main.stet proves that there are no other routes, so that a new one can't be left out unnoticed.
 pub table is_listed(route: Str) -> Bool {
@@ -113,6 +115,7 @@ pub fn submissions_agree(
   claim result
 
   agreement.of_script_counts(one, other, tx.user_id)
+  agreement.of_counts(one, other, access.key_to_write(tx, new_id))
   writes_alike(
     edit one,
     edit other,
@@ -159,8 +162,60 @@ fn quotas_agree(one: State, other: State, key: ScriptKey, now: Moment) {
     answer(() => quotas.claim_to_forget(other, key, now, Quotas {})),
   )
 
-  agreement.of_counts(one, other, key)
   agreement.of_unreported(one, other, key)
+}
+
+// A claim is too long to compare in one go, so its two halves are first run on copies.
+data Half<T> { after: State, answer: Answer<T> }
+
+spec fn are_alike<T>(one: Half<T>, other: Half<T>, owner: Str) -> Bool {
+  identical(one.answer, other.answer)
+    and (one.answer is :refused(_) or agree(one.after, other.after, owner))
+}
+
+fn chosen(state: State, key: ScriptKey, now: Moment) -> Half<Selection?> {
+  var after = copy state
+  choice = answer(() => work.choose(edit after, key, now, Quotas {}))
+  Half { after, answer: choice }
+}
+
+fn handed_out(
+  state: State,
+  key: ScriptKey,
+  id: Str,
+  candidate: Selection,
+  now: Moment,
+) -> Half<work.Lease> {
+  var after = copy state
+  lease = answer(() => work.hand_out(edit after, key, id, candidate, now, Quotas {}))
+  Half { after, answer: lease }
+}
+
+fn choices_agree(one: State, other: State, key: ScriptKey, now: Moment) {
+  proved require agree(one, other, key.owner)
+  claim are_alike(chosen(one, key, now), chosen(other, key, now), key.owner)
+
+  agreement.of_counts(one, other, key)
+  _ = (chosen(one, key, now), chosen(other, key, now))
+}
+
+fn leases_agree(
+  one: State,
+  other: State,
+  key: ScriptKey,
+  id: Str,
+  candidate: Selection,
+  now: Moment,
+) {
+  proved require agree(one, other, key.owner)
+  claim are_alike(
+    handed_out(one, key, id, candidate, now),
+    handed_out(other, key, id, candidate, now),
+    key.owner,
+  )
+
+  quotas_agree(one, other, key, now)
+  _ = (handed_out(one, key, id, candidate, now), handed_out(other, key, id, candidate, now))
 }
 
 pub fn claims_agree(
@@ -174,7 +229,12 @@ pub fn claims_agree(
   claim result
 
   key = access.key_to_write(tx, id)
-  quotas_agree(one, other, key, tx.now)
+  choices_agree(one, other, key, tx.now)
+  (first, second) = (chosen(one, key, tx.now), chosen(other, key, tx.now))
+  if first.answer is :replied(some(candidate)) {
+    leases_agree(first.after, second.after, key, claim_id, candidate, tx.now)
+  }
+
   writes_alike(
     edit one,
     edit other,

@@ -32,6 +32,13 @@ pub fn make_room_for_claim(edit state: State, key: ScriptKey, now: Moment, quota
         and forgotten.expires_at <= now)
   }
 
+  claim if succeeds {
+    claim_to_forget(old state, key, now, quotas) returns lapsed and match lapsed {
+      some(row_key) => losses.is_forgotten(old state, state, row_key)
+      none => identical(state, old state)
+    }
+  }
+
   // Workers that died can't block a script. One ended lease makes room.
   claim every id: Text {
     if (old state).attempts.row((key, id)) is some(attempt)

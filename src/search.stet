@@ -95,16 +95,22 @@ spec fn Progress.has_cleared(self, at: Int) -> Bool {
     or at + @best.size() < @cursor.end + @cursor.cleared
 }
 
-// Whether the search takes it that the best script's statement at `at` can't be removed.
+// Whether the search has settled the removal of the best script's statement at `at`.
 pub spec fn Search.has_cleared(self, at: Int) -> Bool {
   self is :confirmed(progress) and 0 <= at < progress.best.size() and progress.has_cleared(at)
 }
 
-// A search is done only once it has cleared every statement. `advance` clears one only if its
-// removal is ruled out, and `adopt` starts again with none.
+// Whether it knows that it has no report to rule this removal out.
+pub spec fn Search.is_unanswered(self, removal: Fingerprint) -> Bool {
+  self is :confirmed(progress) and progress.unanswered.has(removal)
+}
+
+// A search is done only once it has cleared every statement, with none unanswered. `advance` leaves
+// one unanswered unless its removal is ruled out, and `adopt` starts again with none cleared.
 pub proof fn done_means_all_cleared(search: Search) {
   claim if search.status() is :done and search.best() is some(best) {
-    every at in 0..best.size() { search.has_cleared(at) }
+    (every at in 0..best.size() { search.has_cleared(at) })
+      and every removal: Fingerprint { not search.is_unanswered(removal) }
   }
 }
 
@@ -193,6 +199,50 @@ fn Search.ask(self, script: Script, question: readonly fn(Fingerprint) -> Bool) 
   question(fingerprint_of(try @awaited(script)))
 }
 
+// Optional for the same reason.
+fn Search.awaited_fingerprint(self, script: Script) -> Fingerprint? {
+  fingerprint_of(try @awaited(script))
+}
+
+// The fingerprints of the next `count` candidates.
+pub spec fn Search.upcoming(self, script: Script, count: Int) -> [Fingerprint] {
+  if count <= 0 { return [] }
+  earlier = @upcoming(script, count - 1)
+  if @ahead(count - 1).awaited_fingerprint(script) is some(last) {
+    earlier + [last]
+  } else {
+    earlier
+  }
+}
+
+// Those of them that are single removals.
+spec fn Search.upcoming_removals(self, script: Script, count: Int) -> [Fingerprint] {
+  if count <= 0 { return [] }
+  earlier = @upcoming_removals(script, count - 1)
+  :confirmed(progress) = @ahead(count - 1) else return earlier
+  if progress.cursor.chunk_size == 1
+      and @ahead(count - 1).awaited_fingerprint(script) is some(last) {
+    earlier + [last]
+  } else {
+    earlier
+  }
+}
+
+// All that it could have left unanswered, once it had passed `count` candidates.
+pub spec fn Search.in_doubt(self, script: Script, count: Int) -> [Fingerprint] {
+  :confirmed(progress) = self else return []
+  progress.unanswered + @upcoming_removals(script, count)
+}
+
+// Whether this is `other`, but with just these removals unanswered.
+pub spec fn Search.is_with_unanswered(self, other: Search, unanswered: [Fingerprint]) -> Bool {
+  self is :confirmed(own)
+    and other is :confirmed(others)
+    and own.best == others.best
+    and own.cursor == others.cursor
+    and own.unanswered == unanswered
+}
+
 // A candidate to offer, or none if there's nothing to try for now, and those that came before it.
 pub data Next { candidate: Selection?, skipped: List<Fingerprint> }
 
@@ -210,10 +260,20 @@ pub fn Search.next_candidate(
     result.candidate == some(awaited)
   }
 
-  claim any count in 0..=window {
-    result.candidate == (if count == window { none } else { @ahead(count).awaited(script) })
-      and (every step in 0..count { @ahead(step).ask(script, is_taken) == some(true) })
+  claim every fingerprint in result.skipped { is_taken(fingerprint) }
+  claim if @awaited(script) is some(awaited) and is_taken(fingerprint_of(awaited)) {
+    result.skipped.has(fingerprint_of(awaited))
   }
+
+  claim result.skipped.size <= window and result.skipped == @upcoming(script, result.skipped.size)
+  claim result.candidate
+    == if result.skipped.size == window {
+      none
+    } else {
+      @ahead(result.skipped.size).awaited(script)
+    }
+
+  claim every step in 0..result.skipped.size { @ahead(step).ask(script, is_taken) == some(true) }
 
   prove @ahead(0) == self
   prove if self is :confirming { @ahead(1) == :not_reproduced }
@@ -233,8 +293,11 @@ pub fn Search.next_candidate(
         invariant if step == 0 {
           cursor == progress.cursor
         } else {
-          is_taken(fingerprint_of(progress.cursor.candidate(script, progress.best)))
+          skipped.has(fingerprint_of(progress.cursor.candidate(script, progress.best)))
         }
+
+        invariant skipped.size == step and skipped == @upcoming(script, step)
+        invariant every fingerprint in skipped { is_taken(fingerprint) }
 
         invariant @ahead(step) is :confirmed(later)
           and later.best == progress.best
@@ -307,9 +370,14 @@ pub fn Search.advance(
   claim if @best() is some(best) {
     every at in 0..best.size() {
       if @has_cleared(at) and not (old self).has_cleared(at) {
-        is_settled(fingerprint_of(script.without(best, at, at + 1)))
+        is_ruled_out(fingerprint_of(script.without(best, at, at + 1)))
+          or @is_unanswered(fingerprint_of(script.without(best, at, at + 1)))
       }
     }
+  }
+
+  claim every removal: Fingerprint {
+    if (old self).is_unanswered(removal) { is_ruled_out(removal) or @is_unanswered(removal) }
   }
 
   // It moves exactly if the candidate that it awaits is settled, and only toward its end.
@@ -319,10 +387,28 @@ pub fn Search.advance(
     self == old self
   }
 
-  claim any count in 0..=window {
-    self == (old self).ahead(count)
-      and (every step in 0..count { (old self).ahead(step).ask(script, is_settled) == some(true) })
-      and (count == window or @has_ended() or @ask(script, is_settled) == some(false))
+  claim if old self is :confirming and is_settled(fingerprint_of(script.whole())) {
+    self
+      == if is_ruled_out(fingerprint_of(script.whole())) {
+        :not_reproduced
+      } else {
+        (old self).stopped_for(:no_result)
+      }
+  }
+
+  claim if old self is :confirmed(_) and self != old self {
+    any count in 1..=window {
+      @is_with_unanswered(
+        (old self).ahead(count),
+        (old self).in_doubt(script, count).filter(removal => not is_ruled_out(removal)),
+      )
+        and (every step in 0..count {
+          (old self).ahead(step).ask(script, is_settled) == some(true)
+        })
+        and (count == window
+          or (old self).ahead(count).has_ended()
+          or (old self).ahead(count).ask(script, is_settled) == some(false))
+    }
   }
 
   match edit self {
@@ -335,15 +421,16 @@ pub fn Search.advance(
     }
     :confirmed(progress) => {
       start = progress.cursor
+      spec before = progress
       progress.advance(script, is_settled)
-      if progress.cursor != start {
-        progress.unanswered.retain(removal => not is_ruled_out(removal))
+      prove every at in 0..progress.best.size() {
+        if progress.has_cleared(at) and not before.has_cleared(at) {
+          progress.unanswered.has(fingerprint_of(script.without(progress.best, at, at + 1)))
+        }
       }
-    }
-  }
 
-  prove if old self is :confirming {
-    (old self).ahead(0) == :confirming and (old self).ahead(1) == :not_reproduced
+      if progress.cursor != start { progress.drop_answered(is_ruled_out) }
+    }
   }
 
   prove (old self).ahead(0) == old self
@@ -352,18 +439,21 @@ pub fn Search.advance(
 // Each single removal that it passes is left as unanswered.
 fn Progress.advance(edit self, script: Script, is_settled: readonly fn(Fingerprint) -> Bool) {
   claim any count in 0..=window {
-    Search.confirmed(old self).ahead(count) == :confirmed(self)
+    Search.confirmed(self).is_with_unanswered(
+      Search.confirmed(old self).ahead(count),
+      Search.confirmed(old self).in_doubt(script, count),
+    )
       and (every step in 0..count {
         Search.confirmed(old self).ahead(step).ask(script, is_settled) == some(true)
       })
       and (count == window
         or @is_swept()
-        or Search.confirmed(self).ask(script, is_settled) == some(false))
+        or Search.confirmed(old self).ahead(count).ask(script, is_settled) == some(false))
   }
 
   spec before = self
   for step in 0..window {
-    // Only the cursor moves.
+    // The best script stays as it is.
     invariant @best == before.best
     invariant if step == 0 {
       self == before
@@ -377,11 +467,15 @@ fn Progress.advance(edit self, script: Script, is_settled: readonly fn(Fingerpri
     // This is why `done` means that no single removal works.
     invariant every at in 0..@best.size() {
       if @has_cleared(at) and not before.has_cleared(at) {
-        is_settled(fingerprint_of(script.without(@best, at, at + 1)))
+        @unanswered.has(fingerprint_of(script.without(@best, at, at + 1)))
       }
     }
 
-    invariant Search.confirmed(before).ahead(step) == :confirmed(self)
+    invariant every removal in before.unanswered { @unanswered.has(removal) }
+    invariant Search.confirmed(self).is_with_unanswered(
+      Search.confirmed(before).ahead(step),
+      Search.confirmed(before).in_doubt(script, step),
+    )
     invariant every earlier in 0..step {
       Search.confirmed(before).ahead(earlier).ask(script, is_settled) == some(true)
     }
@@ -392,6 +486,14 @@ fn Progress.advance(edit self, script: Script, is_settled: readonly fn(Fingerpri
     if @cursor.chunk_size == 1 { @unanswered.push(fingerprint) }
     @cursor = @cursor.next(@best.size())
   }
+}
+
+fn Progress.drop_answered(edit self, is_ruled_out: readonly fn(Fingerprint) -> Bool) {
+  claim @best == old @best and @cursor == old @cursor
+  claim @unanswered == (old @unanswered).filter(removal => not is_ruled_out(removal))
+  claim every removal in old @unanswered { is_ruled_out(removal) or @unanswered.has(removal) }
+
+  @unanswered.retain(removal => not is_ruled_out(removal))
 }
 
 // Every search ends, whatever its candidates' results are, and whichever are given up. Nothing

@@ -61,7 +61,7 @@ pub AttemptIndexes is store.Indexes<(ScriptKey, Text), Attempt> {
 
 // What has come of a candidate's lost claims. Most candidates have no row. `forgotten` counts
 // those that were removed to make room, which are lost for good.
-pub data Losses { is_given_up: Bool = false, forgotten: Int = 0 }
+pub data Losses { is_given_up: Bool = false, forgotten: Size = 0 }
 
 // A deleted script whose other rows are still to be removed.
 pub data Deletion { due: Moment }

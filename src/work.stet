@@ -7,7 +7,7 @@ import ./model
 import ./other_crash { OtherCrash }
 import ./quotas { Quotas }
 import ./script { Script, Selection }
-import ./search { Next, Search }
+import ./search { Next, Search, window }
 import ./state { ScriptKey, State }
 
 fn is_ruled_out(state: State, key: ScriptKey, fingerprint: Fingerprint) -> Bool {
@@ -27,19 +27,23 @@ pub fn is_leased(state: State, key: ScriptKey, fingerprint: Fingerprint, now: Mo
 }
 
 fn is_settled(state: State, key: ScriptKey, fingerprint: Fingerprint) -> Bool {
+  claim result == model.is_settled(state, key, fingerprint)
+
   is_ruled_out(state, key, fingerprint) or losses.is_given_up(state, key, fingerprint)
 }
 
 // Whether a candidate still needs a run, and nobody is running it.
 fn is_open(state: State, key: ScriptKey, fingerprint: Fingerprint, now: Moment) -> Bool {
+  claim result == model.is_open(state, key, fingerprint, now)
+
   not is_settled(state, key, fingerprint) and not is_leased(state, key, fingerprint, now)
 }
 
 // The search once it has moved past what has been settled.
 fn advanced(state: State, key: ScriptKey, script: Script, search: Search) -> Search {
-  claim result == model.advanced(state, key, script, search)
+  claim model.is_advanced(state, key, script, search, result)
   claim if search.awaited(script) is some(awaited)
-      and model.has_ruling(state, key, fingerprint_of(awaited)) {
+      and model.is_settled(state, key, fingerprint_of(awaited)) {
     result.distance() < search.distance()
   } else {
     result == search
@@ -58,6 +62,30 @@ fn advanced(state: State, key: ScriptKey, script: Script, search: Search) -> Sea
     fingerprint => is_settled(state, key, fingerprint),
     fingerprint => is_ruled_out(state, key, fingerprint),
   )
+
+  spec count = model.settled_count(state, key, script, search)
+  prove search.ahead(0) == search
+  prove if search is :confirming { search.ahead(1) == :not_reproduced }
+  prove if moved == search { count == 0 }
+  prove if moved != search { count > 0 }
+  prove if search is :confirmed(_) and moved != search {
+    moved.is_with_unanswered(
+      search.ahead(count),
+      search.in_doubt(script, count).filter(removal => not is_ruled_out(state, key, removal)),
+    )
+  }
+
+  prove if search is :confirmed(_) and moved != search {
+    search.in_doubt(script, count).filter(removal => not is_ruled_out(state, key, removal))
+      == model.unanswered(state, key, search.in_doubt(script, count))
+  } by {
+    filter_same(
+      search.in_doubt(script, count),
+      removal => not is_ruled_out(state, key, removal),
+      removal => not model.has_ruling(state, key, removal),
+    )
+  }
+
   moved
 }
 
@@ -79,12 +107,92 @@ fn free_candidate(
   search: Search,
   now: Moment,
 ) -> Next {
-  claim result.candidate == model.free_candidate(state, key, script, search, now)
+  spec count = model.taken_count(state, key, script, search, now)
+  claim result.skipped == search.upcoming(script, count)
+  claim every fingerprint in result.skipped { model.is_taken(state, key, fingerprint, now) }
+  claim if search.awaited(script) is some(awaited) {
+    result.candidate == some(awaited) or result.skipped.has(fingerprint_of(awaited))
+  }
+
+  claim result.candidate == if count == window { none } else { search.ahead(count).awaited(script) }
 
   search.next_candidate(script, fingerprint => {
     not is_open(state, key, fingerprint, now)
       or losses.has_lost_too_many(state, key, fingerprint, now)
   })
+}
+
+// The skipped candidates that would have been offered, but for their lost claims.
+fn hopeless_among(
+  state: State,
+  key: ScriptKey,
+  skipped: [Fingerprint],
+  now: Moment,
+) -> List<Fingerprint> {
+  claim result == model.open_among(state, key, skipped, now)
+  claim every fingerprint: Fingerprint {
+    result.has(fingerprint)
+      == (skipped.has(fingerprint) and model.is_open(state, key, fingerprint, now))
+  }
+
+  skipped.filter(fingerprint => is_open(state, key, fingerprint, now))
+}
+
+// Finds the candidate to offer, and gives up the hopeless ones before it. Also returns the search,
+// once it has moved past those.
+fn look_ahead(
+  edit state: State,
+  key: ScriptKey,
+  script: Script,
+  search: Search,
+  now: Moment,
+) -> (Search, Selection?) {
+  claim if search.awaited(script) is some(awaited) {
+    result.0.distance() < search.distance()
+      or result.1 == some(awaited)
+      or model.has_lease(old state, key, fingerprint_of(awaited), now)
+  }
+
+  caught_up = advanced(state, key, script, search)
+  next = free_candidate(state, key, script, caught_up, now)
+  hopeless = hopeless_among(state, key, next.skipped, now)
+  if hopeless.is_empty() { return (caught_up, next.candidate) }
+
+  losses.give_up(edit state, key, hopeless)
+  (advanced(state, key, script, caught_up), next.candidate)
+}
+
+// Saves how far the search has come, and returns the candidate to offer, or none if there's none to
+// try for now. If a quota leaves no room for that candidate, the search stops instead.
+pub fn choose(edit state: State, key: ScriptKey, now: Moment, limits: Quotas) -> Selection? {
+  claim if succeeds and evidence.is_sound(old state) { evidence.is_sound(state) }
+  claim identical(state, State { ..old state, searches: state.searches, losses: state.losses })
+  claim if succeeds {
+    state.searches.differs_only_at((old state).searches, key)
+      and state.searches.row(key) is some(later)
+      and (old state).searches.row(key) is some(earlier)
+      and later.best() == earlier.best()
+  }
+
+  claim if succeeds and result is some(candidate) {
+    state.submissions.row(key) is some(submitted)
+      and submitted.script.is_runnable(candidate)
+      and not model.is_taken(old state, key, fingerprint_of(candidate), now)
+  }
+
+  submission = state.submission(key)
+  if state.search(key).has_ended() {
+    fail error.conflict("this script needs no more work", code: "ended")
+  }
+
+  (search, found) = look_ahead(edit state, key, submission.script, state.search(key), now)
+  if found is not none and quotas.reached(state, key, limits) is some(reason) {
+    save_search(edit state, key, search.stopped_for(reason))
+    return none
+  }
+
+  save_search(edit state, key, search)
+  found
 }
 
 // Whether this claim is saved with a lease that ends at `end`, a whole `lease_seconds` from now.
@@ -97,7 +205,6 @@ spec fn is_held_until(state: State, key: ScriptKey, id: Str, now: Moment, end: M
 pub data Lease { candidate: Selection, expires_at: Moment }
 
 // Leases the next candidate under the new `id`, or returns none if there's none to try for now.
-// If a quota leaves no room for that candidate, the search stops instead.
 pub fn claim_next(
   edit state: State,
   key: ScriptKey,
@@ -108,42 +215,64 @@ pub fn claim_next(
   require not state.attempts.has((key, id))
   claim if succeeds and evidence.is_sound(old state) { evidence.is_sound(state) }
 
-  // The candidate is saved as it's offered, and is neither ruled out nor under a live lease.
+  // The candidate is saved as it's offered. It's neither ruled out nor under a live lease, and
+  // hasn't been given up or lost three claims.
   claim if succeeds and result is some(lease) {
     state.attempts.row((key, id))?.stage == some(:claimed(lease.candidate))
       and not is_ruled_out(old state, key, fingerprint_of(lease.candidate))
       and not is_leased(old state, key, fingerprint_of(lease.candidate), now)
+      and not model.is_given_up(old state, key, fingerprint_of(lease.candidate))
+      and not model.has_lost_three(old state, key, fingerprint_of(lease.candidate), now)
       and is_held_until(state, key, id, now, lease.expires_at)
   }
 
-  submission = state.submission(key)
-  if state.search(key).has_ended() {
-    fail error.conflict("this script needs no more work", code: "ended")
+  // No candidate is given up before it has lost three claims, or while a worker is running it.
+  claim every fingerprint: Fingerprint {
+    if succeeds
+        and model.is_given_up(state, key, fingerprint)
+        and not model.is_given_up(old state, key, fingerprint) {
+      model.has_lost_three(old state, key, fingerprint, now)
+        and not model.has_lease(old state, key, fingerprint, now)
+    }
   }
 
-  caught_up = advanced(state, key, submission.script, state.search(key))
-  next = free_candidate(state, key, submission.script, caught_up, now)
-
-  // These would have been offered, but for their lost claims.
-  hopeless = next.skipped.filter(fingerprint => is_open(state, key, fingerprint, now))
-  for fingerprint in hopeless { losses.give_up(edit state, key, fingerprint) }
-  search = if hopeless.is_empty() {
-    caught_up
-  } else {
-    advanced(state, key, submission.script, caught_up)
+  // A search only stops for a quota that it has reached.
+  claim if succeeds and state.searches.row(key)?.stop_reason() is some(reason) {
+    has_claims_left = (old state).attempts.count_in(:under(key)) < limits.claims
+    match reason {
+      :no_result => true
+      :too_many_claims => not has_claims_left
+      :too_many_other_crashes =>
+        has_claims_left and (old state).other_crashes.count_in(:under(key)) >= limits.other_crashes
+    }
   }
 
-  if next.candidate is not none and quotas.reached(state, key, limits) is some(reason) {
-    save_search(edit state, key, search.stopped_for(reason))
-    return none
+  candidate = try choose(edit state, key, now, limits)
+  hand_out(edit state, key, id, candidate, now, limits)
+}
+
+// Saves a new claim on this candidate.
+pub fn hand_out(
+  edit state: State,
+  key: ScriptKey,
+  id: Str,
+  take candidate: Selection,
+  now: Moment,
+  limits: Quotas,
+) -> Lease {
+  claim if succeeds
+      and evidence.is_sound(old state)
+      and state.submissions.row(key) is some(submission)
+      and submission.script.is_runnable(old candidate)
+      and (old state).attempts.row((key, id)) is none {
+    evidence.is_sound(state)
   }
 
-  save_search(edit state, key, search)
-  candidate = try next.candidate
+  claim identical(state, State { ..old state, attempts: state.attempts, losses: state.losses })
 
   quotas.make_room_for_claim(edit state, key, now, limits)
   prove if evidence.is_sound(old state) { evidence.is_sound(state) }
-  expires_at = submission.lease_end(now)
+  expires_at = state.submission(key).lease_end(now)
   attempt = Attempt {
     fingerprint: fingerprint_of(candidate),
     expires_at,
