@@ -1,10 +1,7 @@
 # Notes
 
 ## Open questions
-The spec is silent on each of these.
-- **Who may join, and how much may they store?** Anyone who can reach the service may join, and everything is kept in memory. One account's 100 scripts can take 2 GB, and each script's other crashes 400 MB more. Once memory is three quarters full, every developer's submissions, claims and reports of other crashes get 507, and only a script's owner can delete it. So for now, run it where only trusted people can reach it. The alternative is invitations, with a quota of bytes for each account.
-- **Crashes that only happen sometimes.** One run without the crash rules a candidate out, and that includes the submitted script. So a flaky crash gives a longer result, or none: one that happens half the time ends as `not_reproduced` half the time. A worker can run a candidate several times before it reports. The alternative is a number of runs for each script.
-- **Are two candidates with the same text the same?** What has been tried is remembered by positions. So shrinking 2,000 identical inserts to 500 takes 1,001 runs, of just 14 different texts. The alternative is to remember by text, which would change the saved fingerprints.
+None.
 
 ## Rules that must always hold
 1. My best script only ever gets shorter.
@@ -18,9 +15,11 @@ The spec is silent on each of these.
 9. `stopped` is final, and loses neither my best script nor my other crashes.
 
 ## Other rules
-- Anyone who can reach the service may join. A worker's key works on all of its developer's scripts and claims.
+- A worker's key works on all of its developer's scripts and claims.
 - Scripts are listed in the order of their submission, by the server's clock. Two from the same millisecond may come in either order.
 - The first candidate is the whole script. Nothing else is offered until a worker has reproduced its crash.
+- One run without the crash rules a candidate out, and that includes the submitted script. If a crash only happens sometimes, a worker can run a candidate several times before it reports.
+- What has been tried is remembered by position, so candidates with the same text may each be run.
 - Signatures are compared byte for byte, so a worker has to strip addresses and other noise from them. It also has to cut them to 2,000 bytes, or its report gets 400 and the candidate is offered again.
 - A statement may not need itself or a later one. Removing a statement also removes all that need it, and that counts as a single removal.
 - The empty script is a candidate like any other, and is the result if it crashes.
@@ -33,5 +32,5 @@ The spec is silent on each of these.
 - A claim has one report. A different second one gets 409 `already_reported`, and so does a download of its statements.
 - Workers can run at most 64 candidates ahead of a script's oldest unanswered one. So a worker that goes silent may hold up the others until its lease ends.
 - Other crashes are kept for each script, one for each signature.
-- A script that has had 1,000,000 claims, or has 10,000 other crashes, is stopped by the next claim that would have got a candidate. That claim gets 204. The reason is `too_many_claims` or `too_many_other_crashes`, and the first if both hold. Its best script can still be read, and submitted as a new one with its needs numbered afresh.
+- A script that has had 1,000,000 claims, or has 10,000 other crashes, is stopped by the next claim that would have got a candidate. That claim gets 204. The reason is `too_many_claims` or `too_many_other_crashes`, and the first if both hold. Candidates are given up before the quotas are tested, so a search with nothing else to offer ends as `done` or with `no_result`. Its best script can still be read, and submitted as a new one with its needs numbered afresh.
 - A script keeps at most 1,000 claims that have no report. A new claim then makes it forget the one whose lease ended longest ago, whose report gets 404. That one still counts as lost for its candidate, but not toward the 1,000,000. If no lease has ended, the new claim gets 409 `too_many_unreported`.

@@ -6,6 +6,8 @@ An HTTP service that shrinks a database crash script. A developer submits her st
 
 That serves http://127.0.0.1:8080 and saves in data/. Set `HOST`, `PORT` and `DATA` to change those, and `HOSTS` to the names that it's called by. All of the data is also kept in memory, up to three quarters of `STET_MEMORY` or of the machine's.
 
+**Run it on a network that only trusted people can reach.** Anyone who can reach it may join, and there's no quota of bytes. One account can fill its memory, and then everyone's submissions and claims get 507.
+
 ## An example
 This shrinks five statements to three. The pretend engine crashes if it runs both the insert and the vacuum.
 
@@ -51,7 +53,7 @@ Callers send a bearer token. A refusal's body is `{"error": CODE, "message": …
 | `POST /worker-keys` | Takes a `label`, and returns a worker's `key`. From ten minutes after logging in, it needs the `password` too |
 | `GET /worker-keys`, `DELETE /worker-keys/:id` | List and revoke those keys |
 | `POST /scripts` | Takes `signature` and `statements`, and optionally `name` and `lease_seconds` (300). `needs` lists the positions of earlier statements, counted from 0 |
-| `GET /scripts`, `GET /scripts/:id` | Progress. The `status` is `confirming`, and then either `not_reproduced`, or `shrinking` and at last `done` |
+| `GET /scripts`, `GET /scripts/:id` | Progress. The `status` is `confirming`, and then either `not_reproduced`, or `shrinking` and at last `done`. A search that can't go on is `stopped`, with a `stop_reason` that's otherwise null |
 | `GET /scripts/:id/best` | The best script so far, or 409 `no_best` if the crash hasn't been reproduced |
 | `GET /scripts/:id/other-crashes` | The different crashes. For the next page, pass its `next` as `from` |
 | `GET /scripts/:id/other-crashes/:crash_id` | One of them, with the shortest script that caused it |
@@ -60,12 +62,23 @@ Callers send a bearer token. A refusal's body is `{"error": CODE, "message": …
 | For her workers | |
 |-|-|
 | `GET /work` | Her scripts that still need work |
-| `POST /scripts/:id/claims` | 201 with a claim's `id`, `size` and `expires_at`, 204 if there's nothing to try for now, or 409 `ended` |
+| `POST /scripts/:id/claims` | 201 with a claim's `id`, `size` and `expires_at`, 204 if there's nothing to try for now or this claim has ended the search, or 409 `ended` |
 | `GET /scripts/:id/claims/:claim_id/statements` | The candidate to run, on a fresh database |
 | `POST /scripts/:id/claims/:claim_id/renew` | Extends the lease. After 409 `canceled`, stop and report `abandoned`. After 409 `expired`, a report is still taken |
 | `POST /scripts/:id/claims/:claim_id/report` | Takes an `outcome`: `crashed` with a `signature`, `no_crash` or `abandoned`. Returns the `verdict`, and whether the candidate was `adopted`. It's safe to repeat |
 
 A developer may have 100 scripts. Each may have 20,000 statements and 200,000 needs, in 16 MiB of JSON, with a name of 200 bytes, a signature of 2,000 bytes and a lease of a day.
+
+## Searches that stop
+A claim is lost when its lease has ended and it has no report. A candidate that has lost three is given up, since it may be taking its machines down, and the search goes on without it.
+
+| `stop_reason` | |
+|-|-|
+| `no_result` | Nothing is left to try, but the submitted script, or a single removal from the best one, was given up and has no result |
+| `too_many_claims` | The script has had 1,000,000 claims |
+| `too_many_other_crashes` | It has 10,000 other crashes |
+
+A stopped search has ended, just as a `done` one has. Its best script and other crashes can still be read, but the best script may not be as short as it could be.
 
 ## What's proved, and what's tested
 The service takes a worker's word for what happened. The proofs take the store's word for what's saved, and say nothing of a request that panics or runs out of time or memory.
@@ -76,7 +89,8 @@ The service takes a worker's word for what happened. The proofs take the store's
 - A report is only saved on a claim, keeps that candidate's fingerprint, and has the verdict that follows from its outcome. It's never edited, and stays until the script is deleted.
 - A different crash is never marked as adopted. It's saved with its report, in an entry that has its signature and the shortest candidate that was reported to cause it. The entry stays until the script is deleted. Its `times_seen` is only tested. That two signatures don't share a SHA-256 hash is checked at each report.
 - No candidate is claimed that has a statement without those it needs.
-- A search only moves toward its end. Once it's `done` or `not_reproduced`, it never changes. Nor does a submitted script, and a new one starts with no reports or crashes.
+- A search only moves toward its end. Once it's `done`, `not_reproduced` or `stopped`, it never changes, and stopping keeps its best script. A submitted script never changes, and a new one starts with no reports, crashes or lost claims.
+- A candidate that was given up stays so, and gets no new claim. A lost claim that's forgotten is added to its candidate's count.
 - Only a change that's made for a script's owner can alter it.
 
 **Proved for every route and job,** from an empty store on, but not checked as the server runs (src/evidence.stet):
@@ -87,13 +101,15 @@ The service takes a worker's word for what happened. The proofs take the store's
 - `GET /scripts/:id/best` sends the saved best script and status, and a claim's `statements` are those of its saved candidate.
 - Removing a chunk takes out that chunk and whatever needs it, and nothing else.
 - A report that's acknowledged has been saved, with the outcome that the worker sent, even if its claim was late or canceled.
-- A candidate isn't offered once it's ruled out, or while it's under a live lease. To make room for a claim, only one whose lease ended with no report is forgotten, and one such claim is enough, so dead workers can't use up a script's 1,000 unreported claims.
+- A candidate isn't offered once it's ruled out, while it's under a live lease, or while it has three lost claims. No claim gives one up that has fewer, or that's under a live lease.
+- A claim only stops a search for a quota that it has reached, and at both the reason is `too_many_claims`.
+- To make room for a claim, only one whose lease ended with no report is forgotten, and one such claim is enough, so dead workers can't use up a script's 1,000 unreported claims.
 - A lease lasts for `lease_seconds` from its claim or renewal. It can be renewed exactly if it's live, the search hasn't ended, and its candidate is neither ruled out nor at least as long as the best script.
-- A search finishes if its workers keep claiming, and reporting results. At each point it awaits one candidate. A claim moves the search on, or gets that candidate, or finds it under a live lease. Any result for that candidate moves it on, and it can only move so many times. A claim on an unfinished script that's under its quotas isn't refused, and nor is a claim's first report. How many runs it takes isn't proved, so a quota could stop it first.
+- A search ends if its workers keep claiming, and each claim gets a result or is lost. At each point it awaits one candidate. A claim moves the search on, or gets that candidate, or finds it under a live lease. That candidate can only lose three claims, any result for it moves the search on, and a search can only move so many times. A claim on an unfinished script isn't refused while fewer than 1,000 are unreported, and nor is a claim's first report. How many runs it takes isn't proved, so it may end at a quota.
 
 **Proved of each route for scripts, claims and crashes** (src/privacy.stet):
 - Its reply or refusal is the same whatever other developers have stored, and so is what it saves for the caller. So no count, order or refusal shows anything about another's scripts.
 - That's proved of the function that the route runs on the tables, for a given caller, time and new id. Signing in, making ids, the handlers' few other lines and the accounts' routes are only tested, mainly by running the server with and without a developer's script and comparing what outsiders are sent. A route that isn't listed in src/privacy.stet fails the proof.
 - Developers share a machine, so one can still slow another's requests, or fill the disk or the memory.
 
-**Only tested:** that the other routes send the right rows of the caller's own; that a search takes few runs when few statements matter; which error a refused renewal gets; the quotas' refusals; that a deleted script's rows are all removed; that a worker's key only works on workers' routes; and that acknowledged reports survive crashes and disk faults. test/largest.py shrinks the largest allowed script on the built server, and test/restart.py checks that what fitted in its memory fits after a restart.
+**Only tested:** that the other routes send the right rows of the caller's own; that a search takes few runs when few statements matter; which error a refused renewal gets; that a search does stop at a quota, and the refusal `too_many_unreported`; that it only stops with `no_result` if a result that it needs is missing; that a deleted script's rows are all removed; that a worker's key only works on workers' routes; and that acknowledged reports survive crashes and disk faults. test/largest.py shrinks the largest allowed script on the built server, test/stopping.py reaches the quota of other crashes and gives up the largest candidates, and test/restart.py checks that what fitted in its memory fits after a restart.
