@@ -193,10 +193,7 @@ pub proof fn advances_agree(
     is_advanced(other, key, script, search, second)
   claim first == second
 
-  prove settled_count(one, key, script, search) == settled_count(other, key, script, search) by {
-    unfold settled_count(one, key, script, search)
-    unfold settled_count(other, key, script, search)
-  }
+  prove settled_count(one, key, script, search) == settled_count(other, key, script, search)
 
   filter_same(
     search.in_doubt(script, settled_count(one, key, script, search)),
