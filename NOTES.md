@@ -9,26 +9,32 @@ None.
 3. My best script is one that a worker ran and saw crash with exactly my signature.
 4. A different crash is saved separately, with a script that caused it, and never counts as success.
 5. No candidate has a statement without those that it needs.
-6. I'm only told `done` if a worker really ran every single removal from my best script, and none of them works. That answer is final.
+6. I'm only told `done` if every single removal from my best script had `tries` misses, each from its own claim, and none of them works. The same goes for `not_reproduced` and my whole script. Those answers are final.
 7. Nobody but me and my workers can see or change my scripts, or learn of them from a count, an order or a refusal.
 8. My search ends if my workers keep claiming, and each claim either gets a result or is lost.
 9. `stopped` is final, and loses neither my best script nor my other crashes.
+10. My rate counts only runs that were handed out to measure the best script that I'm shown, each once. It never changes once the search has ended.
 
 ## Other rules
 - A worker's key works on all of its developer's scripts and claims.
 - Scripts are listed in the order of their submission, by the server's clock. Two from the same millisecond may come in either order.
 - The first candidate is the whole script. Nothing else is offered until a worker has reproduced its crash.
-- One run without the crash rules a candidate out, and that includes the submitted script. If a crash only happens sometimes, a worker can run a candidate several times before it reports.
+- A result is a claim's report, late or not, other than `abandoned`. A miss is a result without my signature. It takes `tries` misses to rule a candidate out, and that includes the submitted script. One crash with my signature adopts it.
+- A candidate has room for one more live lease than it has results, but for no more than the results that it still needs. A claim gets the first candidate that has room. That's tested at each claim, so a late result takes no lease away unless it rules the candidate out.
 - What has been tried is remembered by position, so candidates with the same text may each be run.
 - Signatures are compared byte for byte, so a worker has to strip addresses and other noise from them. It also has to cut them to 2,000 bytes, or its report gets 400 and the candidate is offered again.
 - A statement may not need itself or a later one. Removing a statement also removes all that need it, and that counts as a single removal.
 - The empty script is a candidate like any other, and is the result if it crashes.
-- A candidate is canceled once it's no shorter than the best script, another claim has ruled it out, or the search has ended. One that's still shorter goes on, and may win even though it has statements that the best script has dropped.
+- A candidate is canceled once it's no shorter than the best script, other claims have ruled it out, or the search has ended. One that's still shorter goes on, even during measuring, and may win even though it has statements that the best script has dropped.
 - A candidate whose lease ends, or which is abandoned, is offered again. A lease that has ended can't be renewed.
 - A claim is lost when its lease has ended and it has no report. Any late report, even `abandoned`, means that it's no longer lost.
-- When a candidate with three lost claims would be offered, it's given up instead, and is never offered again. A late result on it counts like any other.
-- When nothing is left to try, the search is `done` if a report has ruled out every single removal from the best script. Otherwise it's `stopped` with `no_result`, as it is when the submitted script is given up.
-- A late report counts, even on a canceled claim. A crash with the right signature outweighs another worker's run without it, unless the search has ended.
+- A candidate isn't offered while its lost claims outnumber its results by three or more. When it would otherwise be offered and has no live lease, it's given up, and is never offered again. A late result on it counts like any other.
+- When nothing is left to try, the search is `done` if every single removal from the best script has been ruled out. Otherwise it's `stopped` with `no_result`, as it is when the submitted script is given up.
+- Where a search would be `done`, and `rate_runs` isn't 0, it's `measuring` until the best script has had that many more results. Then it's `done`, even if none of them crashed. Those results aren't adopted, and rule nothing out.
+- While measuring, the limits on leases and lost claims count only that measuring's claims. Earlier claims on the best script stay canceled, and don't count toward the rate.
+- A shorter candidate that's adopted during measuring cancels the measuring's claims, and the rate goes back to null. The sweep goes on from where it had finished, and the new best script is measured from zero.
+- If the best script is given up while it's measured, the search stops with `no_result`. If it had been given up before it was adopted, the search is `measuring` until the next claim, which gets 204 and stops it in the same way. A search that stops while measuring keeps its rate so far, even if that's no runs. One that stops earlier has none.
+- A late report counts, even on a canceled claim. A crash with the right signature outweighs any number of runs without it, unless the search has ended.
 - A claim has one report. A different second one gets 409 `already_reported`, and so does a download of its statements.
 - Workers can run at most 64 candidates ahead of a script's oldest unanswered one. So a worker that goes silent may hold up the others until its lease ends.
 - Other crashes are kept for each script, one for each signature.
