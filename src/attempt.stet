@@ -53,7 +53,7 @@ pub fn Outcome.verdict(self, wanted: Str) -> Verdict {
   }
 }
 
-pub table Verdict.rules_out(self) -> Bool {
+pub table Verdict.is_miss(self) -> Bool {
   :other_crash or :no_crash => true
   :reproduced or :abandoned => false
 }

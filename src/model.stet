@@ -4,15 +4,32 @@
 import ./attempt { Fingerprint, fingerprint_of }
 import ./script { Script, Selection }
 import ./search { Search, window }
-import ./state { ScriptKey, State }
+import ./state { RowKey, ScriptKey, State }
+
+// The keys of all the saved claims on this candidate.
+pub spec fn claims_on(state: State, key: ScriptKey, fingerprint: Fingerprint) -> [RowKey] {
+  opaque
+
+  claim result.strictly_sorted((a, b) => a < b)
+  claim every row_key: RowKey {
+    result.has(row_key)
+      == (row_key.0 == key and state.attempts.row(row_key)?.fingerprint == some(fingerprint))
+  }
+
+  state.attempts.entries().map(entry => entry.0).filter(row_key => {
+    row_key.0 == key and state.attempts.row(row_key)?.fingerprint == some(fingerprint)
+  })
+}
+
+pub spec fn misses(state: State, key: ScriptKey, fingerprint: Fingerprint) -> Int {
+  claims_on(state, key, fingerprint).count(row_key => {
+    state.attempts.row(row_key)?.stage is some(:reported(report)) and report.verdict.is_miss()
+  })
+}
 
 pub spec fn has_ruling(state: State, key: ScriptKey, fingerprint: Fingerprint) -> Bool {
-  any id: Text {
-    state.attempts.row((key, id)) is some(attempt)
-      and attempt.fingerprint == fingerprint
-      and attempt.stage is :reported(report)
-      and report.verdict.rules_out()
-  }
+  state.submissions.row(key) is some(submission)
+    and misses(state, key, fingerprint) >= submission.tries
 }
 
 pub spec fn has_lease(state: State, key: ScriptKey, fingerprint: Fingerprint, now: Moment) -> Bool {

@@ -81,3 +81,22 @@ pub fn submit_confirmed(
   expect report(worker, must_claim(worker, script), crashed("boom")).status() == 200
   script
 }
+
+// Submits `size` statements with these settings, and returns the script's path.
+pub fn submit_flaky(
+  developer: TestClient,
+  size: Size,
+  tries: Int = 1,
+  lease_seconds: Int = 300,
+) -> Text {
+  body = json.object()
+    .put("signature", "boom")
+    .put("statements", numbered(size))
+    .put("tries", tries)
+    .put("lease_seconds", lease_seconds)
+  "/scripts/{developer.post("/scripts", body.finish()).text_at("id")}"
+}
+
+pub fn status_of(developer: TestClient, script: Str) -> Text {
+  developer.get(script).text_at("status")
+}

@@ -9,7 +9,7 @@ import ./attempt { Signature }
 import ./deletion
 import ./script { Invalid, Line, Script, Statement }
 import ./search { Status, StopReason }
-import ./state { LeaseSeconds, Name, ScriptKey, State, Submission, database, max_scripts }
+import ./state { LeaseSeconds, Name, ScriptKey, State, Submission, Tries, database, max_scripts }
 
 pub fn add_routes(edit router: http.Router<Text>) {
   router.read("GET /scripts", list)
@@ -25,6 +25,7 @@ data NewScript is Json {
   name: Name = "",
   signature: Signature,
   lease_seconds: LeaseSeconds = 300,
+  tries: Tries = 1,
   statements: List<Statement>,
 }
 
@@ -38,6 +39,7 @@ pub data ScriptView {
   best_size: Int?,
   claims: Int,
   other_crashes: Int,
+  tries: Int,
 }
 
 ScriptView is Json { writes_null = true }
@@ -54,6 +56,7 @@ fn view(state: State, key: ScriptKey) -> ScriptView? {
     best_size: search.best()?.size(),
     claims: state.attempts.count_under(key),
     other_crashes: state.other_crashes.count_under(key),
+    tries: submission.tries,
   }
 }
 
@@ -64,6 +67,7 @@ fn create(caller: SignedIn<Text>, request: Request, new: NewScript) -> Response 
     signature: new.signature,
     lease_seconds: new.lease_seconds,
     script: Frozen.of(script),
+    tries: new.tries,
   }
 
   database.write(request, caller, (state, tx) => {

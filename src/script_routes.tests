@@ -1,7 +1,7 @@
 import server/scenarios { anonymous, kill, start }
 import ./scenes {
   crashed, hire_worker, must_claim, passed, positions_in, report, submit, numbered, post_script,
-  sign_up, with_server,
+  sign_up, submit_flaky, with_server,
 }
 
 test "a script is saved once for each idempotency key, and survives a crash" with scenarios {
@@ -23,6 +23,11 @@ test "a bad script is refused, and the reply names the field" with scenarios {
     for (body, field) in [
       (`{"signature":"","statements":[{"sql":"a"}]}`, "signature"),
       (`{"signature":"boom","statements":[]}`, "statements"),
+      (`{"signature":"boom","statements":[{"sql":"a"}],"tries":0}`, "tries"),
+      (`{"signature":"boom","statements":[{"sql":"a"}],"tries":101}`, "tries"),
+      (`{"signature":"boom","statements":[{"sql":"a"}],"tries":1.5}`, "tries"),
+      (`{"signature":"boom","statements":[{"sql":"a"}],"tries":"2"}`, "tries"),
+      (`{"signature":"boom","statements":[{"sql":"a"}],"tries":null}`, "tries"),
       (`{"signature":"boom","statements":[{"sql":""}]}`, "statements[0].sql"),
       (`{"signature":"boom","statements":[{"sql":"a","needs":[-1]}]}`, "statements[0].needs[0]"),
       (
@@ -35,6 +40,15 @@ test "a bad script is refused, and the reply names the field" with scenarios {
     }
 
     expect post_script(anonymous(), numbered(1)).status() == 401
+    expect ann.get("/scripts").int_at("scripts.size") == 0
+  })
+}
+
+test "a script's progress shows its settings, or their defaults" with scenarios {
+  with_server(() => {
+    ann = sign_up("ann")
+    expect ann.get(submit(ann, numbered(1))).int_at("tries") == 1
+    expect ann.get(submit_flaky(ann, 1, tries: 100)).int_at("tries") == 100
   })
 }
 

@@ -21,12 +21,16 @@ pub type RowKey = (ScriptKey, Text)
 pub type Name = Text where it.size <= 200
 pub type LeaseSeconds = Int where 1 <= it <= 86_400
 
+// How many misses it takes to rule a candidate out.
+pub type Tries = Int where 1 <= it <= 100
+
 // What a developer sent. The script is frozen so that reading the row doesn't copy megabytes.
 pub data Submission {
   name: Name,
   signature: Signature,
   lease_seconds: LeaseSeconds,
   script: Frozen<Script>,
+  tries: Tries = 1,
 }
 
 pub fn Submission.lease_end(self, start: Moment) -> Moment {
@@ -42,7 +46,7 @@ pub SubmissionIndexes is store.Indexes<ScriptKey, Submission> {
 pub data AttemptIndexes {
   leases: store.Index<(ScriptKey, Fingerprint)>,
   unreported: store.Index<ScriptKey>,
-  ruled_out: store.Index<(ScriptKey, Fingerprint)>,  // the memory of what has been tried
+  misses: store.Index<(ScriptKey, Fingerprint)>,  // the memory of what has been tried
 }
 
 pub AttemptIndexes is store.Indexes<(ScriptKey, Text), Attempt> {
@@ -52,9 +56,7 @@ pub AttemptIndexes is store.Indexes<(ScriptKey, Text), Attempt> {
         @leases.add((key.0, attempt.fingerprint))
         @unreported.add(key.0)
       }
-      :reported(report) => if report.verdict.rules_out() {
-        @ruled_out.add((key.0, attempt.fingerprint))
-      }
+      :reported(report) => if report.verdict.is_miss() { @misses.add((key.0, attempt.fingerprint)) }
     }
   }
 }
@@ -88,6 +90,10 @@ pub State is store.Tables
 pub const database = saved_state.Database<State>.new()
 
 pub fn State.submission(self, key: ScriptKey) -> Submission { error.found(@submissions.get(key)) }
+
+pub fn State.tries(self, key: ScriptKey) -> Tries {
+  @submissions.read(key, submission => submission.tries) else panic("a search has a submission")
+}
 
 pub fn State.search(self, key: ScriptKey) -> Search { error.found(@searches.get(key)) }
 

@@ -16,7 +16,7 @@ fn is_ruled_out(state: State, key: ScriptKey, fingerprint: Fingerprint) -> Bool 
     result == evidence.has_miss(state, key, fingerprint)
   }
 
-  state.attempts.count_by(it => it.ruled_out, (key, fingerprint)) > 0
+  state.attempts.count_by(it => it.misses, (key, fingerprint)) >= state.tries(key)
 }
 
 pub fn is_leased(state: State, key: ScriptKey, fingerprint: Fingerprint, now: Moment) -> Bool {
