@@ -32,13 +32,28 @@ pub spec fn has_ruling(state: State, key: ScriptKey, fingerprint: Fingerprint) -
     and misses(state, key, fingerprint) >= submission.tries
 }
 
-pub spec fn has_lease(state: State, key: ScriptKey, fingerprint: Fingerprint, now: Moment) -> Bool {
-  any id: Text {
-    state.attempts.row((key, id)) is some(attempt)
-      and attempt.fingerprint == fingerprint
+pub spec fn live_leases(
+  state: State,
+  key: ScriptKey,
+  fingerprint: Fingerprint,
+  now: Moment,
+) -> Int {
+  claims_on(state, key, fingerprint).count(row_key => {
+    state.attempts.row(row_key) is some(attempt)
       and attempt.stage is :claimed(_)
       and attempt.expires_at > now
-  }
+  })
+}
+
+pub spec fn has_lease(state: State, key: ScriptKey, fingerprint: Fingerprint, now: Moment) -> Bool {
+  live_leases(state, key, fingerprint, now) > 0
+}
+
+// It may have one more live lease than it has results, but no more than the results it still needs.
+pub spec fn has_room(state: State, key: ScriptKey, fingerprint: Fingerprint, now: Moment) -> Bool {
+  submission = state.submissions.row(key) else return false
+  results = misses(state, key, fingerprint)
+  live_leases(state, key, fingerprint, now) + 1 <= min(results + 1, submission.tries - results)
 }
 
 pub spec fn is_given_up(state: State, key: ScriptKey, fingerprint: Fingerprint) -> Bool {
@@ -86,7 +101,16 @@ pub spec fn is_settled(state: State, key: ScriptKey, fingerprint: Fingerprint) -
 }
 
 pub spec fn is_open(state: State, key: ScriptKey, fingerprint: Fingerprint, now: Moment) -> Bool {
-  not is_settled(state, key, fingerprint) and not has_lease(state, key, fingerprint, now)
+  not is_settled(state, key, fingerprint) and has_room(state, key, fingerprint, now)
+}
+
+pub spec fn is_hopeless(
+  state: State,
+  key: ScriptKey,
+  fingerprint: Fingerprint,
+  now: Moment,
+) -> Bool {
+  is_open(state, key, fingerprint, now) and not has_lease(state, key, fingerprint, now)
 }
 
 pub spec fn is_taken(state: State, key: ScriptKey, fingerprint: Fingerprint, now: Moment) -> Bool {
@@ -173,7 +197,7 @@ pub spec fn unanswered(state: State, key: ScriptKey, removals: [Fingerprint]) ->
   removals.filter(removal => not has_ruling(state, key, removal))
 }
 
-pub spec fn open_among(
+pub spec fn hopeless_among(
   state: State,
   key: ScriptKey,
   candidates: [Fingerprint],
@@ -181,7 +205,7 @@ pub spec fn open_among(
 ) -> [Fingerprint] {
   opaque
 
-  candidates.filter(fingerprint => is_open(state, key, fingerprint, now))
+  candidates.filter(fingerprint => is_hopeless(state, key, fingerprint, now))
 }
 
 pub spec fn have_same_history(one: State, other: State, key: ScriptKey) -> Bool {
@@ -237,7 +261,7 @@ pub proof fn candidates_agree(
   }
 }
 
-pub proof fn open_ones_agree(
+pub proof fn hopeless_ones_agree(
   one: State,
   other: State,
   key: ScriptKey,
@@ -246,12 +270,12 @@ pub proof fn open_ones_agree(
 ) {
   require have_same_history(one, other, key)
 
-  about open_among(one, key, candidates, now), open_among(other, key, candidates, now)
-  claim open_among(one, key, candidates, now) == open_among(other, key, candidates, now)
+  about hopeless_among(one, key, candidates, now), hopeless_among(other, key, candidates, now)
+  claim hopeless_among(one, key, candidates, now) == hopeless_among(other, key, candidates, now)
 
   filter_same(
     candidates,
-    fingerprint => is_open(one, key, fingerprint, now),
-    fingerprint => is_open(other, key, fingerprint, now),
+    fingerprint => is_hopeless(one, key, fingerprint, now),
+    fingerprint => is_hopeless(other, key, fingerprint, now),
   )
 }

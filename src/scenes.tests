@@ -53,6 +53,18 @@ pub fn must_claim(worker: TestClient, script: Str) -> Claimed {
   try_claim(worker, script) else panic("there's nothing to claim")
 }
 
+// Claims once for each of these candidates, which have to come in this order, and then gets 204.
+pub fn claim_exactly(
+  worker: TestClient,
+  script: Str,
+  expected: List<List<Position>>,
+) -> List<Claimed> {
+  claims = expected.map(_ => must_claim(worker, script))
+  expect claims.map(claimed => claimed.positions) == expected
+  expect worker.post("{script}/claims", "").status() == 204
+  claims
+}
+
 // The positions of a reply's statements, which have to have the text that `numbered` gives them.
 pub fn positions_in(reply: Reply) -> List<Position> {
   lines = json.try_decode<List<Line>>(reply.json_at("statements")) else panic("bad statements")
@@ -69,6 +81,12 @@ pub fn crashed(signature: Str) -> Text {
 
 pub fn report(worker: TestClient, claimed: Claimed, outcome: Str) -> Reply {
   worker.post("{claimed.path}/report", outcome)
+}
+
+// Returns "renewed", or the code of the refusal.
+pub fn try_renew(worker: TestClient, claimed: Claimed) -> Text {
+  reply = worker.post("{claimed.path}/renew", "")
+  if reply.status() == 200 { "renewed" } else { reply.text_at("error") }
 }
 
 // Submits a script, has the worker reproduce its crash, and returns its path.

@@ -1,8 +1,9 @@
 // Searches for a crash that only shows sometimes, in which a candidate gets several tries.
+import tasks
 import server/scenarios
 import ./scenes {
-  abandoned, crashed, hire_worker, must_claim, passed, report, sign_up, status_of, submit_flaky,
-  with_server,
+  abandoned, claim_exactly, positions_in, try_claim, try_renew, crashed, hire_worker, must_claim,
+  passed, report, sign_up, status_of, submit_flaky, with_server,
 }
 
 test "it takes `tries` misses to rule the submitted script out, and one crash to adopt it"
@@ -19,5 +20,60 @@ test "it takes `tries` misses to rule the submitted script out, and one crash to
     (last, status) = each((passed, "not_reproduced"), (crashed("boom"), "shrinking"))
     _ = report(worker, must_claim(worker, script), last)
     expect status_of(ann, script) == status
+  })
+}
+
+test "a candidate has one more lease than results, and no more than it still needs" with scenarios {
+  with_server(() => {
+    ann = sign_up("ann")
+    (worker, script) = (hire_worker(ann), submit_flaky(ann, 2, tries: 3))
+    first = claim_exactly(worker, script, [[0, 1]])[0]
+    for _ in 0..2 { expect report(worker, first, passed).status() == 200 }
+
+    held = claim_exactly(worker, script, [[0, 1], [0, 1]])
+    _ = report(worker, held[0], crashed("bang"))
+    expect ann.get("{script}/other-crashes").text_at("crashes.0.signature") == "bang"
+    expect status_of(ann, script) == "confirming" and try_claim(worker, script) is none
+
+    _ = report(worker, held[1], abandoned)
+    last = claim_exactly(worker, script, [[0, 1]])[0]
+    if each(true, false) {
+      _ = report(worker, last, passed)
+      expect status_of(ann, script) == "not_reproduced"
+    } else {
+      expect report(worker, last, crashed("boom")).json_at("adopted") == "true"
+    }
+  })
+}
+
+test "one holder's crash is adopted, and cancels the other's claim" with scenarios {
+  with_server(() => {
+    ann = sign_up("ann")
+    (worker, script) = (hire_worker(ann), submit_flaky(ann, 2, tries: 3))
+    _ = report(worker, must_claim(worker, script), crashed("boom"))
+    _ = report(worker, claim_exactly(worker, script, [[0], [1]])[0], passed)
+
+    held = claim_exactly(worker, script, [[0], [0]])
+    expect held.all(claimed => try_renew(worker, claimed) == "renewed")
+    expect report(worker, held[0], crashed("boom")).json_at("adopted") == "true"
+    expect try_renew(worker, held[1]) == "canceled"
+    _ = report(worker, held[1], passed)
+    expect positions_in(ann.get("{script}/best")) == [0]
+
+    for status in ["shrinking", "shrinking", "done"] {
+      empty = must_claim(worker, script)
+      _ = report(worker, empty, passed)
+      expect empty.positions == [] and status_of(ann, script) == status
+    }
+  })
+}
+
+test "workers who claim at the same time only get the room that there is" with scenarios {
+  with_server(() => {
+    ann = sign_up("ann")
+    (worker, script) = (hire_worker(ann), submit_flaky(ann, 2, tries: 5))
+    _ = report(worker, must_claim(worker, script), passed)
+    claims = simulate(only: [], () => tasks.map_index(3, _ => try_claim(worker, script)))
+    expect claims.count(claimed => claimed is not none) == 2
   })
 }

@@ -9,6 +9,7 @@ import ./quotas { Quotas }
 import ./script { Script, Selection }
 import ./search { Next, Search, window }
 import ./state { ScriptKey, State }
+import ./tally
 
 fn is_ruled_out(state: State, key: ScriptKey, fingerprint: Fingerprint) -> Bool {
   claim result == model.has_ruling(state, key, fingerprint)
@@ -16,14 +17,13 @@ fn is_ruled_out(state: State, key: ScriptKey, fingerprint: Fingerprint) -> Bool 
     result == evidence.has_miss(state, key, fingerprint)
   }
 
-  state.attempts.count_by(it => it.misses, (key, fingerprint)) >= state.tries(key)
+  tally.misses(state, key, fingerprint) >= state.tries(key)
 }
 
 pub fn is_leased(state: State, key: ScriptKey, fingerprint: Fingerprint, now: Moment) -> Bool {
   claim result == model.has_lease(state, key, fingerprint, now)
 
-  leases = state.attempts.all_with_key(it => it.leases, (key, fingerprint)).keys()
-  leases.any(lease => state.lease_end(lease) > now)
+  tally.of_candidate(state, key, fingerprint, now).live > 0
 }
 
 fn is_settled(state: State, key: ScriptKey, fingerprint: Fingerprint) -> Bool {
@@ -32,11 +32,12 @@ fn is_settled(state: State, key: ScriptKey, fingerprint: Fingerprint) -> Bool {
   is_ruled_out(state, key, fingerprint) or losses.is_given_up(state, key, fingerprint)
 }
 
-// Whether a candidate still needs a run, and nobody is running it.
+// Whether a candidate still needs a run, and has room for another worker.
 fn is_open(state: State, key: ScriptKey, fingerprint: Fingerprint, now: Moment) -> Bool {
   claim result == model.is_open(state, key, fingerprint, now)
 
-  not is_settled(state, key, fingerprint) and not is_leased(state, key, fingerprint, now)
+  not is_settled(state, key, fingerprint)
+    and tally.of_candidate(state, key, fingerprint, now).has_room()
 }
 
 // The search once it has moved past what has been settled.
@@ -122,20 +123,24 @@ fn free_candidate(
   })
 }
 
-// The skipped candidates that would have been offered, but for their lost claims.
+// The skipped candidates that would have been offered, but for their lost claims, and that nobody
+// is running.
 fn hopeless_among(
   state: State,
   key: ScriptKey,
   skipped: [Fingerprint],
   now: Moment,
 ) -> List<Fingerprint> {
-  claim result == model.open_among(state, key, skipped, now)
+  claim result == model.hopeless_among(state, key, skipped, now)
   claim every fingerprint: Fingerprint {
     result.has(fingerprint)
-      == (skipped.has(fingerprint) and model.is_open(state, key, fingerprint, now))
+      == (skipped.has(fingerprint) and model.is_hopeless(state, key, fingerprint, now))
   }
 
-  skipped.filter(fingerprint => is_open(state, key, fingerprint, now))
+  skipped.filter(
+    fingerprint => is_open(state, key, fingerprint, now)
+      and not is_leased(state, key, fingerprint, now)
+  )
 }
 
 // Finds the candidate to offer, and gives up the hopeless ones before it. Also returns the search,
@@ -215,12 +220,12 @@ pub fn claim_next(
   require not state.attempts.has((key, id))
   claim if succeeds and evidence.is_sound(old state) { evidence.is_sound(state) }
 
-  // The candidate is saved as it's offered. It's neither ruled out nor under a live lease, and
+  // The candidate is saved as it's offered. It isn't ruled out, has room for a lease, and
   // hasn't been given up or lost three claims.
   claim if succeeds and result is some(lease) {
     state.attempts.row((key, id))?.stage == some(:claimed(lease.candidate))
       and not is_ruled_out(old state, key, fingerprint_of(lease.candidate))
-      and not is_leased(old state, key, fingerprint_of(lease.candidate), now)
+      and model.has_room(old state, key, fingerprint_of(lease.candidate), now)
       and not model.is_given_up(old state, key, fingerprint_of(lease.candidate))
       and not model.has_lost_three(old state, key, fingerprint_of(lease.candidate), now)
       and is_held_until(state, key, id, now, lease.expires_at)

@@ -1,8 +1,8 @@
 import tasks
 import server/scenarios { TestClient, wait }
 import ./scenes {
-  Claimed, abandoned, crashed, hire_worker, passed, report, submit_confirmed, must_claim, numbered,
-  positions_in, post_script, sign_up, submit, try_claim, with_server,
+  abandoned, crashed, hire_worker, passed, report, submit_confirmed, must_claim, numbered,
+  positions_in, post_script, sign_up, submit, try_claim, try_renew, with_server,
 }
 
 test "a worker finds only its own developer's scripts" with scenarios {
@@ -112,12 +112,6 @@ test "a late crash is adopted, even though another worker has ruled its candidat
     expect second.positions == slow.positions and report(worker, second, passed).status() == 200
     expect report(worker, slow, crashed("boom")).json_at("adopted") == "true"
   })
-}
-
-// Returns "renewed", or the code of the refusal.
-fn try_renew(worker: TestClient, claimed: Claimed) -> Text {
-  reply = worker.post("{claimed.path}/renew", "")
-  if reply.status() == 200 { "renewed" } else { reply.text_at("error") }
 }
 
 test "a lease lasts for as long as it's renewed in time" with scenarios {
