@@ -3,6 +3,7 @@
 import ./attempt { Outcome, fingerprint_of }
 import ./evidence
 import ./state { ScriptKey, State }
+import ./tally
 import ./work
 
 // A claim on an unfinished script is never refused, unless too many are unreported. It moves the
@@ -17,7 +18,7 @@ pub fn claims_make_progress(edit state: State, key: ScriptKey, id: Str, now: Mom
     return true
   }
 
-  is_out = work.is_leased(state, key, fingerprint_of(awaited), now)
+  is_out = tally.of_candidate(state, key, fingerprint_of(awaited), now).live > 0
   lease = work.claim_next(edit state, key, id, now)
   state.search(key).distance() < before.distance() or lease?.candidate == some(awaited) or is_out
 }

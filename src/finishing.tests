@@ -6,8 +6,8 @@ import ./attempt { Crashed, Signature }
 import ./other_crash { OtherCrash }
 import ./quotas { Quotas }
 import ./scenes {
-  Claimed, abandoned, crashed, hire_worker, must_claim, numbered, passed, positions_in, report,
-  sign_up, submit, try_claim, with_server,
+  abandoned, crashed, expect_no_result, hire_worker, lose_claim, must_claim, numbered, passed,
+  positions_in, report, sign_up, submit, try_claim, with_server,
 }
 import ./script { Position, Script }
 import ./state { Submission }
@@ -98,19 +98,6 @@ fn submit_hurried(developer: TestClient, size: Size) -> Text {
   body =
     json.object().put("signature", "boom").put("lease_seconds", 1).put("statements", numbered(size))
   "/scripts/{developer.post("/scripts", body.finish()).text_at("id")}"
-}
-
-// Claims a candidate, and lets its lease end with no report.
-fn lose_claim(worker: TestClient, script: Str) -> Claimed {
-  claimed = must_claim(worker, script)
-  wait(1s)
-  claimed
-}
-
-fn expect_no_result(developer: TestClient, script: Str) {
-  progress = developer.get(script)
-  expect progress.text_at("status") == "stopped" and progress.text_at("stop_reason") == "no_result"
-  expect developer.get("/scripts").json_at("scripts.0") == progress.body
 }
 
 test "a submitted script that loses three claims stops its search for good" with scenarios {

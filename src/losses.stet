@@ -4,43 +4,8 @@ import ./attempt { Fingerprint }
 import ./model
 import ./state { Losses, RowKey, ScriptKey, State }
 
-pub const max_lost_claims = 3
-
 pub fn is_given_up(state: State, key: ScriptKey, fingerprint: Fingerprint) -> Bool {
   state.losses_of(key, fingerprint).is_given_up
-}
-
-pub fn has_lost_too_many(
-  state: State,
-  key: ScriptKey,
-  fingerprint: Fingerprint,
-  now: Moment,
-) -> Bool {
-  claim result == model.has_lost_three(state, key, fingerprint, now)
-
-  unreported = state.attempts.all_with_key(it => it.leases, (key, fingerprint)).keys()
-  lost = unreported.filter(row_key => state.lease_end(row_key) <= now)
-  prove every id: Text {
-    lost.has((key, id)) == model.is_lost(state, key, fingerprint, now, id)
-  }
-
-  prove every at in 0..lost.size {
-    lost[at].0 == key and model.is_lost(state, key, fingerprint, now, lost[at].1)
-  }
-
-  prove lost.strictly_sorted((a, b) => a < b)
-  prove if lost.size >= 1 { model.is_lost(state, key, fingerprint, now, lost[0].1) }
-  prove if lost.size >= 2 {
-    model.is_lost(state, key, fingerprint, now, lost[1].1) and lost[0].1 != lost[1].1
-  }
-
-  prove if lost.size >= 3 {
-    model.is_lost(state, key, fingerprint, now, lost[2].1)
-      and lost[0].1 != lost[2].1
-      and lost[1].1 != lost[2].1
-  }
-
-  state.losses_of(key, fingerprint).forgotten >= max_lost_claims - lost.size
 }
 
 // This is saved, since a late report means that its claim is no longer lost.

@@ -60,40 +60,29 @@ pub spec fn is_given_up(state: State, key: ScriptKey, fingerprint: Fingerprint) 
   state.losses.row((key, fingerprint)) is some(losses) and losses.is_given_up
 }
 
-// Whether this is a claim on that candidate whose lease has ended with no report.
-pub spec fn is_lost(
+// Those whose leases have ended with no report, and those that were forgotten.
+pub spec fn lost_claims(
   state: State,
   key: ScriptKey,
   fingerprint: Fingerprint,
   now: Moment,
-  id: Text,
-) -> Bool {
-  state.attempts.row((key, id)) is some(attempt)
-    and attempt.fingerprint == fingerprint
-    and attempt.stage is :claimed(_)
-    and attempt.expires_at <= now
+) -> Int {
+  saved = claims_on(state, key, fingerprint).count(row_key => {
+    state.attempts.row(row_key) is some(attempt)
+      and attempt.stage is :claimed(_)
+      and attempt.expires_at <= now
+  })
+
+  saved + (state.losses.row((key, fingerprint))?.forgotten else 0)
 }
 
-// Each of the three is either a saved claim, or one that was forgotten.
-pub spec fn has_lost_three(
+pub spec fn has_lost_too_many(
   state: State,
   key: ScriptKey,
   fingerprint: Fingerprint,
   now: Moment,
 ) -> Bool {
-  opaque
-
-  forgotten = state.losses.row((key, fingerprint))?.forgotten else 0
-  forgotten >= 3 or any first: Text {
-    is_lost(state, key, fingerprint, now, first)
-      and (forgotten >= 2 or any second: Text {
-        is_lost(state, key, fingerprint, now, second)
-          and second != first
-          and (forgotten >= 1 or any third: Text {
-            is_lost(state, key, fingerprint, now, third) and third != first and third != second
-          })
-      })
-  }
+  lost_claims(state, key, fingerprint, now) >= misses(state, key, fingerprint) + 3
 }
 
 pub spec fn is_settled(state: State, key: ScriptKey, fingerprint: Fingerprint) -> Bool {
@@ -110,11 +99,13 @@ pub spec fn is_hopeless(
   fingerprint: Fingerprint,
   now: Moment,
 ) -> Bool {
-  is_open(state, key, fingerprint, now) and not has_lease(state, key, fingerprint, now)
+  is_open(state, key, fingerprint, now)
+    and has_lost_too_many(state, key, fingerprint, now)
+    and not has_lease(state, key, fingerprint, now)
 }
 
 pub spec fn is_taken(state: State, key: ScriptKey, fingerprint: Fingerprint, now: Moment) -> Bool {
-  not is_open(state, key, fingerprint, now) or has_lost_three(state, key, fingerprint, now)
+  not is_open(state, key, fingerprint, now) or has_lost_too_many(state, key, fingerprint, now)
 }
 
 // How many of the next candidates in a row are skipped, up to a window of them.

@@ -1,6 +1,6 @@
 // Steps for the tests that run the real server on a simulated network, disk and clock.
 import json
-import server/scenarios { Reply, TestClient, anonymous, as_user }
+import server/scenarios { Reply, TestClient, anonymous, as_user, wait }
 import ./main
 import ./script { Line, Position, Statement }
 
@@ -117,4 +117,17 @@ pub fn submit_flaky(
 
 pub fn status_of(developer: TestClient, script: Str) -> Text {
   developer.get(script).text_at("status")
+}
+
+// Claims a candidate, and lets its lease of a second end with no report.
+pub fn lose_claim(worker: TestClient, script: Str) -> Claimed {
+  claimed = must_claim(worker, script)
+  wait(1s)
+  claimed
+}
+
+pub fn expect_no_result(developer: TestClient, script: Str) {
+  progress = developer.get(script)
+  expect progress.text_at("status") == "stopped" and progress.text_at("stop_reason") == "no_result"
+  expect developer.get("/scripts").json_at("scripts.0") == progress.body
 }

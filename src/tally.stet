@@ -3,24 +3,37 @@ import ./attempt { Fingerprint }
 import ./model
 import ./state { ScriptKey, State }
 
+// A candidate isn't offered while its lost claims outnumber its results by this many.
+const lost_margin = 3
+
 // `needed` is how many results it takes in all.
-pub data Tally { needed: Int, results: Int, live: Int }
+pub data Tally { needed: Int, results: Int, live: Int, lost: Int }
 
 // Each result that comes in lets one more worker hold the candidate, since it has already shown
 // that one run wasn't enough.
-pub fn Tally.has_room(self) -> Bool { @live <= @results and @live < @needed - @results }
+fn Tally.has_room(self) -> Bool { @live <= @results and @live < @needed - @results }
+
+fn Tally.has_lost_too_many(self) -> Bool { @lost - @results >= lost_margin }
+
+pub fn Tally.allows_claim(self) -> Bool { @has_room() and not @has_lost_too_many() }
+
+// Whether it would be offered but for its lost claims, and no worker is left to bring a result.
+pub fn Tally.is_hopeless(self) -> Bool { @has_room() and @has_lost_too_many() and @live == 0 }
 
 // A candidate that has crashed with the signature is never wanted again, so all the results of one
 // that is are misses.
 pub fn of_candidate(state: State, key: ScriptKey, fingerprint: Fingerprint, now: Moment) -> Tally {
   claim result.results == model.misses(state, key, fingerprint)
   claim result.live == model.live_leases(state, key, fingerprint, now)
+  claim result.lost == model.lost_claims(state, key, fingerprint, now)
 
   unreported = state.attempts.all_with_key(it => it.leases, (key, fingerprint)).keys()
+  live = unreported.count(row_key => state.lease_end(row_key) > now)
   Tally {
     needed: state.tries(key),
     results: misses(state, key, fingerprint),
-    live: unreported.count(row_key => state.lease_end(row_key) > now),
+    live,
+    lost: unreported.size - live + state.losses_of(key, fingerprint).forgotten,
   }
 }
 

@@ -1,9 +1,9 @@
 // Searches for a crash that only shows sometimes, in which a candidate gets several tries.
 import tasks
-import server/scenarios
+import server/scenarios { wait }
 import ./scenes {
-  abandoned, claim_exactly, positions_in, try_claim, try_renew, crashed, hire_worker, must_claim,
-  passed, report, sign_up, status_of, submit_flaky, with_server,
+  abandoned, claim_exactly, expect_no_result, positions_in, try_claim, try_renew, crashed,
+  hire_worker, must_claim, passed, report, sign_up, status_of, submit_flaky, with_server,
 }
 
 test "it takes `tries` misses to rule the submitted script out, and one crash to adopt it"
@@ -75,5 +75,32 @@ test "workers who claim at the same time only get the room that there is" with s
     _ = report(worker, must_claim(worker, script), passed)
     claims = simulate(only: [], () => tasks.map_index(3, _ => try_claim(worker, script)))
     expect claims.count(claimed => claimed is not none) == 2
+  })
+}
+
+test "a candidate waits while it has lost three more claims than it has results, if it's still held"
+    with scenarios {
+  with_server(() => {
+    ann = sign_up("ann")
+    (worker, script) = (hire_worker(ann), submit_flaky(ann, 2, tries: 5, lease_seconds: 1))
+    for _ in 0..2 { _ = report(worker, must_claim(worker, script), passed) }
+    held = must_claim(worker, script)
+    for _ in 0..5 {
+      expect must_claim(worker, script).positions == [0, 1]
+      for _ in 0..2 {
+        wait(500ms)
+        expect try_renew(worker, held) == "renewed"
+      }
+    }
+
+    expect try_claim(worker, script) is none and status_of(ann, script) == "confirming"
+    if each(true, false) {
+      _ = report(worker, held, passed)
+      expect must_claim(worker, script).positions == [0, 1]
+    } else {
+      _ = report(worker, held, abandoned)
+      expect worker.post("{script}/claims", "").status() == 204
+      expect_no_result(ann, script)
+    }
   })
 }

@@ -20,24 +20,24 @@ fn is_ruled_out(state: State, key: ScriptKey, fingerprint: Fingerprint) -> Bool 
   tally.misses(state, key, fingerprint) >= state.tries(key)
 }
 
-pub fn is_leased(state: State, key: ScriptKey, fingerprint: Fingerprint, now: Moment) -> Bool {
-  claim result == model.has_lease(state, key, fingerprint, now)
-
-  tally.of_candidate(state, key, fingerprint, now).live > 0
-}
-
 fn is_settled(state: State, key: ScriptKey, fingerprint: Fingerprint) -> Bool {
   claim result == model.is_settled(state, key, fingerprint)
 
   is_ruled_out(state, key, fingerprint) or losses.is_given_up(state, key, fingerprint)
 }
 
-// Whether a candidate still needs a run, and has room for another worker.
-fn is_open(state: State, key: ScriptKey, fingerprint: Fingerprint, now: Moment) -> Bool {
-  claim result == model.is_open(state, key, fingerprint, now)
+fn is_taken(state: State, key: ScriptKey, fingerprint: Fingerprint, now: Moment) -> Bool {
+  claim result == model.is_taken(state, key, fingerprint, now)
+
+  is_settled(state, key, fingerprint)
+    or not tally.of_candidate(state, key, fingerprint, now).allows_claim()
+}
+
+fn is_hopeless(state: State, key: ScriptKey, fingerprint: Fingerprint, now: Moment) -> Bool {
+  claim result == model.is_hopeless(state, key, fingerprint, now)
 
   not is_settled(state, key, fingerprint)
-    and tally.of_candidate(state, key, fingerprint, now).has_room()
+    and tally.of_candidate(state, key, fingerprint, now).is_hopeless()
 }
 
 // The search once it has moved past what has been settled.
@@ -117,14 +117,9 @@ fn free_candidate(
 
   claim result.candidate == if count == window { none } else { search.ahead(count).awaited(script) }
 
-  search.next_candidate(script, fingerprint => {
-    not is_open(state, key, fingerprint, now)
-      or losses.has_lost_too_many(state, key, fingerprint, now)
-  })
+  search.next_candidate(script, fingerprint => is_taken(state, key, fingerprint, now))
 }
 
-// The skipped candidates that would have been offered, but for their lost claims, and that nobody
-// is running.
 fn hopeless_among(
   state: State,
   key: ScriptKey,
@@ -137,10 +132,7 @@ fn hopeless_among(
       == (skipped.has(fingerprint) and model.is_hopeless(state, key, fingerprint, now))
   }
 
-  skipped.filter(
-    fingerprint => is_open(state, key, fingerprint, now)
-      and not is_leased(state, key, fingerprint, now)
-  )
+  skipped.filter(fingerprint => is_hopeless(state, key, fingerprint, now))
 }
 
 // Finds the candidate to offer, and gives up the hopeless ones before it. Also returns the search,
@@ -221,22 +213,22 @@ pub fn claim_next(
   claim if succeeds and evidence.is_sound(old state) { evidence.is_sound(state) }
 
   // The candidate is saved as it's offered. It isn't ruled out, has room for a lease, and
-  // hasn't been given up or lost three claims.
+  // hasn't been given up or lost too many claims.
   claim if succeeds and result is some(lease) {
     state.attempts.row((key, id))?.stage == some(:claimed(lease.candidate))
       and not is_ruled_out(old state, key, fingerprint_of(lease.candidate))
       and model.has_room(old state, key, fingerprint_of(lease.candidate), now)
       and not model.is_given_up(old state, key, fingerprint_of(lease.candidate))
-      and not model.has_lost_three(old state, key, fingerprint_of(lease.candidate), now)
+      and not model.has_lost_too_many(old state, key, fingerprint_of(lease.candidate), now)
       and is_held_until(state, key, id, now, lease.expires_at)
   }
 
-  // No candidate is given up before it has lost three claims, or while a worker is running it.
+  // No candidate is given up before it has lost too many claims, or while a worker is running it.
   claim every fingerprint: Fingerprint {
     if succeeds
         and model.is_given_up(state, key, fingerprint)
         and not model.is_given_up(old state, key, fingerprint) {
-      model.has_lost_three(old state, key, fingerprint, now)
+      model.has_lost_too_many(old state, key, fingerprint, now)
         and not model.has_lease(old state, key, fingerprint, now)
     }
   }
