@@ -63,4 +63,12 @@ pub data Report { outcome: Outcome, verdict: Verdict, is_adopted: Bool }
 // A candidate may take 40 KB, so it's only kept until its report comes.
 pub type Stage = claimed(Selection) | reported(Report)
 
-pub data Attempt { fingerprint: Fingerprint, expires_at: Moment, stage: Stage }
+// Whether a claim was handed out to see if its candidate crashes, or to measure the best script.
+pub type Purpose = trying | measuring
+
+pub data Attempt {
+  fingerprint: Fingerprint,
+  expires_at: Moment,
+  stage: Stage,
+  purpose: Purpose = :trying,
+}

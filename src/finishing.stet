@@ -18,7 +18,7 @@ pub fn claims_make_progress(edit state: State, key: ScriptKey, id: Str, now: Mom
     return true
   }
 
-  is_out = tally.of_candidate(state, key, fingerprint_of(awaited), now).live > 0
+  is_out = tally.of_trying(state, key, fingerprint_of(awaited), now).live > 0
   lease = work.claim_next(edit state, key, id, now)
   state.search(key).distance() < before.distance() or lease?.candidate == some(awaited) or is_out
 }

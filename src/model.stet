@@ -1,7 +1,7 @@
 // A slow, plain version of how work.stet consults a script's attempts and losses. It's proved to
 // give the same answers, and it reads rows with no index or loop, so a proof can compare it in two
 // states.
-import ./attempt { Fingerprint, fingerprint_of }
+import ./attempt { Fingerprint, Purpose, fingerprint_of }
 import ./script { Script, Selection }
 import ./search { Search, window }
 import ./state { RowKey, ScriptKey, State }
@@ -23,7 +23,10 @@ pub spec fn claims_on(state: State, key: ScriptKey, fingerprint: Fingerprint) ->
 
 pub spec fn misses(state: State, key: ScriptKey, fingerprint: Fingerprint) -> Int {
   claims_on(state, key, fingerprint).count(row_key => {
-    state.attempts.row(row_key)?.stage is some(:reported(report)) and report.verdict.is_miss()
+    state.attempts.row(row_key) is some(attempt)
+      and attempt.purpose is :trying
+      and attempt.stage is :reported(report)
+      and report.verdict.is_miss()
   })
 }
 
@@ -36,24 +39,27 @@ pub spec fn live_leases(
   state: State,
   key: ScriptKey,
   fingerprint: Fingerprint,
+  purpose: Purpose,
   now: Moment,
 ) -> Int {
   claims_on(state, key, fingerprint).count(row_key => {
     state.attempts.row(row_key) is some(attempt)
       and attempt.stage is :claimed(_)
+      and attempt.purpose == purpose
       and attempt.expires_at > now
   })
 }
 
 pub spec fn has_lease(state: State, key: ScriptKey, fingerprint: Fingerprint, now: Moment) -> Bool {
-  live_leases(state, key, fingerprint, now) > 0
+  live_leases(state, key, fingerprint, :trying, now) > 0
 }
 
 // It may have one more live lease than it has results, but no more than the results it still needs.
 pub spec fn has_room(state: State, key: ScriptKey, fingerprint: Fingerprint, now: Moment) -> Bool {
   submission = state.submissions.row(key) else return false
   results = misses(state, key, fingerprint)
-  live_leases(state, key, fingerprint, now) + 1 <= min(results + 1, submission.tries - results)
+  live_leases(state, key, fingerprint, :trying, now) + 1
+    <= min(results + 1, submission.tries - results)
 }
 
 pub spec fn is_given_up(state: State, key: ScriptKey, fingerprint: Fingerprint) -> Bool {
@@ -65,11 +71,13 @@ pub spec fn lost_claims(
   state: State,
   key: ScriptKey,
   fingerprint: Fingerprint,
+  purpose: Purpose,
   now: Moment,
 ) -> Int {
   saved = claims_on(state, key, fingerprint).count(row_key => {
     state.attempts.row(row_key) is some(attempt)
       and attempt.stage is :claimed(_)
+      and attempt.purpose == purpose
       and attempt.expires_at <= now
   })
 
@@ -82,7 +90,7 @@ pub spec fn has_lost_too_many(
   fingerprint: Fingerprint,
   now: Moment,
 ) -> Bool {
-  lost_claims(state, key, fingerprint, now) >= misses(state, key, fingerprint) + 3
+  lost_claims(state, key, fingerprint, :trying, now) >= misses(state, key, fingerprint) + 3
 }
 
 pub spec fn is_settled(state: State, key: ScriptKey, fingerprint: Fingerprint) -> Bool {

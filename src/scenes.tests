@@ -105,12 +105,14 @@ pub fn submit_flaky(
   developer: TestClient,
   size: Size,
   tries: Int = 1,
+  rate_runs: Int = 0,
   lease_seconds: Int = 300,
 ) -> Text {
   body = json.object()
     .put("signature", "boom")
     .put("statements", numbered(size))
     .put("tries", tries)
+    .put("rate_runs", rate_runs)
     .put("lease_seconds", lease_seconds)
   "/scripts/{developer.post("/scripts", body.finish()).text_at("id")}"
 }

@@ -7,6 +7,7 @@ import server/verbs { Verbs }
 import ./access
 import ./attempt { Signature }
 import ./deletion
+import ./rate { Rate, RateRuns }
 import ./script { Invalid, Line, Script, Statement }
 import ./search { Status, StopReason }
 import ./state { LeaseSeconds, Name, ScriptKey, State, Submission, Tries, database, max_scripts }
@@ -26,6 +27,7 @@ data NewScript is Json {
   signature: Signature,
   lease_seconds: LeaseSeconds = 300,
   tries: Tries = 1,
+  rate_runs: RateRuns = 0,
   statements: List<Statement>,
 }
 
@@ -40,6 +42,8 @@ pub data ScriptView {
   claims: Int,
   other_crashes: Int,
   tries: Int,
+  rate_runs: Int,
+  rate: Rate?,
 }
 
 ScriptView is Json { writes_null = true }
@@ -57,6 +61,8 @@ fn view(state: State, key: ScriptKey) -> ScriptView? {
     claims: state.attempts.count_under(key),
     other_crashes: state.other_crashes.count_under(key),
     tries: submission.tries,
+    rate_runs: submission.rate_runs,
+    rate: search.rate(),
   }
 }
 
@@ -68,6 +74,7 @@ fn create(caller: SignedIn<Text>, request: Request, new: NewScript) -> Response 
     lease_seconds: new.lease_seconds,
     script: Frozen.of(script),
     tries: new.tries,
+    rate_runs: new.rate_runs,
   }
 
   database.write(request, caller, (state, tx) => {
@@ -121,7 +128,8 @@ pub fn show_reply(state: State, caller: SignedIn<Text>, id: Str) -> ScriptView {
   error.found(view(state, access.key_to_read(caller, id)))
 }
 
-pub data Best is Json { status: Status, signature: Text, statements: List<Line> }
+pub data Best { status: Status, signature: Text, rate: Rate?, statements: List<Line> }
+Best is Json { writes_null = true }
 
 fn show_best(caller: SignedIn<Text>, request: Request, id: Str) -> Best {
   database.read(request, state => best_reply(state, caller, id))
@@ -134,6 +142,7 @@ pub fn best_reply(state: State, caller: SignedIn<Text>, id: Str) -> Best {
       and saved.best() is some(saved_best)
       and submitted.script.is_shown_by(saved_best, result.statements)
       and result.status == saved.status()
+      and result.rate == saved.rate()
   }
 
   key = access.key_to_read(caller, id)
@@ -143,6 +152,7 @@ pub fn best_reply(state: State, caller: SignedIn<Text>, id: Str) -> Best {
   Best {
     status: search.status(),
     signature: submission.signature,
+    rate: search.rate(),
     statements: submission.script.lines(best),
   }
 }

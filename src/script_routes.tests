@@ -28,6 +28,8 @@ test "a bad script is refused, and the reply names the field" with scenarios {
       (`{"signature":"boom","statements":[{"sql":"a"}],"tries":1.5}`, "tries"),
       (`{"signature":"boom","statements":[{"sql":"a"}],"tries":"2"}`, "tries"),
       (`{"signature":"boom","statements":[{"sql":"a"}],"tries":null}`, "tries"),
+      (`{"signature":"boom","statements":[{"sql":"a"}],"rate_runs":-1}`, "rate_runs"),
+      (`{"signature":"boom","statements":[{"sql":"a"}],"rate_runs":101}`, "rate_runs"),
       (`{"signature":"boom","statements":[{"sql":""}]}`, "statements[0].sql"),
       (`{"signature":"boom","statements":[{"sql":"a","needs":[-1]}]}`, "statements[0].needs[0]"),
       (
@@ -47,8 +49,11 @@ test "a bad script is refused, and the reply names the field" with scenarios {
 test "a script's progress shows its settings, or their defaults" with scenarios {
   with_server(() => {
     ann = sign_up("ann")
-    expect ann.get(submit(ann, numbered(1))).int_at("tries") == 1
-    expect ann.get(submit_flaky(ann, 1, tries: 100)).int_at("tries") == 100
+    plain = ann.get(submit(ann, numbered(1)))
+    expect plain.int_at("tries") == 1 and plain.int_at("rate_runs") == 0
+    most = ann.get(submit_flaky(ann, 1, tries: 100, rate_runs: 100))
+    expect most.int_at("tries") == 100 and most.int_at("rate_runs") == 100
+    expect plain.json_at("rate") == "null" and most.json_at("rate") == "null"
   })
 }
 

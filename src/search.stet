@@ -7,8 +7,11 @@
 // A candidate is settled once it has been ruled out or given up, and only then does the cursor move
 // past it. So one that was abandoned, or whose worker went away, is offered again with no
 // bookkeeping.
+//
+// If the sweep ends with every single removal ruled out, the best script may then be measured.
 import server/store
 import ./attempt { Fingerprint, fingerprint_of }
+import ./rate { Rate, RateRuns }
 import ./script { Script, Selection, max_statements }
 
 // The most candidates that one call looks at. Each takes a pass over the script, and other writers
@@ -17,19 +20,22 @@ pub const window = 64
 
 pub type Search = confirming | not_reproduced | confirmed(Progress) | stopped(Stop)
 
-pub type Status = confirming | not_reproduced | shrinking | done | stopped
+pub type Status = confirming | not_reproduced | shrinking | measuring | done | stopped
 
 pub type StopReason = no_result | too_many_claims | too_many_other_crashes
 
 // What's left of a search that was cut short. One that swept to its end keeps its `Progress`.
-pub data Stop { reason: StopReason, best: Selection? }
+pub data Stop { reason: StopReason, best: Selection?, rate: Rate? = none }
 
 // `unanswered` has the cleared removals that were given up, and hadn't been ruled out when the
 // cursor last moved. It saves building every candidate again to tell whether the search is done.
+// `rate` has no runs until the sweep is over, and then it's to have `rate_runs`.
 pub type Progress {
   pub readonly best: Selection,
   cursor: Cursor,
   unanswered: List<Fingerprint> = [],
+  rate_runs: RateRuns = 0,
+  rate: Rate = Rate { runs: 0, crashes: 0 },
 }
   claim @cursor.fits(@best.size())
 
@@ -63,9 +69,9 @@ fn Cursor.candidate(self, script: Script, best: Selection) -> Selection {
   script.without(best, max(@end - @chunk_size, 0), @end)
 }
 
-fn Progress.new(take best: Selection) -> Progress {
+fn Progress.new(take best: Selection, rate_runs: RateRuns) -> Progress {
   cursor = Cursor { chunk_size: half(best.size()), end: best.size() }
-  Progress { best, cursor }
+  Progress { best, cursor, rate_runs }
 }
 
 // Carries the sweep on from the same place in a shorter script. Starting it again after each
@@ -79,14 +85,16 @@ fn Progress.with_best(self, take shorter: Selection) -> Progress {
     Cursor { chunk_size: half(min(@cursor.chunk_size, shorter.size())), end: shorter.size() }
   }
 
-  Progress { best: shorter, cursor }
+  Progress { best: shorter, cursor, rate_runs: @rate_runs, rate: Rate { runs: 0, crashes: 0 } }
 }
 
 // Whether there's nothing left to try.
 fn Progress.is_swept(self) -> Bool { @cursor.cleared == @best.size() }
 
 fn Progress.status(self) -> Status {
-  if not @is_swept() { :shrinking } else if @unanswered.is_empty() { :done } else { :stopped }
+  if not @is_swept() { return :shrinking }
+  if not @unanswered.is_empty() { return :stopped }
+  if @rate.runs < @rate_runs { :measuring } else { :done }
 }
 
 // Whether the statement at `at` is among those behind the cursor that count as cleared.
@@ -105,10 +113,11 @@ pub spec fn Search.is_unanswered(self, removal: Fingerprint) -> Bool {
   self is :confirmed(progress) and progress.unanswered.has(removal)
 }
 
-// A search is done only once it has cleared every statement, with none unanswered. `advance` leaves
-// one unanswered unless its removal is ruled out, and `adopt` starts again with none cleared.
+// A search is measuring or done only once it has cleared every statement, with none unanswered.
+// `advance` leaves one unanswered unless its removal is ruled out, and `adopt` starts again with
+// none cleared.
 pub proof fn done_means_all_cleared(search: Search) {
-  claim if search.status() is :done and search.best() is some(best) {
+  claim if search.status() is :measuring | :done and search.best() is some(best) {
     (every at in 0..best.size() { search.has_cleared(at) })
       and every removal: Fingerprint { not search.is_unanswered(removal) }
   }
@@ -132,6 +141,9 @@ pub fn Search.stop_reason(self) -> StopReason? {
 
 pub fn Search.has_ended(self) -> Bool { @status() is :done | :not_reproduced | :stopped }
 
+// Whether it still has candidates to try.
+pub fn Search.is_trying(self) -> Bool { @status() is :confirming | :shrinking }
+
 // There's no best script until a worker has reproduced the crash.
 pub fn Search.best(self) -> Selection? {
   match self {
@@ -141,13 +153,26 @@ pub fn Search.best(self) -> Selection? {
   }
 }
 
-// This search, ended early with the best script that it has.
+// There's no rate until measuring starts.
+pub fn Search.rate(self) -> Rate? {
+  match self {
+    :confirming | :not_reproduced => none
+    :confirmed(progress) => if progress.rate_runs > 0 and progress.status() is :measuring | :done {
+      progress.rate
+    } else {
+      none
+    }
+    :stopped(stop) => stop.rate
+  }
+}
+
+// This search, ended early with the best script and the rate that it has.
 pub fn Search.stopped_for(self, reason: StopReason) -> Search {
-  :stopped(Stop { reason, best: @best() })
+  :stopped(Stop { reason, best: @best(), rate: @rate() })
 }
 
 // How far a search is from its end: the best script's size, the chunks' size and what's left of the
-// sweep. No part is negative, so it can't go down for ever.
+// sweep or the measuring. No part is negative, so it can't go down for ever.
 pub fn Search.distance(self) -> (Int, Int, Int) {
   claim result.0 >= 0 and result.1 >= 0 and result.2 >= 0
   claim (result == (0, 0, 0)) == @has_ended()
@@ -160,15 +185,15 @@ pub fn Search.distance(self) -> (Int, Int, Int) {
 }
 
 fn Progress.distance(self) -> (Int, Int, Int) {
+  if @status() is :measuring { return (@best.size(), 0, @rate_runs - @rate.runs) }
   if @is_swept() { return (0, 0, 0) }
   left = if @cursor.chunk_size == 1 { @best.size() - @cursor.cleared } else { @cursor.end }
   (@best.size(), @cursor.chunk_size, left)
 }
 
-// The candidate at the cursor. Whatever its result is, that moves the search on. Only proofs call
-// it.
+// The candidate at the cursor. However it's settled, that moves the search on. Only proofs call it.
 pub fn Search.awaited(self, script: Script) -> Selection? {
-  claim (result is none) == @has_ended()
+  claim (result is not none) == @is_trying()
 
   match self {
     :confirming => script.whole()
@@ -183,7 +208,7 @@ pub fn Search.awaited(self, script: Script) -> Selection? {
 
 // The search as it would be once the candidate that it awaits was ruled out. Only claims call it.
 fn Search.passed(self) -> Search {
-  if @has_ended() { return self }
+  if not @is_trying() { return self }
   :confirmed(progress) = self else return :not_reproduced
   :confirmed(Progress { ..progress, cursor: progress.cursor.next(progress.best.size()) })
 }
@@ -241,6 +266,8 @@ pub spec fn Search.is_with_unanswered(self, other: Search, unanswered: [Fingerpr
     and own.best == others.best
     and own.cursor == others.cursor
     and own.unanswered == unanswered
+    and own.rate_runs == others.rate_runs
+    and own.rate == others.rate
 }
 
 // A candidate to offer, or none if there's nothing to try for now, and those that came before it.
@@ -323,12 +350,12 @@ pub fn Search.wants(self, candidate: Selection) -> Bool {
   match self {
     :confirming => true
     :not_reproduced | :stopped(_) => false
-    :confirmed(progress) => not progress.is_swept() and candidate.size() < progress.best.size()
+    :confirmed(progress) => not @has_ended() and candidate.size() < progress.best.size()
   }
 }
 
 // Takes a candidate that has reproduced the crash, and returns whether it's now the best script.
-pub fn Search.adopt(edit self, candidate: Selection) -> Bool {
+pub fn Search.adopt(edit self, candidate: Selection, rate_runs: RateRuns) -> Bool {
   claim result == (old self).wants(candidate)
   claim if result { @best() == some(candidate) } else { self == old self }
 
@@ -347,10 +374,25 @@ pub fn Search.adopt(edit self, candidate: Selection) -> Bool {
   proof script.selections_are_bounded(candidate)
   self = :confirmed(match self {
     :confirmed(progress) => progress.with_best(candidate)
-    :confirming | :not_reproduced | :stopped(_) => Progress(candidate)
+    :confirming | :not_reproduced | :stopped(_) => Progress(candidate, rate_runs)
   })
 
   true
+}
+
+// Whether this is the best script, and its rate still needs runs.
+pub fn Search.is_measuring(self, candidate: Selection) -> Bool {
+  self is :confirmed(progress) and progress.status() is :measuring and progress.best == candidate
+}
+
+// Takes the result of a run that was handed out to measure `candidate`. It doesn't count if that
+// measuring is over.
+pub fn Search.count_run(edit self, candidate: Selection, is_crash: Bool) {
+  if not @is_measuring(candidate) { return }
+  if edit self is :confirmed(progress) {
+    progress.rate.runs += 1
+    if is_crash { progress.rate.crashes += 1 }
+  }
 }
 
 // Moves past the candidates that are settled. It pauses after a window of them, so call it before
@@ -362,7 +404,7 @@ pub fn Search.advance(
   is_ruled_out: readonly fn(Fingerprint) -> Bool,
 ) {
   claim @best() == (old self).best()
-  claim if (old self).has_ended() { self == old self }
+  claim if not (old self).is_trying() { self == old self }
   claim if self is :not_reproduced and old self is :confirming {
     is_ruled_out(fingerprint_of(script.whole()))
   }
@@ -406,7 +448,7 @@ pub fn Search.advance(
           (old self).ahead(step).ask(script, is_settled) == some(true)
         })
         and (count == window
-          or (old self).ahead(count).has_ended()
+          or not (old self).ahead(count).is_trying()
           or (old self).ahead(count).ask(script, is_settled) == some(false))
     }
   }
@@ -489,7 +531,7 @@ fn Progress.advance(edit self, script: Script, is_settled: readonly fn(Fingerpri
 }
 
 fn Progress.drop_answered(edit self, is_ruled_out: readonly fn(Fingerprint) -> Bool) {
-  claim @best == old @best and @cursor == old @cursor
+  claim identical(self, Progress { ..old self, unanswered: @unanswered })
   claim @unanswered == (old @unanswered).filter(removal => not is_ruled_out(removal))
   claim every removal in old @unanswered { is_ruled_out(removal) or @unanswered.has(removal) }
 
@@ -501,6 +543,7 @@ fn Progress.drop_answered(edit self, is_ruled_out: readonly fn(Fingerprint) -> B
 pub fn searches_end(
   take search: Search,
   script: Script,
+  rate_runs: RateRuns,
   crashes: readonly fn(Selection) -> Bool,
   is_ruled_out: readonly fn(Fingerprint) -> Bool,
 ) -> Bool {
@@ -511,10 +554,16 @@ pub fn searches_end(
     decreases (search.distance().0, search.distance().1, search.distance().2)
 
     if crashes(candidate) {
-      _ = search.adopt(candidate)
+      _ = search.adopt(candidate, rate_runs)
     } else {
       search.advance(script, other => other == fingerprint_of(candidate), is_ruled_out)
     }
+  }
+
+  while search.best() is some(best) and search.is_measuring(best) {
+    decreases search.distance().2
+
+    search.count_run(best, crashes(best))
   }
 
   search.has_ended()

@@ -16,7 +16,11 @@ fn Run.next(edit self, out: [Selection] = []) -> Selection? {
 }
 
 fn Run.answer(edit self, candidate: Selection, crashed: Bool) {
-  if crashed { _ = @search.adopt(candidate) } else { _ = @ruled_out.add(fingerprint_of(candidate)) }
+  if crashed {
+    _ = @search.adopt(candidate, 0)
+  } else {
+    _ = @ruled_out.add(fingerprint_of(candidate))
+  }
 }
 
 // Runs one worker to the end, and returns the candidates that it was given.

@@ -5,6 +5,7 @@ import server/store
 import ./attempt { Attempt, Fingerprint, Signature }
 import ./evidence
 import ./other_crash { OtherCrash }
+import ./rate { RateRuns }
 import ./rules
 import ./script { Script }
 import ./search { Search }
@@ -31,6 +32,7 @@ pub data Submission {
   lease_seconds: LeaseSeconds,
   script: Frozen<Script>,
   tries: Tries = 1,
+  rate_runs: RateRuns = 0,
 }
 
 pub fn Submission.lease_end(self, start: Moment) -> Moment {
@@ -44,7 +46,7 @@ pub SubmissionIndexes is store.Indexes<ScriptKey, Submission> {
 }
 
 pub data AttemptIndexes {
-  leases: store.Index<(ScriptKey, Fingerprint)>,
+  leases: store.Index<(ScriptKey, Fingerprint, Bool)>,  // The Bool is true if it's for measuring.
   unreported: store.Index<ScriptKey>,
   misses: store.Index<(ScriptKey, Fingerprint)>,  // the memory of what has been tried
 }
@@ -53,10 +55,12 @@ pub AttemptIndexes is store.Indexes<(ScriptKey, Text), Attempt> {
   fn add_keys(edit self, key: (ScriptKey, Text), attempt: Attempt) {
     match attempt.stage {
       :claimed(_) => {
-        @leases.add((key.0, attempt.fingerprint))
+        @leases.add((key.0, attempt.fingerprint, attempt.purpose is :measuring))
         @unreported.add(key.0)
       }
-      :reported(report) => if report.verdict.is_miss() { @misses.add((key.0, attempt.fingerprint)) }
+      :reported(report) => if attempt.purpose is :trying and report.verdict.is_miss() {
+        @misses.add((key.0, attempt.fingerprint))
+      }
     }
   }
 }

@@ -107,7 +107,7 @@ fn whole() -> Selection { submission().script.whole() }
 
 fn search_with(best: Selection) -> Search {
   var search = Search.confirming
-  _ = search.adopt(best)
+  _ = search.adopt(best, 0)
   search
 }
 

@@ -65,6 +65,8 @@ test "one holder's crash is adopted, and cancels the other's claim" with scenari
       _ = report(worker, empty, passed)
       expect empty.positions == [] and status_of(ann, script) == status
     }
+
+    expect ann.get(script).json_at("rate") == "null"
   })
 }
 

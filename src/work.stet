@@ -30,14 +30,14 @@ fn is_taken(state: State, key: ScriptKey, fingerprint: Fingerprint, now: Moment)
   claim result == model.is_taken(state, key, fingerprint, now)
 
   is_settled(state, key, fingerprint)
-    or not tally.of_candidate(state, key, fingerprint, now).allows_claim()
+    or not tally.of_trying(state, key, fingerprint, now).allows_claim()
 }
 
 fn is_hopeless(state: State, key: ScriptKey, fingerprint: Fingerprint, now: Moment) -> Bool {
   claim result == model.is_hopeless(state, key, fingerprint, now)
 
   not is_settled(state, key, fingerprint)
-    and tally.of_candidate(state, key, fingerprint, now).is_hopeless()
+    and tally.of_trying(state, key, fingerprint, now).is_hopeless()
 }
 
 // The search once it has moved past what has been settled.
@@ -159,6 +159,13 @@ fn look_ahead(
   (advanced(state, key, script, caught_up), next.candidate)
 }
 
+// Offers the best script while it's being measured, if it has room.
+fn offer_best(state: State, key: ScriptKey, search: Search, now: Moment) -> (Search, Selection?) {
+  (some(best), some(rate)) = (search.best(), search.rate()) else panic("measuring has both")
+  standing = tally.of_measuring(state, key, fingerprint_of(best), rate, now)
+  (search, if standing.allows_claim() { best } else { none })
+}
+
 // Saves how far the search has come, and returns the candidate to offer, or none if there's none to
 // try for now. If a quota leaves no room for that candidate, the search stops instead.
 pub fn choose(edit state: State, key: ScriptKey, now: Moment, limits: Quotas) -> Selection? {
@@ -182,7 +189,13 @@ pub fn choose(edit state: State, key: ScriptKey, now: Moment, limits: Quotas) ->
     fail error.conflict("this script needs no more work", code: "ended")
   }
 
-  (search, found) = look_ahead(edit state, key, submission.script, state.search(key), now)
+  (moved, to_try) = look_ahead(edit state, key, submission.script, state.search(key), now)
+  (search, found) = if moved.status() is :measuring {
+    offer_best(state, key, moved, now)
+  } else {
+    (moved, to_try)
+  }
+
   if found is not none and quotas.reached(state, key, limits) is some(reason) {
     save_search(edit state, key, search.stopped_for(reason))
     return none
@@ -274,6 +287,7 @@ pub fn hand_out(
     fingerprint: fingerprint_of(candidate),
     expires_at,
     stage: :claimed(candidate),
+    purpose: if state.search(key).status() is :measuring { :measuring } else { :trying },
   }
 
   state.attempts.insert((key, id), attempt)
@@ -289,17 +303,24 @@ pub fn renew(edit state: State, key: ScriptKey, id: Str, now: Moment) -> Moment 
       and (old state).searches.row(key) is some(search)
       and (old state).submissions.has(key) {
     succeeds
-      == (held.expires_at > now
-        and not search.has_ended()
-        and not (search.best() is some(best) and best.size() <= running.size())
-        and not model.has_ruling(old state, key, held.fingerprint))
+      == (held.expires_at > now and not search.has_ended() and match held.purpose {
+        :trying => not (search.best() is some(best) and best.size() <= running.size())
+          and not model.has_ruling(old state, key, held.fingerprint)
+        :measuring => search.status() is :measuring and search.best() == some(running)
+      })
   }
 
   claim if succeeds { is_held_until(state, key, id, now, result) }
 
   attempt = state.attempt(key, id)
   :claimed(candidate) = attempt.stage else fail already_reported()
-  if not state.search(key).wants(candidate) or is_ruled_out(state, key, attempt.fingerprint) {
+  is_needed = match attempt.purpose {
+    :trying =>
+      state.search(key).wants(candidate) and not is_ruled_out(state, key, attempt.fingerprint)
+    :measuring => state.search(key).is_measuring(candidate)
+  }
+
+  if not is_needed {
     fail error.conflict("this candidate is no longer needed", code: "canceled")
   }
 
@@ -328,7 +349,11 @@ pub fn record(edit state: State, key: ScriptKey, id: Str, outcome: Outcome) -> R
 
   var search = state.search(key)
   verdict = outcome.verdict(submission.signature)
-  is_adopted = verdict is :reproduced and search.adopt(candidate)
+  if attempt.purpose is :measuring and verdict is not :abandoned {
+    search.count_run(candidate, is_crash: verdict is :reproduced)
+  }
+
+  is_adopted = verdict is :reproduced and search.adopt(candidate, submission.rate_runs)
   if verdict is :other_crash and outcome is :crashed(crash) {
     save_other_crash(edit state, key, crash.signature, candidate)
   }

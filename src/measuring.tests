@@ -1,0 +1,157 @@
+// Measuring how often the best script crashes.
+import json
+import tasks
+import server/scenarios { TestClient, kill, start, wait }
+import ./scenes {
+  abandoned, claim_exactly, crashed, hire_worker, lose_claim, must_claim, passed, positions_in,
+  report, sign_up, status_of, submit_flaky, try_claim, try_renew, with_server,
+}
+
+// The progress and the best script's reply both have to show this status and (runs, crashes).
+fn expect_rate(developer: TestClient, script: Str, status: Str, rate: (Int, Int)?) {
+  expected = match rate {
+    some((runs, crashes)) => json.object().put("runs", runs).put("crashes", crashes).finish()
+    none => "null"
+  }
+
+  for reply in [developer.get(script), developer.get("{script}/best")] {
+    expect reply.text_at("status") == status and reply.json_at("rate") == expected
+  }
+}
+
+// Submits two statements that only crash together, and works until they're being measured.
+fn submit_shrunk(
+  developer: TestClient,
+  worker: TestClient,
+  rate_runs: Int,
+  lease_seconds: Int = 300,
+) -> Text {
+  script = submit_flaky(developer, 2, rate_runs: rate_runs, lease_seconds: lease_seconds)
+  for outcome in [crashed("boom"), passed, passed] {
+    _ = report(worker, must_claim(worker, script), outcome)
+  }
+
+  expect_rate(developer, script, "measuring", (0, 0))
+  script
+}
+
+test "the best script is run `rate_runs` times, and then it's done, even with no crash"
+    with scenarios {
+  with_server(() => {
+    ann = sign_up("ann")
+    worker = hire_worker(ann)
+    script = submit_shrunk(ann, worker, rate_runs: 3)
+    expect "/scripts/{worker.get("/work").text_at("scripts.0.id")}" == script
+
+    _ = report(worker, must_claim(worker, script), abandoned)
+    first = claim_exactly(worker, script, [[0, 1]])[0]
+    expect try_renew(worker, first) == "renewed"
+    (outcome, verdict, last, crashes) =
+      each((crashed("boom"), "reproduced", crashed("bang"), 1), (passed, "no_crash", passed, 0))
+    for _ in 0..2 {
+      receipt = report(worker, first, outcome)
+      expect receipt.text_at("verdict") == verdict and receipt.json_at("adopted") == "false"
+    }
+
+    held = claim_exactly(worker, script, [[0, 1], [0, 1]])
+    kill()
+    start([])
+    _ = report(worker, held[0], passed)
+    expect_rate(ann, script, "measuring", (2, crashes))
+    _ = report(worker, held[1], last)
+    expect_rate(ann, script, "done", (3, crashes))
+    expect ann.get(script).int_at("other_crashes") == crashes
+    expect positions_in(ann.get("{script}/best")) == [0, 1]
+    expect worker.get("/work").int_at("scripts.size") == 0
+  })
+}
+
+test "a late crash on a shorter candidate cancels the measuring, and is measured from zero"
+    with scenarios {
+  with_server(() => {
+    ann = sign_up("ann")
+    (worker, script) = (hire_worker(ann), submit_flaky(ann, 2, rate_runs: 2, lease_seconds: 1))
+    _ = report(worker, must_claim(worker, script), crashed("boom"))
+    lost = lose_claim(worker, script)
+    for outcome in [passed, passed, crashed("boom")] {
+      _ = report(worker, must_claim(worker, script), outcome)
+    }
+
+    expect_rate(ann, script, "measuring", (1, 1))
+    out = must_claim(worker, script)
+    expect report(worker, lost, crashed("boom")).json_at("adopted") == "true"
+    expect_rate(ann, script, "shrinking", none)
+    expect try_renew(worker, out) == "canceled"
+
+    _ = report(worker, claim_exactly(worker, script, [[]])[0], passed)
+    expect_rate(ann, script, "measuring", (0, 0))
+    expect try_renew(worker, out) == "canceled"
+    _ = report(worker, out, crashed("boom"))
+    expect_rate(ann, script, "measuring", (0, 0))
+    expect must_claim(worker, script).positions == [0]
+  })
+}
+
+test "an earlier claim on the best script stays canceled, takes no room and isn't counted"
+    with scenarios {
+  with_server(() => {
+    ann = sign_up("ann")
+    (worker, script) = (hire_worker(ann), submit_flaky(ann, 1, tries: 3, rate_runs: 1))
+    _ = report(worker, must_claim(worker, script), passed)
+    held = claim_exactly(worker, script, [[0], [0]])
+    _ = report(worker, held[0], crashed("boom"))
+    for _ in 0..3 { _ = report(worker, must_claim(worker, script), passed) }
+
+    _ = claim_exactly(worker, script, [[0]])
+    expect try_renew(worker, held[1]) == "canceled"
+    _ = report(worker, held[1], each(passed, crashed("boom")))
+    expect_rate(ann, script, "measuring", (0, 0))
+  })
+}
+
+test "of results that come at the same time, only as many count as were wanted" with scenarios {
+  with_server(() => {
+    ann = sign_up("ann")
+    worker = hire_worker(ann)
+    script = submit_shrunk(ann, worker, rate_runs: 2)
+    claims = List.filled_by(3, _ => {
+      wait(5m)
+      must_claim(worker, script)
+    })
+
+    _ = simulate(
+      only: [],
+      () => tasks.map_index(3, i => report(worker, claims[i], crashed("boom"))),
+    )
+    expect_rate(ann, script, "done", (2, 2))
+  })
+}
+
+test "a crash that shows on every third run takes three tries, and is then measured"
+    with scenarios {
+  with_server(() => {
+    ann = sign_up("ann")
+    tries = each(2, 3)
+    (worker, script) = (hire_worker(ann), submit_flaky(ann, 200, tries, rate_runs: 6))
+    var runs = Map<List<u16>, Int>(), claims = 0
+    while try_claim(worker, script) is some(claimed) {
+      positions = claimed.positions.map(position => u16(position))
+      runs.increment(positions)
+      is_crash =
+        [7, 90, 150].all(culprit => positions.has(u16(culprit))) and runs[positions] % 3 == 0
+      _ = report(worker, claimed, if is_crash { crashed("boom") } else { passed })
+      claims += 1
+      if claims % 40 == 0 {
+        kill()
+        start([])
+      }
+    }
+
+    if tries == 2 {
+      expect status_of(ann, script) == "not_reproduced" and claims == 2
+    } else {
+      expect_rate(ann, script, "done", (6, 2))
+      expect positions_in(ann.get("{script}/best")) == [7, 90, 150]
+    }
+  })
+}
