@@ -5,6 +5,7 @@ import server/scenarios { TestClient, kill, start, wait }
 import ./attempt { Crashed, Signature }
 import ./other_crash { OtherCrash }
 import ./quotas { Quotas }
+import ./rate { Rate, RateRuns }
 import ./scenes {
   abandoned, crashed, expect_no_result, hire_worker, lose_claim, must_claim, numbered, passed,
   positions_in, report, sign_up, submit, try_claim, with_server,
@@ -19,7 +20,7 @@ fn at(seconds: Int) -> Moment { Moment.from_seconds(seconds) }
 fn crash(signature: Signature) -> Outcome { :crashed(Crashed { signature }) }
 
 // A state with one new script, whose signature is "boom" and whose leases last for a second.
-fn submitted(size: Size) -> State {
+fn submitted(size: Size, rate_runs: RateRuns = 0) -> State {
   var state = State {}
   script = Frozen.of(Script(numbered(size)))
   state.submissions.insert(key(), Submission {
@@ -27,6 +28,7 @@ fn submitted(size: Size) -> State {
     signature: "boom",
     lease_seconds: 1,
     script,
+    rate_runs,
   })
 
   state.searches.insert(key(), :confirming)
@@ -34,8 +36,8 @@ fn submitted(size: Size) -> State {
 }
 
 // The same, once a worker has reproduced its crash.
-fn confirmed(size: Size) -> State {
-  var state = submitted(size)
+fn confirmed(size: Size, rate_runs: RateRuns = 0) -> State {
+  var state = submitted(size, rate_runs)
   _ = work.claim_next(edit state, key(), "whole", at(0))
   expect work.record(edit state, key(), "whole", crash("boom")).is_adopted
   state
@@ -279,4 +281,47 @@ test "lost claims count after they're forgotten, and what's given up stays so" {
   given = List.filled_by(7, second => claim_at(edit state, "{second}", at(second), limits))
   expect given == [some([0]), some([0]), some([0]), some([1]), some([1]), some([1]), none]
   expect state.attempts.size() == 2 and state.search(key()).stop_reason() == :no_result
+}
+
+test "a measuring counts its own lost claims after they're forgotten, and no earlier ones" {
+  var state = submitted(1, rate_runs: 2)
+  limits = Quotas { unreported_claims: 2 }
+  for second in 0..3 {
+    expect claim_at(edit state, "{second}", at(second), limits) == some([0])
+  }
+
+  _ = work.record(edit state, key(), "2", crash("boom"))
+  expect claim_at(edit state, "empty", at(3), limits) == some([])
+  _ = work.record(edit state, key(), "empty", :no_crash)
+
+  given = List.filled_by(4, run => claim_at(edit state, "run {run}", at(3 + run), limits))
+  expect given == [some([0]), some([0]), some([0]), none]
+  expect state.search(key()).stop_reason() == :no_result
+}
+
+test "a quota stops a measuring, which keeps its rate" {
+  var state = confirmed(1, rate_runs: 2)
+  limits = Quotas { claims: 3 }
+  for (id, outcome) in [("empty", Outcome.no_crash), ("run", crash("boom"))] {
+    expect claim_at(edit state, id, at(0), limits) is not none
+    _ = work.record(edit state, key(), id, outcome)
+  }
+
+  expect claim_at(edit state, "over", at(0), limits) is none
+  expect state.search(key()).stop_reason() == :too_many_claims
+  expect state.search(key()).rate() == Rate { runs: 1, crashes: 1 }
+}
+
+test "the claim that gives up the last chunk gets the best script to measure" {
+  var state = confirmed(4, rate_runs: 1)
+  for second in 0..3 {
+    while claim_at(edit state, "{state.attempts.size()}", at(second)) is some(positions) {
+      id = "{state.attempts.size() - 1}"
+      if positions != [0, 1] { _ = work.record(edit state, key(), id, :no_crash) }
+    }
+  }
+
+  expect state.search(key()).status() is :shrinking
+  expect claim_at(edit state, "run", at(3)) == some([0, 1, 2, 3])
+  expect state.search(key()).status() is :measuring
 }

@@ -35,7 +35,7 @@ pub spec fn are_given_up(
   every row_key: (ScriptKey, Fingerprint) {
     after.losses.row(row_key)
       == if row_key.0 == key and candidates.has(row_key.1) {
-        some(Losses { is_given_up: true, forgotten: before.losses.row(row_key)?.forgotten else 0 })
+        some(Losses { ..(before.losses.row(row_key) else Losses {}), is_given_up: true })
       } else {
         before.losses.row(row_key)
       }
@@ -46,15 +46,21 @@ pub spec fn are_given_up(
 pub fn forget(edit state: State, row_key: RowKey) {
   claim is_forgotten(old state, state, row_key)
 
-  fingerprint = state.attempts.read(row_key, attempt => attempt.fingerprint)
-    else panic("only a saved claim is forgotten")
+  (fingerprint, purpose) = state.attempts.read(
+    row_key,
+    attempt => (attempt.fingerprint, attempt.purpose),
+  ) else panic("only a saved claim is forgotten")
   var losses = state.losses_of(row_key.0, fingerprint)
-  losses.forgotten += 1
+  match purpose {
+    :trying => losses.forgotten += 1
+    :measuring => losses.forgotten_measuring += 1
+  }
+
   state.losses.put((row_key.0, fingerprint), losses)
   state.attempts.remove(row_key)
 }
 
-// Whether just this claim has gone, and its candidate's count is one higher.
+// Whether just this claim has gone, and its candidate's count for its purpose is one higher.
 pub spec fn is_forgotten(before: State, after: State, row_key: RowKey) -> Bool {
   attempt = before.attempts.row(row_key) else return false
   losses_key = (row_key.0, attempt.fingerprint)
@@ -64,7 +70,9 @@ pub spec fn is_forgotten(before: State, after: State, row_key: RowKey) -> Bool {
     and after.losses.differs_only_at(before.losses, losses_key)
     and after.losses.row(losses_key) is some(losses)
     and losses.is_given_up == was.is_given_up
-    and losses.forgotten == was.forgotten + 1
+    and losses.forgotten == was.forgotten + (if attempt.purpose is :trying { 1 } else { 0 })
+    and losses.forgotten_measuring
+      == was.forgotten_measuring + (if attempt.purpose is :measuring { 1 } else { 0 })
 }
 
 // For privacy.stet: giving up the same candidates keeps a script's rows the same in two states.

@@ -3,8 +3,8 @@ import json
 import tasks
 import server/scenarios { TestClient, kill, start, wait }
 import ./scenes {
-  abandoned, claim_exactly, crashed, hire_worker, lose_claim, must_claim, passed, positions_in,
-  report, sign_up, status_of, submit_flaky, try_claim, try_renew, with_server,
+  abandoned, claim_exactly, crashed, expect_no_result, hire_worker, lose_claim, must_claim, passed,
+  positions_in, report, sign_up, status_of, submit_flaky, try_claim, try_renew, with_server,
 }
 
 // The progress and the best script's reply both have to show this status and (runs, crashes).
@@ -153,5 +153,47 @@ test "a crash that shows on every third run takes three tries, and is then measu
       expect_rate(ann, script, "done", (6, 2))
       expect positions_in(ann.get("{script}/best")) == [7, 90, 150]
     }
+  })
+}
+
+test "a best script that's given up stops its search, with the rate so far" with scenarios {
+  with_server(() => {
+    ann = sign_up("ann")
+    worker = hire_worker(ann)
+    script = submit_shrunk(ann, worker, rate_runs: 5, lease_seconds: 1)
+    _ = report(worker, must_claim(worker, script), crashed("boom"))
+    lost = List.filled_by(4, _ => lose_claim(worker, script))
+
+    expect worker.post("{script}/claims", "").status() == 204
+    expect_no_result(ann, script)
+    expect positions_in(ann.get("{script}/best")) == [0, 1]
+    expect_rate(ann, script, "stopped", (1, 1))
+    _ = report(worker, lost[0], crashed("boom"))
+    expect_rate(ann, script, "stopped", (1, 1))
+  })
+}
+
+test "a best script that was given up before it was adopted isn't run, and a search that stops earlier has no rate"
+    with scenarios {
+  with_server(() => {
+    ann = sign_up("ann")
+    (worker, script) = (hire_worker(ann), submit_flaky(ann, 2, rate_runs: 2, lease_seconds: 1))
+    _ = report(worker, must_claim(worker, script), crashed("boom"))
+    lost = List.filled_by(3, _ => lose_claim(worker, script))
+    other = must_claim(worker, script)
+    expect lost[2].positions == [0] and other.positions == [1]
+
+    if each(true, false) {
+      expect report(worker, lost[0], crashed("boom")).json_at("adopted") == "true"
+      _ = report(worker, must_claim(worker, script), passed)
+      expect_rate(ann, script, "measuring", (0, 0))
+      expect worker.post("{script}/claims", "").status() == 204
+      expect_rate(ann, script, "stopped", (0, 0))
+    } else {
+      _ = report(worker, other, passed)
+      expect_rate(ann, script, "stopped", none)
+    }
+
+    expect_no_result(ann, script)
   })
 }

@@ -81,7 +81,7 @@ pub spec fn lost_claims(
       and attempt.expires_at <= now
   })
 
-  saved + (state.losses.row((key, fingerprint))?.forgotten else 0)
+  saved + (state.losses.row((key, fingerprint))?.forgotten_for(purpose) else 0)
 }
 
 pub spec fn has_lost_too_many(

@@ -183,11 +183,12 @@ pub fn lost_claims_are_counted(before: State, after: State) -> Bool {
   after.attempts.all_changes(before.attempts, ((key, _), was, now) => {
     (some(attempt), none) = (was, now) else return true
     not after.submissions.has(key)
-      or after.losses_of(key, attempt.fingerprint).forgotten
-        > before.losses_of(key, attempt.fingerprint).forgotten
+      or after.losses_of(key, attempt.fingerprint).forgotten_for(attempt.purpose)
+        > before.losses_of(key, attempt.fingerprint).forgotten_for(attempt.purpose)
   })
     and after.losses.all_changes(before.losses, (_, was, now) => {
       (some(earlier), some(later)) = (was, now) else return true
       later.forgotten >= earlier.forgotten
+        and later.forgotten_measuring >= earlier.forgotten_measuring
     })
 }

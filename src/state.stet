@@ -2,7 +2,7 @@
 import error
 import server/saved_state { Tx }
 import server/store
-import ./attempt { Attempt, Fingerprint, Signature }
+import ./attempt { Attempt, Fingerprint, Purpose, Signature }
 import ./evidence
 import ./other_crash { OtherCrash }
 import ./rate { RateRuns }
@@ -66,8 +66,16 @@ pub AttemptIndexes is store.Indexes<(ScriptKey, Text), Attempt> {
 }
 
 // What has come of a candidate's lost claims. Most candidates have no row. `forgotten` counts
-// those that were removed to make room, which are lost for good.
-pub data Losses { is_given_up: Bool = false, forgotten: Size = 0 }
+// those that were removed to make room, which are lost for good, and `forgotten_measuring` those
+// that were for measuring.
+pub data Losses { is_given_up: Bool = false, forgotten: Size = 0, forgotten_measuring: Size = 0 }
+
+pub fn Losses.forgotten_for(self, purpose: Purpose) -> Size {
+  match purpose {
+    :trying => @forgotten
+    :measuring => @forgotten_measuring
+  }
+}
 
 // A deleted script whose other rows are still to be removed.
 pub data Deletion { due: Moment }

@@ -329,3 +329,19 @@ test "a forgotten claim still counts as lost" {
     state.losses.put(losses_key(), Losses { forgotten: 2 })
   }) == ""
 }
+
+test "a forgotten claim counts as lost for its own purpose" {
+  var before = with_claim(whole(), all_but(1))
+  _ = before.attempts.update((key(), "a"), row => row.purpose = :measuring)
+  before.losses.put(losses_key(), Losses { forgotten_measuring: 1 })
+  expect refusal(before, state => state.losses.put(losses_key(), Losses {})).contains("as lost")
+
+  (losses, is_fair) = each(
+    (Losses { forgotten_measuring: 2 }, true),
+    (Losses { forgotten: 1, forgotten_measuring: 1 }, false),
+  )
+  expect refusal(before, state => {
+    state.attempts.remove((key(), "a"))
+    state.losses.put(losses_key(), losses)
+  }).contains("as lost") == not is_fair
+}

@@ -58,7 +58,7 @@ fn live_and_lost(
   unreported =
     state.attempts.all_with_key(it => it.leases, (key, fingerprint, purpose is :measuring)).keys()
   live = unreported.count(row_key => state.lease_end(row_key) > now)
-  (live, unreported.size - live + state.losses_of(key, fingerprint).forgotten)
+  (live, unreported.size - live + state.losses_of(key, fingerprint).forgotten_for(purpose))
 }
 
 pub fn misses(state: State, key: ScriptKey, fingerprint: Fingerprint) -> Int {

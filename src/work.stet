@@ -159,10 +159,14 @@ fn look_ahead(
   (advanced(state, key, script, caught_up), next.candidate)
 }
 
-// Offers the best script while it's being measured, if it has room.
+// Offers the best script while it's being measured, if it has room. Giving it up stops the search.
 fn offer_best(state: State, key: ScriptKey, search: Search, now: Moment) -> (Search, Selection?) {
   (some(best), some(rate)) = (search.best(), search.rate()) else panic("measuring has both")
   standing = tally.of_measuring(state, key, fingerprint_of(best), rate, now)
+  if losses.is_given_up(state, key, fingerprint_of(best)) or standing.is_hopeless() {
+    return (search.stopped_for(:no_result), none)
+  }
+
   (search, if standing.allows_claim() { best } else { none })
 }
 
