@@ -1,7 +1,8 @@
 // The rules that every change has to pass, whichever route or job makes it. They test what workers
 // sent, and not the verdicts that the code came to.
-import ./attempt { Report, fingerprint_of }
+import ./attempt { Attempt, Report, fingerprint_of }
 import ./other_crash
+import ./rate { Rate }
 import ./script { Selection }
 import ./state { ScriptKey, State }
 
@@ -191,4 +192,57 @@ pub fn lost_claims_are_counted(before: State, after: State) -> Bool {
       later.forgotten >= earlier.forgotten
         and later.forgotten_measuring >= earlier.forgotten_measuring
     })
+}
+
+// A claim is for measuring exactly if its search was measuring when it was handed out, and then
+// it's on the best script. That never changes, so no earlier claim can pass for one.
+pub fn measuring_claims_are_marked(before: State, after: State) -> Bool {
+  after.attempts.all_changes(before.attempts, ((key, _), was, now) => {
+    attempt = now else return true
+    if was is some(earlier) { return attempt.purpose == earlier.purpose }
+    search = after.searches.get(key) else return false
+    if search.status() is not :measuring { return attempt.purpose is :trying }
+    attempt.purpose is :measuring
+      and attempt.stage is :claimed(candidate)
+      and search.best() == some(candidate)
+  })
+}
+
+// Each best script's rate starts from zero, and then only changes by a run that measured it.
+pub fn rates_only_count_their_runs(before: State, after: State) -> Bool {
+  after.searches.all_changes(before.searches, (key, was, now) => {
+    search = now else return true
+    earlier = if was?.best() == search.best() { was?.rate() } else { none }
+    if earlier is none {
+      return search.rate() is none or search.rate() == Rate { runs: 0, crashes: 0 }
+    }
+
+    search.rate() == earlier
+      or not after.attempts.all_changes(before.attempts, ((script_key, _), claimed, reported) => {
+        not (script_key == key
+          and rate_after(before, key, claimed, reported) is some(rate)
+          and search.rate() == some(rate))
+      })
+  })
+}
+
+pub fn measuring_runs_are_counted(before: State, after: State) -> Bool {
+  after.attempts.all_changes(before.attempts, ((key, _), was, now) => {
+    rate = rate_after(before, key, was, now) else return true
+    after.searches.get(key)?.rate() == some(rate)
+  })
+}
+
+// What the rate has to become, if this edit is the result of a run in the measuring that's going
+// on.
+fn rate_after(before: State, key: ScriptKey, was: Attempt?, now: Attempt?) -> Rate? {
+  (search, submission) = (try before.searches.get(key), try before.submissions.get(key))
+  some(:claimed(candidate)) = was?.stage else return none
+  some(:reported(report)) = now?.stage else return none
+  if was?.purpose != some(:measuring) or report.outcome is :abandoned { return none }
+  if search.status() is not :measuring or search.best() != some(candidate) { return none }
+
+  rate = try search.rate()
+  is_crash = report.outcome is :crashed(crash) and crash.signature == submission.signature
+  Rate { runs: rate.runs + 1, crashes: rate.crashes + (if is_crash { 1 } else { 0 }) }
 }

@@ -38,6 +38,8 @@ pub type Progress {
   rate: Rate = Rate { runs: 0, crashes: 0 },
 }
   claim @cursor.fits(@best.size())
+  claim @rate.crashes <= @rate.runs <= @rate_runs
+  claim @rate.runs == 0 or @cursor.cleared == @best.size()
 
 pub Progress is store.Row
 pub Progress is Equal

@@ -217,6 +217,24 @@ pub State is saved_state.Stored {
     )
     proved require is_counted
 
+    is_marked = tx.keeps_rule(
+      "a claim is for measuring only if it was handed out for that",
+      rules.measuring_claims_are_marked(before, after),
+    )
+    proved require is_marked
+
+    is_earned = tx.keeps_rule(
+      "a rate only counts runs that measured its best script",
+      rules.rates_only_count_their_runs(before, after),
+    )
+    proved require is_earned
+
+    is_measured = tx.keeps_rule(
+      "each run of a measuring is counted once",
+      rules.measuring_runs_are_counted(before, after),
+    )
+    proved require is_measured
+
     if not tx.skips_proof {
       proved require if evidence.is_sound(before) { evidence.is_sound(after) }
     }

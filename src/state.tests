@@ -1,6 +1,6 @@
 // These tests break each rule in `State.rules` on purpose. The routes never do, so nothing else
 // would notice if a rule were weakened or removed.
-import ./attempt { Crashed, Outcome, Report, Verdict }
+import ./attempt { Crashed, Outcome, Purpose, Report, Verdict }
 import ./search { Search }
 import ./script { Selection, Statement }
 
@@ -344,4 +344,99 @@ test "a forgotten claim counts as lost for its own purpose" {
     state.attempts.remove((key(), "a"))
     state.losses.put(losses_key(), losses)
   }).contains("as lost") == not is_fair
+}
+
+// A search that has ruled out every removal from `best`, and is to measure it by three runs.
+fn measuring(best: Selection) -> Search {
+  var search = Search.confirming
+  _ = search.adopt(best, 3)
+  search.advance(submission().script, _ => true, _ => true)
+  search
+}
+
+// A state in which the best script is being measured, and a worker has claimed `candidate`.
+fn with_run(best: Selection, candidate: Selection, purpose: Purpose = :measuring) -> State {
+  var state = submitted()
+  state.searches.put(key(), measuring(best))
+  state.attempts.put((key(), "a"), Attempt { ..attempt_on(candidate), purpose })
+  state
+}
+
+fn count_runs(edit state: State, runs: [Bool]) {
+  var search = state.search(key())
+  for is_crash in runs {
+    search.count_run(search.best() else panic("there's no best"), is_crash)
+  }
+
+  state.searches.put(key(), search)
+}
+
+test "a claim is for measuring only if it was handed out for that" {
+  (is_measuring, purpose, candidate) =
+    (each(false, true), each(Purpose.all), each(whole(), all_but(1)))
+  before = if is_measuring {
+    with_run(whole(), whole(), :trying)
+  } else {
+    with_claim(whole(), whole())
+  }
+
+  is_fair = if is_measuring {
+    purpose is :measuring and candidate == whole()
+  } else {
+    purpose is :trying
+  }
+
+  expect refusal(before, state => state.attempts.put((key(), "b"), Attempt {
+    ..attempt_on(candidate),
+    purpose,
+  })).contains("handed out") == not is_fair
+
+  expect refusal(
+    before,
+    state => _ = state.attempts.update((key(), "a"), row => row.purpose = :measuring),
+  ).contains("handed out")
+}
+
+test "a rate only counts runs that measured its best script" {
+  (candidate, purpose, outcome) =
+    (each(whole(), all_but(1)), each(Purpose.all), each(Outcome.no_crash, Outcome.abandoned))
+  before = with_run(all_but(1), candidate, purpose)
+  expect refusal(before, state => {
+    save_report(edit state, outcome, outcome.verdict("boom"))
+    count_runs(edit state, [false])
+  }).contains("only counts")
+    == not (candidate == all_but(1) and purpose is :measuring and outcome is :no_crash)
+
+  expect refusal(before, state => count_runs(edit state, [false])).contains("only counts")
+}
+
+test "each run of a measuring is counted once, as what it was" {
+  before = with_run(whole(), whole())
+  counted: List<List<Bool>> = [[true], [], [false], [true, true]]
+  broken = counted.map(runs => refusal(before, state => {
+    save_report(edit state, crash("boom"), :reproduced)
+    count_runs(edit state, runs)
+  }))
+
+  expect broken[0] == "" and broken[1].contains("counted once")
+  expect broken[2].contains("only counts") and broken[3].contains("only counts")
+}
+
+test "a rate starts from zero, and is kept when its search stops" {
+  var before = with_run(whole(), all_but(1), :trying)
+  count_runs(edit before, [true])
+  expect refusal(before, state => {
+    save_report(edit state, crash("boom"), :reproduced)
+    state.searches.put(key(), measuring(all_but(1)))
+    count_runs(edit state, [true])
+  }).contains("only counts")
+
+  expect refusal(
+    before,
+    state => state.searches.put(key(), state.search(key()).stopped_for(:no_result)),
+  ) == ""
+  expect refusal(
+    before,
+    state => state.searches.put(key(), search_with(whole()).stopped_for(:no_result)),
+  ).contains("only counts")
 }
