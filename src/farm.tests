@@ -12,28 +12,41 @@ const size = 5
 
 fn key() -> ScriptKey { ScriptKey { owner: "ann", id: "1" } }
 
+// A candidate, and whether it's being run to measure it. Each has its own counts.
+data Subject { positions: List<Position>, is_measured: Bool = false }
+
 // A claim that has no report yet.
-data Job { id: Text, positions: List<Position>, expires_at: Moment }
+data Job { id: Text, subject: Subject, expires_at: Moment }
+
+type Tries = u8 where 1 <= it <= 4
+type RateRuns = u8 where it <= 4
+
+// If it's flaky, a candidate that can crash only does so on half of its runs.
+data Setup { seed: u32, tries: Tries, rate_runs: RateRuns, is_flaky: Bool }
 
 type Farm {
-  seed: u32,
+  setup: Setup,
   limits: Quotas,
   state: State = State {},
   now: Moment = Moment.epoch(),
   claims: Int = 0,
   jobs: List<Job> = [],
-  ruled_out: Set<List<Position>> = Set(),
-  thrice_lost: Set<List<Position>> = Set(),
+  results: Map<Subject, Int> = Map(),
+  crashes: Map<Subject, Int> = Map(),
+  best: List<Position>? = none,
+  hopeless: Set<Subject> = Set(),
 }
 
-fn Farm.new(seed: u32, unreported_claims: Int) -> Farm {
-  var farm = Farm { seed, limits: Quotas { unreported_claims } }
+fn Farm.new(setup: Setup, unreported_claims: Int) -> Farm {
+  var farm = Farm { setup, limits: Quotas { unreported_claims } }
   script = Frozen.of(Script(numbered(size)))
   farm.state.submissions.insert(key(), Submission {
     name: "",
     signature: "boom",
     lease_seconds: 1,
     script,
+    tries: setup.tries,
+    rate_runs: setup.rate_runs,
   })
 
   farm.state.searches.insert(key(), :confirming)
@@ -41,15 +54,27 @@ fn Farm.new(seed: u32, unreported_claims: Int) -> Farm {
 }
 
 // What a run of this candidate comes to, and whether it takes its machine down first. The whole
-// script crashes, and so do a quarter of the rest.
+// script can crash, and so can a quarter of the rest.
 fn Farm.fate(self, positions: [Position]) -> (Outcome, Bool) {
-  var rng = random.new(u64(@seed) * 1_024 + u64(positions.sum(position => 2.pow(position))))
-  is_crash = positions.size == size or rng.below(4) == 0
+  var rng = random.new(u64(@setup.seed) * 1_024 + u64(positions.sum(position => 2.pow(position))))
+  var luck = random.new(u64(@setup.seed) + u64(@results.values().sum()))
+  is_crash =
+    (positions.size == size or rng.below(4) == 0) and not (@setup.is_flaky and luck.below(2) == 0)
   (if is_crash { :crashed(Crashed { signature: "boom" }) } else { :no_crash }, rng.below(4) == 0)
 }
 
-fn Farm.lost_claims(self, positions: [Position]) -> Int {
-  @jobs.count(job => job.positions == positions and job.expires_at <= @now)
+fn Farm.results_of(self, subject: Subject) -> Int { @results.get(subject) else 0 }
+
+fn Farm.crashes_of(self, subject: Subject) -> Int { @crashes.get(subject) else 0 }
+
+fn Farm.has_lost_too_many(self, subject: Subject) -> Bool {
+  @jobs.count(job => job.subject == subject and job.expires_at <= @now) >= @results_of(subject) + 3
+}
+
+fn Farm.has_room(self, subject: Subject) -> Bool {
+  wanted = if subject.is_measured { Int(@setup.rate_runs) } else { Int(@setup.tries) }
+  live = @jobs.count(job => job.subject == subject and job.expires_at > @now)
+  live < min(@results_of(subject) + 1, wanted - @results_of(subject))
 }
 
 fn Farm.has_ended(self) -> Bool { @state.search(key()).has_ended() }
@@ -68,49 +93,86 @@ fn Farm.take_one(edit self) -> Bool {
   @state = changed
   lease = offered else return false
   positions = lease.candidate.positions
-  expect @lost_claims(positions) < 3
-  @jobs.push(Job { id, positions, expires_at: lease.expires_at })
+  subject = Subject { positions, is_measured: @best == some(positions) }
+  expect @has_room(subject) and not @has_lost_too_many(subject)
+  @jobs.push(Job { id, subject, expires_at: lease.expires_at })
   true
 }
 
 fn Farm.report(edit self, at: Int, abandons: Bool = false) {
   if not @state.attempts.has((key(), @jobs[at].id)) { return }  // It's forgotten, and stays lost.
   job = @jobs.remove(at)
-  outcome = if abandons { Outcome.abandoned } else { @fate(job.positions).0 }
+  positions = job.subject.positions
+  outcome = if abandons { Outcome.abandoned } else { @fate(positions).0 }
+  is_counted = not abandons and not @has_ended()
   _ = work.record(edit @state, key(), job.id, outcome)
-  if outcome is :no_crash { _ = @ruled_out.add(job.positions) }
+  if is_counted { @results.increment(job.subject) }
+  if is_counted and outcome is :crashed(_) {
+    @crashes.increment(job.subject)
+    if positions.size < (@best?.size else size + 1) { @best = positions }
+  }
 }
 
 fn Farm.let_leases_end(edit self) {
   @now += 1s
   for job in @jobs {
-    if @lost_claims(job.positions) >= 3 { _ = @thrice_lost.add(job.positions) }
+    if @has_lost_too_many(job.subject) { _ = @hopeless.add(job.subject) }
   }
 }
 
-// A search is done exactly if every single removal was run, and only stops for want of a result
-// that three claims failed to bring.
-fn Farm.expect_fair_end(self) {
-  search = @state.search(key())
-  needed = match search.best() {
-    some(best) => best.positions.map(removed => best.positions.filter(kept => kept != removed))
+// The candidates that have to be ruled out for a search to finish, and haven't had enough misses.
+fn Farm.missing(self) -> List<Subject> {
+  needed = match @best {
+    some(best) => best.map(removed => best.filter(kept => kept != removed))
     none => [@state.submission(key()).script.whole().positions]
   }
 
-  missing = needed.filter(positions => not @ruled_out.has(positions))
-  expect search.status() == if missing.is_empty() { :done } else { :stopped }
-  expect missing.all(positions => @thrice_lost.has(positions))
+  needed
+    .map(positions => Subject { positions })
+    .filter(subject => @results_of(subject) - @crashes_of(subject) < @setup.tries)
+}
+
+// A search only has a rate once every single removal is ruled out, and it's that of the farm's
+// books.
+fn Farm.expect_fair_rate(self) {
+  search = @state.search(key())
+  expect search.best()?.positions == @best
+  rate = search.rate() else return
+  measured = Subject { positions: @best else panic("there's no best"), is_measured: true }
+  expect @missing().is_empty() and @setup.rate_runs > 0
+  expect rate.runs == @results_of(measured) and rate.crashes == @crashes_of(measured)
+}
+
+// A search is done exactly if it has had every result that it needs, and only stops for want of one
+// whose candidate lost too many claims.
+fn Farm.expect_fair_end(self) {
+  var missing = @missing()
+  if missing.is_empty() and @best is some(positions) {
+    measured = Subject { positions, is_measured: true }
+    expect (@state.search(key()).rate() is none) == (@setup.rate_runs == 0)
+    if @results_of(measured) != @setup.rate_runs {
+      // It may have been given up before it was adopted.
+      missing.push(if @hopeless.has(measured) { measured } else { Subject { positions } })
+    }
+  }
+
+  expect @state.search(key()).status()
+    == if not missing.is_empty() {
+      :stopped
+    } else if @best is none {
+      :not_reproduced
+    } else {
+      :done
+    }
+
+  expect missing.all(subject => @hopeless.has(subject))
 }
 
 type Small = u8 where it < 16
 type Step = take_some(Small) | answer(Small) | abandon(Small) | let_leases_end
 
-test "however claims are lost, the search ends, and is only done if every removal was run" (
-  seed: u32,
-  room: Small,
-  steps: List<Step>,
-) {
-  var farm = Farm(seed, unreported_claims: room + 1)
+fn run_farm(setup: Setup, room: Small, steps: [Step]) {
+  var farm = Farm(setup, unreported_claims: room + 1)
   for step in steps {
     if farm.has_ended() { break }
     match step {
@@ -122,24 +184,43 @@ test "however claims are lost, the search ends, and is only done if every remova
       }
       :let_leases_end => farm.let_leases_end()
     }
+
+    farm.expect_fair_rate()
   }
 
   // From here on, each claim gets a result or is lost. There are only so many candidates.
-  var claims_left = 3 * 2.pow(size) + 1
+  var claims_left = (2 * Int(setup.tries) + 1) * 2.pow(size) + 3 * Int(setup.rate_runs) + 1
   while not farm.has_ended() {
     expect claims_left > 0
     claims_left -= 1
     farm.let_leases_end()
     if farm.take_one() {
       newest = farm.jobs.size - 1
-      if not farm.fate(farm.jobs[newest].positions).1 { farm.report(newest) }
+      if not farm.fate(farm.jobs[newest].subject.positions).1 { farm.report(newest) }
     }
   }
 
+  farm.expect_fair_rate()
   farm.expect_fair_end()
 
   // Whatever comes in late changes nothing.
   ended = farm.state.search(key())
   for at in reverse 0..farm.jobs.size { farm.report(at) }
   expect farm.state.search(key()) == ended
+}
+
+test "however claims are lost, the search ends, and is only done if every removal was run" (
+  seed: u32,
+  room: Small,
+  steps: List<Step>,
+) {
+  run_farm(Setup { seed, tries: 1, rate_runs: 0, is_flaky: false }, room, steps)
+}
+
+test "the same holds with any tries, and the rate counts just the runs that measured" (
+  setup: Setup,
+  room: Small,
+  steps: List<Step>,
+) {
+  run_farm(setup, room, steps)
 }
