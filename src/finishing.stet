@@ -23,17 +23,50 @@ pub fn claims_make_progress(edit state: State, key: ScriptKey, id: Str, now: Mom
   state.search(key).distance() < before.distance() or lease?.candidate == some(awaited) or is_out
 }
 
-// A first report is never refused. If it's a result for the candidate that the search awaits, it
-// moves the search on, whatever that result is and however late it comes.
+// The same while it's measuring, when it awaits runs of its best script.
+pub fn measuring_claims_make_progress(
+  edit state: State,
+  key: ScriptKey,
+  id: Str,
+  now: Moment,
+) -> Bool {
+  claim succeeds and result
+
+  before = state.searches.get(key) else return true
+  if not state.submissions.has(key) or before.status() is not :measuring { return true }
+  if state.attempts.has((key, id)) or state.attempts.count_by(it => it.unreported, key) >= 1_000 {
+    return true
+  }
+
+  is_out = tally.of_measuring(state, key, before, now).live > 0
+  lease = work.claim_next(edit state, key, id, now)
+  state.search(key).distance() < before.distance() or lease?.candidate == before.best() or is_out
+}
+
+// A first report is never refused. If it's a result that the search awaits, it moves the search on,
+// or else it's one more of the misses that will, whatever that result is and however late it comes.
 pub fn reports_make_progress(edit state: State, key: ScriptKey, id: Str, outcome: Outcome) -> Bool {
   proved require evidence.is_sound(state)
   claim succeeds and result
 
   submission = state.submissions.get(key) else return true
   before = state.searches.get(key) else return true
-  some(:claimed(candidate)) = state.attempts.get((key, id))?.stage else return true
-  is_awaited = before.awaited(submission.script) == some(candidate)
+  attempt = state.attempts.get((key, id)) else return true
+  :claimed(candidate) = attempt.stage else return true
+  is_awaited = match attempt.purpose {
+    :trying => before.awaited(submission.script) == some(candidate)
+    :measuring => before.status() is :measuring and before.best() == some(candidate)
+  }
 
   _ = work.record(edit state, key, id, outcome)
-  not is_awaited or outcome is :abandoned or state.search(key).distance() < before.distance()
+  has_moved = state.search(key).distance() < before.distance()
+  is_saved_as_miss = state.attempts.get((key, id)) is some(saved)
+    and saved.fingerprint == fingerprint_of(candidate)
+    and saved.purpose is :trying
+    and saved.stage is :reported(report)
+    and report.verdict.is_miss()
+  not is_awaited
+    or outcome is :abandoned
+    or has_moved
+    or (is_saved_as_miss and tally.misses(state, key, fingerprint_of(candidate)) < submission.tries)
 }

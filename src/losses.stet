@@ -89,6 +89,8 @@ pub proof fn give_ups_agree(
     are_given_up(other, other_after, key, candidates)
   require identical(one.attempts, one_after.attempts),
     identical(other.attempts, other_after.attempts)
+  require identical(one.submissions, one_after.submissions),
+    identical(other.submissions, other_after.submissions)
 
   about are_given_up(one, one_after, key, candidates),
     are_given_up(other, other_after, key, candidates)

@@ -1,33 +1,79 @@
 // A slow, plain version of how work.stet consults a script's attempts and losses. It's proved to
 // give the same answers, and it reads rows with no index or loop, so a proof can compare it in two
 // states.
-import ./attempt { Fingerprint, Purpose, fingerprint_of }
+import server/store
+import ./attempt { Attempt, Fingerprint, Purpose, fingerprint_of }
 import ./script { Script, Selection }
 import ./search { Search, window }
-import ./state { RowKey, ScriptKey, State }
+import ./state { AttemptIndexes, RowKey, ScriptKey, State }
 
-// The keys of all the saved claims on this candidate.
-pub spec fn claims_on(state: State, key: ScriptKey, fingerprint: Fingerprint) -> [RowKey] {
+pub type Attempts = store.Table<RowKey, Attempt, store.InMemory, AttemptIndexes>
+
+// The kinds of claim that are counted.
+pub type Kind = missed | live(Purpose, Moment) | lost(Purpose, Moment)
+
+spec fn is_of_kind(attempt: Attempt, kind: Kind) -> Bool {
+  match kind {
+    :missed =>
+      attempt.purpose is :trying and attempt.stage is :reported(report) and report.verdict.is_miss()
+    :live(purpose, now) =>
+      attempt.purpose == purpose and attempt.stage is :claimed(_) and attempt.expires_at > now
+    :lost(purpose, now) =>
+      attempt.purpose == purpose and attempt.stage is :claimed(_) and attempt.expires_at <= now
+  }
+}
+
+pub spec fn is_counted(
+  attempts: Attempts,
+  key: ScriptKey,
+  fingerprint: Fingerprint,
+  kind: Kind,
+  row_key: RowKey,
+) -> Bool {
+  row_key.0 == key
+    and attempts.row(row_key) is some(attempt)
+    and attempt.fingerprint == fingerprint
+    and is_of_kind(attempt, kind)
+}
+
+// The keys of this candidate's saved claims of one kind.
+pub spec fn claims_on(
+  attempts: Attempts,
+  key: ScriptKey,
+  fingerprint: Fingerprint,
+  kind: Kind,
+) -> [RowKey] {
   opaque
 
   claim result.strictly_sorted((a, b) => a < b)
   claim every row_key: RowKey {
-    result.has(row_key)
-      == (row_key.0 == key and state.attempts.row(row_key)?.fingerprint == some(fingerprint))
+    result.has(row_key) == is_counted(attempts, key, fingerprint, kind, row_key)
   }
 
-  state.attempts.entries().map(entry => entry.0).filter(row_key => {
-    row_key.0 == key and state.attempts.row(row_key)?.fingerprint == some(fingerprint)
-  })
+  attempts.entries()
+    .map(entry => entry.0)
+    .filter(row_key => is_counted(attempts, key, fingerprint, kind, row_key))
+}
+
+pub proof fn is_only_list(
+  attempts: Attempts,
+  key: ScriptKey,
+  fingerprint: Fingerprint,
+  kind: Kind,
+  found: [RowKey],
+) {
+  require found.strictly_sorted((a, b) => a < b)
+  require every row_key: RowKey {
+    found.has(row_key) == is_counted(attempts, key, fingerprint, kind, row_key)
+  }
+
+  claim found.size == claims_on(attempts, key, fingerprint, kind).size
+
+  same_members_sorted(found, claims_on(attempts, key, fingerprint, kind), (a, b) => a < b)
 }
 
 pub spec fn misses(state: State, key: ScriptKey, fingerprint: Fingerprint) -> Int {
-  claims_on(state, key, fingerprint).count(row_key => {
-    state.attempts.row(row_key) is some(attempt)
-      and attempt.purpose is :trying
-      and attempt.stage is :reported(report)
-      and report.verdict.is_miss()
-  })
+  claims_on(state.attempts, key, fingerprint, :missed).size
 }
 
 pub spec fn has_ruling(state: State, key: ScriptKey, fingerprint: Fingerprint) -> Bool {
@@ -42,12 +88,7 @@ pub spec fn live_leases(
   purpose: Purpose,
   now: Moment,
 ) -> Int {
-  claims_on(state, key, fingerprint).count(row_key => {
-    state.attempts.row(row_key) is some(attempt)
-      and attempt.stage is :claimed(_)
-      and attempt.purpose == purpose
-      and attempt.expires_at > now
-  })
+  claims_on(state.attempts, key, fingerprint, :live(purpose, now)).size
 }
 
 pub spec fn has_lease(state: State, key: ScriptKey, fingerprint: Fingerprint, now: Moment) -> Bool {
@@ -74,13 +115,7 @@ pub spec fn lost_claims(
   purpose: Purpose,
   now: Moment,
 ) -> Int {
-  saved = claims_on(state, key, fingerprint).count(row_key => {
-    state.attempts.row(row_key) is some(attempt)
-      and attempt.stage is :claimed(_)
-      and attempt.purpose == purpose
-      and attempt.expires_at <= now
-  })
-
+  saved = claims_on(state.attempts, key, fingerprint, :lost(purpose, now)).size
   saved + (state.losses.row((key, fingerprint))?.forgotten_for(purpose) else 0)
 }
 
@@ -114,6 +149,24 @@ pub spec fn is_hopeless(
 
 pub spec fn is_taken(state: State, key: ScriptKey, fingerprint: Fingerprint, now: Moment) -> Bool {
   not is_open(state, key, fingerprint, now) or has_lost_too_many(state, key, fingerprint, now)
+}
+
+// The same limits for the best script of a search that's measuring, by that measuring's claims.
+pub spec fn may_measure(state: State, key: ScriptKey, search: Search, now: Moment) -> Bool {
+  (some(best), some(rate)) = (search.best(), search.rate()) else return false
+  fingerprint = fingerprint_of(best)
+  not is_given_up(state, key, fingerprint)
+    and live_leases(state, key, fingerprint, :measuring, now) + 1
+      <= min(rate.runs + 1, search.rate_runs() - rate.runs)
+    and lost_claims(state, key, fingerprint, :measuring, now) < rate.runs + 3
+}
+
+pub spec fn cannot_measure(state: State, key: ScriptKey, search: Search, now: Moment) -> Bool {
+  (some(best), some(rate)) = (search.best(), search.rate()) else return false
+  fingerprint = fingerprint_of(best)
+  is_given_up(state, key, fingerprint)
+    or (live_leases(state, key, fingerprint, :measuring, now) == 0
+      and lost_claims(state, key, fingerprint, :measuring, now) >= rate.runs + 3)
 }
 
 // How many of the next candidates in a row are skipped, up to a window of them.
@@ -208,12 +261,32 @@ pub spec fn hopeless_among(
 }
 
 pub spec fn have_same_history(one: State, other: State, key: ScriptKey) -> Bool {
-  (every id: Text {
-    identical(one.attempts.row((key, id)), other.attempts.row((key, id)))
-  })
+  identical(one.submissions.row(key), other.submissions.row(key))
+    and (every id: Text {
+      identical(one.attempts.row((key, id)), other.attempts.row((key, id)))
+    })
     and every fingerprint: Fingerprint {
       identical(one.losses.row((key, fingerprint)), other.losses.row((key, fingerprint)))
     }
+}
+
+pub proof fn counts_agree(
+  one: Attempts,
+  other: Attempts,
+  key: ScriptKey,
+  fingerprint: Fingerprint,
+  kind: Kind,
+) {
+  require every id: Text { identical(one.row((key, id)), other.row((key, id))) }
+
+  about claims_on(one, key, fingerprint, kind), claims_on(other, key, fingerprint, kind)
+  claim identical(claims_on(one, key, fingerprint, kind), claims_on(other, key, fingerprint, kind))
+
+  same_members_sorted(
+    claims_on(one, key, fingerprint, kind),
+    claims_on(other, key, fingerprint, kind),
+    (a, b) => a < b,
+  )
 }
 
 pub proof fn advances_agree(

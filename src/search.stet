@@ -155,6 +155,11 @@ pub fn Search.best(self) -> Selection? {
   }
 }
 
+// How many runs its rate is to have, from when it has a best script until it's cut short.
+pub fn Search.rate_runs(self) -> Int {
+  if self is :confirmed(progress) { progress.rate_runs } else { 0 }
+}
+
 // There's no rate until measuring starts.
 pub fn Search.rate(self) -> Rate? {
   match self {
@@ -166,6 +171,12 @@ pub fn Search.rate(self) -> Rate? {
     }
     :stopped(stop) => stop.rate
   }
+}
+
+// Whether it has the rate that `earlier` had, or has only just begun to measure.
+pub spec fn Search.keeps_rate_of(self, earlier: Search) -> Bool {
+  @rate() == earlier.rate()
+    or (earlier.rate() is none and @rate() is some(rate) and rate.runs == 0 and rate.crashes == 0)
 }
 
 // This search, ended early with the best script and the rate that it has.
@@ -405,7 +416,8 @@ pub fn Search.advance(
   is_settled: readonly fn(Fingerprint) -> Bool,
   is_ruled_out: readonly fn(Fingerprint) -> Bool,
 ) {
-  claim @best() == (old self).best()
+  claim @best() == (old self).best() and @rate_runs() == (old self).rate_runs()
+  claim @keeps_rate_of(old self)
   claim if not (old self).is_trying() { self == old self }
   claim if self is :not_reproduced and old self is :confirming {
     is_ruled_out(fingerprint_of(script.whole()))

@@ -103,8 +103,9 @@ pub const database = saved_state.Database<State>.new()
 
 pub fn State.submission(self, key: ScriptKey) -> Submission { error.found(@submissions.get(key)) }
 
-pub fn State.tries(self, key: ScriptKey) -> Tries {
-  @submissions.read(key, submission => submission.tries) else panic("a search has a submission")
+// This doesn't copy the submission's texts, as `submission` does.
+pub fn State.tries(self, key: ScriptKey) -> Tries? {
+  @submissions.read(key, submission => submission.tries)
 }
 
 pub fn State.search(self, key: ScriptKey) -> Search { error.found(@searches.get(key)) }

@@ -1,8 +1,8 @@
 // How a candidate's claims stand, which decides whether another worker may have it.
-import ./attempt { Fingerprint, Purpose }
+import ./attempt { Fingerprint, Purpose, fingerprint_of }
 import ./model
-import ./rate { Rate }
-import ./state { ScriptKey, State }
+import ./search { Search }
+import ./state { RowKey, ScriptKey, State }
 
 // A candidate isn't offered while its lost claims outnumber its results by this many.
 const lost_margin = 3
@@ -24,25 +24,21 @@ pub fn Tally.is_hopeless(self) -> Bool { @has_room() and @has_lost_too_many() an
 // A candidate that has crashed with the signature is never tried again, so all the results of one
 // that is are misses.
 pub fn of_trying(state: State, key: ScriptKey, fingerprint: Fingerprint, now: Moment) -> Tally {
-  claim result.results == model.misses(state, key, fingerprint)
+  claim result.results == min(model.misses(state, key, fingerprint), 1 << 50)
   claim result.live == model.live_leases(state, key, fingerprint, :trying, now)
   claim result.lost == model.lost_claims(state, key, fingerprint, :trying, now)
 
   (live, lost) = live_and_lost(state, key, fingerprint, :trying, now)
-  Tally { needed: state.tries(key), results: misses(state, key, fingerprint), live, lost }
+  needed = state.tries(key) else panic("a search has a submission")
+  Tally { needed, results: misses(state, key, fingerprint), live, lost }
 }
 
 // A script is only measured once, since the best script only gets shorter. So its claims that were
 // for measuring are just those of this measuring.
-pub fn of_measuring(
-  state: State,
-  key: ScriptKey,
-  best: Fingerprint,
-  rate: Rate,
-  now: Moment,
-) -> Tally {
-  (live, lost) = live_and_lost(state, key, best, :measuring, now)
-  Tally { needed: state.submission(key).rate_runs, results: rate.runs, live, lost }
+pub fn of_measuring(state: State, key: ScriptKey, search: Search, now: Moment) -> Tally {
+  (some(best), some(rate)) = (search.best(), search.rate()) else panic("measuring has both")
+  (live, lost) = live_and_lost(state, key, fingerprint_of(best), :measuring, now)
+  Tally { needed: search.rate_runs(), results: rate.runs, live, lost }
 }
 
 fn live_and_lost(
@@ -55,14 +51,60 @@ fn live_and_lost(
   claim result.0 == model.live_leases(state, key, fingerprint, purpose, now)
   claim result.1 == model.lost_claims(state, key, fingerprint, purpose, now)
 
-  unreported =
-    state.attempts.all_with_key(it => it.leases, (key, fingerprint, purpose is :measuring)).keys()
-  live = unreported.count(row_key => state.lease_end(row_key) > now)
-  (live, unreported.size - live + state.losses_of(key, fingerprint).forgotten_for(purpose))
+  unreported = unreported_claims(state, key, fingerprint, purpose)
+  live = unreported.filter(row_key => state.lease_end(row_key) > now)
+  prove every row_key: RowKey {
+    live.has(row_key)
+      == model.is_counted(state.attempts, key, fingerprint, :live(purpose, now), row_key)
+  }
+
+  prove live.strictly_sorted((a, b) => a < b)
+  proof model.is_only_list(state.attempts, key, fingerprint, :live(purpose, now), live)
+
+  lost = unreported.filter(row_key => state.lease_end(row_key) <= now)
+  prove every row_key: RowKey {
+    lost.has(row_key)
+      == model.is_counted(state.attempts, key, fingerprint, :lost(purpose, now), row_key)
+  }
+
+  prove lost.strictly_sorted((a, b) => a < b)
+  proof model.is_only_list(state.attempts, key, fingerprint, :lost(purpose, now), lost)
+  (live.size, lost.size + state.losses_of(key, fingerprint).forgotten_for(purpose))
+}
+
+fn unreported_claims(
+  state: State,
+  key: ScriptKey,
+  fingerprint: Fingerprint,
+  purpose: Purpose,
+) -> List<RowKey> {
+  claim result.strictly_sorted((a, b) => a < b)
+  claim every row_key: RowKey {
+    result.has(row_key)
+      == (row_key.0 == key
+        and state.attempts.row(row_key) is some(attempt)
+        and attempt.fingerprint == fingerprint
+        and attempt.purpose == purpose
+        and attempt.stage is :claimed(_))
+  }
+
+  state.attempts.all_with_key(it => it.leases, (key, fingerprint, purpose is :measuring)).keys()
 }
 
 pub fn misses(state: State, key: ScriptKey, fingerprint: Fingerprint) -> Int {
-  claim result == model.misses(state, key, fingerprint)
+  claim result == min(model.misses(state, key, fingerprint), 1 << 50)  // An index counts no higher.
 
-  state.attempts.count_by(it => it.misses, (key, fingerprint))
+  count = state.attempts.count_by(it => it.misses, (key, fingerprint))
+  spec indexed = state.attempts.rows_with(it => it.misses, (key, fingerprint)).keys()
+  spec listed = model.claims_on(state.attempts, key, fingerprint, :missed)
+  prove every row_key: RowKey {
+    state.attempts.rows_with(it => it.misses, (key, fingerprint)).has(row_key)
+      == model.is_counted(state.attempts, key, fingerprint, :missed, row_key)
+  }
+
+  prove every row_key: RowKey { indexed.has(row_key) == listed.has(row_key) }
+  prove listed.all_distinct(row_key => row_key)
+  proof pigeonhole(indexed, row_key => row_key, listed)
+  proof pigeonhole(listed, row_key => row_key, indexed)
+  count
 }

@@ -14,10 +14,16 @@ import ./tally
 fn is_ruled_out(state: State, key: ScriptKey, fingerprint: Fingerprint) -> Bool {
   claim result == model.has_ruling(state, key, fingerprint)
   claim if evidence.verdicts_are_fair(state) and state.submissions.has(key) {
-    result == evidence.has_miss(state, key, fingerprint)
+    result == evidence.has_misses(state, key, fingerprint)
   }
 
-  tally.misses(state, key, fingerprint) >= state.tries(key)
+  prove if evidence.verdicts_are_fair(state) {
+    model.has_ruling(state, key, fingerprint) == evidence.has_misses(state, key, fingerprint)
+  } by {
+    evidence.rulings_have_misses(state, key, fingerprint)
+  }
+
+  state.tries(key) is some(tries) and tally.misses(state, key, fingerprint) >= tries
 }
 
 fn is_settled(state: State, key: ScriptKey, fingerprint: Fingerprint) -> Bool {
@@ -43,6 +49,7 @@ fn is_hopeless(state: State, key: ScriptKey, fingerprint: Fingerprint, now: Mome
 // The search once it has moved past what has been settled.
 fn advanced(state: State, key: ScriptKey, script: Script, search: Search) -> Search {
   claim model.is_advanced(state, key, script, search, result)
+  claim result.best() == search.best() and result.keeps_rate_of(search)
   claim if search.awaited(script) is some(awaited)
       and model.is_settled(state, key, fingerprint_of(awaited)) {
     result.distance() < search.distance()
@@ -144,6 +151,7 @@ fn look_ahead(
   search: Search,
   now: Moment,
 ) -> (Search, Selection?) {
+  claim result.0.keeps_rate_of(search)
   claim if search.awaited(script) is some(awaited) {
     result.0.distance() < search.distance()
       or result.1 == some(awaited)
@@ -160,9 +168,27 @@ fn look_ahead(
 }
 
 // Offers the best script while it's being measured, if it has room. Giving it up stops the search.
-fn offer_best(state: State, key: ScriptKey, search: Search, now: Moment) -> (Search, Selection?) {
-  (some(best), some(rate)) = (search.best(), search.rate()) else panic("measuring has both")
-  standing = tally.of_measuring(state, key, fingerprint_of(best), rate, now)
+fn offer_best(
+  state: State,
+  key: ScriptKey,
+  script: Script,
+  search: Search,
+  now: Moment,
+) -> (Search, Selection?) {
+  proved require search.status() is :measuring
+  claim result.0
+    == if model.cannot_measure(state, key, search, now) {
+      search.stopped_for(:no_result)
+    } else {
+      search
+    }
+
+  claim result.1 == if model.may_measure(state, key, search, now) { search.best() } else { none }
+  claim if result.1 is some(offered) { script.is_runnable(offered) }
+
+  best = search.best() else panic("only a best script is measured")
+  if not script.can_run(best) { panic("the best script was once a candidate") }
+  standing = tally.of_measuring(state, key, search, now)
   if losses.is_given_up(state, key, fingerprint_of(best)) or standing.is_hopeless() {
     return (search.stopped_for(:no_result), none)
   }
@@ -180,12 +206,18 @@ pub fn choose(edit state: State, key: ScriptKey, now: Moment, limits: Quotas) ->
       and state.searches.row(key) is some(later)
       and (old state).searches.row(key) is some(earlier)
       and later.best() == earlier.best()
+      and later.keeps_rate_of(earlier)
   }
 
   claim if succeeds and result is some(candidate) {
     state.submissions.row(key) is some(submitted)
       and submitted.script.is_runnable(candidate)
-      and not model.is_taken(old state, key, fingerprint_of(candidate), now)
+      and state.searches.row(key) is some(later)
+      and if later.status() is :measuring {
+        later.best() == some(candidate) and model.may_measure(old state, key, later, now)
+      } else {
+        not model.is_taken(old state, key, fingerprint_of(candidate), now)
+      }
   }
 
   submission = state.submission(key)
@@ -195,7 +227,7 @@ pub fn choose(edit state: State, key: ScriptKey, now: Moment, limits: Quotas) ->
 
   (moved, to_try) = look_ahead(edit state, key, submission.script, state.search(key), now)
   (search, found) = if moved.status() is :measuring {
-    offer_best(state, key, moved, now)
+    offer_best(state, key, submission.script, moved, now)
   } else {
     (moved, to_try)
   }
@@ -229,15 +261,20 @@ pub fn claim_next(
   require not state.attempts.has((key, id))
   claim if succeeds and evidence.is_sound(old state) { evidence.is_sound(state) }
 
-  // The candidate is saved as it's offered. It isn't ruled out, has room for a lease, and
-  // hasn't been given up or lost too many claims.
+  // The candidate is saved as it's offered. It has room for a lease, and hasn't been given up or
+  // lost too many claims. Unless it's the best script being measured, it isn't ruled out.
   claim if succeeds and result is some(lease) {
     state.attempts.row((key, id))?.stage == some(:claimed(lease.candidate))
-      and not is_ruled_out(old state, key, fingerprint_of(lease.candidate))
-      and model.has_room(old state, key, fingerprint_of(lease.candidate), now)
       and not model.is_given_up(old state, key, fingerprint_of(lease.candidate))
-      and not model.has_lost_too_many(old state, key, fingerprint_of(lease.candidate), now)
       and is_held_until(state, key, id, now, lease.expires_at)
+      and state.searches.row(key) is some(search)
+      and if search.status() is :measuring {
+        search.best() == some(lease.candidate) and model.may_measure(old state, key, search, now)
+      } else {
+        not model.has_ruling(old state, key, fingerprint_of(lease.candidate))
+          and model.has_room(old state, key, fingerprint_of(lease.candidate), now)
+          and not model.has_lost_too_many(old state, key, fingerprint_of(lease.candidate), now)
+      }
   }
 
   // No candidate is given up before it has lost too many claims, or while a worker is running it.
