@@ -41,7 +41,7 @@ done
 curl -s $script/best -H "$ann"
 ```
 ```json
-{"status":"done","signature":"SIGSEGV in btree_merge","statements":[{"position":0,"sql":"CREATE TABLE t (a int)"},{"position":2,"sql":"INSERT INTO t VALUES (1)"},{"position":4,"sql":"VACUUM"}]}
+{"status":"done","signature":"SIGSEGV in btree_merge","rate":null,"statements":[{"position":0,"sql":"CREATE TABLE t (a int)"},{"position":2,"sql":"INSERT INTO t VALUES (1)"},{"position":4,"sql":"VACUUM"}]}
 ```
 
 ## Routes
@@ -52,9 +52,9 @@ Callers send a bearer token. A refusal's body is `{"error": CODE, "message": …
 | `POST /join`, `/login`, `/logout` | The first two take `name` and `password`, and return a `token` |
 | `POST /worker-keys` | Takes a `label`, and returns a worker's `key`. From ten minutes after logging in, it needs the `password` too |
 | `GET /worker-keys`, `DELETE /worker-keys/:id` | List and revoke those keys |
-| `POST /scripts` | Takes `signature` and `statements`, and optionally `name` and `lease_seconds` (300). `needs` lists the positions of earlier statements, counted from 0 |
-| `GET /scripts`, `GET /scripts/:id` | Progress. The `status` is `confirming`, and then either `not_reproduced`, or `shrinking` and at last `done`. A search that can't go on is `stopped`, with a `stop_reason` that's otherwise null |
-| `GET /scripts/:id/best` | The best script so far, or 409 `no_best` if the crash hasn't been reproduced |
+| `POST /scripts` | Takes `signature` and `statements`, and optionally `name`, `lease_seconds` (300), `tries` (1, up to 100) and `rate_runs` (0, up to 100). `needs` lists the positions of earlier statements, counted from 0 |
+| `GET /scripts`, `GET /scripts/:id` | Progress, with its `tries`, `rate_runs` and `rate`. The `status` is `confirming`, and then either `not_reproduced`, or `shrinking`, `measuring` if that was asked for, and at last `done`. A search that can't go on is `stopped`, with a `stop_reason` that's otherwise null |
+| `GET /scripts/:id/best` | The best script so far and its `rate`, or 409 `no_best` if the crash hasn't been reproduced |
 | `GET /scripts/:id/other-crashes` | The different crashes. For the next page, pass its `next` as `from` |
 | `GET /scripts/:id/other-crashes/:crash_id` | One of them, with the shortest script that caused it |
 | `DELETE /scripts/:id` | Stops the search, and deletes the script and its other crashes |
@@ -69,16 +69,42 @@ Callers send a bearer token. A refusal's body is `{"error": CODE, "message": …
 
 A developer may have 100 scripts. Each may have 20,000 statements and 200,000 needs, in 16 MiB of JSON, with a name of 200 bytes, a signature of 2,000 bytes and a lease of a day.
 
+## Crashes that only show sometimes
+A miss is a run that ends without your signature. It takes `tries` misses to rule a candidate out, and just one crash to adopt it.
+
+**Choosing `tries`.** If a candidate crashes on a share p of its runs, and the runs are independent, the chance of wrongly ruling it out is (1 − p)^`tries`:
+
+| It crashes on | `tries` 1 | 3 | 5 | 10 | 20 | 50 | 100 |
+|-|-|-|-|-|-|-|-|
+| 1 run in 2 | 50% | 13% | 3% | 0.1% | <0.1% | <0.1% | <0.1% |
+| 1 in 5 | 80% | 51% | 33% | 11% | 1.2% | <0.1% | <0.1% |
+| 1 in 20 | 95% | 86% | 77% | 60% | 36% | 8% | 0.6% |
+
+So for a crash that shows once in n runs, 5 × n tries keep it under 1%. That's the chance for each candidate. On the submitted script, the mistake gives `not_reproduced`. On a chunk it usually just costs runs, and on a single removal it can leave a statement to spare. A shorter script may crash less often than yours does, so err on the high side.
+
+**What more tries cost.** Each candidate that doesn't crash takes all `tries` runs, and one that does takes about n at most. So the runs grow about in step with `tries`, and the last sweep over a best script of k statements takes up to k × `tries` by itself. Every claim counts toward the quota of 1,000,000. More workers help, since a candidate may be held by one more worker than it has results, up to the results that it still needs.
+
+Here are 200 searches for each setting, by one worker, on 200 statements of which three cause a crash that shows half the time:
+
+| `tries` | `not_reproduced` | `done`, with statements to spare | `done`, with just the three | Mean runs to `done` |
+|-|-|-|-|-|
+| 1 | 97 | 74 | 29 | 104 |
+| 3 | 19 | 23 | 158 | 112 |
+| 5 | 3 | 3 | 194 | 156 |
+| 10 | 0 | 0 | 200 | 277 |
+
+**Measuring.** With `rate_runs`, a search that would be `done` is first `measuring`. Workers claim the best script like any other candidate, until it has had that many more results. Its `rate` is null until measuring starts, and then as in `{"runs": 20, "crashes": 9}`. The search is `done` even if none of those runs crashed. If a late report brings a shorter script meanwhile, that's shrunk and measured afresh.
+
 ## Searches that stop
-A claim is lost when its lease has ended and it has no report. A candidate that has lost three is given up, since it may be taking its machines down, and the search goes on without it.
+A claim is lost when its lease has ended and it has no report. A candidate isn't offered while it has three more lost claims than results, since it may be taking its machines down. If no worker still holds it, it's given up, and the search goes on without it.
 
 | `stop_reason` | |
 |-|-|
-| `no_result` | Nothing is left to try, but the submitted script, or a single removal from the best one, was given up and has no result |
+| `no_result` | Nothing is left to try, but the submitted script, or a single removal from the best one, was given up and has too few results. Or the best script was given up, and so can't be measured any further |
 | `too_many_claims` | The script has had 1,000,000 claims |
 | `too_many_other_crashes` | It has 10,000 other crashes |
 
-A stopped search has ended, just as a `done` one has. Its best script and other crashes can still be read, but the best script may not be as short as it could be.
+A stopped search has ended, just as a `done` one has. Its best script, its rate so far and its other crashes can still be read, but the best script may not be as short as it could be.
 
 ## What's proved, and what's tested
 The service takes a worker's word for what happened. The proofs take the store's word for what's saved, and say nothing of a request that panics or runs out of time or memory.
@@ -88,28 +114,30 @@ The service takes a worker's word for what happened. The proofs take the store's
 - A candidate only becomes the best script along with a report that it crashed with exactly the submitted signature. Until the search ends, no such report on a shorter candidate is passed over.
 - A report is only saved on a claim, keeps that candidate's fingerprint, and has the verdict that follows from its outcome. It's never edited, and stays until the script is deleted.
 - A different crash is never marked as adopted. It's saved with its report, in an entry that has its signature and the shortest candidate that was reported to cause it. The entry stays until the script is deleted. Its `times_seen` is only tested. That two signatures don't share a SHA-256 hash is checked at each report.
-- No candidate is claimed that has a statement without those it needs.
-- A search only moves toward its end. Once it's `done`, `not_reproduced` or `stopped`, it never changes, and stopping keeps its best script. A submitted script never changes, and a new one starts with no reports, crashes or lost claims.
+- No candidate is claimed that has a statement without those it needs. For the best script while it's measured, that's checked at each claim.
+- A claim is marked as measuring exactly if it's handed out while its search is `measuring`, and then it's on the best script. Each best script's rate starts from zero. It only changes by the first report of such a claim on that same script, other than `abandoned`. While the measuring lasts, each of those adds one run, and one crash if it has exactly the submitted signature.
+- A search only moves toward its end. Once it's `done`, `not_reproduced` or `stopped`, it never changes, and stopping keeps its best script and its rate. A submitted script never changes, and a new one starts with no reports, crashes or lost claims.
 - A candidate that was given up stays so, and gets no new claim. A lost claim that's forgotten is added to its candidate's count.
 - Only a change that's made for a script's owner can alter it.
 
 **Proved for every route and job,** from an empty store on, but not checked as the server runs (src/evidence.stet):
-- A search is only `done` if, for each statement in its best script, there's a saved report that the crash didn't happen without that statement and whatever needs it. It's only `not_reproduced` if there's such a report on the whole script. A report names its candidate by a fingerprint, which two candidates only share if SHA-256 has a collision.
+- A search is only `measuring` or `done` if, for each statement in its best script, `tries` different claims have saved reports that the crash didn't happen without that statement and whatever needs it. It's only `not_reproduced` if there are as many on the whole script. A report names its candidate by a fingerprint, which two candidates only share if SHA-256 has a collision.
+- A search is only `done` with a rate of exactly `rate_runs` runs. If that's 0, it's never `measuring`, and is done with no rate.
 
-**Proved of the search** (src/script.stet, src/search.stet, src/work.stet, src/finishing.stet and the routes' `…_reply` functions):
+**Proved of the search** (src/script.stet, src/search.stet, src/work.stet, src/tally.stet, src/finishing.stet and the routes' `…_reply` functions):
 - Every candidate and best script has its statements in their original order, with their original text, and none twice.
-- `GET /scripts/:id/best` sends the saved best script and status, and a claim's `statements` are those of its saved candidate.
+- `GET /scripts/:id/best` sends the saved best script, status and rate, and a claim's `statements` are those of its saved candidate.
 - Removing a chunk takes out that chunk and whatever needs it, and nothing else.
 - A report that's acknowledged has been saved, with the outcome that the worker sent, even if its claim was late or canceled.
-- A candidate isn't offered once it's ruled out, while it's under a live lease, or while it has three lost claims. No claim gives one up that has fewer, or that's under a live lease.
+- A candidate isn't offered once it's ruled out, beyond its room for leases, or while it has three more lost claims than results. No claim gives one up that has lost fewer, or that's under a live lease. The same limits hold for the best script while it's measured, by that measuring's claims alone.
 - A claim only stops a search for a quota that it has reached, and at both the reason is `too_many_claims`.
 - To make room for a claim, only one whose lease ended with no report is forgotten, and one such claim is enough, so dead workers can't use up a script's 1,000 unreported claims.
-- A lease lasts for `lease_seconds` from its claim or renewal. It can be renewed exactly if it's live, the search hasn't ended, and its candidate is neither ruled out nor at least as long as the best script.
-- A search ends if its workers keep claiming, and each claim gets a result or is lost. At each point it awaits one candidate. A claim moves the search on, or gets that candidate, or finds it under a live lease. That candidate can only lose three claims, any result for it moves the search on, and a search can only move so many times. A claim on an unfinished script isn't refused while fewer than 1,000 are unreported, and nor is a claim's first report. How many runs it takes isn't proved, so it may end at a quota.
+- A lease lasts for `lease_seconds` from its claim or renewal. It can be renewed exactly if it's live, the search hasn't ended, and its candidate is neither ruled out nor at least as long as the best script. One for measuring can be renewed exactly if it's live, and its script is still being measured.
+- A search ends if its workers keep claiming, and each claim gets a result or is lost. At each point it awaits one candidate, or runs of its best script. A claim moves the search on, or gets that candidate, or finds it under a live lease. That candidate isn't offered once it has three more lost claims than results, any result for it moves the search on or is one of its fewer than `tries` misses, and a search can only move so many times. A claim on an unfinished script isn't refused while fewer than 1,000 are unreported, and nor is a claim's first report. How many runs it takes isn't proved, so it may end at a quota.
 
 **Proved of each route for scripts, claims and crashes** (src/privacy.stet):
 - Its reply or refusal is the same whatever other developers have stored, and so is what it saves for the caller. So no count, order or refusal shows anything about another's scripts.
 - That's proved of the function that the route runs on the tables, for a given caller, time and new id. Signing in, making ids, the handlers' few other lines and the accounts' routes are only tested, mainly by running the server with and without a developer's script and comparing what outsiders are sent. A route that isn't listed in src/privacy.stet fails the proof.
 - Developers share a machine, so one can still slow another's requests, or fill the disk or the memory.
 
-**Only tested:** that the other routes send the right rows of the caller's own; that a search takes few runs when few statements matter; which error a refused renewal gets; that a search does stop at a quota, and the refusal `too_many_unreported`; that it only stops with `no_result` if a result that it needs is missing; that a deleted script's rows are all removed; that a worker's key only works on workers' routes; and that acknowledged reports survive crashes and disk faults. test/largest.py shrinks the largest allowed script on the built server, test/stopping.py reaches the quota of other crashes and gives up the largest candidates, and test/restart.py checks that what fitted in its memory fits after a restart.
+**Only tested:** that a search is given the `tries` and `rate_runs` that were sent; that the other routes send the right rows of the caller's own; that a search takes few runs when few statements matter; which error a refused renewal gets; that a search does stop at a quota, and the refusal `too_many_unreported`; that it only stops with `no_result` if a result that it needs is missing; that a deleted script's rows are all removed; that a worker's key only works on workers' routes; and that acknowledged reports survive crashes and disk faults. test/largest.py shrinks the largest allowed script on the built server, test/stopping.py reaches the quota of other crashes and gives up the largest candidates, test/flaky.py takes the largest script through the most tries and the longest measuring, and test/restart.py checks that what fitted in its memory fits after a restart.
