@@ -44,7 +44,6 @@ pub proof fn rulings_have_misses(state: State, key: ScriptKey, fingerprint: Fing
 
   if state.submissions.row(key) is some(submission) {
     listed = model.claims_on(state.attempts, key, fingerprint, :missed)
-    prove are_misses(state, key, fingerprint, submission.signature, listed)
     prove if listed.size >= submission.tries {
       are_misses(state, key, fingerprint, submission.signature, listed[..submission.tries])
     }

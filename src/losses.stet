@@ -15,7 +15,6 @@ pub fn give_up(edit state: State, key: ScriptKey, candidates: [Fingerprint]) {
 
   spec before = state
   for at, fingerprint in candidates {
-    invariant identical(state, State { ..before, losses: state.losses })
     invariant are_given_up(before, state, key, candidates[..at])
 
     state.losses.put((key, fingerprint), Losses {

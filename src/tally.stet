@@ -97,13 +97,7 @@ pub fn misses(state: State, key: ScriptKey, fingerprint: Fingerprint) -> Int {
   count = state.attempts.count_by(it => it.misses, (key, fingerprint))
   spec indexed = state.attempts.rows_with(it => it.misses, (key, fingerprint)).keys()
   spec listed = model.claims_on(state.attempts, key, fingerprint, :missed)
-  prove every row_key: RowKey {
-    state.attempts.rows_with(it => it.misses, (key, fingerprint)).has(row_key)
-      == model.is_counted(state.attempts, key, fingerprint, :missed, row_key)
-  }
 
-  prove every row_key: RowKey { indexed.has(row_key) == listed.has(row_key) }
-  prove listed.all_distinct(row_key => row_key)
   proof pigeonhole(indexed, row_key => row_key, listed)
   proof pigeonhole(listed, row_key => row_key, indexed)
   count
