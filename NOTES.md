@@ -1,7 +1,8 @@
 # Notes
 
 ## Open questions
-None.
+- What should raising `tries` do to a search that's `measuring`? Rule 6 means that it has to go back to `shrinking`. I took "carries on with its results" to cover the rate, so that's kept and shown meanwhile, and isn't measured again from zero.
+- Should a raise bring back the larger chunks that the sweep has passed? I took "carries on" to mean no. So a search that has already come down to single removals goes on with those, however long its best script still is.
 
 ## Rules that must always hold
 1. My best script only ever gets shorter.
@@ -9,11 +10,13 @@ None.
 3. My best script is one that a worker ran and saw crash with exactly my signature.
 4. A different crash is saved separately, with a script that caused it, and never counts as success.
 5. No candidate has a statement without those that it needs.
-6. I'm only told `done` if every single removal from my best script had `tries` misses, each from its own claim, and none of them works. The same goes for `not_reproduced` and my whole script. Those answers are final.
+6. I'm only told `done` if every single removal from my best script had `tries` misses, each from its own claim, and none of them works. The same goes for `not_reproduced` and my whole script. That's the `tries` that I'm shown, even if I raised it. Those answers are final.
 7. Nobody but me and my workers can see or change my scripts, or learn of them from a count, an order or a refusal.
 8. My search ends if my workers keep claiming, and each claim either gets a result or is lost.
 9. `stopped` is final, and loses neither my best script nor my other crashes.
 10. My rate counts only runs that were handed out to measure the best script that I'm shown, each once. It never changes once the search has ended.
+11. Only I can change my `tries`, it only goes up, and nothing else that I submitted ever changes.
+12. Raising `tries` loses neither my best script, nor a report, nor another crash.
 
 ## Other rules
 - A worker's key works on all of its developer's scripts and claims.
@@ -33,7 +36,11 @@ None.
 - Where a search would be `done`, and `rate_runs` isn't 0, it's `measuring` until the best script has had that many more results. Then it's `done`, even if none of them crashed. Those results aren't adopted, and rule nothing out.
 - While measuring, the limits on leases and lost claims count only that measuring's claims. Earlier claims on the best script stay canceled, and don't count toward the rate.
 - A shorter candidate that's adopted during measuring cancels the measuring's claims, and the rate goes back to null. The sweep goes on from where it had finished, and the new best script is measured from zero.
-- If the best script is given up while it's measured, the search stops with `no_result`. If it had been given up before it was adopted, the search is `measuring` until the next claim, which gets 204 and stops it in the same way. A search that stops while measuring keeps its rate so far, even if that's no runs. One that stops earlier has none.
+- If the best script is given up while it's measured, the search stops with `no_result`. If it had been given up before it was adopted, the search is `measuring` until the next claim, which gets 204 and stops it in the same way. A search that stops once measuring has begun keeps its rate so far, even if that's no runs. One that stops earlier has none.
+- Raising `tries` leaves the sweep where it is. Every single removal from the best script needs the new number of misses, so the sweep comes round again to those that it had passed. A live claim that was canceled because its candidate was ruled out can be renewed again, if it no longer is.
+- A raise doesn't bring back a candidate that was given up. If that's a single removal whose late results no longer rule it out, the search stops with `no_result` once nothing else is left to try.
+- A raise takes a `measuring` search back to `shrinking`, unless its best script is empty. The measuring is paused: it keeps its rate and its lost claims, and gets no new claims until the removals are ruled out again. Those that are out can be renewed and are counted, until the rate has `rate_runs` runs. An adoption ends a paused measuring as it does any other.
+- A raise never ends a search by itself. If the removals already have enough misses, it's `shrinking` until claims or reports have moved it past them.
 - A late report counts, even on a canceled claim. A crash with the right signature outweighs any number of runs without it, unless the search has ended.
 - A claim has one report. A different second one gets 409 `already_reported`, and so does a download of its statements.
 - Workers can run at most 64 candidates ahead of a script's oldest unanswered one. So a worker that goes silent may hold up the others until its lease ends.
