@@ -9,6 +9,9 @@
 // bookkeeping.
 //
 // If the sweep ends with every single removal ruled out, the best script may then be measured.
+//
+// If it comes to take more misses to rule a candidate out, the single removals are swept once more.
+// A measuring is paused meanwhile: it gets no new runs, but still counts those that are out.
 import server/store
 import ./attempt { Fingerprint, fingerprint_of }
 import ./rate { Rate, RateRuns }
@@ -29,17 +32,19 @@ pub data Stop { reason: StopReason, best: Selection?, rate: Rate? = none }
 
 // `unanswered` has the cleared removals that were given up, and hadn't been ruled out when the
 // cursor last moved. It saves building every candidate again to tell whether the search is done.
-// `rate` has no runs until the sweep is over, and then it's to have `rate_runs`.
+// `rate` has no runs until the sweep is over, and then it's to have `rate_runs`. `was_measuring`
+// is set if the sweep has been reopened since then.
 pub type Progress {
   pub readonly best: Selection,
   cursor: Cursor,
   unanswered: List<Fingerprint> = [],
   rate_runs: RateRuns = 0,
   rate: Rate = Rate { runs: 0, crashes: 0 },
+  was_measuring: Bool = false,
 }
   claim @cursor.fits(@best.size())
   claim @rate.crashes <= @rate.runs <= @rate_runs
-  claim @rate.runs == 0 or @cursor.cleared == @best.size()
+  claim @rate.runs == 0 or @cursor.cleared == @best.size() or @was_measuring
 
 pub Progress is store.Row
 pub Progress is Equal
@@ -87,7 +92,8 @@ fn Progress.with_best(self, take shorter: Selection) -> Progress {
     Cursor { chunk_size: half(min(@cursor.chunk_size, shorter.size())), end: shorter.size() }
   }
 
-  Progress { best: shorter, cursor, rate_runs: @rate_runs, rate: Rate { runs: 0, crashes: 0 } }
+  rate = Rate { runs: 0, crashes: 0 }
+  Progress { best: shorter, cursor, rate_runs: @rate_runs, rate, was_measuring: false }
 }
 
 // Whether there's nothing left to try.
@@ -97,6 +103,10 @@ fn Progress.status(self) -> Status {
   if not @is_swept() { return :shrinking }
   if not @unanswered.is_empty() { return :stopped }
   if @rate.runs < @rate_runs { :measuring } else { :done }
+}
+
+fn Progress.has_rate(self) -> Bool {
+  @rate_runs > 0 and (@was_measuring or @status() is :measuring | :done)
 }
 
 // Whether the statement at `at` is among those behind the cursor that count as cleared.
@@ -116,8 +126,8 @@ pub spec fn Search.is_unanswered(self, removal: Fingerprint) -> Bool {
 }
 
 // A search is measuring or done only once it has cleared every statement, with none unanswered.
-// `advance` leaves one unanswered unless its removal is ruled out, and `adopt` starts again with
-// none cleared.
+// `advance` leaves one unanswered unless its removal is ruled out, and `adopt` and `reopen` start
+// again with none cleared.
 pub proof fn done_means_all_cleared(search: Search) {
   claim if search.status() is :measuring | :done and search.best() is some(best) {
     (every at in 0..best.size() { search.has_cleared(at) })
@@ -164,11 +174,7 @@ pub fn Search.rate_runs(self) -> Int {
 pub fn Search.rate(self) -> Rate? {
   match self {
     :confirming | :not_reproduced => none
-    :confirmed(progress) => if progress.rate_runs > 0 and progress.status() is :measuring | :done {
-      progress.rate
-    } else {
-      none
-    }
+    :confirmed(progress) => if progress.has_rate() { progress.rate } else { none }
     :stopped(stop) => stop.rate
   }
 }
@@ -185,7 +191,7 @@ pub fn Search.stopped_for(self, reason: StopReason) -> Search {
 }
 
 // How far a search is from its end: the best script's size, the chunks' size and what's left of the
-// sweep or the measuring. No part is negative, so it can't go down for ever.
+// sweep and the measuring. No part is negative, so it can't go down for ever.
 pub fn Search.distance(self) -> (Int, Int, Int) {
   claim result.0 >= 0 and result.1 >= 0 and result.2 >= 0
   claim (result == (0, 0, 0)) == @has_ended()
@@ -198,10 +204,11 @@ pub fn Search.distance(self) -> (Int, Int, Int) {
 }
 
 fn Progress.distance(self) -> (Int, Int, Int) {
-  if @status() is :measuring { return (@best.size(), 0, @rate_runs - @rate.runs) }
+  runs_left = @rate_runs - @rate.runs
+  if @status() is :measuring { return (@best.size(), 0, runs_left) }
   if @is_swept() { return (0, 0, 0) }
   left = if @cursor.chunk_size == 1 { @best.size() - @cursor.cleared } else { @cursor.end }
-  (@best.size(), @cursor.chunk_size, left)
+  (@best.size(), @cursor.chunk_size, left + runs_left)
 }
 
 // The candidate at the cursor. However it's settled, that moves the search on. Only proofs call it.
@@ -281,6 +288,7 @@ pub spec fn Search.is_with_unanswered(self, other: Search, unanswered: [Fingerpr
     and own.unanswered == unanswered
     and own.rate_runs == others.rate_runs
     and own.rate == others.rate
+    and own.was_measuring == others.was_measuring
 }
 
 // A candidate to offer, or none if there's nothing to try for now, and those that came before it.
@@ -393,9 +401,25 @@ pub fn Search.adopt(edit self, candidate: Selection, rate_runs: RateRuns) -> Boo
   true
 }
 
-// Whether this is the best script, and its rate still needs runs.
+// Has every single removal settled afresh, from where the cursor is. Those that were ruled out may
+// no longer be, once that takes more misses.
+pub fn Search.reopen(edit self) {
+  require not @has_ended()
+
+  if edit self is :confirmed(progress) {
+    progress.was_measuring = progress.has_rate()
+    progress.cursor.cleared = 0
+    progress.unanswered.clear()
+  }
+}
+
+// Whether this is the best script, and it has a rate that still needs runs.
 pub fn Search.is_measuring(self, candidate: Selection) -> Bool {
-  self is :confirmed(progress) and progress.status() is :measuring and progress.best == candidate
+  self is :confirmed(progress)
+    and not @has_ended()
+    and progress.has_rate()
+    and progress.rate.runs < progress.rate_runs
+    and progress.best == candidate
 }
 
 // Takes the result of a run that was handed out to measure `candidate`. It doesn't count if that

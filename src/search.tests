@@ -77,6 +77,38 @@ test "workers run at most a window ahead of the oldest unanswered candidate" {
   expect out.size == window
 }
 
+test "a reopened sweep goes on from its cursor, and comes round to the removals that it had passed" {
+  var run = Run { script: independent(3) }
+  run.answer(run.script.whole(), true)
+  passed: List<List<Position>> = [[0], [1, 2], [0, 1]]
+  for expected in passed {
+    candidate = run.next() else panic("there's nothing to try")
+    expect candidate.positions == expected
+    run.answer(candidate, false)
+  }
+
+  expect run.next()?.positions == some([0, 2])
+  run.search.reopen()
+  run.ruled_out = Set()
+  expect run.finish(_ => false) == [[0, 2], [1, 2], [0, 1]]
+}
+
+test "a reopened sweep keeps the rate, which takes no more runs than were wanted" {
+  script = independent(2)
+  var search = Search.confirming
+  _ = search.adopt(script.whole(), 2)
+  search.advance(script, _ => true, _ => true)
+  search.count_run(script.whole(), true)
+  for _ in 0..2 { search.reopen() }
+  expect search.status() is :shrinking and search.rate() == Rate { runs: 1, crashes: 1 }
+
+  (late_runs, runs, status) = each((0, 1, Status.measuring), (2, 2, Status.done))
+  for _ in 0..late_runs { search.count_run(script.whole(), false) }
+  expect search.status() is :shrinking
+  search.advance(script, _ => true, _ => true)
+  expect search.status() == status and search.rate() == Rate { runs, crashes: 1 }
+}
+
 type Small = u8 where it < 10
 
 // Statement n needs those of `needs[n]` that come before it.
