@@ -4,7 +4,7 @@ import ./attempt { Attempt, Report, fingerprint_of }
 import ./other_crash
 import ./rate { Rate }
 import ./script { Selection }
-import ./state { ScriptKey, State }
+import ./state { ScriptKey, State, Submission }
 
 // The sweeper has no user, and may only remove what a deleted script has left behind.
 pub fn only_owner_changes(before: State, after: State, user_id: Str) -> Bool {
@@ -22,7 +22,10 @@ pub fn only_owner_changes(before: State, after: State, user_id: Str) -> Bool {
 }
 
 pub fn submissions_are_fixed(before: State, after: State) -> Bool {
-  after.submissions.all_changes(before.submissions, (_, was, now) => was is none or now is none)
+  after.submissions.all_changes(before.submissions, (_, was, now) => {
+    (some(earlier), some(later)) = (was, now) else return true
+    later.tries > earlier.tries and later == Submission { ..earlier, tries: later.tries }
+  })
 }
 
 // Otherwise it would be judged by the reports on a deleted script that had the same id.
@@ -154,16 +157,22 @@ pub fn other_crashes_happened(before: State, after: State) -> Bool {
   })
 }
 
+// So is the `tries` that it ended with, which says how sure its answer is.
 pub fn ends_are_final(before: State, after: State) -> Bool {
   after.searches.all_changes(before.searches, (_, was, now) => {
     now is none or not (was is some(search) and search.has_ended())
   })
+    and after.submissions.all_changes(before.submissions, (key, was, now) => {
+      was is none or now is none or before.searches.get(key)?.has_ended() != some(true)
+    })
 }
 
+// Only raising `tries` can set a search back, and that can happen 99 times at most.
 pub fn searches_move_forward(before: State, after: State) -> Bool {
-  after.searches.all_changes(before.searches, (_, was, now) => {
+  after.searches.all_changes(before.searches, (key, was, now) => {
     (some(earlier), some(later)) = (was, now) else return true
     later.distance() < earlier.distance()
+      or (before.tries(key) is some(fewer) and after.tries(key) is some(more) and more > fewer)
   })
 }
 

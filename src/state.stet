@@ -25,7 +25,8 @@ pub type LeaseSeconds = Int where 1 <= it <= 86_400
 // How many misses it takes to rule a candidate out.
 pub type Tries = Int where 1 <= it <= 100
 
-// What a developer sent. The script is frozen so that reading the row doesn't copy megabytes.
+// What a developer sent, with the `tries` that she has raised it to. The script is frozen so that
+// reading the row doesn't copy megabytes.
 pub data Submission {
   name: Name,
   signature: Signature,
@@ -144,8 +145,10 @@ pub State is saved_state.Stored {
     )
     proved require by_owner
 
-    is_fixed =
-      tx.keeps_rule("a submission is never edited", rules.submissions_are_fixed(before, after))
+    is_fixed = tx.keeps_rule(
+      "a submission is never edited, except to raise its tries",
+      rules.submissions_are_fixed(before, after),
+    )
     proved require is_fixed
 
     is_fresh =
@@ -201,7 +204,7 @@ pub State is saved_state.Stored {
     proved require is_final
 
     is_nearer = tx.keeps_rule(
-      "a search only moves toward its end",
+      "a search only moves toward its end, unless its tries are raised",
       rules.searches_move_forward(before, after),
     )
     proved require is_nearer

@@ -53,6 +53,32 @@ test "a submission is never edited" {
     .contains("never edited")
 }
 
+fn set_tries(edit state: State, tries: Tries) {
+  state.submissions.put(key(), Submission { ..submission(), tries })
+}
+
+test "only its owner can change a submission's tries, and only upward" {
+  var before = submitted()
+  set_tries(edit before, 2)
+  expect refusal(before, state => set_tries(edit state, 3)) == ""
+  expect refusal(before, state => set_tries(edit state, 3), each("bo", "")).contains("its owner")
+  expect refusal(before, state => set_tries(edit state, 1)).contains("never edited")
+}
+
+test "nothing else is edited along with a submission's tries" {
+  var edited = Submission { ..submission(), tries: 2 }
+  match each(0..5) {
+    0 => edited.name = "renamed"
+    1 => edited.signature = "bang"
+    2 => edited.lease_seconds = 1
+    3 => edited.rate_runs = 1
+    else => edited.script = Frozen.of(Script(List.filled(3, Statement { sql: "x" })))
+  }
+
+  expect refusal(submitted(), state => state.submissions.put(key(), edited))
+    .contains("never edited")
+}
+
 fn attempt_on(candidate: Selection) -> Attempt {
   Attempt {
     fingerprint: attempt.fingerprint_of(candidate),
@@ -275,6 +301,7 @@ test "the end of a search is final" {
   var before = with_claim(whole(), whole())
   before.searches.put(key(), each(Search.not_reproduced, Search.confirming.stopped_for(:no_result)))
   expect refusal(before, state => report_crash(edit state, "boom", whole())).contains("final")
+  expect refusal(before, state => set_tries(edit state, 2)).contains("final")
 }
 
 test "a search only moves toward its end" {
@@ -290,6 +317,10 @@ test "a search only moves toward its end" {
   before.searches.put(key(), advanced)
   expect refusal(before, state => state.searches.put(key(), search_with(whole())))
     .contains("toward its end")
+  expect refusal(before, state => {
+    set_tries(edit state, 2)
+    state.searches.put(key(), search_with(whole()))
+  }) == ""
 }
 
 test "stopping a search keeps its best script, and its reason is final" {
