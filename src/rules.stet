@@ -243,15 +243,16 @@ pub fn measuring_runs_are_counted(before: State, after: State) -> Bool {
 }
 
 // What the rate has to become, if this edit is the result of a run in the measuring that's going
-// on.
+// on, or is paused.
 fn rate_after(before: State, key: ScriptKey, was: Attempt?, now: Attempt?) -> Rate? {
   (search, submission) = (try before.searches.get(key), try before.submissions.get(key))
   some(:claimed(candidate)) = was?.stage else return none
   some(:reported(report)) = now?.stage else return none
   if was?.purpose != some(:measuring) or report.outcome is :abandoned { return none }
-  if search.status() is not :measuring or search.best() != some(candidate) { return none }
+  if search.has_ended() or search.best() != some(candidate) { return none }
 
   rate = try search.rate()
+  if rate.runs >= search.rate_runs() { return none }
   is_crash = report.outcome is :crashed(crash) and crash.signature == submission.signature
   Rate { runs: rate.runs + 1, crashes: rate.crashes + (if is_crash { 1 } else { 0 }) }
 }

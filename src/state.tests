@@ -442,7 +442,8 @@ test "a rate only counts runs that measured its best script" {
 }
 
 test "each run of a measuring is counted once, as what it was" {
-  before = with_run(whole(), whole())
+  var before = with_run(whole(), whole())
+  if each(false, true) { _ = before.searches.update(key(), search => search.reopen()) }
   counted: List<List<Bool>> = [[true], [], [false], [true, true]]
   broken = counted.map(runs => refusal(before, state => {
     save_report(edit state, crash("boom"), :reproduced)

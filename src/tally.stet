@@ -33,8 +33,8 @@ pub fn of_trying(state: State, key: ScriptKey, fingerprint: Fingerprint, now: Mo
   Tally { needed, results: misses(state, key, fingerprint), live, lost }
 }
 
-// A script is only measured once, since the best script only gets shorter. So its claims that were
-// for measuring are just those of this measuring.
+// A script is only measured once, since the best script only gets shorter and raising `tries` only
+// pauses a measuring. So its claims that were for measuring are just those of this measuring.
 pub fn of_measuring(state: State, key: ScriptKey, search: Search, now: Moment) -> Tally {
   (some(best), some(rate)) = (search.best(), search.rate()) else panic("measuring has both")
   (live, lost) = live_and_lost(state, key, fingerprint_of(best), :measuring, now)

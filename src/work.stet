@@ -347,7 +347,9 @@ pub fn renew(edit state: State, key: ScriptKey, id: Str, now: Moment) -> Moment 
       == (held.expires_at > now and not search.has_ended() and match held.purpose {
         :trying => not (search.best() is some(best) and best.size() <= running.size())
           and not model.has_ruling(old state, key, held.fingerprint)
-        :measuring => search.status() is :measuring and search.best() == some(running)
+        :measuring => search.best() == some(running)
+          and search.rate() is some(rate)
+          and rate.runs < search.rate_runs()
       })
   }
 
