@@ -9,7 +9,7 @@ import ./attempt { Outcome }
 import ./crash_routes
 import ./quotas { Quotas }
 import ./script_routes
-import ./state { ScriptKey, State, Submission }
+import ./state { ScriptKey, State, Submission, Tries }
 import ./worker_routes
 import ./work
 import ./script { Selection }
@@ -20,12 +20,13 @@ pub table is_listed(route: Str) -> Bool {
   "GET /scripts" or "GET /scripts/:id" or "GET /scripts/:id/best" => true
   "GET /scripts/:id/other-crashes" or "GET /scripts/:id/other-crashes/:crash_id" => true
   "GET /work" or "GET /scripts/:id/claims/:claim_id/statements" => true
-  "POST /scripts" or "DELETE /scripts/:id" or "POST /scripts/:id/claims" => true
+  "POST /scripts" or "PATCH /scripts/:id" or "DELETE /scripts/:id" => true
+  "POST /scripts/:id/claims" => true
   "POST /scripts/:id/claims/:claim_id/renew" or "POST /scripts/:id/claims/:claim_id/report" => true
   // These don't read the scripts' tables.
   "POST /join" or "POST /login" or "POST /logout" or "GET /healthz" => true
   "GET /worker-keys" or "POST /worker-keys" or "DELETE /worker-keys/:id" => true
-  else => false
+  else                       => false
 }
 
 type Answer<T> = replied(T) | refused(error.Error)
@@ -121,6 +122,25 @@ pub fn submissions_agree(
     edit other,
     tx.user_id,
     state => script_routes.create_reply(edit state, tx, new_id, submission),
+  )
+}
+
+pub fn raises_agree(
+  edit one: State,
+  edit other: State,
+  tx: Tx,
+  id: Str,
+  tries: Tries,
+) -> ProofOnly<Bool> fails nothing {
+  proved require agree(one, other, tx.user_id)
+  claim result
+
+  agreement.of_counts(one, other, access.key_to_write(tx, id))
+  writes_alike(
+    edit one,
+    edit other,
+    tx.user_id,
+    state => script_routes.raise_reply(edit state, tx, id, tries),
   )
 }
 

@@ -117,6 +117,17 @@ pub fn submit_flaky(
   "/scripts/{developer.post("/scripts", body.finish()).text_at("id")}"
 }
 
+pub fn send_tries(developer: TestClient, script: Str, tries: Int) -> Reply {
+  developer.patch(script, json.object().put("tries", tries).finish())
+}
+
+// Raises `tries`, which the reply and the progress then both have to show.
+pub fn raise_tries(developer: TestClient, script: Str, tries: Int) {
+  reply = send_tries(developer, script, tries)
+  expect reply.status() == 200 and reply.int_at("tries") == tries
+  expect developer.get(script).body == reply.body
+}
+
 pub fn status_of(developer: TestClient, script: Str) -> Text {
   developer.get(script).text_at("status")
 }

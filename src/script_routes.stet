@@ -20,6 +20,9 @@ pub fn add_routes(edit router: http.Router<Text>) {
   router.with(http.Options { max_body: 16 << 20, cpu: 2s }, group => {
     group.write("POST /scripts", create)
   })
+
+  // This saves the whole submission again, which may be megabytes.
+  router.with(http.Options { cpu: 2s }, group => group.write("PATCH /scripts/:id", raise_tries))
 }
 
 data NewScript is Json {
@@ -155,6 +158,30 @@ pub fn best_reply(state: State, caller: SignedIn<Text>, id: Str) -> Best {
     rate: search.rate(),
     statements: submission.script.lines(best),
   }
+}
+
+data NewTries is Json { tries: Tries }
+
+fn raise_tries(caller: SignedIn<Text>, request: Request, id: Str, new: NewTries) -> Response {
+  database.write(request, caller, (state, tx) => raise_reply(edit state, tx, id, new.tries))
+}
+
+pub fn raise_reply(edit state: State, tx: Tx, id: Str, tries: Tries) -> Response {
+  key = access.key_to_write(tx, id)
+  submission = state.submission(key)
+  var search = state.search(key)
+  if search.has_ended() { fail error.conflict("this search has ended", code: "ended") }
+  if tries < submission.tries {
+    fail error.conflict("tries can only go up", code: "fewer_tries")
+  }
+
+  if tries > submission.tries {
+    search.reopen()
+    state.searches.put(key, search)
+    state.submissions.put(key, Submission { ..submission, tries })
+  }
+
+  http.json_of(200, error.found(view(state, key)))
 }
 
 fn delete(caller: SignedIn<Text>, request: Request, id: Str) -> Response {
