@@ -3,8 +3,9 @@ import json
 import tasks
 import server/scenarios { TestClient, kill, start, wait }
 import ./scenes {
-  abandoned, claim_exactly, crashed, expect_no_result, hire_worker, lose_claim, must_claim, passed,
-  positions_in, report, sign_up, status_of, submit_flaky, try_claim, try_renew, with_server,
+  Claimed, abandoned, claim_exactly, crashed, expect_no_result, hire_worker, lose_claim, must_claim,
+  passed, positions_in, raise_tries, report, sign_up, status_of, submit_flaky, try_claim, try_renew,
+  with_server,
 }
 
 // The progress and the best script's reply both have to show this status and (runs, crashes).
@@ -127,6 +128,14 @@ test "of results that come at the same time, only as many count as were wanted" 
   })
 }
 
+// A candidate that has statements 7, 90 and 150 crashes on every third of its runs.
+fn run_flaky_engine(edit runs: Map<List<u16>, Int>, claimed: Claimed) -> Text {
+  positions = claimed.positions.map(position => u16(position))
+  runs.increment(positions)
+  is_crash = [7, 90, 150].all(culprit => positions.has(u16(culprit))) and runs[positions] % 3 == 0
+  if is_crash { crashed("boom") } else { passed }
+}
+
 test "a crash that shows on every third run takes three tries, and is then measured"
     with scenarios {
   with_server(() => {
@@ -135,11 +144,7 @@ test "a crash that shows on every third run takes three tries, and is then measu
     (worker, script) = (hire_worker(ann), submit_flaky(ann, 200, tries, rate_runs: 6))
     var runs = Map<List<u16>, Int>(), claims = 0
     while try_claim(worker, script) is some(claimed) {
-      positions = claimed.positions.map(position => u16(position))
-      runs.increment(positions)
-      is_crash =
-        [7, 90, 150].all(culprit => positions.has(u16(culprit))) and runs[positions] % 3 == 0
-      _ = report(worker, claimed, if is_crash { crashed("boom") } else { passed })
+      _ = report(worker, claimed, run_flaky_engine(edit runs, claimed))
       claims += 1
       if claims % 40 == 0 {
         kill()
@@ -195,5 +200,87 @@ test "a best script that was given up before it was adopted isn't run, and a sea
     }
 
     expect_no_result(ann, script)
+  })
+}
+
+test "a crash that shows on every third run is shrunk once tries is raised to three"
+    with scenarios {
+  with_server(() => {
+    ann = sign_up("ann")
+    (worker, script) = (hire_worker(ann), submit_flaky(ann, 200, rate_runs: 6))
+    _ = report(worker, must_claim(worker, script), crashed("boom"))
+    for tries in [2, 3] { raise_tries(ann, script, tries) }
+    var runs = Map<List<u16>, Int>()
+    while try_claim(worker, script) is some(claimed) {
+      _ = report(worker, claimed, run_flaky_engine(edit runs, claimed))
+    }
+
+    expect_rate(ann, script, "done", (6, 2))
+    expect positions_in(ann.get("{script}/best")) == [7, 90, 150]
+  })
+}
+
+test "raising tries pauses a measuring, which keeps its rate and the runs that are out"
+    with scenarios {
+  with_server(() => {
+    ann = sign_up("ann")
+    worker = hire_worker(ann)
+    script = submit_shrunk(ann, worker, rate_runs: 3)
+    _ = report(worker, must_claim(worker, script), crashed("boom"))
+    out = claim_exactly(worker, script, [[0, 1], [0, 1]])
+    raise_tries(ann, script, 1)
+    expect_rate(ann, script, "measuring", (1, 1))
+
+    raise_tries(ann, script, 2)
+    kill()
+    start([])
+    expect_rate(ann, script, "shrinking", (1, 1))
+    expect out.all(claimed => try_renew(worker, claimed) == "renewed")
+    for _ in 0..2 { _ = report(worker, out[0], passed) }
+    expect_rate(ann, script, "shrinking", (2, 1))
+
+    (last, status, rate) = each((crashed("boom"), "done", (3, 2)), (abandoned, "measuring", (2, 1)))
+    _ = report(worker, out[1], last)
+    expect_rate(ann, script, "shrinking", rate)
+    for again in claim_exactly(worker, script, [[0], [1]]) { _ = report(worker, again, passed) }
+    expect_rate(ann, script, status, rate)
+    if status == "measuring" {
+      _ = report(worker, must_claim(worker, script), crashed("boom"))
+    }
+
+    expect_rate(ann, script, "done", (3, 2))
+  })
+}
+
+test "a removal that crashes on its extra try ends a paused measuring" with scenarios {
+  with_server(() => {
+    ann = sign_up("ann")
+    worker = hire_worker(ann)
+    script = submit_shrunk(ann, worker, rate_runs: 2)
+    _ = report(worker, must_claim(worker, script), crashed("boom"))
+    out = must_claim(worker, script)
+    raise_tries(ann, script, 2)
+    expect report(worker, must_claim(worker, script), crashed("boom")).json_at("adopted") == "true"
+    expect try_renew(worker, out) == "canceled"
+    _ = report(worker, out, crashed("boom"))
+    expect_rate(ann, script, "shrinking", none)
+
+    for _ in 0..2 { _ = report(worker, must_claim(worker, script), passed) }
+    expect_rate(ann, script, "measuring", (0, 0))
+  })
+}
+
+test "an empty best script has no removals to try again, so its measuring goes on" with scenarios {
+  with_server(() => {
+    ann = sign_up("ann")
+    (worker, script) = (hire_worker(ann), submit_flaky(ann, 1, rate_runs: 1))
+    for _ in 0..2 {
+      _ = report(worker, must_claim(worker, script), crashed("boom"))
+    }
+
+    for tries in [2, 3] { raise_tries(ann, script, tries) }
+    expect_rate(ann, script, "measuring", (0, 0))
+    _ = report(worker, claim_exactly(worker, script, [[]])[0], passed)
+    expect_rate(ann, script, "done", (1, 0))
   })
 }
