@@ -1,8 +1,10 @@
 // Raising `tries` while a search is under way.
-import server/scenarios { Reply, anonymous, kill, start }
+import tasks
+import server/scenarios { Reply, TestClient, anonymous, kill, start }
 import ./scenes {
-  claim_exactly, crashed, hire_worker, lose_claim, must_claim, passed, positions_in, raise_tries,
-  report, send_tries, sign_up, status_of, submit_flaky, try_claim, try_renew, with_server,
+  claim_exactly, crashed, expect_no_result, hire_worker, lose_claim, must_claim, passed,
+  positions_in, raise_tries, report, send_tries, sign_up, status_of, submit_flaky, try_claim,
+  try_renew, with_server,
 }
 
 fn is_conflict(reply: Reply, code: Str) -> Bool {
@@ -48,14 +50,21 @@ test "claims that are out carry on, and the new number outlasts a restart" with 
   })
 }
 
+// Submits two statements with one try, and works until the sweep has passed [0] and awaits [1].
+fn submit_half_swept(developer: TestClient, worker: TestClient) -> Text {
+  script = submit_flaky(developer, 2)
+  for outcome in [crashed("boom"), passed] {
+    _ = report(worker, must_claim(worker, script), outcome)
+  }
+
+  script
+}
+
 test "a removal that the sweep has passed needs the new number of misses too" with scenarios {
   with_server(() => {
     ann = sign_up("ann")
-    (worker, script) = (hire_worker(ann), submit_flaky(ann, 2))
-    for outcome in [crashed("boom"), passed] {
-      _ = report(worker, must_claim(worker, script), outcome)
-    }
-
+    worker = hire_worker(ann)
+    script = submit_half_swept(ann, worker)
     raise_tries(ann, script, 2)
     for _ in 0..2 { _ = report(worker, must_claim(worker, script), passed) }
     again = claim_exactly(worker, script, [[0]])[0]
@@ -131,5 +140,82 @@ test "only its developer can raise a script's tries" with scenarios {
     expect ann.get(second).int_at("tries") == 1
     _ = ann.delete(first)
     expect send_tries(ann, first, 3).status() == 404
+  })
+}
+
+test "a claim that a late miss had canceled is needed again" with scenarios {
+  with_server(() => {
+    ann = sign_up("ann")
+    (worker, script) = (hire_worker(ann), submit_flaky(ann, 2, lease_seconds: 1))
+    _ = report(worker, must_claim(worker, script), crashed("boom"))
+    (lost, held) = (lose_claim(worker, script), must_claim(worker, script))
+    _ = report(worker, lost, passed)
+    expect try_renew(worker, held) == "canceled"
+    raise_tries(ann, script, 2)
+    expect try_renew(worker, held) == "renewed"
+  })
+}
+
+test "a removal that was given up stays so, and its late misses may no longer be enough"
+    with scenarios {
+  with_server(() => {
+    ann = sign_up("ann")
+    (worker, script) = (hire_worker(ann), submit_flaky(ann, 2, rate_runs: 2, lease_seconds: 1))
+    _ = report(worker, must_claim(worker, script), crashed("boom"))
+    lost = List.filled_by(3, _ => lose_claim(worker, script))
+    other = must_claim(worker, script)
+    for claimed in [lost[0], lost[1], other] { _ = report(worker, claimed, passed) }
+    _ = report(worker, must_claim(worker, script), crashed("boom"))
+
+    tries = each(2, 3)
+    raise_tries(ann, script, tries)
+    for _ in 1..tries {
+      again = must_claim(worker, script)
+      expect again.positions == [1] and status_of(ann, script) == "shrinking"
+      _ = report(worker, again, passed)
+    }
+
+    if tries == 2 {
+      expect must_claim(worker, script).positions == [0, 1]
+    } else {
+      expect_no_result(ann, script)
+    }
+
+    expect ann.get(script).json_at("rate") == `{"runs":1,"crashes":1}`
+  })
+}
+
+test "raises that race with the last report either come too late, or hold the search back"
+    with scenarios {
+  with_server(() => {
+    ann = sign_up("ann")
+    worker = hire_worker(ann)
+    script = submit_half_swept(ann, worker)
+    last = must_claim(worker, script)
+    replies = simulate(only: [], () => tasks.map_index(3, i => {
+      if i == 0 { report(worker, last, passed) } else { send_tries(ann, script, i + 1) }
+    }))
+
+    expect replies[0].status() == 200
+    if replies[2].status() == 200 {
+      expect replies[1].status() == 200 or is_conflict(replies[1], "fewer_tries")
+      expect ann.get(script).int_at("tries") == 3 and status_of(ann, script) == "shrinking"
+    } else {
+      expect replies[1..].all(reply => is_conflict(reply, "ended"))
+      expect ann.get(script).int_at("tries") == 1 and status_of(ann, script) == "done"
+    }
+  })
+}
+
+test "whatever fails, an acknowledged raise is kept, and one that isn't can be repeated"
+    with scenarios {
+  with_server(() => {
+    ann = sign_up("ann")
+    worker = hire_worker(ann)
+    script = submit_half_swept(ann, worker)
+    reply = simulate(() => send_tries(ann, script, 2))
+    if reply.end is :status(200) { expect ann.get(script).int_at("tries") == 2 }
+    raise_tries(ann, script, 2)
+    _ = claim_exactly(worker, script, [[1], [0]])
   })
 }
