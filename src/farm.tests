@@ -1,10 +1,12 @@
 // Drawn searches on a farm whose workers are slow, give up or die. The farm keeps its own books of
 // what it was handed and what it reported, and the search is judged by those.
 import random
+import server/saved_state
 import ./attempt { Crashed, Outcome }
 import ./quotas { Quotas }
 import ./scenes { numbered }
 import ./script { Position, Script }
+import ./script_routes
 import ./state { ScriptKey, State, Submission }
 import ./work
 
@@ -22,11 +24,12 @@ type Tries = u8 where 1 <= it <= 4
 type RateRuns = u8 where it <= 4
 
 // If it's flaky, a candidate that can crash only does so on half of its runs.
-data Setup { seed: u32, tries: Tries, rate_runs: RateRuns, is_flaky: Bool }
+data Setup { seed: u32, tries: Tries, rate_runs: RateRuns, is_flaky: Bool, may_raise: Bool }
 
 type Farm {
   setup: Setup,
   limits: Quotas,
+  tries: Int,
   state: State = State {},
   now: Moment = Moment.epoch(),
   claims: Int = 0,
@@ -35,10 +38,11 @@ type Farm {
   crashes: Map<Subject, Int> = Map(),
   best: List<Position>? = none,
   hopeless: Set<Subject> = Set(),
+  paused: List<Position>? = none,  // the best script when a raise last paused a measuring
 }
 
 fn Farm.new(setup: Setup, unreported_claims: Int) -> Farm {
-  var farm = Farm { setup, limits: Quotas { unreported_claims } }
+  var farm = Farm { setup, limits: Quotas { unreported_claims }, tries: setup.tries }
   script = Frozen.of(Script(numbered(size)))
   farm.state.submissions.insert(key(), Submission {
     name: "",
@@ -72,7 +76,7 @@ fn Farm.has_lost_too_many(self, subject: Subject) -> Bool {
 }
 
 fn Farm.has_room(self, subject: Subject) -> Bool {
-  wanted = if subject.is_measured { Int(@setup.rate_runs) } else { Int(@setup.tries) }
+  wanted = if subject.is_measured { Int(@setup.rate_runs) } else { @tries }
   live = @jobs.count(job => job.subject == subject and job.expires_at > @now)
   live < min(@results_of(subject) + 1, wanted - @results_of(subject))
 }
@@ -104,13 +108,26 @@ fn Farm.report(edit self, at: Int, abandons: Bool = false) {
   job = @jobs.remove(at)
   positions = job.subject.positions
   outcome = if abandons { Outcome.abandoned } else { @fate(positions).0 }
-  is_counted = not abandons and not @has_ended()
+  is_spare = job.subject.is_measured and @results_of(job.subject) == @setup.rate_runs
+  is_counted = not abandons and not @has_ended() and not is_spare
   _ = work.record(edit @state, key(), job.id, outcome)
   if is_counted { @results.increment(job.subject) }
   if is_counted and outcome is :crashed(_) {
     @crashes.increment(job.subject)
     if positions.size < (@best?.size else size + 1) { @best = positions }
   }
+}
+
+fn Farm.raise_tries(edit self) {
+  if @tries == 100 { return }
+  if @state.search(key()).status() is :measuring { @paused = @best }
+  @tries += 1
+  _ = script_routes.raise_reply(edit @state, saved_state.fake_tx("ann", @now), key().id, @tries)
+}
+
+// One worker claims a candidate, and reports on it at once.
+fn Farm.run_one(edit self) {
+  if not @has_ended() and @take_one() { @report(@jobs.size - 1) }
 }
 
 fn Farm.let_leases_end(edit self) {
@@ -129,17 +146,20 @@ fn Farm.missing(self) -> List<Subject> {
 
   needed
     .map(positions => Subject { positions })
-    .filter(subject => @results_of(subject) - @crashes_of(subject) < @setup.tries)
+    .filter(subject => @results_of(subject) - @crashes_of(subject) < @tries)
 }
 
-// A search only has a rate once every single removal is ruled out, and it's that of the farm's
-// books.
+// A search only has a rate once every single removal is ruled out, or was before a raise, and it's
+// that of the farm's books.
 fn Farm.expect_fair_rate(self) {
   search = @state.search(key())
   expect search.best()?.positions == @best
+  was_paused = @paused is not none and @paused == @best
+  expect not was_paused or search.rate() is not none
   rate = search.rate() else return
   measured = Subject { positions: @best else panic("there's no best"), is_measured: true }
-  expect @missing().is_empty() and @setup.rate_runs > 0
+  expect @setup.rate_runs > 0
+  expect @missing().is_empty() or (was_paused and search.status() is :shrinking | :stopped)
   expect rate.runs == @results_of(measured) and rate.crashes == @crashes_of(measured)
 }
 
@@ -169,10 +189,16 @@ fn Farm.expect_fair_end(self) {
 }
 
 type Small = u8 where it < 16
-type Step = take_some(Small) | answer(Small) | abandon(Small) | let_leases_end
 
-fn run_farm(setup: Setup, room: Small, steps: [Step]) {
-  var farm = Farm(setup, unreported_claims: room + 1)
+type Step =
+  | take_some(Small)
+  | answer(Small)
+  | abandon(Small)
+  | let_leases_end
+  | run_some(Small)
+  | raise_tries
+
+fn run_farm(take farm: Farm, steps: [Step]) {
   for step in steps {
     if farm.has_ended() { break }
     match step {
@@ -183,13 +209,15 @@ fn run_farm(setup: Setup, room: Small, steps: [Step]) {
         farm.report(which % farm.jobs.size, abandons: step is :abandon(_))
       }
       :let_leases_end => farm.let_leases_end()
+      :run_some(count) => for _ in 0..=count { farm.run_one() }
+      :raise_tries => if farm.setup.may_raise { farm.raise_tries() }
     }
 
     farm.expect_fair_rate()
   }
 
   // From here on, each claim gets a result or is lost. There are only so many candidates.
-  var claims_left = (2 * Int(setup.tries) + 1) * 2.pow(size) + 3 * Int(setup.rate_runs) + 1
+  var claims_left = (2 * farm.tries + 1) * 2.pow(size) + 3 * Int(farm.setup.rate_runs) + 1
   while not farm.has_ended() {
     expect claims_left > 0
     claims_left -= 1
@@ -214,7 +242,8 @@ test "however claims are lost, the search ends, and is only done if every remova
   room: Small,
   steps: List<Step>,
 ) {
-  run_farm(Setup { seed, tries: 1, rate_runs: 0, is_flaky: false }, room, steps)
+  setup = Setup { seed, tries: 1, rate_runs: 0, is_flaky: false, may_raise: false }
+  run_farm(Farm(setup, unreported_claims: room + 1), steps)
 }
 
 test "the same holds with any tries, and the rate counts just the runs that measured" (
@@ -222,5 +251,20 @@ test "the same holds with any tries, and the rate counts just the runs that meas
   room: Small,
   steps: List<Step>,
 ) {
-  run_farm(setup, room, steps)
+  run_farm(Farm(setup, unreported_claims: room + 1), steps)
+}
+
+test "the same holds if tries is raised while a run is out to measure the best script" (
+  setup: Setup,
+  room: Small,
+  steps: List<Step>,
+) {
+  var farm = Farm(setup, unreported_claims: room + 1)
+  while farm.state.search(key()).is_trying() { farm.run_one() }
+  if not farm.has_ended() {
+    expect farm.take_one()
+    farm.raise_tries()
+  }
+
+  run_farm(farm, steps)
 }
