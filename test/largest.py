@@ -1,6 +1,6 @@
 #!/usr/bin/env python3
-# Shrinks the largest script that the limits allow, on the built server, with eight workers and a
-# kill in the middle. Behavior, races and failures are tested in src/.
+# Shrinks the largest script that the limits allow, on the built server, with eight workers, and a
+# raise of its tries and a kill in the middle. Behavior, races and failures are tested in src/.
 import json, os, random, subprocess, time, urllib.error, urllib.request
 from concurrent.futures import ThreadPoolExecutor
 
@@ -85,9 +85,14 @@ try:
     claims = list(iter(lambda: call("POST", f"{script}/claims", worker), None))
     assert len(claims) == 61
 
+    # This saves the whole script again.
+    raised = call("PATCH", script, ann, {"tries": 2})
+    assert (raised["tries"], raised["claims"]) == (2, 62)
+
     server.kill()
     server.wait()
     server = start()
+    assert call("GET", script, ann) == raised
     assert len(download(f"{script}/best", ann)) == SIZE
     for claim in claims:
         call("POST", f"{script}/claims/{claim['id']}/report", worker, {"outcome": "abandoned"})
