@@ -167,6 +167,34 @@ fn raise_tries(caller: SignedIn<Text>, request: Request, id: Str, new: NewTries)
 }
 
 pub fn raise_reply(edit state: State, tx: Tx, id: Str, tries: Tries) -> Response {
+  spec own = access.key_to_write(tx, id)
+  claim succeeds
+    == ((old state).searches.row(own)?.has_ended() == some(false)
+      and (old state).submissions.row(own) is some(submitted)
+      and submitted.tries <= tries)
+
+  // It saves the number, and the search carries on with all that it had.
+  claim if succeeds {
+    state.submissions.row(own)?.tries == some(tries)
+      and state.searches.row(own) is some(later)
+      and (old state).searches.row(own) is some(earlier)
+      and not later.has_ended()
+      and later.best() == earlier.best()
+      and later.rate() == earlier.rate()
+  }
+
+  claim state.submissions.differs_only_at((old state).submissions, own)
+  claim state.searches.differs_only_at((old state).searches, own)
+  claim identical(state, State {
+    ..old state,
+    submissions: state.submissions,
+    searches: state.searches,
+  })
+
+  claim if fails or (old state).submissions.row(own)?.tries == some(tries) {
+    identical(state, old state)
+  }
+
   key = access.key_to_write(tx, id)
   submission = state.submission(key)
   var search = state.search(key)

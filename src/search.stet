@@ -404,7 +404,10 @@ pub fn Search.adopt(edit self, candidate: Selection, rate_runs: RateRuns) -> Boo
 // Has every single removal settled afresh, from where the cursor is. Those that were ruled out may
 // no longer be, once that takes more misses.
 pub fn Search.reopen(edit self) {
-  require not @has_ended()
+  proved require not @has_ended()
+  claim not @has_ended()
+  claim @best() == (old self).best() and @rate() == (old self).rate()
+  claim every at: Int { not @has_cleared(at) }
 
   if edit self is :confirmed(progress) {
     progress.was_measuring = progress.has_rate()
