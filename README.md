@@ -54,6 +54,7 @@ Callers send a bearer token. A refusal's body is `{"error": CODE, "message": …
 | `GET /worker-keys`, `DELETE /worker-keys/:id` | List and revoke those keys |
 | `POST /scripts` | Takes `signature` and `statements`, and optionally `name`, `lease_seconds` (300), `tries` (1, up to 100) and `rate_runs` (0, up to 100). `needs` lists the positions of earlier statements, counted from 0 |
 | `GET /scripts`, `GET /scripts/:id` | Progress, with its `tries`, `rate_runs` and `rate`. The `status` is `confirming`, and then either `not_reproduced`, or `shrinking`, `measuring` if that was asked for, and at last `done`. A search that can't go on is `stopped`, with a `stop_reason` that's otherwise null |
+| `PATCH /scripts/:id` | Takes just `tries`, raises the script's to that, and returns the progress. It's safe to repeat. It gets 409 `ended` once the search has ended, or else 409 `fewer_tries` for a lower number |
 | `GET /scripts/:id/best` | The best script so far and its `rate`, or 409 `no_best` if the crash hasn't been reproduced |
 | `GET /scripts/:id/other-crashes` | The different crashes. For the next page, pass its `next` as `from` |
 | `GET /scripts/:id/other-crashes/:crash_id` | One of them, with the shortest script that caused it |
@@ -95,6 +96,11 @@ Here are 200 searches for each setting, by one worker, on 200 statements of whic
 
 **Measuring.** With `rate_runs`, a search that would be `done` is first `measuring`. Workers claim the best script like any other candidate, until it has had that many more results. Its `rate` is null until measuring starts, and then as in `{"runs": 20, "crashes": 9}`. The search is `done` even if none of those runs crashed. If a late report brings a shorter script meanwhile, that's shrunk and measured afresh.
 
+**Raising `tries`.** If your workers' logs show that you chose too few, send `PATCH /scripts/:id` with `{"tries": 10}` before the search ends. No run is wasted: each candidate's misses count toward the new number, and workers go on as they were.
+- The sweep goes on from where it is, and comes round again to the single removals that it had passed, for the misses that they now lack. It doesn't go back to larger chunks, so raise it early.
+- A search that's `measuring` goes back to `shrinking` for those removals. Its measuring is paused, and keeps its rate and the runs that are out.
+- A raise saves the whole script again, which takes about 0.1 s for the largest. A server that's full refuses it, as it does a submission.
+
 ## Searches that stop
 A claim is lost when its lease has ended and it has no report. A candidate isn't offered while it has three more lost claims than results, since it may be taking its machines down. If no worker still holds it, it's given up, and the search goes on without it.
 
@@ -115,13 +121,14 @@ The service takes a worker's word for what happened. The proofs take the store's
 - A report is only saved on a claim, keeps that candidate's fingerprint, and has the verdict that follows from its outcome. It's never edited, and stays until the script is deleted.
 - A different crash is never marked as adopted. It's saved with its report, in an entry that has its signature and the shortest candidate that was reported to cause it. The entry stays until the script is deleted. Its `times_seen` is only tested. That two signatures don't share a SHA-256 hash is checked at each report.
 - No candidate is claimed that has a statement without those it needs. For the best script while it's measured, that's checked at each claim.
-- A claim is marked as measuring exactly if it's handed out while its search is `measuring`, and then it's on the best script. Each best script's rate starts from zero. It only changes by the first report of such a claim on that same script, other than `abandoned`. While the measuring lasts, each of those adds one run, and one crash if it has exactly the submitted signature.
-- A search only moves toward its end. Once it's `done`, `not_reproduced` or `stopped`, it never changes, and stopping keeps its best script and its rate. A submitted script never changes, and a new one starts with no reports, crashes or lost claims.
+- A claim is marked as measuring exactly if it's handed out while its search is `measuring`, and then it's on the best script. Each best script's rate starts from zero. It only changes by the first report of such a claim on that same script, other than `abandoned`. Until the rate has all its runs or the search ends, each of those adds one run, and one crash if it has exactly the submitted signature.
+- A search only moves toward its end, except when its `tries` is raised. Once it's `done`, `not_reproduced` or `stopped`, it never changes, and stopping keeps its best script and its rate.
+- Nothing that was submitted ever changes, except that `tries` may go up until the search ends. A new script starts with no reports, crashes or lost claims.
 - A candidate that was given up stays so, and gets no new claim. A lost claim that's forgotten is added to its candidate's count.
 - Only a change that's made for a script's owner can alter it.
 
 **Proved for every route and job,** from an empty store on, but not checked as the server runs (src/evidence.stet):
-- A search is only `measuring` or `done` if, for each statement in its best script, `tries` different claims have saved reports that the crash didn't happen without that statement and whatever needs it. It's only `not_reproduced` if there are as many on the whole script. A report names its candidate by a fingerprint, which two candidates only share if SHA-256 has a collision.
+- A search is only `measuring` or `done` if, for each statement in its best script, `tries` different claims have saved reports that the crash didn't happen without that statement and whatever needs it. It's only `not_reproduced` if there are as many on the whole script. That's the `tries` that it has now, however late it was raised. A report names its candidate by a fingerprint, which two candidates only share if SHA-256 has a collision.
 - A search is only `done` with a rate of exactly `rate_runs` runs. If that's 0, it's never `measuring`, and is done with no rate.
 
 **Proved of the search** (src/script.stet, src/search.stet, src/work.stet, src/tally.stet, src/finishing.stet and the routes' `…_reply` functions):
@@ -132,12 +139,13 @@ The service takes a worker's word for what happened. The proofs take the store's
 - A candidate isn't offered once it's ruled out, beyond its room for leases, or while it has three more lost claims than results. No claim gives one up that has lost fewer, or that's under a live lease. The same limits hold for the best script while it's measured, by that measuring's claims alone.
 - A claim only stops a search for a quota that it has reached, and at both the reason is `too_many_claims`.
 - To make room for a claim, only one whose lease ended with no report is forgotten, and one such claim is enough, so dead workers can't use up a script's 1,000 unreported claims.
-- A lease lasts for `lease_seconds` from its claim or renewal. It can be renewed exactly if it's live, the search hasn't ended, and its candidate is neither ruled out nor at least as long as the best script. One for measuring can be renewed exactly if it's live, and its script is still being measured.
-- A search ends if its workers keep claiming, and each claim gets a result or is lost. At each point it awaits one candidate, or runs of its best script. A claim moves the search on, or gets that candidate, or finds it under a live lease. That candidate isn't offered once it has three more lost claims than results, any result for it moves the search on or is one of its fewer than `tries` misses, and a search can only move so many times. A claim on an unfinished script isn't refused while fewer than 1,000 are unreported, and nor is a claim's first report. How many runs it takes isn't proved, so it may end at a quota.
+- A lease lasts for `lease_seconds` from its claim or renewal. It can be renewed exactly if it's live, the search hasn't ended, and its candidate is neither ruled out nor at least as long as the best script. One for measuring can be renewed exactly if it's live, its script is still the best one, and the search goes on with a rate that needs more runs.
+- A new `tries` is taken exactly if the caller has that script, its search hasn't ended and the number is no lower. It's then saved, and the search goes on with the same best script, rate, claims, reports and other crashes. A refusal, or the number that it already has, changes nothing.
+- A search ends if its workers keep claiming, and each claim gets a result or is lost. At each point it awaits one candidate, or runs of its best script. A claim moves the search on, or gets that candidate, or finds it under a live lease. That candidate isn't offered once it has three more lost claims than results, any result for it moves the search on or is one of its fewer than `tries` misses, and a search can only move so many times between raises of `tries`, of which there are 99 at most. A claim on an unfinished script isn't refused while fewer than 1,000 are unreported, and nor is a claim's first report. How many runs it takes isn't proved, so it may end at a quota.
 
 **Proved of each route for scripts, claims and crashes** (src/privacy.stet):
 - Its reply or refusal is the same whatever other developers have stored, and so is what it saves for the caller. So no count, order or refusal shows anything about another's scripts.
 - That's proved of the function that the route runs on the tables, for a given caller, time and new id. Signing in, making ids, the handlers' few other lines and the accounts' routes are only tested, mainly by running the server with and without a developer's script and comparing what outsiders are sent. A route that isn't listed in src/privacy.stet fails the proof.
 - Developers share a machine, so one can still slow another's requests, or fill the disk or the memory.
 
-**Only tested:** that a search is given the `tries` and `rate_runs` that were sent; that the other routes send the right rows of the caller's own; that a search takes few runs when few statements matter; which error a refused renewal gets; that a search does stop at a quota, and the refusal `too_many_unreported`; that it only stops with `no_result` if a result that it needs is missing; that a deleted script's rows are all removed; that a worker's key only works on workers' routes; and that acknowledged reports survive crashes and disk faults. test/largest.py shrinks the largest allowed script on the built server, test/stopping.py reaches the quota of other crashes and gives up the largest candidates, test/flaky.py takes the largest script through the most tries and the longest measuring, and test/restart.py checks that what fitted in its memory fits after a restart.
+**Only tested:** that a search is given the `tries` and `rate_runs` that were sent; that the other routes send the right rows of the caller's own; that a search takes few runs when few statements matter; which error a refused renewal or raise gets; that a raise leaves the sweep where it was; that a search does stop at a quota, and the refusal `too_many_unreported`; that it only stops with `no_result` if a result that it needs is missing; that a deleted script's rows are all removed; that a worker's key only works on workers' routes; and that acknowledged reports survive crashes and disk faults. test/largest.py shrinks the largest allowed script on the built server, test/stopping.py reaches the quota of other crashes and gives up the largest candidates, test/flaky.py takes the largest script through the most tries and the longest measuring, and test/restart.py checks that what fitted in its memory fits after a restart.
