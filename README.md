@@ -113,39 +113,58 @@ A claim is lost when its lease has ended and it has no report. A candidate isn't
 A stopped search has ended, just as a `done` one has. Its best script, its rate so far and its other crashes can still be read, but the best script may not be as short as it could be.
 
 ## What's proved, and what's tested
-The service takes a worker's word for what happened. The proofs take the store's word for what's saved, and say nothing of a request that panics or runs out of time or memory.
+The service takes a worker's word for what happened, and the proofs take the store's word for what's saved. These gaps apply to every rule below:
+- **The rules are about a script as it was saved.** That `POST /scripts` saves the statements, signature and settings that you sent is only tested.
+- **They take the caller as given, and count your workers as you.** Signing in is only tested. So is keeping a worker's key off your own routes, such as those that raise `tries` or delete a script.
+- **They say nothing of a request that can't be served,** because it's malformed, it panics, it runs out of time or memory, or the server is full.
 
 **Proved for every route and job,** and checked again at every change (src/rules.stet):
-- The best script only gets shorter.
-- A candidate only becomes the best script along with a report that it crashed with exactly the submitted signature. Until the search ends, no such report on a shorter candidate is passed over.
-- A report is only saved on a claim, keeps that candidate's fingerprint, and has the verdict that follows from its outcome. It's never edited, and stays until the script is deleted.
-- A different crash is never marked as adopted. It's saved with its report, in an entry that has its signature and the shortest candidate that was reported to cause it. The entry stays until the script is deleted. Its `times_seen` is only tested. That two signatures don't share a SHA-256 hash is checked at each report.
-- No candidate is claimed that has a statement without those it needs. For the best script while it's measured, that's checked at each claim.
-- A claim is marked as measuring exactly if it's handed out while its search is `measuring`, and then it's on the best script. Each best script's rate starts from zero. It only changes by the first report of such a claim on that same script, other than `abandoned`. Until the rate has all its runs or the search ends, each of those adds one run, and one crash if it has exactly the submitted signature.
-- A search only moves toward its end, except when its `tries` is raised. Once it's `done`, `not_reproduced` or `stopped`, it never changes, and stopping keeps its best script and its rate.
+- Only a script's owner can change it.
 - Nothing that was submitted ever changes, except that `tries` may go up until the search ends. A new script starts with no reports, crashes or lost claims.
-- A candidate that was given up stays so, and gets no new claim. A lost claim that's forgotten is added to its candidate's count.
-- Only a change that's made for a script's owner can alter it.
+- No candidate is handed out that has a statement without those it needs. For the best script while it's measured, that's checked at each claim.
+- The best script only gets shorter.
+- A candidate only becomes the best script by a report that it crashed with exactly your signature. Until the search ends, every such report on a shorter candidate is adopted.
+- A report stays with the candidate that was claimed, and is saved with the right verdict. It's never edited, and is kept until the script is deleted.
+- A different crash is never adopted. It's kept until the script is deleted, with its signature and the shortest candidate that was reported to cause it. That two signatures don't share a SHA-256 hash is checked at each report.
+- A rate starts from zero for each best script, and counts only runs that were handed out to measure that script. Until it has all its runs or the search ends, each of their results adds one run, and one crash if it has exactly your signature.
+- A candidate that was given up stays so, and is never handed out again. A lost claim that's forgotten to make room still counts as lost.
+- Only raising `tries` can set a search back. Once it's `done`, `not_reproduced` or `stopped`, its status, best script and rate never change, even if a late report has your crash. Stopping keeps its best script and its rate.
 
 **Proved for every route and job,** from an empty store on, but not checked as the server runs (src/evidence.stet):
-- A search is only `measuring` or `done` if, for each statement in its best script, `tries` different claims have saved reports that the crash didn't happen without that statement and whatever needs it. It's only `not_reproduced` if there are as many on the whole script. That's the `tries` that it has now, however late it was raised. A report names its candidate by a fingerprint, which two candidates only share if SHA-256 has a collision.
+- A search is only `measuring` or `done` if every single removal from its best script has had `tries` misses, each from its own claim. A single removal takes out one statement and whatever needs it. A search is only `not_reproduced` if the whole script has had as many.
+- That's the `tries` that it has now, however late it was raised. Misses are matched to candidates by a SHA-256 hash, so this assumes that no two candidates share one.
 - A search is only `done` with a rate of exactly `rate_runs` runs. If that's 0, it's never `measuring`, and is done with no rate.
 
-**Proved of the search** (src/script.stet, src/search.stet, src/work.stet, src/tally.stet, src/finishing.stet and the routes' `…_reply` functions):
+**Proved of the search** (src/script.stet, src/search.stet, src/work.stet, src/tally.stet, src/quotas.stet and the routes' `…_reply` functions):
 - Every candidate and best script has its statements in their original order, with their original text, and none twice.
-- `GET /scripts/:id/best` sends the saved best script, status and rate, and a claim's `statements` are those of its saved candidate.
+- `GET /scripts/:id/best` sends the saved best script, status and rate, and a claim's `statements` are those of its saved candidate. What any other reply says is only tested, including the status in `GET /scripts/:id`.
 - Removing a chunk takes out that chunk and whatever needs it, and nothing else.
 - A report that's acknowledged has been saved, with the outcome that the worker sent, even if its claim was late or canceled.
-- A candidate isn't offered once it's ruled out, beyond its room for leases, or while it has three more lost claims than results. No claim gives one up that has lost fewer, or that's under a live lease. The same limits hold for the best script while it's measured, by that measuring's claims alone.
-- A claim only stops a search for a quota that it has reached, and at both the reason is `too_many_claims`.
-- To make room for a claim, only one whose lease ended with no report is forgotten, and one such claim is enough, so dead workers can't use up a script's 1,000 unreported claims.
-- A lease lasts for `lease_seconds` from its claim or renewal. It can be renewed exactly if it's live, the search hasn't ended, and its candidate is neither ruled out nor at least as long as the best script. One for measuring can be renewed exactly if it's live, its script is still the best one, and the search goes on with a rate that needs more runs.
+- A candidate isn't offered once it's ruled out, to more workers than may hold it, or while it has three more lost claims than results. It isn't given up with fewer lost claims than that, or while a worker holds it.
+- Measuring has the same limits on offers, and counts only its own claims toward them. But a best script that had been given up before a late report adopted it is never measured, and its search stops.
+- A search only stops with `too_many_claims` or `too_many_other_crashes` if it has reached that quota. If it has reached both, the reason is `too_many_claims`. The quotas' sizes aren't proved, and no test reaches 1,000,000 claims.
+- Dead workers can't use up a script's 1,000 unreported claims, since a new claim can always make room by forgetting a lost one. No other kind is forgotten. A forgotten claim's report is refused, and it's only tested that none is forgotten while there's room.
+- A lease lasts for `lease_seconds` from its claim or renewal. It can be renewed exactly if it's live, it has no report, the search hasn't ended and the run is still needed. A candidate's run is needed while it isn't ruled out, and is shorter than any best script. A measuring run is needed while its script is the best one, and the rate needs more runs.
 - A new `tries` is taken exactly if the caller has that script, its search hasn't ended and the number is no lower. It's then saved, and the search goes on with the same best script, rate, claims, reports and other crashes. A refusal, or the number that it already has, changes nothing.
-- A search ends if its workers keep claiming, and each claim gets a result or is lost. At each point it awaits one candidate, or runs of its best script. A claim moves the search on, or gets that candidate, or finds it under a live lease. That candidate isn't offered once it has three more lost claims than results, any result for it moves the search on or is one of its fewer than `tries` misses, and a search can only move so many times between raises of `tries`, of which there are 99 at most. A claim on an unfinished script isn't refused while fewer than 1,000 are unreported, and nor is a claim's first report. How many runs it takes isn't proved, so it may end at a quota.
+
+**A search ends if its workers keep claiming, and each claim gets a result or is lost.** Each step below is proved (src/finishing.stet), but that they add up to this rule is reasoned and tested. How many runs it takes isn't proved, so it may end at a quota.
+- An unfinished search is always waiting for one candidate, or for runs of its best script.
+- A claim gets what the search is waiting for, or finds that a worker holds it, or moves the search on. It isn't refused while fewer than 1,000 claims are unreported.
+- A claim's first report is taken, unless the claim was forgotten. A result that the search is waiting for moves it on, or is one of the `tries` misses that will.
+- Lost claims can't hold it up for ever, since a candidate that has lost too many isn't offered.
+- A search can only move on so many times between raises of `tries`, of which there are 99 at most.
 
 **Proved of each route for scripts, claims and crashes** (src/privacy.stet):
 - Its reply or refusal is the same whatever other developers have stored, and so is what it saves for the caller. So no count, order or refusal shows anything about another's scripts.
-- That's proved of the function that the route runs on the tables, for a given caller, time and new id. Signing in, making ids, the handlers' few other lines and the accounts' routes are only tested, mainly by running the server with and without a developer's script and comparing what outsiders are sent. A route that isn't listed in src/privacy.stet fails the proof.
+- That covers the part of each route that reads and edits the data. Making ids, the rest of each handler and the accounts' routes are only tested, mainly by running the server with and without a developer's script and comparing what outsiders are sent. A route that isn't listed in src/privacy.stet fails the proof.
 - Developers share a machine, so one can still slow another's requests, or fill the disk or the memory.
 
-**Only tested:** that a search is given the `tries` and `rate_runs` that were sent; that the other routes send the right rows of the caller's own; that a search takes few runs when few statements matter; which error a refused renewal or raise gets; that a raise leaves the sweep where it was; that a search does stop at a quota, and the refusal `too_many_unreported`; that it only stops with `no_result` if a result that it needs is missing; that a deleted script's rows are all removed; that a worker's key only works on workers' routes; and that acknowledged reports survive crashes and disk faults. test/largest.py shrinks the largest allowed script on the built server, test/stopping.py reaches the quota of other crashes and gives up the largest candidates, test/flaky.py takes the largest script through the most tries and the longest measuring, and test/restart.py checks that what fitted in its memory fits after a restart.
+**Also only tested:**
+- Acknowledged reports survive crashes and disk faults.
+- A search takes few runs when few statements matter, and a raise leaves its sweep where it was.
+- A search does stop at a quota, and only stops with `no_result` if a result that it needs is missing.
+- A refused claim, renewal or raise gets the right error.
+- Another crash's `times_seen` is right.
+- All of a deleted script's data is removed.
+
+Four scripts try the built server. test/largest.py shrinks the largest allowed script, and test/flaky.py takes it through the most tries and the longest measuring. test/stopping.py reaches the quota of other crashes and gives up the largest candidates. test/restart.py checks that what fitted in memory fits after a restart.
