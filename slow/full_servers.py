@@ -4,8 +4,27 @@
 import pathlib, sys
 
 sys.path.insert(0, str(pathlib.Path(__file__).resolve().parent.parent / "test"))
-from deleting import check, other_crashes
+from deleting import check, crashed, other_crashes, rng
+
+
+def long_signatures(developer, size):
+    while True:
+        developer.submit(size, tries=100)
+        developer.run(crashed("boom"))
+        for number in range(2_000):
+            developer.run(crashed(f"{number}".ljust(rng.randrange(500, 1_000), "!")))
+
+
+def misses(developer, size):
+    while True:
+        developer.submit(size, tries=100)
+        developer.run(crashed("boom"))
+        for number in range(100 * size):
+            developer.run({"outcome": "no_crash" if number % 2 == 0 else "abandoned"})
+
 
 check(other_crashes, 5_000, megabytes=128)
 check(other_crashes, 5_000, megabytes=128, restarts=True)
 check(other_crashes, 20_000, megabytes=128)
+for fill in [long_signatures, misses]:
+    check(fill, rng.randrange(50, 500), megabytes=64)

@@ -1,7 +1,9 @@
 #!/usr/bin/env python3
 # Fills the built server's memory, and deletes what filled it. The room has to be back within a
 # minute. The tests in src/ have no memory limit, so they can't show this.
-import http.client, itertools, json, os, subprocess, time
+import http.client, itertools, json, os, random, subprocess, time
+
+rng = random.Random(1)
 
 
 class Full(Exception):
@@ -69,11 +71,25 @@ def crashed(signature):
     return {"outcome": "crashed", "signature": signature}
 
 
+# Each of these fills the server with one kind of row, from scripts of `size` statements.
 def other_crashes(developer, size):
     developer.submit(size)
     developer.run(crashed("boom"))
     for number in itertools.count():
         developer.run(crashed(f"SIGSEGV at {number:#014x}"))
+
+
+def scripts(developer, size):
+    while True:
+        developer.submit(size)
+
+
+def unreported_claims(developer, size):
+    while True:
+        developer.submit(size)
+        developer.run(crashed("boom"))
+        for _ in range(60):
+            developer.post(f"{developer.scripts[-1]}/claims")
 
 
 def check(fill, size, megabytes, restarts=False):
@@ -104,3 +120,5 @@ def check(fill, size, megabytes, restarts=False):
 
 if __name__ == "__main__":
     check(other_crashes, 5_000, megabytes=64)
+    for fill in [other_crashes, scripts, unreported_claims]:
+        check(fill, rng.randrange(10_000, 20_000), megabytes=64, restarts=True)
