@@ -17,6 +17,7 @@
 10. My rate counts only runs that were handed out to measure the best script that I'm shown, each once. It never changes once the search has ended.
 11. Only I can change my `tries`, it only goes up, and nothing else that I submitted ever changes.
 12. Raising `tries` loses neither my best script, nor a report, nor another crash.
+13. Deleting a script frees its room, however full the server is.
 
 ## Other rules
 - A worker's key works on all of its developer's scripts and claims.

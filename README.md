@@ -6,7 +6,7 @@ An HTTP service that shrinks a database crash script. A developer submits her st
 
 That serves http://127.0.0.1:8080 and saves in data/. Set `HOST`, `PORT` and `DATA` to change those, and `HOSTS` to the names that it's called by. All of the data is also kept in memory, up to three quarters of `STET_MEMORY` or of the machine's.
 
-**Run it on a network that only trusted people can reach.** Anyone who can reach it may join, and there's no quota of bytes. One account can fill its memory, and then everyone's submissions and claims get 507.
+**Run it on a network that only trusted people can reach.** Anyone who can reach it may join, and there's no quota of bytes. One account can fill its memory, and then everyone's submissions and claims get 507. Deleting a script frees its room within a minute, however full the server is.
 
 ## An example
 This shrinks five statements to three. The pretend engine crashes if it runs both the insert and the vacuum.
@@ -165,6 +165,6 @@ The service takes a worker's word for what happened, and the proofs take the sto
 - A search does stop at a quota, and only stops with `no_result` if a result that it needs is missing.
 - A refused claim, renewal or raise gets the right error.
 - Another crash's `times_seen` is right.
-- All of a deleted script's data is removed.
+- All of a deleted script's data is removed, and its room comes back.
 
-Four scripts try the built server. test/largest.py shrinks the largest allowed script, and test/flaky.py takes it through the most tries and the longest measuring. test/stopping.py reaches the quota of other crashes and gives up the largest candidates. test/restart.py checks that what fitted in memory fits after a restart.
+Five scripts try the built server. test/largest.py shrinks the largest allowed script, and test/flaky.py takes it through the most tries and the longest measuring. test/stopping.py reaches the quota of other crashes and gives up the largest candidates. test/restart.py checks that what fitted in memory fits after a restart. test/deleting.py fills the memory and deletes what filled it, and slow/full_servers.py, which is run by hand, has its longer cases.

@@ -23,6 +23,7 @@ def misses(developer, size):
             developer.run({"outcome": "no_crash" if number % 2 == 0 else "abandoned"})
 
 
+check(other_crashes, 5_000, megabytes=64)
 check(other_crashes, 5_000, megabytes=128)
 check(other_crashes, 5_000, megabytes=128, restarts=True)
 check(other_crashes, 20_000, megabytes=128)

@@ -6,7 +6,9 @@ import server/jobs
 import server/saved_state { Tx }
 import ./state { Deletion, ScriptKey, State, database }
 
-const batch_size = 2_000
+// The most rows that one change removes. Removing one takes up to about 2 KB, and a full server
+// stops any task that needs over 1.4% of its limit, which is 910 KB at 64M.
+const batch_size = 200
 
 pub fn add_sweeper(edit router: http.Router<Text>) {
   router.background(
@@ -21,12 +23,14 @@ pub fn delete(edit state: State, key: ScriptKey, now: Moment) {
   state.deletions.put(key, Deletion { due: now })
 }
 
-fn sweep(edit state: State, edit _tx: Tx, key: ScriptKey) {
+fn sweep(edit state: State, edit tx: Tx, key: ScriptKey) {
   if state.submissions.has(key) { panic("a deleted script's id is never used again") }
 
-  _ = state.attempts.remove_range(:under(key), batch_size)
-  _ = state.other_crashes.remove_range(:under(key), batch_size)
-  _ = state.losses.remove_range(:under(key), batch_size)
+  tx.allow_when_full()
+  var left = batch_size
+  left -= state.other_crashes.remove_range(:under(key), left).size
+  left -= state.attempts.remove_range(:under(key), left).size
+  _ = state.losses.remove_range(:under(key), left)
   if not state.has_history(key) {
     state.deletions.remove(key)
   } else {

@@ -46,9 +46,13 @@ test "a long history is removed in batches" {
   }
 
   state.deletions.put(key, Deletion { due: tx.now })
-  sweep(edit state, edit tx, key)
-  expect state.attempts.size() == 1 and state.deletions.get(key)?.due == tx.now + 1ms
-  expect state.losses.size() == 1
+  for left in [batch_size + 2, 2] {
+    due = state.deletions.get(key)?.due else panic("the deletion has gone")
+    sweep(edit state, edit tx, key)
+    expect state.attempts.size() + state.losses.size() == left
+    expect state.deletions.get(key)?.due == due + 1ms
+  }
+
   sweep(edit state, edit tx, key)
   expect state.attempts.size() == 0 and state.losses.size() == 0 and state.deletions.size() == 0
 }

@@ -119,6 +119,5 @@ def check(fill, size, megabytes, restarts=False):
 
 
 if __name__ == "__main__":
-    check(other_crashes, 5_000, megabytes=64)
     for fill in [other_crashes, scripts, unreported_claims]:
         check(fill, rng.randrange(10_000, 20_000), megabytes=64, restarts=True)
