@@ -1,8 +1,7 @@
 # Notes
 
 ## Open questions
-- What should raising `tries` do to a search that's `measuring`? Rule 6 means that it has to go back to `shrinking`. I took "carries on with its results" to cover the rate, so that's kept and shown meanwhile, and isn't measured again from zero.
-- Should a raise bring back the larger chunks that the sweep has passed? I took "carries on" to mean no. So a search that has already come down to single removals goes on with those, however long its best script still is.
+None.
 
 ## Rules that must always hold
 1. My best script only ever gets shorter.

@@ -8,6 +8,8 @@ That serves http://127.0.0.1:8080 and saves in data/. Set `HOST`, `PORT` and `DA
 
 **Run it on a network that only trusted people can reach.** Anyone who can reach it may join, and there's no quota of bytes. One account can fill its memory, and then everyone's submissions and claims get 507. Deleting a script frees its room within a minute, however full the server is.
 
+Until it has more room, a full server may also refuse a report with 507, which the worker should send again, and a large script's download with 503.
+
 ## An example
 This shrinks five statements to three. The pretend engine crashes if it runs both the insert and the vacuum.
 
