@@ -36,6 +36,7 @@ type Farm {
   jobs: List<Job> = [],
   results: Map<Subject, Int> = Map(),
   crashes: Map<Subject, Int> = Map(),
+  abandons: Map<Subject, Int> = Map(),
   best: List<Position>? = none,
   hopeless: Set<Subject> = Set(),
   paused: List<Position>? = none,  // the best script when a raise last paused a measuring
@@ -57,7 +58,7 @@ fn Farm.new(setup: Setup, unreported_claims: Int) -> Farm {
   farm
 }
 
-// What a run of this candidate comes to, and whether it takes its machine down first. The whole
+// What a run of this candidate comes to, and whether it never gets that far. The whole
 // script can crash, and so can a quarter of the rest.
 fn Farm.fate(self, positions: [Position]) -> (Outcome, Bool) {
   var rng = random.new(u64(@setup.seed) * 1_024 + u64(positions.sum(position => 2.pow(position))))
@@ -73,6 +74,10 @@ fn Farm.crashes_of(self, subject: Subject) -> Int { @crashes.get(subject) else 0
 
 fn Farm.has_lost_too_many(self, subject: Subject) -> Bool {
   @jobs.count(job => job.subject == subject and job.expires_at <= @now) >= @results_of(subject) + 3
+}
+
+fn Farm.has_abandoned_too_many(self, subject: Subject) -> Bool {
+  (@abandons.get(subject) else 0) >= @results_of(subject) + 5
 }
 
 fn Farm.has_room(self, subject: Subject) -> Bool {
@@ -99,6 +104,7 @@ fn Farm.take_one(edit self) -> Bool {
   positions = lease.candidate.positions
   subject = Subject { positions, is_measured: @best == some(positions) }
   expect @has_room(subject) and not @has_lost_too_many(subject)
+  expect not @has_abandoned_too_many(subject)
   @jobs.push(Job { id, subject, expires_at: lease.expires_at })
   true
 }
@@ -111,6 +117,8 @@ fn Farm.report(edit self, at: Int, abandons: Bool = false) {
   is_spare = job.subject.is_measured and @results_of(job.subject) == @setup.rate_runs
   is_counted = not abandons and not @has_ended() and not is_spare
   _ = work.record(edit @state, key(), job.id, outcome)
+  if abandons { @abandons.increment(job.subject) }
+  if @has_abandoned_too_many(job.subject) { _ = @hopeless.add(job.subject) }
   if is_counted { @results.increment(job.subject) }
   if is_counted and outcome is :crashed(_) {
     @crashes.increment(job.subject)
@@ -126,8 +134,8 @@ fn Farm.raise_tries(edit self) {
 }
 
 // One worker claims a candidate, and reports on it at once.
-fn Farm.run_one(edit self) {
-  if not @has_ended() and @take_one() { @report(@jobs.size - 1) }
+fn Farm.run_one(edit self, abandons: Bool = false) {
+  if not @has_ended() and @take_one() { @report(@jobs.size - 1, abandons) }
 }
 
 fn Farm.let_leases_end(edit self) {
@@ -164,7 +172,7 @@ fn Farm.expect_fair_rate(self) {
 }
 
 // A search is done exactly if it has had every result that it needs, and only stops for want of one
-// whose candidate lost too many claims.
+// whose candidate had too many claims lost or abandoned.
 fn Farm.expect_fair_end(self) {
   var missing = @missing()
   if missing.is_empty() and @best is some(positions) {
@@ -196,6 +204,7 @@ type Step =
   | abandon(Small)
   | let_leases_end
   | run_some(Small)
+  | abandon_some(Small)
   | raise_tries
 
 fn run_farm(take farm: Farm, steps: [Step]) {
@@ -210,13 +219,17 @@ fn run_farm(take farm: Farm, steps: [Step]) {
       }
       :let_leases_end => farm.let_leases_end()
       :run_some(count) => for _ in 0..=count { farm.run_one() }
+      :abandon_some(count) => for _ in 0..=count % 7 { farm.run_one(abandons: true) }
       :raise_tries => if farm.setup.may_raise { farm.raise_tries() }
     }
 
     farm.expect_fair_rate()
   }
 
-  // From here on, each claim gets a result or is lost. There are only so many candidates.
+  // From here on, each claim gets a result, is lost or is abandoned. There are only so many
+  // candidates, and `take_one` checks that each is only abandoned so often.
+  var rng = random.new(u64(farm.setup.seed))
+  abandoned_in_ten = [0, 7, 10][rng.below(3)]  // of the runs that get no result
   var claims_left = (2 * farm.tries + 1) * 2.pow(size) + 3 * Int(farm.setup.rate_runs) + 1
   while not farm.has_ended() {
     expect claims_left > 0
@@ -224,7 +237,12 @@ fn run_farm(take farm: Farm, steps: [Step]) {
     farm.let_leases_end()
     if farm.take_one() {
       newest = farm.jobs.size - 1
-      if not farm.fate(farm.jobs[newest].subject.positions).1 { farm.report(newest) }
+      if not farm.fate(farm.jobs[newest].subject.positions).1 {
+        farm.report(newest)
+      } else if rng.below(10) < abandoned_in_ten {
+        farm.report(newest, abandons: true)
+        claims_left += 1
+      }
     }
   }
 
@@ -237,7 +255,7 @@ fn run_farm(take farm: Farm, steps: [Step]) {
   expect farm.state.search(key()) == ended
 }
 
-test "however claims are lost, the search ends, and is only done if every removal was run" (
+test "however claims end, the search does too, and is only done if every removal was run" (
   seed: u32,
   room: Small,
   steps: List<Step>,

@@ -10,12 +10,15 @@ import ./state { AttemptIndexes, RowKey, ScriptKey, State }
 pub type Attempts = store.Table<RowKey, Attempt, store.InMemory, AttemptIndexes>
 
 // The kinds of claim that are counted.
-pub type Kind = missed | live(Purpose, Moment) | lost(Purpose, Moment)
+pub type Kind = missed | abandoned(Purpose) | live(Purpose, Moment) | lost(Purpose, Moment)
 
 spec fn is_of_kind(attempt: Attempt, kind: Kind) -> Bool {
   match kind {
     :missed =>
       attempt.purpose is :trying and attempt.stage is :reported(report) and report.verdict.is_miss()
+    :abandoned(purpose) => attempt.purpose == purpose
+      and attempt.stage is :reported(report)
+      and report.outcome is :abandoned
     :live(purpose, now) =>
       attempt.purpose == purpose and attempt.stage is :claimed(_) and attempt.expires_at > now
     :lost(purpose, now) =>
@@ -128,6 +131,19 @@ pub spec fn has_lost_too_many(
   lost_claims(state, key, fingerprint, :trying, now) >= misses(state, key, fingerprint) + 3
 }
 
+pub spec fn abandoned_claims(
+  state: State,
+  key: ScriptKey,
+  fingerprint: Fingerprint,
+  purpose: Purpose,
+) -> Int {
+  claims_on(state.attempts, key, fingerprint, :abandoned(purpose)).size
+}
+
+pub spec fn has_abandoned_too_many(state: State, key: ScriptKey, fingerprint: Fingerprint) -> Bool {
+  abandoned_claims(state, key, fingerprint, :trying) >= misses(state, key, fingerprint) + 5
+}
+
 pub spec fn is_settled(state: State, key: ScriptKey, fingerprint: Fingerprint) -> Bool {
   has_ruling(state, key, fingerprint) or is_given_up(state, key, fingerprint)
 }
@@ -159,6 +175,7 @@ pub spec fn may_measure(state: State, key: ScriptKey, search: Search, now: Momen
     and live_leases(state, key, fingerprint, :measuring, now) + 1
       <= min(rate.runs + 1, search.rate_runs() - rate.runs)
     and lost_claims(state, key, fingerprint, :measuring, now) < rate.runs + 3
+    and abandoned_claims(state, key, fingerprint, :measuring) < rate.runs + 5
 }
 
 pub spec fn cannot_measure(state: State, key: ScriptKey, search: Search, now: Moment) -> Bool {

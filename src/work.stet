@@ -262,7 +262,8 @@ pub fn claim_next(
   claim if succeeds and evidence.is_sound(old state) { evidence.is_sound(state) }
 
   // The candidate is saved as it's offered. It has room for a lease, and hasn't been given up or
-  // lost too many claims. Unless it's the best script being measured, it isn't ruled out.
+  // had too many claims lost or abandoned. Unless it's the best script being measured, it isn't
+  // ruled out.
   claim if succeeds and result is some(lease) {
     state.attempts.row((key, id))?.stage == some(:claimed(lease.candidate))
       and not model.is_given_up(old state, key, fingerprint_of(lease.candidate))
@@ -274,6 +275,7 @@ pub fn claim_next(
         not model.has_ruling(old state, key, fingerprint_of(lease.candidate))
           and model.has_room(old state, key, fingerprint_of(lease.candidate), now)
           and not model.has_lost_too_many(old state, key, fingerprint_of(lease.candidate), now)
+          and not model.has_abandoned_too_many(old state, key, fingerprint_of(lease.candidate))
       }
   }
 
