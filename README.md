@@ -104,7 +104,9 @@ Here are 200 searches for each setting, by one worker, on 200 statements of whic
 - A raise saves the whole script again, which takes about 0.1 s for the largest. A server that's full refuses it, as it does a submission.
 
 ## Searches that stop
-A claim is lost when its lease has ended and it has no report. A candidate isn't offered while it has three more lost claims than results, since it may be taking its machines down. If no worker still holds it, it's given up, and the search goes on without it.
+A claim is lost when its lease has ended and it has no report. A candidate isn't offered while it has three more lost claims than results, since it may be taking its machines down. Nor is it offered while it has five more `abandoned` reports than results, late or not. The two counts aren't added. If no worker still holds it, it's given up, and the search goes on without it. Measuring has both limits too, and counts only its own claims.
+
+**A worker that abandons everything can stop a search,** and that's final. So have one that can't run anything stop claiming.
 
 | `stop_reason` | |
 |-|-|
@@ -142,18 +144,18 @@ The service takes a worker's word for what happened, and the proofs take the sto
 - `GET /scripts/:id/best` sends the saved best script, status and rate, and a claim's `statements` are those of its saved candidate. What any other reply says is only tested, including the status in `GET /scripts/:id`.
 - Removing a chunk takes out that chunk and whatever needs it, and nothing else.
 - A report that's acknowledged has been saved, with the outcome that the worker sent, even if its claim was late or canceled.
-- A candidate isn't offered once it's ruled out, to more workers than may hold it, or while it has three more lost claims than results. It isn't given up with fewer lost claims than that, or while a worker holds it.
+- A candidate isn't offered once it's ruled out, to more workers than may hold it, or while it has three more lost claims than results, or five more abandoned ones. It isn't given up before it has reached one of those two limits, or while a worker holds it.
 - Measuring has the same limits on offers, and counts only its own claims toward them. But a best script that had been given up before a late report adopted it is never measured, and its search stops.
 - A search only stops with `too_many_claims` or `too_many_other_crashes` if it has reached that quota. If it has reached both, the reason is `too_many_claims`. The quotas' sizes aren't proved, and no test reaches 1,000,000 claims.
 - Dead workers can't use up a script's 1,000 unreported claims, since a new claim can always make room by forgetting a lost one. No other kind is forgotten. A forgotten claim's report is refused, and it's only tested that none is forgotten while there's room.
 - A lease lasts for `lease_seconds` from its claim or renewal. It can be renewed exactly if it's live, it has no report, the search hasn't ended and the run is still needed. A candidate's run is needed while it isn't ruled out, and is shorter than any best script. A measuring run is needed while its script is the best one, and the rate needs more runs.
 - A new `tries` is taken exactly if the caller has that script, its search hasn't ended and the number is no lower. It's then saved, and the search goes on with the same best script, rate, claims, reports and other crashes. A refusal, or the number that it already has, changes nothing.
 
-**A search ends if its workers keep claiming, and each claim gets a result or is lost.** Each step below is proved (src/finishing.stet), but that they add up to this rule is reasoned and tested. How many runs it takes isn't proved, so it may end at a quota.
+**A search ends if its workers keep claiming, whether their claims get results, are lost or are abandoned.** Each step below is proved (src/finishing.stet), but that they add up to this rule is reasoned and tested. How many runs it takes isn't proved, so it may end at a quota.
 - An unfinished search is always waiting for one candidate, or for runs of its best script.
 - A claim gets what the search is waiting for, or finds that a worker holds it, or moves the search on. It isn't refused while fewer than 1,000 claims are unreported.
 - A claim's first report is taken, unless the claim was forgotten. A result that the search is waiting for moves it on, or is one of the `tries` misses that will.
-- Lost claims can't hold it up for ever, since a candidate that has lost too many isn't offered.
+- Lost and abandoned claims can't hold it up for ever, since they're counted, and a candidate that has too many of either isn't offered.
 - A search can only move on so many times between raises of `tries`, of which there are 99 at most.
 
 **Proved of each route for scripts, claims and crashes** (src/privacy.stet):

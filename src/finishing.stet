@@ -45,6 +45,7 @@ pub fn measuring_claims_make_progress(
 
 // A first report is never refused. If it's a result that the search awaits, it moves the search on,
 // or else it's one more of the misses that will, whatever that result is and however late it comes.
+// If it abandons that run, it's one more of those that will have the candidate given up.
 pub fn reports_make_progress(edit state: State, key: ScriptKey, id: Str, outcome: Outcome) -> Bool {
   proved require evidence.is_sound(state)
   claim succeeds and result
@@ -60,13 +61,17 @@ pub fn reports_make_progress(edit state: State, key: ScriptKey, id: Str, outcome
 
   _ = work.record(edit state, key, id, outcome)
   has_moved = state.search(key).distance() < before.distance()
-  is_saved_as_miss = state.attempts.get((key, id)) is some(saved)
-    and saved.fingerprint == fingerprint_of(candidate)
-    and saved.purpose is :trying
-    and saved.stage is :reported(report)
-    and report.verdict.is_miss()
-  not is_awaited
-    or outcome is :abandoned
-    or has_moved
-    or (is_saved_as_miss and tally.misses(state, key, fingerprint_of(candidate)) < submission.tries)
+  saved = state.attempts.get((key, id)) else return false
+  :reported(report) = saved.stage else return false
+  is_counted = saved.fingerprint == fingerprint_of(candidate)
+    and saved.purpose == attempt.purpose
+    and if outcome is :abandoned {
+      report.verdict is :abandoned
+    } else {
+      saved.purpose is :trying
+        and report.verdict.is_miss()
+        and tally.misses(state, key, fingerprint_of(candidate)) < submission.tries
+    }
+
+  not is_awaited or has_moved or is_counted
 }

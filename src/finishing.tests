@@ -146,17 +146,17 @@ test "a removal that never gets a result is handed out three times, across resta
   })
 }
 
-test "an abandoned claim isn't lost" with scenarios {
+test "an abandoned claim isn't lost, and the two counts aren't added" with scenarios {
   with_server(() => {
     ann = sign_up("ann")
     (worker, script) = (hire_worker(ann), submit_hurried(ann, 2))
     for _ in 0..2 { _ = lose_claim(worker, script) }
-    for _ in 0..5 { _ = report(worker, must_claim(worker, script), abandoned) }
+    for _ in 0..4 { _ = report(worker, must_claim(worker, script), abandoned) }
     wait(1s)
 
-    eighth = must_claim(worker, script)
-    expect eighth.positions == [0, 1]
-    expect report(worker, eighth, crashed("boom")).json_at("adopted") == "true"
+    seventh = must_claim(worker, script)
+    expect seventh.positions == [0, 1]
+    expect report(worker, seventh, crashed("boom")).json_at("adopted") == "true"
     expect ann.get(script).text_at("status") == "shrinking"
     expect ann.get(script).json_at("stop_reason") == "null"
   })

@@ -1,5 +1,5 @@
-// Giving up on a candidate whose workers never come back. A claim is lost when its lease has ended
-// and it has no report.
+// Giving up on a candidate whose workers never come back, or keep abandoning it. A claim is lost
+// when its lease has ended and it has no report.
 import ./attempt { Fingerprint }
 import ./model
 import ./state { Losses, RowKey, ScriptKey, State }

@@ -18,7 +18,7 @@ spec fn is_of_kind(attempt: Attempt, kind: Kind) -> Bool {
       attempt.purpose is :trying and attempt.stage is :reported(report) and report.verdict.is_miss()
     :abandoned(purpose) => attempt.purpose == purpose
       and attempt.stage is :reported(report)
-      and report.outcome is :abandoned
+      and report.verdict is :abandoned
     :live(purpose, now) =>
       attempt.purpose == purpose and attempt.stage is :claimed(_) and attempt.expires_at > now
     :lost(purpose, now) =>
@@ -144,6 +144,15 @@ pub spec fn has_abandoned_too_many(state: State, key: ScriptKey, fingerprint: Fi
   abandoned_claims(state, key, fingerprint, :trying) >= misses(state, key, fingerprint) + 5
 }
 
+pub spec fn has_wasted_too_many(
+  state: State,
+  key: ScriptKey,
+  fingerprint: Fingerprint,
+  now: Moment,
+) -> Bool {
+  has_lost_too_many(state, key, fingerprint, now) or has_abandoned_too_many(state, key, fingerprint)
+}
+
 pub spec fn is_settled(state: State, key: ScriptKey, fingerprint: Fingerprint) -> Bool {
   has_ruling(state, key, fingerprint) or is_given_up(state, key, fingerprint)
 }
@@ -159,12 +168,12 @@ pub spec fn is_hopeless(
   now: Moment,
 ) -> Bool {
   is_open(state, key, fingerprint, now)
-    and has_lost_too_many(state, key, fingerprint, now)
+    and has_wasted_too_many(state, key, fingerprint, now)
     and not has_lease(state, key, fingerprint, now)
 }
 
 pub spec fn is_taken(state: State, key: ScriptKey, fingerprint: Fingerprint, now: Moment) -> Bool {
-  not is_open(state, key, fingerprint, now) or has_lost_too_many(state, key, fingerprint, now)
+  not is_open(state, key, fingerprint, now) or has_wasted_too_many(state, key, fingerprint, now)
 }
 
 // The same limits for the best script of a search that's measuring, by that measuring's claims.
@@ -183,7 +192,8 @@ pub spec fn cannot_measure(state: State, key: ScriptKey, search: Search, now: Mo
   fingerprint = fingerprint_of(best)
   is_given_up(state, key, fingerprint)
     or (live_leases(state, key, fingerprint, :measuring, now) == 0
-      and lost_claims(state, key, fingerprint, :measuring, now) >= rate.runs + 3)
+      and (lost_claims(state, key, fingerprint, :measuring, now) >= rate.runs + 3
+        or abandoned_claims(state, key, fingerprint, :measuring) >= rate.runs + 5))
 }
 
 // How many of the next candidates in a row are skipped, up to a window of them.

@@ -49,7 +49,8 @@ pub SubmissionIndexes is store.Indexes<ScriptKey, Submission> {
 pub data AttemptIndexes {
   leases: store.Index<(ScriptKey, Fingerprint, Bool)>,  // The Bool is true if it's for measuring.
   unreported: store.Index<ScriptKey>,
-  misses: store.Index<(ScriptKey, Fingerprint)>,  // the memory of what has been tried
+  misses: store.Index<(ScriptKey, Fingerprint)>,           // the memory of what has been tried
+  abandoned: store.Index<(ScriptKey, Fingerprint, Bool)>,  // The Bool is as in `leases`.
 }
 
 pub AttemptIndexes is store.Indexes<(ScriptKey, Text), Attempt> {
@@ -61,6 +62,8 @@ pub AttemptIndexes is store.Indexes<(ScriptKey, Text), Attempt> {
       }
       :reported(report) => if attempt.purpose is :trying and report.verdict.is_miss() {
         @misses.add((key.0, attempt.fingerprint))
+      } else if report.verdict is :abandoned {
+        @abandoned.add((key.0, attempt.fingerprint, attempt.purpose is :measuring))
       }
     }
   }

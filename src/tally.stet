@@ -7,19 +7,24 @@ import ./state { RowKey, ScriptKey, State }
 // A candidate isn't offered while its lost claims outnumber its results by this many.
 const lost_margin = 3
 
+// The same for its abandoned claims. The two counts aren't added.
+const abandoned_margin = 5
+
 // `needed` is how many results it takes in all.
-pub data Tally { needed: Int, results: Int, live: Int, lost: Int }
+pub data Tally { needed: Int, results: Int, live: Int, lost: Int, abandoned: Int }
 
 // Each result that comes in lets one more worker hold the candidate, since it has already shown
 // that one run wasn't enough.
 fn Tally.has_room(self) -> Bool { @live <= @results and @live < @needed - @results }
 
-fn Tally.has_lost_too_many(self) -> Bool { @lost - @results >= lost_margin }
+fn Tally.has_wasted_too_many(self) -> Bool {
+  @lost - @results >= lost_margin or @abandoned - @results >= abandoned_margin
+}
 
-pub fn Tally.allows_claim(self) -> Bool { @has_room() and not @has_lost_too_many() }
+pub fn Tally.allows_claim(self) -> Bool { @has_room() and not @has_wasted_too_many() }
 
-// Whether it would be offered but for its lost claims, and no worker is left to bring a result.
-pub fn Tally.is_hopeless(self) -> Bool { @has_room() and @has_lost_too_many() and @live == 0 }
+// Whether it would be offered but for its wasted claims, and no worker is left to bring a result.
+pub fn Tally.is_hopeless(self) -> Bool { @has_room() and @has_wasted_too_many() and @live == 0 }
 
 // A candidate that has crashed with the signature is never tried again, so all the results of one
 // that is are misses.
@@ -27,18 +32,22 @@ pub fn of_trying(state: State, key: ScriptKey, fingerprint: Fingerprint, now: Mo
   claim result.results == min(model.misses(state, key, fingerprint), 1 << 50)
   claim result.live == model.live_leases(state, key, fingerprint, :trying, now)
   claim result.lost == model.lost_claims(state, key, fingerprint, :trying, now)
+  claim result.abandoned == min(model.abandoned_claims(state, key, fingerprint, :trying), 1 << 50)
 
   (live, lost) = live_and_lost(state, key, fingerprint, :trying, now)
   needed = state.tries(key) else panic("a search has a submission")
-  Tally { needed, results: misses(state, key, fingerprint), live, lost }
+  abandoned = abandoned_claims(state, key, fingerprint, :trying)
+  Tally { needed, results: misses(state, key, fingerprint), live, lost, abandoned }
 }
 
 // A script is only measured once, since the best script only gets shorter and raising `tries` only
 // pauses a measuring. So its claims that were for measuring are just those of this measuring.
 pub fn of_measuring(state: State, key: ScriptKey, search: Search, now: Moment) -> Tally {
   (some(best), some(rate)) = (search.best(), search.rate()) else panic("measuring has both")
-  (live, lost) = live_and_lost(state, key, fingerprint_of(best), :measuring, now)
-  Tally { needed: search.rate_runs(), results: rate.runs, live, lost }
+  fingerprint = fingerprint_of(best)
+  (live, lost) = live_and_lost(state, key, fingerprint, :measuring, now)
+  abandoned = abandoned_claims(state, key, fingerprint, :measuring)
+  Tally { needed: search.rate_runs(), results: rate.runs, live, lost, abandoned }
 }
 
 fn live_and_lost(
@@ -97,6 +106,24 @@ pub fn misses(state: State, key: ScriptKey, fingerprint: Fingerprint) -> Int {
   count = state.attempts.count_by(it => it.misses, (key, fingerprint))
   spec indexed = state.attempts.rows_with(it => it.misses, (key, fingerprint)).keys()
   spec listed = model.claims_on(state.attempts, key, fingerprint, :missed)
+
+  proof pigeonhole(indexed, row_key => row_key, listed)
+  proof pigeonhole(listed, row_key => row_key, indexed)
+  count
+}
+
+fn abandoned_claims(
+  state: State,
+  key: ScriptKey,
+  fingerprint: Fingerprint,
+  purpose: Purpose,
+) -> Int {
+  claim result == min(model.abandoned_claims(state, key, fingerprint, purpose), 1 << 50)
+
+  index_key = (key, fingerprint, purpose is :measuring)
+  count = state.attempts.count_by(it => it.abandoned, index_key)
+  spec indexed = state.attempts.rows_with(it => it.abandoned, index_key).keys()
+  spec listed = model.claims_on(state.attempts, key, fingerprint, :abandoned(purpose))
 
   proof pigeonhole(indexed, row_key => row_key, listed)
   proof pigeonhole(listed, row_key => row_key, indexed)

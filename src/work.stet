@@ -279,12 +279,13 @@ pub fn claim_next(
       }
   }
 
-  // No candidate is given up before it has lost too many claims, or while a worker is running it.
+  // No candidate is given up before it has had too many claims lost or abandoned, or while a worker
+  // is running it.
   claim every fingerprint: Fingerprint {
     if succeeds
         and model.is_given_up(state, key, fingerprint)
         and not model.is_given_up(old state, key, fingerprint) {
-      model.has_lost_too_many(old state, key, fingerprint, now)
+      model.has_wasted_too_many(old state, key, fingerprint, now)
         and not model.has_lease(old state, key, fingerprint, now)
     }
   }
