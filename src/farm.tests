@@ -38,6 +38,7 @@ type Farm {
   crashes: Map<Subject, Int> = Map(),
   abandons: Map<Subject, Int> = Map(),
   best: List<Position>? = none,
+  shortest: List<Position>? = none,  // of all that were reported to crash, however late
   hopeless: Set<Subject> = Set(),
   paused: List<Position>? = none,  // the best script when a raise last paused a measuring
 }
@@ -119,6 +120,10 @@ fn Farm.report(edit self, at: Int, abandons: Bool = false) {
   _ = work.record(edit @state, key(), job.id, outcome)
   if abandons { @abandons.increment(job.subject) }
   if @has_abandoned_too_many(job.subject) { _ = @hopeless.add(job.subject) }
+  if outcome is :crashed(_) and positions.size < (@shortest?.size else size + 1) {
+    @shortest = positions
+  }
+
   if is_counted { @results.increment(job.subject) }
   if is_counted and outcome is :crashed(_) {
     @crashes.increment(job.subject)
@@ -249,10 +254,12 @@ fn run_farm(take farm: Farm, steps: [Step]) {
   farm.expect_fair_rate()
   farm.expect_fair_end()
 
-  // Whatever comes in late changes nothing.
+  // Whatever comes in late leaves the search as it is, but a shorter reproduction isn't lost.
   ended = farm.state.search(key())
   for at in reverse 0..farm.jobs.size { farm.report(at) }
   expect farm.state.search(key()) == ended
+  expect farm.state.late_scripts.get(key())?.positions
+    == if farm.shortest == farm.best { none } else { farm.shortest }
 }
 
 test "however claims end, the search does too, and is only done if every removal was run" (

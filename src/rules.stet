@@ -19,6 +19,9 @@ pub fn only_owner_changes(before: State, after: State, user_id: Str) -> Bool {
     and after.losses.all_changes(before.losses, ((key, _), _, now) => {
       key.owner == user_id or (now is none and not after.submissions.has(key))
     })
+    and after.late_scripts.all_changes(before.late_scripts, (key, _, now) => {
+      key.owner == user_id or (now is none and not after.submissions.has(key))
+    })
 }
 
 pub fn submissions_are_fixed(before: State, after: State) -> Bool {
@@ -35,6 +38,7 @@ pub fn scripts_start_afresh(before: State, after: State) -> Bool {
     after.attempts.count_under(key) == 0
       and after.other_crashes.count_under(key) == 0
       and after.losses.count_under(key) == 0
+      and not after.late_scripts.has(key)
   })
 }
 
@@ -108,6 +112,35 @@ pub fn reproductions_are_adopted(before: State, after: State) -> Bool {
     after.submissions.get(key)?.signature != some(crash.signature)
       or (before.searches.get(key) is some(search) and search.has_ended())
       or (after.searches.get(key)?.best() is some(best) and best.size() <= candidate.size())
+  })
+}
+
+// However late a reproduction comes, the best script or the late one is then no longer than it. The
+// late one only gives way to a shorter one, and is kept for as long as the submitted script is.
+pub fn reproductions_are_kept(before: State, after: State) -> Bool {
+  after.attempts.all_changes(before.attempts, ((key, _), was, now) => {
+    some(:claimed(candidate)) = was?.stage else return true
+    some(:reported(report)) = now?.stage else return true
+    :crashed(crash) = report.outcome else return true
+    after.submissions.get(key)?.signature != some(crash.signature)
+      or (after.searches.get(key)?.best() is some(best) and best.size() <= candidate.size())
+      or (after.late_scripts.get(key) is some(late) and late.size() <= candidate.size())
+  })
+    and after.late_scripts.all_changes(before.late_scripts, (key, was, now) => {
+      late = now else return not after.submissions.has(key)
+      earlier = was else return true
+      late.size() < earlier.size()
+    })
+}
+
+pub fn late_scripts_were_reproduced(before: State, after: State) -> Bool {
+  after.late_scripts.all_changes(before.late_scripts, (key, _, now) => {
+    late = now else return true
+    submission = after.submissions.get(key) else return false
+    search = before.searches.get(key) else return false
+    search.has_ended()
+      and not (search.best() is some(best) and best.size() <= late.size())
+      and reports_crash(before, after, key, late, submission.signature)
   })
 }
 

@@ -7,7 +7,7 @@ import ./evidence
 import ./other_crash { OtherCrash }
 import ./rate { RateRuns }
 import ./rules
-import ./script { Script }
+import ./script { Script, Selection }
 import ./search { Search }
 
 pub const max_scripts = 100  // for each developer
@@ -98,6 +98,8 @@ pub type State {
     store.Table(),
   pub other_crashes: store.Table<(ScriptKey, Text), OtherCrash> = store.Table(),
   pub losses: store.Table<(ScriptKey, Fingerprint), Losses> = store.Table(),
+  // The shortest reproduction that came after its search had ended, if it beats the best script.
+  pub late_scripts: store.Table<ScriptKey, Selection> = store.Table(),
   pub deletions: store.Table<ScriptKey, Deletion, store.InMemory, DeletionIndexes> = store.Table(),
 }
 
@@ -127,6 +129,7 @@ pub fn State.has_history(self, key: ScriptKey) -> Bool {
   @attempts.count_under(key) > 0
     or @other_crashes.count_under(key) > 0
     or @losses.count_under(key) > 0
+    or @late_scripts.has(key)
 }
 
 // This doesn't copy the attempt's candidate, as `attempt` does.
@@ -139,8 +142,15 @@ pub State is saved_state.Stored {
 
   fn rules(before: State, after: State, edit tx: Tx) {
     // A new table won't compile until it's listed here.
-    State { submissions: _, searches: _, attempts: _, other_crashes: _, losses: _, deletions: _ } =
-      after
+    State {
+      submissions: _,
+      searches: _,
+      attempts: _,
+      other_crashes: _,
+      losses: _,
+      late_scripts: _,
+      deletions: _,
+    } = after
 
     by_owner = tx.keeps_rule(
       "only its owner can change a script",
@@ -192,6 +202,18 @@ pub State is saved_state.Stored {
       rules.reproductions_are_adopted(before, after),
     )
     proved require is_adopted
+
+    is_readable = tx.keeps_rule(
+      "a reproduction leaves a script to read that's no longer",
+      rules.reproductions_are_kept(before, after),
+    )
+    proved require is_readable
+
+    is_late = tx.keeps_rule(
+      "a late script crashed with the signature after the end, and beats the best one",
+      rules.late_scripts_were_reproduced(before, after),
+    )
+    proved require is_late
 
     is_saved =
       tx.keeps_rule("a different crash is saved", rules.other_crashes_are_saved(before, after))

@@ -117,13 +117,14 @@ test "a new script has no history" {
   var before = State {}
   expect refusal(before, state => state.submissions.insert(key(), submission())) == ""
 
-  match each(0..3) {
+  match each(0..4) {
     0 => before.attempts.put((key(), "a"), attempt_on(all_but(1)))
     1 => before.other_crashes.put((key(), "a"), OtherCrash {
       signature: "bang",
       shortest: all_but(1),
     })
-    else => before.losses.put(losses_key(), Losses {})
+    2 => before.losses.put(losses_key(), Losses {})
+    else => before.late_scripts.put(key(), all_but(1))
   }
 
   expect refusal(before, state => state.submissions.insert(key(), submission())).contains("history")
@@ -238,6 +239,52 @@ test "a shorter reproduction is adopted" {
     with_claim(all_but(2), all_but(1)),
     state => report_crash(edit state, "boom", all_but(2)),
   ) == ""
+}
+
+// The same as `with_claim`, but the search has ended.
+fn with_late_claim(best: Selection, candidate: Selection) -> State {
+  var state = with_claim(best, candidate)
+  state.searches.put(key(), search_with(best).stopped_for(:no_result))
+  state
+}
+
+// Saves a report of that claim's crash, and makes `late` the late script.
+fn report_late(edit state: State, signature: Signature, late: Selection) {
+  save_report(edit state, crash(signature), crash(signature).verdict("boom"))
+  state.late_scripts.put(key(), late)
+}
+
+test "a reproduction leaves a script to read that's no longer, until its script is deleted" {
+  var before = with_late_claim(whole(), all_but(1))
+  expect refusal(before, state => report_late(edit state, "boom", all_but(1))) == ""
+  expect refusal(before, state => save_report(edit state, crash("boom"), :reproduced))
+    .contains("to read")
+
+  // The first wins a tie.
+  before.late_scripts.put(key(), all_but(2))
+  expect refusal(before, state => report_late(edit state, "boom", all_but(2))) == ""
+  expect refusal(before, state => report_late(edit state, "boom", all_but(1))).contains("to read")
+
+  expect refusal(before, state => state.late_scripts.remove(key())).contains("to read")
+  expect refusal(before, state => state.late_scripts.remove(key()), each("bo", ""))
+    .contains("its owner")
+  before.submissions.remove(key())
+  expect refusal(before, state => state.late_scripts.remove(key()), "") == ""
+}
+
+test "a late script crashed with the signature after the end, and beats the best one" {
+  ended = with_late_claim(whole(), all_but(1))
+  for broken in [
+    refusal(ended, state => state.late_scripts.put(key(), all_but(1))),
+    refusal(ended, state => report_late(edit state, "bang", all_but(1))),
+    refusal(ended, state => report_late(edit state, "boom", all_but(2))),
+  ] {
+    expect broken.contains("late script")
+  }
+
+  before = each(with_claim(all_but(2), all_but(1)), with_late_claim(all_but(2), all_but(1)))
+  expect refusal(before, state => report_late(edit state, "boom", all_but(1)))
+    .contains("late script")
 }
 
 test "a different crash is saved, and kept" {
