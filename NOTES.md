@@ -17,6 +17,7 @@ None.
 11. Only I can change my `tries`, it only goes up, and nothing else that I submitted ever changes.
 12. Raising `tries` loses neither my best script, nor a report, nor another crash.
 13. Deleting a script frees its room, however full the server is.
+14. If a report of my exact signature is taken, I can read a script that reproduced it and is no longer than that one, until I delete mine.
 
 ## Other rules
 - A worker's key works on all of its developer's scripts and claims.
@@ -42,6 +43,7 @@ None.
 - A raise takes a `measuring` search back to `shrinking`, unless its best script is empty. The measuring is paused: it keeps its rate and its lost and abandoned claims, and gets no new claims until the removals are ruled out again. Those that are out can be renewed and are counted, until the rate has `rate_runs` runs. An adoption ends a paused measuring as it does any other.
 - A raise never ends a search by itself. If the removals already have enough misses, it's `shrinking` until claims or reports have moved it past them.
 - A late report counts, even on a canceled claim. A crash with the right signature outweighs any number of runs without it, unless the search has ended.
+- Only a claim's first report can give a late script. So one that was saved by a release with no `/late` gives none, even if it's sent again.
 - A claim has one report. A different second one gets 409 `already_reported`, and so does a download of its statements.
 - Workers can run at most 64 candidates ahead of a script's oldest unanswered one. So a worker that goes silent may hold up the others until its lease ends.
 - Other crashes are kept for each script, one for each signature.

@@ -55,12 +55,13 @@ Callers send a bearer token. A refusal's body is `{"error": CODE, "message": …
 | `POST /worker-keys` | Takes a `label`, and returns a worker's `key`. From ten minutes after logging in, it needs the `password` too |
 | `GET /worker-keys`, `DELETE /worker-keys/:id` | List and revoke those keys |
 | `POST /scripts` | Takes `signature` and `statements`, and optionally `name`, `lease_seconds` (300), `tries` (1, up to 100) and `rate_runs` (0, up to 100). `needs` lists the positions of earlier statements, counted from 0 |
-| `GET /scripts`, `GET /scripts/:id` | Progress, with its `tries`, `rate_runs` and `rate`. The `status` is `confirming`, and then either `not_reproduced`, or `shrinking`, `measuring` if that was asked for, and at last `done`. A search that can't go on is `stopped`, with a `stop_reason` that's otherwise null |
+| `GET /scripts`, `GET /scripts/:id` | Progress, with its `tries`, `rate_runs`, `rate` and `late_size`. The `status` is `confirming`, and then either `not_reproduced`, or `shrinking`, `measuring` if that was asked for, and at last `done`. A search that can't go on is `stopped`, with a `stop_reason` that's otherwise null |
 | `PATCH /scripts/:id` | Takes just `tries`, raises the script's to that, and returns the progress. It's safe to repeat. It gets 409 `ended` once the search has ended, or else 409 `fewer_tries` for a lower number |
-| `GET /scripts/:id/best` | The best script so far and its `rate`, or 409 `no_best` if the crash hasn't been reproduced |
+| `GET /scripts/:id/best` | The best script so far and its `rate`, or 409 `no_best` if the search hasn't adopted one |
+| `GET /scripts/:id/late` | The late script's `signature` and `statements`, or 409 `no_late` |
 | `GET /scripts/:id/other-crashes` | The different crashes. For the next page, pass its `next` as `from` |
 | `GET /scripts/:id/other-crashes/:crash_id` | One of them, with the shortest script that caused it |
-| `DELETE /scripts/:id` | Stops the search, and deletes the script and its other crashes |
+| `DELETE /scripts/:id` | Stops the search, and deletes the script, its late script and its other crashes |
 
 | For her workers | |
 |-|-|
@@ -116,6 +117,9 @@ A claim is lost when its lease has ended and it has no report. A candidate isn't
 
 A stopped search has ended, just as a `done` one has. Its best script, its rate so far and its other crashes can still be read, but the best script may not be as short as it could be.
 
+## Reproductions after the end
+A slow worker may report your signature after the search has ended. The shortest such candidate is kept as the *late script*, if there's no best script or it's shorter than that, and the first wins a tie. The progress gives its size as `late_size`, which is otherwise null. It isn't adopted, so the status, best script and rate stay as they were.
+
 ## What's proved, and what's tested
 The service takes a worker's word for what happened, and the proofs take the store's word for what's saved. These gaps apply to every rule below:
 - **The rules are about a script as it was saved.** That `POST /scripts` saves the statements, signature and settings that you sent is only tested.
@@ -128,6 +132,7 @@ The service takes a worker's word for what happened, and the proofs take the sto
 - No candidate is handed out that has a statement without those it needs. For the best script while it's measured, that's checked at each claim.
 - The best script only gets shorter.
 - A candidate only becomes the best script by a report that it crashed with exactly your signature. Until the search ends, every such report on a shorter candidate is adopted.
+- However late a report of your signature comes, it leaves a best script or a late script that's no longer than its candidate, until you delete yours. A late script was reported with exactly your signature after the end, is shorter than any best script, and only gives way to a shorter one.
 - A report stays with the candidate that was claimed, and is saved with the right verdict. It's never edited, and is kept until the script is deleted.
 - A different crash is never adopted. It's kept until the script is deleted, with its signature and the shortest candidate that was reported to cause it. That two signatures don't share a SHA-256 hash is checked at each report.
 - A rate starts from zero for each best script, and counts only runs that were handed out to measure that script. Until it has all its runs or the search ends, each of their results adds one run, and one crash if it has exactly your signature.
@@ -141,7 +146,7 @@ The service takes a worker's word for what happened, and the proofs take the sto
 
 **Proved of the search** (src/script.stet, src/search.stet, src/work.stet, src/tally.stet, src/quotas.stet and the routes' `…_reply` functions):
 - Every candidate and best script has its statements in their original order, with their original text, and none twice.
-- `GET /scripts/:id/best` sends the saved best script, status and rate, and a claim's `statements` are those of its saved candidate. What any other reply says is only tested, including the status in `GET /scripts/:id`.
+- `GET /scripts/:id/best` sends the saved best script, status and rate, and `/late` sends the saved late script. Neither refuses if you have one. A claim's `statements` are those of its saved candidate. What any other reply says is only tested, including the status and `late_size` in `GET /scripts/:id`.
 - Removing a chunk takes out that chunk and whatever needs it, and nothing else.
 - A report that's acknowledged has been saved, with the outcome that the worker sent, even if its claim was late or canceled.
 - A candidate isn't offered once it's ruled out, to more workers than may hold it, or while it has three more lost claims than results, or five more abandoned ones. It isn't given up before it has reached one of those two limits, or while a worker holds it.

@@ -13,6 +13,7 @@ pub spec fn agree(one: State, other: State, owner: Str) -> Bool {
     if key.owner == owner {
       identical(one.submissions.row(key), other.submissions.row(key))
         and identical(one.searches.row(key), other.searches.row(key))
+        and identical(one.late_scripts.row(key), other.late_scripts.row(key))
     }
   })
     and every key: RowKey {

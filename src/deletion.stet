@@ -6,8 +6,8 @@ import server/jobs
 import server/saved_state { Tx }
 import ./state { Deletion, ScriptKey, State, database }
 
-// The most rows that one change removes. Removing one takes up to about 2 KB, and a full server
-// stops any task that needs over 1.4% of its limit, which is 910 KB at 64M.
+// How many rows one change removes. Each takes up to about 2 KB while it's removed, and a full
+// server stops any task that needs over 1.4% of its memory limit, which is 910 KB at 64M.
 const batch_size = 200
 
 pub fn add_sweeper(edit router: http.Router<Text>) {
@@ -27,6 +27,7 @@ fn sweep(edit state: State, edit tx: Tx, key: ScriptKey) {
   if state.submissions.has(key) { panic("a deleted script's id is never used again") }
 
   tx.allow_when_full()
+  state.late_scripts.remove(key)
   var left = batch_size
   left -= state.other_crashes.remove_range(:under(key), left).size
   left -= state.attempts.remove_range(:under(key), left).size

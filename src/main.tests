@@ -3,7 +3,7 @@ import json
 import tasks
 import server/access_test { Customer }
 import server/request_search
-import server/scenarios { anonymous }
+import server/scenarios { TestClient, anonymous, wait }
 import server/two_worlds
 import ./scenes {
   crashed, hire_worker, log_in, must_claim, numbered, passed, post_script, report, sign_up,
@@ -25,10 +25,23 @@ fn set_up_customer(name: Str) -> Customer {
   }
 
   _ = worker.get("{script}/claims/{worker.post("{script}/claims", "").text_at("id")}/statements")
+  set_up_late_script(developer, name)
   Customer {
     people: [developer, worker],
     leavers: [(spare, spare.new_request("POST", "/logout", ""))],
   }
+}
+
+fn set_up_late_script(developer: TestClient, name: Str) {
+  statements = List.filled(2, Statement { sql: "SELECT {name}" })
+  body = json.object().put("signature", name).put("lease_seconds", 1).put("statements", statements)
+  script = "/scripts/{developer.post("/scripts", body.finish()).text_at("id")}"
+  slow_id = developer.post("{script}/claims", "").text_at("id")
+  wait(1s)
+  quick_id = developer.post("{script}/claims", "").text_at("id")
+  _ = developer.post("{script}/claims/{quick_id}/report", passed)
+  _ = developer.post("{script}/claims/{slow_id}/report", crashed(name))
+  _ = developer.get("{script}/late")
 }
 
 test "each route keeps developers apart" with scenarios {

@@ -18,6 +18,7 @@ import ./script { Selection }
 pub table is_listed(route: Str) -> Bool {
   // These are proved below.
   "GET /scripts" or "GET /scripts/:id" or "GET /scripts/:id/best" => true
+  "GET /scripts/:id/late"    => true
   "GET /scripts/:id/other-crashes" or "GET /scripts/:id/other-crashes/:crash_id" => true
   "GET /work" or "GET /scripts/:id/claims/:claim_id/statements" => true
   "POST /scripts" or "PATCH /scripts/:id" or "DELETE /scripts/:id" => true
@@ -50,6 +51,7 @@ pub type Read =
   | scripts
   | progress(id: Text)
   | best(id: Text)
+  | late(id: Text)
   | crashes(id: Text, wanted: crash_routes.Wanted)
   | crash(id: Text, crash_id: Text)
   | work
@@ -76,6 +78,7 @@ pub fn reads_agree(
       reads_alike(one, other, state => script_routes.show_reply(state, caller, id))
     }
     :best(id) => reads_alike(one, other, state => script_routes.best_reply(state, caller, id))
+    :late(id) => reads_alike(one, other, state => script_routes.late_reply(state, caller, id))
     :crashes(id, wanted) => {
       key = access.key_to_read(caller, id)
       proof agreement.of_crash_pages(one, other, key, (key, wanted.from), wanted.limit + 1)

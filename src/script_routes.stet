@@ -16,6 +16,7 @@ pub fn add_routes(edit router: http.Router<Text>) {
   router.read("GET /scripts", list)
   router.read("GET /scripts/:id", show)
   router.read("GET /scripts/:id/best", show_best)
+  router.read("GET /scripts/:id/late", show_late)
   router.write("DELETE /scripts/:id", delete)
   router.with(http.Options { max_body: 16 << 20, cpu: 2s }, group => {
     group.write("POST /scripts", create)
@@ -42,6 +43,7 @@ pub data ScriptView {
   stop_reason: StopReason?,
   submitted_size: Int,
   best_size: Int?,
+  late_size: Int?,
   claims: Int,
   other_crashes: Int,
   tries: Int,
@@ -61,6 +63,7 @@ fn view(state: State, key: ScriptKey) -> ScriptView? {
     stop_reason: search.stop_reason(),
     submitted_size: submission.script.size(),
     best_size: search.best()?.size(),
+    late_size: state.late_size(key),
     claims: state.attempts.count_under(key),
     other_crashes: state.other_crashes.count_under(key),
     tries: submission.tries,
@@ -139,6 +142,9 @@ fn show_best(caller: SignedIn<Text>, request: Request, id: Str) -> Best {
 }
 
 pub fn best_reply(state: State, caller: SignedIn<Text>, id: Str) -> Best {
+  claim succeeds
+    == (state.submissions.row(access.key_to_read(caller, id)) is not none
+      and state.searches.row(access.key_to_read(caller, id))?.best() is not none)
   claim if succeeds {
     state.submissions.row(access.key_to_read(caller, id)) is some(submitted)
       and state.searches.row(access.key_to_read(caller, id)) is some(saved)
@@ -150,14 +156,37 @@ pub fn best_reply(state: State, caller: SignedIn<Text>, id: Str) -> Best {
 
   key = access.key_to_read(caller, id)
   (submission, search) = (state.submission(key), state.search(key))
-  best =
-    search.best() else fail error.conflict("no worker has reproduced the crash", code: "no_best")
+  best = search.best() else fail error.conflict("this script has no best script", code: "no_best")
   Best {
     status: search.status(),
     signature: submission.signature,
     rate: search.rate(),
     statements: submission.script.lines(best),
   }
+}
+
+pub data Late is Json { signature: Text, statements: List<Line> }
+
+fn show_late(caller: SignedIn<Text>, request: Request, id: Str) -> Late {
+  database.read(request, state => late_reply(state, caller, id))
+}
+
+pub fn late_reply(state: State, caller: SignedIn<Text>, id: Str) -> Late {
+  spec own = access.key_to_read(caller, id)
+  claim if state.submissions.row(own) is some(submitted)
+      and state.late_scripts.row(own) is some(saved) {
+    succeeds
+      and submitted.script.is_shown_by(saved, result.statements)
+      and result.signature == submitted.signature
+  } else {
+    fails
+  }
+
+  key = access.key_to_read(caller, id)
+  submission = state.submission(key)
+  late = state.late_scripts.get(key)
+    else fail error.conflict("this script has no late reproduction", code: "no_late")
+  Late { signature: submission.signature, statements: submission.script.lines(late) }
 }
 
 data NewTries is Json { tries: Tries }

@@ -116,6 +116,10 @@ pub fn State.tries(self, key: ScriptKey) -> Tries? {
 
 pub fn State.search(self, key: ScriptKey) -> Search { error.found(@searches.get(key)) }
 
+pub fn State.late_size(self, key: ScriptKey) -> Int? {
+  @late_scripts.read(key, late => late.size())
+}
+
 pub fn State.attempt(self, key: ScriptKey, id: Str) -> Attempt {
   error.found(@attempts.get((key, id)))
 }

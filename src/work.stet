@@ -395,6 +395,7 @@ pub fn record(edit state: State, key: ScriptKey, id: Str, outcome: Outcome) -> R
 
   var search = state.search(key)
   verdict = outcome.verdict(submission.signature)
+  if verdict is :reproduced and search.has_ended() { save_late(edit state, key, search, candidate) }
   if attempt.purpose is :measuring and verdict is not :abandoned {
     search.count_run(candidate, is_crash: verdict is :reproduced)
   }
@@ -409,6 +410,13 @@ pub fn record(edit state: State, key: ScriptKey, id: Str, outcome: Outcome) -> R
   prove if evidence.is_sound(old state) { evidence.is_sound(state) }
   save_search(edit state, key, advanced(state, key, submission.script, search))
   report
+}
+
+// Keeps a reproduction that came too late to be adopted, if it's the shortest so far.
+fn save_late(edit state: State, key: ScriptKey, search: Search, candidate: Selection) {
+  if search.best() is some(best) and best.size() <= candidate.size() { return }
+  if state.late_size(key) is some(size) and size <= candidate.size() { return }
+  state.late_scripts.put(key, candidate)
 }
 
 fn save_other_crash(edit state: State, key: ScriptKey, signature: Signature, candidate: Selection) {

@@ -106,6 +106,15 @@ try:
     assert 19_999 in download(f"{script}/other-crashes/{other['id']}", ann)
     call("DELETE", script, ann)
 
+    # The largest late script is the whole one, reproduced after a miss has ended its search.
+    script = "/scripts/" + call("POST", "/scripts", ann, {**submission, "lease_seconds": 1})["id"]
+    slow = call("POST", f"{script}/claims", worker)
+    time.sleep(1.1)
+    quick = call("POST", f"{script}/claims", worker)
+    call("POST", f"{script}/claims/{quick['id']}/report", worker, {"outcome": "no_crash"})
+    run(slow)
+    assert call("GET", script, ann)["late_size"] == len(download(f"{script}/late", ann)) == SIZE
+
     server.terminate()
     assert server.wait(30) == 0, "the server didn't stop cleanly"
 finally:
