@@ -178,28 +178,49 @@ test "a best script that's given up stops its search, with the rate so far" with
   })
 }
 
-test "a best script that was given up before it was adopted isn't run, and a search that stops earlier has no rate"
+// Submits two statements, and has [0] given up. Returns the script, the three lost claims on [0]
+// and a live one on [1].
+fn give_up_a_removal(developer: TestClient, worker: TestClient) -> (Text, List<Claimed>, Claimed) {
+  script = submit_flaky(developer, 2, rate_runs: 3, lease_seconds: 1)
+  _ = report(worker, must_claim(worker, script), crashed("boom"))
+  lost = List.filled_by(3, _ => lose_claim(worker, script))
+  other = must_claim(worker, script)
+  expect lost[2].positions == [0] and other.positions == [1]
+  (script, lost, other)
+}
+
+test "a search that stops before it's measured has no rate" with scenarios {
+  with_server(() => {
+    ann = sign_up("ann")
+    worker = hire_worker(ann)
+    (script, _, other) = give_up_a_removal(ann, worker)
+    _ = report(worker, other, passed)
+    expect_rate(ann, script, "stopped", none)
+    expect_no_result(ann, script)
+  })
+}
+
+test "a best script that was given up before it was adopted is measured like any other"
     with scenarios {
   with_server(() => {
     ann = sign_up("ann")
-    (worker, script) = (hire_worker(ann), submit_flaky(ann, 2, rate_runs: 2, lease_seconds: 1))
-    _ = report(worker, must_claim(worker, script), crashed("boom"))
-    lost = List.filled_by(3, _ => lose_claim(worker, script))
-    other = must_claim(worker, script)
-    expect lost[2].positions == [0] and other.positions == [1]
+    worker = hire_worker(ann)
+    (script, lost, other) = give_up_a_removal(ann, worker)
+    expect lost.map(claimed => report(worker, claimed, crashed("boom")).json_at("adopted"))
+      == ["true", "false", "false"]
+    _ = report(worker, other, passed)
+    _ = report(worker, claim_exactly(worker, script, [[]])[0], passed)
+    expect_rate(ann, script, "measuring", (0, 0))
 
-    if each(true, false) {
-      expect report(worker, lost[0], crashed("boom")).json_at("adopted") == "true"
-      _ = report(worker, must_claim(worker, script), passed)
-      expect_rate(ann, script, "measuring", (0, 0))
-      expect worker.post("{script}/claims", "").status() == 204
-      expect_rate(ann, script, "stopped", (0, 0))
-    } else {
-      _ = report(worker, other, passed)
-      expect_rate(ann, script, "stopped", none)
+    for _ in 0..3 {
+      run = must_claim(worker, script)
+      expect run.positions == [0]
+      _ = report(worker, run, crashed("boom"))
     }
 
-    expect_no_result(ann, script)
+    expect_rate(ann, script, "done", (3, 3))
+    expect positions_in(ann.get("{script}/best")) == [0]
+    expect ann.get(script).int_at("claims") == 9 and ann.get(script).json_at("late_size") == "null"
   })
 }
 
