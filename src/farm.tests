@@ -183,10 +183,7 @@ fn Farm.expect_fair_end(self) {
   if missing.is_empty() and @best is some(positions) {
     measured = Subject { positions, is_measured: true }
     expect (@state.search(key()).rate() is none) == (@setup.rate_runs == 0)
-    if @results_of(measured) != @setup.rate_runs {
-      // It may have been given up before it was adopted.
-      missing.push(if @hopeless.has(measured) { measured } else { Subject { positions } })
-    }
+    if @results_of(measured) != @setup.rate_runs { missing.push(measured) }
   }
 
   expect @state.search(key()).status()
@@ -291,5 +288,20 @@ test "the same holds if tries is raised while a run is out to measure the best s
     farm.raise_tries()
   }
 
+  run_farm(farm, steps)
+}
+
+test "the same holds if results come for candidates that have been given up" (
+  setup: Setup,
+  steps: List<Step>,
+) {
+  var farm = Farm(setup, unreported_claims: 16)
+  while farm.state.search(key()) is :confirming { farm.run_one() }
+  for _ in 0..10 {
+    if not farm.has_ended() { _ = farm.take_one() }
+    farm.let_leases_end()
+  }
+
+  while not farm.jobs.is_empty() { farm.report(0) }
   run_farm(farm, steps)
 }

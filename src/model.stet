@@ -180,8 +180,7 @@ pub spec fn is_taken(state: State, key: ScriptKey, fingerprint: Fingerprint, now
 pub spec fn may_measure(state: State, key: ScriptKey, search: Search, now: Moment) -> Bool {
   (some(best), some(rate)) = (search.best(), search.rate()) else return false
   fingerprint = fingerprint_of(best)
-  not is_given_up(state, key, fingerprint)
-    and live_leases(state, key, fingerprint, :measuring, now) + 1
+  live_leases(state, key, fingerprint, :measuring, now) + 1
       <= min(rate.runs + 1, search.rate_runs() - rate.runs)
     and lost_claims(state, key, fingerprint, :measuring, now) < rate.runs + 3
     and abandoned_claims(state, key, fingerprint, :measuring) < rate.runs + 5
@@ -190,10 +189,9 @@ pub spec fn may_measure(state: State, key: ScriptKey, search: Search, now: Momen
 pub spec fn cannot_measure(state: State, key: ScriptKey, search: Search, now: Moment) -> Bool {
   (some(best), some(rate)) = (search.best(), search.rate()) else return false
   fingerprint = fingerprint_of(best)
-  is_given_up(state, key, fingerprint)
-    or (live_leases(state, key, fingerprint, :measuring, now) == 0
-      and (lost_claims(state, key, fingerprint, :measuring, now) >= rate.runs + 3
-        or abandoned_claims(state, key, fingerprint, :measuring) >= rate.runs + 5))
+  live_leases(state, key, fingerprint, :measuring, now) == 0
+    and (lost_claims(state, key, fingerprint, :measuring, now) >= rate.runs + 3
+      or abandoned_claims(state, key, fingerprint, :measuring) >= rate.runs + 5)
 }
 
 // How many of the next candidates in a row are skipped, up to a window of them.
