@@ -32,12 +32,12 @@ None.
 - A candidate is canceled once it's no shorter than the best script, other claims have ruled it out, or the search has ended. One that's still shorter goes on, even during measuring, and may win even though it has statements that the best script has dropped.
 - A candidate whose lease ends, or which is abandoned, is offered again, within the limits below. A lease that has ended can't be renewed.
 - A claim is lost when its lease has ended and it has no report. Any late report, even `abandoned`, means that it's no longer lost.
-- A candidate isn't offered while its lost claims outnumber its results by three or more, or its `abandoned` reports do by five or more. The two counts aren't added, and an `abandoned` report counts even if its claim was late or canceled. When it would otherwise be offered and has no live lease, it's given up, and is never offered again. A late result on it counts like any other.
+- A candidate isn't offered while its lost claims outnumber its results by three or more, or its `abandoned` reports do by five or more. The two counts aren't added, and an `abandoned` report counts even if its claim was late or canceled. When it would otherwise be offered and has no live lease, it's given up, and is never tried again. A late result on it counts like any other, and if that makes it the best script, it's measured like any other.
 - When nothing is left to try, the search is `done` if every single removal from the best script has been ruled out. Otherwise it's `stopped` with `no_result`, as it is when the submitted script is given up.
 - Where a search would be `done`, and `rate_runs` isn't 0, it's `measuring` until the best script has had that many more results. Then it's `done`, even if none of them crashed. Those results aren't adopted, and rule nothing out.
 - While measuring, the limits on leases and on lost and abandoned claims count only that measuring's claims. Earlier claims on the best script stay canceled, and don't count toward the rate.
 - A shorter candidate that's adopted during measuring cancels the measuring's claims, and the rate goes back to null. The sweep goes on from where it had finished, and the new best script is measured from zero.
-- If the best script is given up while it's measured, the search stops with `no_result`. If it had been given up before it was adopted, the search is `measuring` until the next claim, which gets 204 and stops it in the same way. A search that stops once measuring has begun keeps its rate so far, even if that's no runs. One that stops earlier has none.
+- If the best script is given up while it's measured, the search stops with `no_result`. A search that stops once measuring has begun keeps its rate so far, even if that's no runs. One that stops earlier has none.
 - Raising `tries` leaves the sweep where it is. Every single removal from the best script needs the new number of misses, so the sweep comes round again to those that it had passed. A live claim that was canceled because its candidate was ruled out can be renewed again, if it no longer is.
 - A raise doesn't bring back a candidate that was given up. If that's a single removal whose late results no longer rule it out, the search stops with `no_result` once nothing else is left to try.
 - A raise takes a `measuring` search back to `shrinking`, unless its best script is empty. The measuring is paused: it keeps its rate and its lost and abandoned claims, and gets no new claims until the removals are ruled out again. Those that are out can be renewed and are counted, until the rate has `rate_runs` runs. An adoption ends a paused measuring as it does any other.

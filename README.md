@@ -111,7 +111,7 @@ A claim is lost when its lease has ended and it has no report. A candidate isn't
 
 | `stop_reason` | |
 |-|-|
-| `no_result` | Nothing is left to try, but the submitted script, or a single removal from the best one, was given up and has too few results. Or the best script was given up, and so can't be measured any further |
+| `no_result` | Nothing is left to try, but the submitted script, or a single removal from the best one, was given up and has too few results. Or too many of the claims to measure the best script were lost or abandoned |
 | `too_many_claims` | The script has had 1,000,000 claims |
 | `too_many_other_crashes` | It has 10,000 other crashes |
 
@@ -136,7 +136,7 @@ The service takes a worker's word for what happened, and the proofs take the sto
 - A report stays with the candidate that was claimed, and is saved with the right verdict. It's never edited, and is kept until the script is deleted.
 - A different crash is never adopted. It's kept until the script is deleted, with its signature and the shortest candidate that was reported to cause it. That two signatures don't share a SHA-256 hash is checked at each report.
 - A rate starts from zero for each best script, and counts only runs that were handed out to measure that script. Until it has all its runs or the search ends, each of their results adds one run, and one crash if it has exactly your signature.
-- A candidate that was given up stays so, and is never handed out again. A lost claim that's forgotten to make room still counts as lost.
+- A candidate that was given up stays so, and is never handed out again, except to measure it if a late report has made it the best script. A lost claim that's forgotten to make room still counts as lost.
 - Only raising `tries` can set a search back. Once it's `done`, `not_reproduced` or `stopped`, its status, best script and rate never change, even if a late report has your crash. Stopping keeps its best script and its rate.
 
 **Proved for every route and job,** from an empty store on, but not checked as the server runs (src/evidence.stet):
@@ -150,7 +150,7 @@ The service takes a worker's word for what happened, and the proofs take the sto
 - Removing a chunk takes out that chunk and whatever needs it, and nothing else.
 - A report that's acknowledged has been saved, with the outcome that the worker sent, even if its claim was late or canceled.
 - A candidate isn't offered once it's ruled out, to more workers than may hold it, or while it has three more lost claims than results, or five more abandoned ones. It isn't given up before it has reached one of those two limits, or while a worker holds it.
-- Measuring has the same limits on offers, and counts only its own claims toward them. But a best script that had been given up before a late report adopted it is never measured, and its search stops.
+- Measuring has the same limits on offers, and counts only its own claims toward them. So a best script is measured even if it had been given up before it was adopted.
 - A search only stops with `too_many_claims` or `too_many_other_crashes` if it has reached that quota. If it has reached both, the reason is `too_many_claims`. The quotas' sizes aren't proved, and no test reaches 1,000,000 claims.
 - Dead workers can't use up a script's 1,000 unreported claims, since a new claim can always make room by forgetting a lost one. No other kind is forgotten. A forgotten claim's report is refused, and it's only tested that none is forgotten while there's room.
 - A lease lasts for `lease_seconds` from its claim or renewal. It can be renewed exactly if it's live, it has no report, the search hasn't ended and the run is still needed. A candidate's run is needed while it isn't ruled out, and is shorter than any best script. A measuring run is needed while its script is the best one, and the rate needs more runs.

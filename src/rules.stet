@@ -209,7 +209,8 @@ pub fn searches_move_forward(before: State, after: State) -> Bool {
   })
 }
 
-// A candidate that was given up stays so until its script is deleted, and gets no new claim.
+// A candidate that was given up stays so until its script is deleted, and gets no new claim,
+// except to measure it if it has become the best script.
 pub fn giving_up_is_final(before: State, after: State) -> Bool {
   after.losses.all_changes(before.losses, ((key, _), was, now) => {
     losses = now else return not after.submissions.has(key)
@@ -217,7 +218,7 @@ pub fn giving_up_is_final(before: State, after: State) -> Bool {
   })
     and after.attempts.all_changes(before.attempts, ((key, _), was, now) => {
       (none, some(attempt)) = (was, now) else return true
-      not before.losses_of(key, attempt.fingerprint).is_given_up
+      attempt.purpose is :measuring or not before.losses_of(key, attempt.fingerprint).is_given_up
     })
 }
 

@@ -239,7 +239,7 @@ pub State is saved_state.Stored {
     proved require is_nearer
 
     stays_given_up = tx.keeps_rule(
-      "a candidate that was given up is never offered again",
+      "a candidate that was given up is never tried again",
       rules.giving_up_is_final(before, after),
     )
     proved require stays_given_up

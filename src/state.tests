@@ -384,7 +384,7 @@ test "stopping a search keeps its best script, and its reason is final" {
     .contains("final")
 }
 
-test "a candidate that was given up is never offered again" {
+test "a candidate that was given up is never tried again" {
   var before = submitted()
   before.losses.put(losses_key(), Losses { is_given_up: true })
   expect refusal(before, state => state.attempts.put((key(), "a"), attempt_on(all_but(2)))) == ""
@@ -473,6 +473,15 @@ test "a claim is for measuring only if it was handed out for that" {
     before,
     state => _ = state.attempts.update((key(), "a"), row => row.purpose = :measuring),
   ).contains("handed out")
+}
+
+test "of the candidates that were given up, only the best script may be measured" {
+  var before = with_run(all_but(1), all_but(1))
+  candidate = each(all_but(1), all_but(2))
+  before.losses.put((key(), attempt.fingerprint_of(candidate)), Losses { is_given_up: true })
+  run = Attempt { ..attempt_on(candidate), purpose: :measuring }
+  expect (refusal(before, state => state.attempts.put((key(), "b"), run)) == "")
+    == (candidate == all_but(1))
 }
 
 test "a rate only counts runs that measured its best script" {

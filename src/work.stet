@@ -189,10 +189,7 @@ fn offer_best(
   best = search.best() else panic("only a best script is measured")
   if not script.can_run(best) { panic("the best script was once a candidate") }
   standing = tally.of_measuring(state, key, search, now)
-  if losses.is_given_up(state, key, fingerprint_of(best)) or standing.is_hopeless() {
-    return (search.stopped_for(:no_result), none)
-  }
-
+  if standing.is_hopeless() { return (search.stopped_for(:no_result), none) }
   (search, if standing.allows_claim() { best } else { none })
 }
 
@@ -261,18 +258,18 @@ pub fn claim_next(
   require not state.attempts.has((key, id))
   claim if succeeds and evidence.is_sound(old state) { evidence.is_sound(state) }
 
-  // The candidate is saved as it's offered. It has room for a lease, and hasn't been given up or
-  // had too many claims lost or abandoned. Unless it's the best script being measured, it isn't
-  // ruled out.
+  // The candidate is saved as it's offered. It has room for a lease, and hasn't had too many
+  // claims lost or abandoned. Unless it's the best script being measured, it isn't ruled out or
+  // given up.
   claim if succeeds and result is some(lease) {
     state.attempts.row((key, id))?.stage == some(:claimed(lease.candidate))
-      and not model.is_given_up(old state, key, fingerprint_of(lease.candidate))
       and is_held_until(state, key, id, now, lease.expires_at)
       and state.searches.row(key) is some(search)
       and if search.status() is :measuring {
         search.best() == some(lease.candidate) and model.may_measure(old state, key, search, now)
       } else {
         not model.has_ruling(old state, key, fingerprint_of(lease.candidate))
+          and not model.is_given_up(old state, key, fingerprint_of(lease.candidate))
           and model.has_room(old state, key, fingerprint_of(lease.candidate), now)
           and not model.has_lost_too_many(old state, key, fingerprint_of(lease.candidate), now)
           and not model.has_abandoned_too_many(old state, key, fingerprint_of(lease.candidate))
