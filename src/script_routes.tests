@@ -1,4 +1,4 @@
-import server/scenarios { anonymous, kill, start }
+import server/scenarios { TestClient, anonymous, kill, start }
 import ./scenes {
   crashed, hire_worker, must_claim, passed, positions_in, report, submit, numbered, post_script,
   sign_up, submit_flaky, with_server,
@@ -43,6 +43,26 @@ test "a bad script is refused, and the reply names the field" with scenarios {
 
     expect post_script(anonymous(), numbered(1)).status() == 401
     expect ann.get("/scripts").int_at("scripts.size") == 0
+  })
+}
+
+// Submits two statements, of which the second has this need.
+fn post_needing(developer: TestClient, need: Int) -> scenarios.Reply {
+  body = `{"signature":"boom","statements":[{"sql":"a"},{"sql":"b","needs":[NEED]}]}`
+  developer.post("/scripts", body.replace("NEED", "{need}"))
+}
+
+test "a need that's refused is told the right range" with scenarios {
+  with_server(() => {
+    ann = sign_up("ann")
+    for need in [-1, 20_000, 70_000] {
+      reply = post_needing(ann, need)
+      expect reply.status() == 400 and reply.text_at("field") == "statements[1].needs[0]"
+      expect reply.text_at("message") == "statements[1].needs[0]: must be 0 to 19999"
+    }
+
+    expect post_needing(ann, 5).text_at("message")
+      == "statements[1].needs: can only list earlier statements"
   })
 }
 
