@@ -66,6 +66,36 @@ test "a need that's refused is told the right range" with scenarios {
   })
 }
 
+test "any number that's out of range is told its range, however far out it is" (far: u32)
+    with scenarios {
+  with_server(() => {
+    ann = sign_up("ann")
+    script = submit(ann, numbered(1))
+    expect_range(0, 19_999, far, need => post_needing(ann, need))
+    expect_range(1, 100, far, tries => scenes.send_tries(ann, script, tries))
+    expect_range(1, 200, far, limit => ann.get("{script}/other-crashes?limit={limit}"))
+    for (name, low, high) in [
+      ("lease_seconds", 1, 86_400),
+      ("tries", 1, 100),
+      ("rate_runs", 0, 100),
+    ] {
+      expect_range(low, high, far, setting => {
+        body = json.object().put("signature", "boom").put("statements", numbered(1))
+        ann.post("/scripts", body.put(name, setting).finish())
+      })
+    }
+  })
+}
+
+fn expect_range(low: Int, high: Int, far: Int, send: fn(Int) -> scenarios.Reply) {
+  for number in [low - 1 - far, low, high, high + 1 + far] {
+    reply = send(number)
+    is_told =
+      reply.status() == 400 and reply.text_at("message").ends_with("must be {low} to {high}")
+    expect is_told == not (low <= number <= high)
+  }
+}
+
 test "a script's progress shows its settings, or their defaults" with scenarios {
   with_server(() => {
     ann = sign_up("ann")
