@@ -8,7 +8,7 @@ import ./access
 import ./attempt { Signature }
 import ./deletion
 import ./rate { Rate, RateRuns }
-import ./script { Invalid, Line, Script, Statement }
+import ./script { Invalid, Line, Position, Script, Sql, Statement, max_statements }
 import ./search { Status, StopReason }
 import ./state { LeaseSeconds, Name, ScriptKey, State, Submission, Tries, database, max_scripts }
 
@@ -32,7 +32,16 @@ data NewScript is Json {
   lease_seconds: LeaseSeconds = 300,
   tries: Tries = 1,
   rate_runs: RateRuns = 0,
-  statements: List<Statement>,
+  statements: List<NewStatement>,
+}
+
+// This isn't a `Position`, or a number that doesn't fit a u16 would be told the range of a u16.
+type Need = Int where 0 <= it < max_statements
+
+data NewStatement { sql: Sql, needs: List<Need> = [] }
+
+fn NewStatement.statement(self) -> Statement {
+  Statement { sql: @sql, needs: @needs.map(need => Position(need)) }
 }
 
 pub data ScriptView {
@@ -73,7 +82,7 @@ fn view(state: State, key: ScriptKey) -> ScriptView? {
 }
 
 fn create(caller: SignedIn<Text>, request: Request, new: NewScript) -> Response {
-  script = Script(new.statements) catch e { fail refusal(e) }
+  script = Script(new.statements.map(sent => sent.statement())) catch e { fail refusal(e) }
   submission = Submission {
     name: new.name,
     signature: new.signature,
