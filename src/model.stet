@@ -178,6 +178,8 @@ pub spec fn is_taken(state: State, key: ScriptKey, fingerprint: Fingerprint, now
 
 // The same limits for the best script of a search that's measuring, by that measuring's claims.
 pub spec fn may_measure(state: State, key: ScriptKey, search: Search, now: Moment) -> Bool {
+  opaque
+
   (some(best), some(rate)) = (search.best(), search.rate()) else return false
   fingerprint = fingerprint_of(best)
   live_leases(state, key, fingerprint, :measuring, now) + 1
@@ -187,6 +189,8 @@ pub spec fn may_measure(state: State, key: ScriptKey, search: Search, now: Momen
 }
 
 pub spec fn cannot_measure(state: State, key: ScriptKey, search: Search, now: Moment) -> Bool {
+  opaque
+
   (some(best), some(rate)) = (search.best(), search.rate()) else return false
   fingerprint = fingerprint_of(best)
   live_leases(state, key, fingerprint, :measuring, now) == 0
@@ -375,4 +379,18 @@ pub proof fn hopeless_ones_agree(
     fingerprint => is_hopeless(one, key, fingerprint, now),
     fingerprint => is_hopeless(other, key, fingerprint, now),
   )
+}
+
+pub proof fn measurings_agree(
+  one: State,
+  other: State,
+  key: ScriptKey,
+  search: Search,
+  now: Moment,
+) {
+  require have_same_history(one, other, key)
+
+  about may_measure(one, key, search, now), may_measure(other, key, search, now)
+  claim may_measure(one, key, search, now) == may_measure(other, key, search, now)
+  claim cannot_measure(one, key, search, now) == cannot_measure(other, key, search, now)
 }

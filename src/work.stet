@@ -7,7 +7,7 @@ import ./model
 import ./other_crash { OtherCrash }
 import ./quotas { Quotas }
 import ./script { Script, Selection }
-import ./search { Next, Search, window }
+import ./search { Next, Search, StopReason, window }
 import ./state { ScriptKey, State }
 import ./tally
 
@@ -151,6 +151,14 @@ fn look_ahead(
   search: Search,
   now: Moment,
 ) -> (Search, Selection?) {
+  claim identical(state, State { ..old state, losses: state.losses })
+  claim if evidence.is_sound(old state)
+      and (old state).submissions.row(key) is some(submission)
+      and submission.script.statements == script.statements
+      and evidence.is_backed(old state, key, search) {
+    evidence.is_sound(state) and evidence.is_backed(state, key, result.0)
+  }
+
   claim result.0.keeps_rate_of(search)
   claim if search.awaited(script) is some(awaited) {
     result.0.distance() < search.distance()
@@ -193,6 +201,17 @@ fn offer_best(
   (search, if standing.allows_claim() { best } else { none })
 }
 
+// Whether any quota that this reason names has been reached, and is the first that has.
+spec fn fits_quotas(reason: StopReason, state: State, key: ScriptKey, limits: Quotas) -> Bool {
+  has_claims_left = state.attempts.count_in(:under(key)) < limits.claims
+  match reason {
+    :no_result => true
+    :too_many_claims => not has_claims_left
+    :too_many_other_crashes =>
+      has_claims_left and state.other_crashes.count_in(:under(key)) >= limits.other_crashes
+  }
+}
+
 // Saves how far the search has come, and returns the candidate to offer, or none if there's none to
 // try for now. If a quota leaves no room for that candidate, the search stops instead.
 pub fn choose(edit state: State, key: ScriptKey, now: Moment, limits: Quotas) -> Selection? {
@@ -215,6 +234,10 @@ pub fn choose(edit state: State, key: ScriptKey, now: Moment, limits: Quotas) ->
       } else {
         not model.is_taken(old state, key, fingerprint_of(candidate), now)
       }
+  }
+
+  claim if succeeds and state.searches.row(key)?.stop_reason() is some(reason) {
+    fits_quotas(reason, old state, key, limits)
   }
 
   submission = state.submission(key)
@@ -289,13 +312,7 @@ pub fn claim_next(
 
   // A search only stops for a quota that it has reached.
   claim if succeeds and state.searches.row(key)?.stop_reason() is some(reason) {
-    has_claims_left = (old state).attempts.count_in(:under(key)) < limits.claims
-    match reason {
-      :no_result => true
-      :too_many_claims => not has_claims_left
-      :too_many_other_crashes =>
-        has_claims_left and (old state).other_crashes.count_in(:under(key)) >= limits.other_crashes
-    }
+    fits_quotas(reason, old state, key, limits)
   }
 
   candidate = try choose(edit state, key, now, limits)
