@@ -6,9 +6,9 @@ An HTTP service that shrinks a database crash script. A developer submits her st
 
 That serves http://127.0.0.1:8080 and saves in data/. Set `HOST`, `PORT` and `DATA` to change those, and `HOSTS` to the names that it's called by. All of the data is also kept in memory, up to three quarters of `STET_MEMORY` or of the machine's.
 
-**Run it on a network that only trusted people can reach.** Anyone who can reach it may join, and there's no quota of bytes. One account can fill its memory, and then everyone's submissions and claims get 507. Deleting a script frees its room within a minute, however full the server is.
+**Run it on a network that only trusted people can reach.** Anyone who can reach it may join, and there's no quota of bytes. One account can fill its memory, and then everyone's submissions and claims get 507. Deleting a script frees its room however full the server is. That takes about 15 s for one that has had 1,000,000 claims.
 
-Until it has more room, a full server may also refuse a report with 507, which the worker should send again, and a large script's download with 503.
+Until it has more room, a full server may also refuse a report with 507, which the worker should send again, and a large script's download with 503. If it holds a large script, a write may get 500 `unsure` instead, and a report or a deletion is then safe to repeat.
 
 ## An example
 This shrinks five statements to three. The pretend engine crashes if it runs both the insert and the vacuum.
@@ -132,7 +132,7 @@ The service takes a worker's word for what happened, and the proofs take the sto
 - No candidate is handed out that has a statement without those it needs. For the best script while it's measured, that's checked at each claim.
 - The best script only gets shorter.
 - A candidate only becomes the best script by a report that it crashed with exactly your signature. Until the search ends, every such report on a shorter candidate is adopted.
-- However late a report of your signature comes, it leaves a best script or a late script that's no longer than its candidate, until you delete yours. A late script was reported with exactly your signature after the end, is shorter than any best script, and only gives way to a shorter one.
+- However late a report of your signature comes, it leaves a best script or a late script that's no longer than its candidate, until you delete yours. A late script was reported with exactly your signature after the end, is shorter than any best script, and only gives way to a shorter one. This doesn't cover reports that were saved by a release with no `/late`.
 - A report stays with the candidate that was claimed, and is saved with the right verdict. It's never edited, and is kept until the script is deleted.
 - A different crash is never adopted. It's kept until the script is deleted, with its signature and the shortest candidate that was reported to cause it. That two signatures don't share a SHA-256 hash is checked at each report.
 - A rate starts from zero for each best script, and counts only runs that were handed out to measure that script. Until it has all its runs or the search ends, each of their results adds one run, and one crash if it has exactly your signature.
