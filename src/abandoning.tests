@@ -2,8 +2,7 @@
 import server/scenarios { TestClient, kill, start }
 import ./scenes {
   abandoned, crashed, expect_no_result, hire_worker, lose_claim, must_claim, numbered, passed,
-  positions_in, report, sign_up, status_of, submit, submit_confirmed, submit_flaky, try_claim,
-  with_server,
+  positions_in, report, sign_up, status_of, submit, submit_confirmed, try_claim, with_server,
 }
 import ./script { Position }
 
@@ -80,7 +79,7 @@ test "a measuring stops once five more of its own runs are abandoned than have r
     with scenarios {
   with_server(() => {
     ann = sign_up("ann")
-    (worker, script) = (hire_worker(ann), submit_flaky(ann, 1, rate_runs: 2))
+    (worker, script) = (hire_worker(ann), submit(ann, numbered(1), rate_runs: 2))
     abandon(worker, script, [0], times: each(0, 4))
     for outcome in [crashed("boom"), passed, crashed("boom")] {
       _ = report(worker, must_claim(worker, script), outcome)
@@ -96,7 +95,7 @@ test "a measuring stops once five more of its own runs are abandoned than have r
 test "a claim that's abandoned late counts too" with scenarios {
   with_server(() => {
     ann = sign_up("ann")
-    (worker, script) = (hire_worker(ann), submit_flaky(ann, 2, lease_seconds: 1))
+    (worker, script) = (hire_worker(ann), submit(ann, numbered(2), lease_seconds: 1))
     for _ in 0..5 { _ = report(worker, lose_claim(worker, script), abandoned) }
     expect worker.post("{script}/claims", "").status() == 204
     expect_no_result(ann, script)

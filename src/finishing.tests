@@ -1,5 +1,4 @@
 // Searches that can't be finished, which have to end all the same.
-import json
 import tasks
 import server/scenarios { TestClient, kill, start, wait }
 import ./attempt { Crashed, Signature }
@@ -8,7 +7,7 @@ import ./quotas { Quotas }
 import ./rate { Rate, RateRuns }
 import ./scenes {
   abandoned, crashed, expect_no_result, hire_worker, lose_claim, must_claim, numbered, passed,
-  positions_in, report, sign_up, submit, try_claim, with_server,
+  positions_in, report, sign_up, submit, submit_confirmed, try_claim, with_server,
 }
 import ./script { Position, Script }
 import ./state { Submission }
@@ -95,17 +94,10 @@ test "too many unreported claims stop nothing" {
   expect state.search(key()).status() is :shrinking
 }
 
-// Submits a script whose leases last for a second, and returns its path.
-fn submit_hurried(developer: TestClient, size: Size) -> Text {
-  body =
-    json.object().put("signature", "boom").put("lease_seconds", 1).put("statements", numbered(size))
-  "/scripts/{developer.post("/scripts", body.finish()).text_at("id")}"
-}
-
 test "a submitted script that loses three claims stops its search for good" with scenarios {
   with_server(() => {
     ann = sign_up("ann")
-    (worker, script) = (hire_worker(ann), submit_hurried(ann, 2))
+    (worker, script) = (hire_worker(ann), submit(ann, numbered(2), lease_seconds: 1))
     lost = List.filled_by(3, _ => lose_claim(worker, script))
     expect lost.all(claimed => claimed.positions == [0, 1])
 
@@ -128,8 +120,8 @@ test "a removal that never gets a result is handed out three times, across resta
     with scenarios {
   with_server(() => {
     ann = sign_up("ann")
-    (worker, script) = (hire_worker(ann), submit_hurried(ann, 2))
-    _ = report(worker, must_claim(worker, script), crashed("boom"))
+    worker = hire_worker(ann)
+    script = submit_confirmed(ann, worker, numbered(2), lease_seconds: 1)
     expect must_claim(worker, script).positions == [0]
     _ = report(worker, must_claim(worker, script), passed)
     wait(1s)
@@ -149,7 +141,7 @@ test "a removal that never gets a result is handed out three times, across resta
 test "an abandoned claim isn't lost, and the two counts aren't added" with scenarios {
   with_server(() => {
     ann = sign_up("ann")
-    (worker, script) = (hire_worker(ann), submit_hurried(ann, 2))
+    (worker, script) = (hire_worker(ann), submit(ann, numbered(2), lease_seconds: 1))
     for _ in 0..2 { _ = lose_claim(worker, script) }
     for _ in 0..4 { _ = report(worker, must_claim(worker, script), abandoned) }
     wait(1s)
@@ -166,8 +158,8 @@ test "a search is done though its chunks were given up, if every single removal 
     with scenarios {
   with_server(() => {
     ann = sign_up("ann")
-    (worker, script) = (hire_worker(ann), submit_hurried(ann, 4))
-    _ = report(worker, must_claim(worker, script), crashed("boom"))
+    worker = hire_worker(ann)
+    script = submit_confirmed(ann, worker, numbered(4), lease_seconds: 1)
     var lost = List<List<Position>>()
     while try_claim(worker, script) is some(claimed) {
       if claimed.positions.size == 2 {
@@ -188,8 +180,8 @@ test "a search is done though its chunks were given up, if every single removal 
 test "a late result on a candidate that was given up still counts" with scenarios {
   with_server(() => {
     ann = sign_up("ann")
-    (worker, script) = (hire_worker(ann), submit_hurried(ann, 2))
-    _ = report(worker, must_claim(worker, script), crashed("boom"))
+    worker = hire_worker(ann)
+    script = submit_confirmed(ann, worker, numbered(2), lease_seconds: 1)
     (first, held) = (must_claim(worker, script), must_claim(worker, script))
     expect first.positions == [0] and held.positions == [1]
     for lost in 1..=3 {
@@ -217,8 +209,8 @@ test "a late result on a candidate that was given up still counts" with scenario
 test "workers who claim at the same time don't get a candidate a fourth time" with scenarios {
   with_server(() => {
     ann = sign_up("ann")
-    (worker, script) = (hire_worker(ann), submit(ann, numbered(2)))
-    _ = report(worker, must_claim(worker, script), crashed("boom"))
+    worker = hire_worker(ann)
+    script = submit_confirmed(ann, worker, numbered(2))
     for _ in 0..3 {
       expect must_claim(worker, script).positions == [0]
       wait(5m)

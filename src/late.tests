@@ -2,8 +2,8 @@
 import tasks
 import server/scenarios { TestClient, becomes_true, kill, start, stored_rows, wait }
 import ./scenes {
-  Claimed, crashed, expect_no_result, hire_worker, lose_claim, must_claim, passed, positions_in,
-  report, sign_up, status_of, submit_flaky, with_server,
+  Claimed, crashed, expect_no_result, hire_worker, lose_claim, must_claim, numbered, passed,
+  positions_in, report, sign_up, status_of, submit, submit_confirmed, with_server,
 }
 import ./script { Position }
 
@@ -24,7 +24,7 @@ test "a reproduction after the search has stopped is shown to its owner, until s
     with scenarios {
   with_server(() => {
     ann = sign_up("ann")
-    (worker, script) = (hire_worker(ann), submit_flaky(ann, 2, lease_seconds: 1))
+    (worker, script) = (hire_worker(ann), submit(ann, numbered(2), lease_seconds: 1))
     lost = List.filled_by(3, _ => lose_claim(worker, script))
     expect worker.post("{script}/claims", "").status() == 204
     expect_late(ann, script, none)
@@ -50,7 +50,7 @@ test "a reproduction after the search has stopped is shown to its owner, until s
 test "a reproduction after `not_reproduced` is shown too" with scenarios {
   with_server(() => {
     ann = sign_up("ann")
-    (worker, script) = (hire_worker(ann), submit_flaky(ann, 2, lease_seconds: 1))
+    (worker, script) = (hire_worker(ann), submit(ann, numbered(2), lease_seconds: 1))
     (lost, live) = (lose_claim(worker, script), must_claim(worker, script))
     _ = report(worker, lost, passed)
     _ = report(worker, live, crashed("boom"))
@@ -62,8 +62,7 @@ test "a reproduction after `not_reproduced` is shown too" with scenarios {
 // Returns a script that's done with all four of its statements, and its lost claims on [0, 1],
 // [2, 3] and [0, 1, 2].
 fn finish_with_lost_claims(developer: TestClient, worker: TestClient) -> (Text, List<Claimed>) {
-  script = submit_flaky(developer, 4)
-  _ = report(worker, must_claim(worker, script), crashed("boom"))
+  script = submit_confirmed(developer, worker, numbered(4))
   lost = List.filled_by(3, _ => must_claim(worker, script))
   expect lost.map(claimed => claimed.positions) == [[0, 1], [2, 3], [0, 1, 2]]
   wait(5m)
@@ -94,7 +93,7 @@ test "after `done`, the first of the shortest reproductions is kept, and no othe
 test "a late reproduction has to be shorter than the best script, and may be empty" with scenarios {
   with_server(() => {
     ann = sign_up("ann")
-    (worker, script) = (hire_worker(ann), submit_flaky(ann, 1, lease_seconds: 1))
+    (worker, script) = (hire_worker(ann), submit(ann, numbered(1), lease_seconds: 1))
     whole = lose_claim(worker, script)
     _ = report(worker, must_claim(worker, script), crashed("boom"))
     empty = lose_claim(worker, script)

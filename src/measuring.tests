@@ -4,8 +4,8 @@ import tasks
 import server/scenarios { TestClient, kill, start, wait }
 import ./scenes {
   Claimed, abandoned, claim_exactly, crashed, expect_no_result, hire_worker, lose_claim, must_claim,
-  passed, positions_in, raise_tries, report, sign_up, status_of, submit_flaky, try_claim, try_renew,
-  with_server,
+  numbered, passed, positions_in, raise_tries, report, sign_up, status_of, submit, submit_confirmed,
+  try_claim, try_renew, with_server,
 }
 
 // The progress and the best script's reply both have to show this status and (runs, crashes).
@@ -27,7 +27,7 @@ fn submit_shrunk(
   rate_runs: Int,
   lease_seconds: Int = 300,
 ) -> Text {
-  script = submit_flaky(developer, 2, rate_runs: rate_runs, lease_seconds: lease_seconds)
+  script = submit(developer, numbered(2), rate_runs: rate_runs, lease_seconds: lease_seconds)
   for outcome in [crashed("boom"), passed, passed] {
     _ = report(worker, must_claim(worker, script), outcome)
   }
@@ -71,8 +71,8 @@ test "a late crash on a shorter candidate cancels the measuring, and is measured
     with scenarios {
   with_server(() => {
     ann = sign_up("ann")
-    (worker, script) = (hire_worker(ann), submit_flaky(ann, 2, rate_runs: 2, lease_seconds: 1))
-    _ = report(worker, must_claim(worker, script), crashed("boom"))
+    worker = hire_worker(ann)
+    script = submit_confirmed(ann, worker, numbered(2), rate_runs: 2, lease_seconds: 1)
     lost = lose_claim(worker, script)
     for outcome in [passed, passed, crashed("boom")] {
       _ = report(worker, must_claim(worker, script), outcome)
@@ -97,7 +97,7 @@ test "an earlier claim on the best script stays canceled, takes no room and isn'
     with scenarios {
   with_server(() => {
     ann = sign_up("ann")
-    (worker, script) = (hire_worker(ann), submit_flaky(ann, 1, tries: 3, rate_runs: 1))
+    (worker, script) = (hire_worker(ann), submit(ann, numbered(1), tries: 3, rate_runs: 1))
     _ = report(worker, must_claim(worker, script), passed)
     held = claim_exactly(worker, script, [[0], [0]])
     _ = report(worker, held[0], crashed("boom"))
@@ -141,7 +141,7 @@ test "a crash that shows on every third run takes three tries, and is then measu
   with_server(() => {
     ann = sign_up("ann")
     tries = each(2, 3)
-    (worker, script) = (hire_worker(ann), submit_flaky(ann, 200, tries, rate_runs: 6))
+    (worker, script) = (hire_worker(ann), submit(ann, numbered(200), tries, rate_runs: 6))
     var runs = Map<List<u16>, Int>(), claims = 0
     while try_claim(worker, script) is some(claimed) {
       _ = report(worker, claimed, run_flaky_engine(edit runs, claimed))
@@ -181,8 +181,7 @@ test "a best script that's given up stops its search, with the rate so far" with
 // Submits two statements, and has [0] given up. Returns the script, the three lost claims on [0]
 // and a live one on [1].
 fn give_up_a_removal(developer: TestClient, worker: TestClient) -> (Text, List<Claimed>, Claimed) {
-  script = submit_flaky(developer, 2, rate_runs: 3, lease_seconds: 1)
-  _ = report(worker, must_claim(worker, script), crashed("boom"))
+  script = submit_confirmed(developer, worker, numbered(2), rate_runs: 3, lease_seconds: 1)
   lost = List.filled_by(3, _ => lose_claim(worker, script))
   other = must_claim(worker, script)
   expect lost[2].positions == [0] and other.positions == [1]
@@ -228,8 +227,8 @@ test "a crash that shows on every third run is shrunk once tries is raised to th
     with scenarios {
   with_server(() => {
     ann = sign_up("ann")
-    (worker, script) = (hire_worker(ann), submit_flaky(ann, 200, rate_runs: 6))
-    _ = report(worker, must_claim(worker, script), crashed("boom"))
+    worker = hire_worker(ann)
+    script = submit_confirmed(ann, worker, numbered(200), rate_runs: 6)
     for tries in [2, 3] { raise_tries(ann, script, tries) }
     var runs = Map<List<u16>, Int>()
     while try_claim(worker, script) is some(claimed) {
@@ -294,7 +293,7 @@ test "a removal that crashes on its extra try ends a paused measuring" with scen
 test "an empty best script has no removals to try again, so its measuring goes on" with scenarios {
   with_server(() => {
     ann = sign_up("ann")
-    (worker, script) = (hire_worker(ann), submit_flaky(ann, 1, rate_runs: 1))
+    (worker, script) = (hire_worker(ann), submit(ann, numbered(1), rate_runs: 1))
     for _ in 0..2 {
       _ = report(worker, must_claim(worker, script), crashed("boom"))
     }

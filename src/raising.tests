@@ -2,9 +2,9 @@
 import tasks
 import server/scenarios { Reply, TestClient, anonymous, kill, start }
 import ./scenes {
-  claim_exactly, crashed, expect_no_result, hire_worker, lose_claim, must_claim, passed,
-  positions_in, raise_tries, report, send_tries, sign_up, status_of, submit_flaky, try_claim,
-  try_renew, with_server,
+  claim_exactly, crashed, expect_no_result, hire_worker, lose_claim, must_claim, numbered, passed,
+  positions_in, raise_tries, report, send_tries, sign_up, status_of, submit, submit_confirmed,
+  try_claim, try_renew, with_server,
 }
 
 fn is_conflict(reply: Reply, code: Str) -> Bool {
@@ -14,7 +14,7 @@ fn is_conflict(reply: Reply, code: Str) -> Bool {
 test "a candidate's misses count toward the new number, which decides its room" with scenarios {
   with_server(() => {
     ann = sign_up("ann")
-    (worker, script) = (hire_worker(ann), submit_flaky(ann, 2, tries: 2))
+    (worker, script) = (hire_worker(ann), submit(ann, numbered(2), tries: 2))
     _ = report(worker, must_claim(worker, script), passed)
     raise_tries(ann, script, 4)
     expect ann.get(script).int_at("claims") == 1 and status_of(ann, script) == "confirming"
@@ -32,8 +32,8 @@ test "a candidate's misses count toward the new number, which decides its room" 
 test "claims that are out carry on, and the new number outlasts a restart" with scenarios {
   with_server(() => {
     ann = sign_up("ann")
-    (worker, script) = (hire_worker(ann), submit_flaky(ann, 2))
-    _ = report(worker, must_claim(worker, script), crashed("boom"))
+    worker = hire_worker(ann)
+    script = submit_confirmed(ann, worker, numbered(2))
     held = claim_exactly(worker, script, [[0], [1]])
     raise_tries(ann, script, 2)
     expect held.all(claimed => try_renew(worker, claimed) == "renewed")
@@ -52,7 +52,7 @@ test "claims that are out carry on, and the new number outlasts a restart" with 
 
 // Submits two statements with one try, and works until the sweep has passed [0] and awaits [1].
 fn submit_half_swept(developer: TestClient, worker: TestClient) -> Text {
-  script = submit_flaky(developer, 2)
+  script = submit(developer, numbered(2))
   for outcome in [crashed("boom"), passed] {
     _ = report(worker, must_claim(worker, script), outcome)
   }
@@ -77,7 +77,7 @@ test "a removal that the sweep has passed needs the new number of misses too" wi
 test "the same number, a lower one and a bad body change nothing" with scenarios {
   with_server(() => {
     ann = sign_up("ann")
-    script = submit_flaky(ann, 2, tries: 5)
+    script = submit(ann, numbered(2), tries: 5)
     before = ann.get(script).body
     raise_tries(ann, script, 5)
     expect is_conflict(send_tries(ann, script, 4), "fewer_tries")
@@ -104,7 +104,7 @@ test "the same number, a lower one and a bad body change nothing" with scenarios
 test "a search that has ended refuses any number" with scenarios {
   with_server(() => {
     ann = sign_up("ann")
-    (worker, script) = (hire_worker(ann), submit_flaky(ann, 1, tries: 2, lease_seconds: 1))
+    (worker, script) = (hire_worker(ann), submit(ann, numbered(1), tries: 2, lease_seconds: 1))
     status = each("done", "not_reproduced", "stopped")
     if status == "done" {
       _ = report(worker, must_claim(worker, script), crashed("boom"))
@@ -126,7 +126,7 @@ test "a search that has ended refuses any number" with scenarios {
 test "only its developer can raise a script's tries" with scenarios {
   with_server(() => {
     (ann, bo) = (sign_up("ann"), sign_up("bo"))
-    (first, second) = (submit_flaky(ann, 2), submit_flaky(ann, 2))
+    (first, second) = (submit(ann, numbered(2)), submit(ann, numbered(2)))
     for stranger in [anonymous(), hire_worker(ann)] {
       for tries in [3, 0] { expect send_tries(stranger, first, tries).status() == 401 }
     }
@@ -146,8 +146,8 @@ test "only its developer can raise a script's tries" with scenarios {
 test "a claim that a late miss had canceled is needed again" with scenarios {
   with_server(() => {
     ann = sign_up("ann")
-    (worker, script) = (hire_worker(ann), submit_flaky(ann, 2, lease_seconds: 1))
-    _ = report(worker, must_claim(worker, script), crashed("boom"))
+    worker = hire_worker(ann)
+    script = submit_confirmed(ann, worker, numbered(2), lease_seconds: 1)
     (lost, held) = (lose_claim(worker, script), must_claim(worker, script))
     _ = report(worker, lost, passed)
     expect try_renew(worker, held) == "canceled"
@@ -160,8 +160,8 @@ test "a removal that was given up stays so, and its late misses may no longer be
     with scenarios {
   with_server(() => {
     ann = sign_up("ann")
-    (worker, script) = (hire_worker(ann), submit_flaky(ann, 2, rate_runs: 2, lease_seconds: 1))
-    _ = report(worker, must_claim(worker, script), crashed("boom"))
+    worker = hire_worker(ann)
+    script = submit_confirmed(ann, worker, numbered(2), rate_runs: 2, lease_seconds: 1)
     lost = List.filled_by(3, _ => lose_claim(worker, script))
     other = must_claim(worker, script)
     for claimed in [lost[0], lost[1], other] { _ = report(worker, claimed, passed) }

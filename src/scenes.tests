@@ -1,5 +1,5 @@
 // Steps for the tests that run the real server on a simulated network, disk and clock.
-import json
+import json { Json }
 import server/scenarios { Reply, TestClient, anonymous, as_user, wait }
 import ./main
 import ./script { Line, Position, Statement }
@@ -20,21 +20,36 @@ pub fn numbered(count: Size) -> List<Statement> {
   List.filled_by(count, position => Statement { sql: "s{position}" })
 }
 
-// Submits a script whose signature is "boom".
-pub fn post_script(developer: TestClient, statements: List<Statement>) -> Reply {
-  body = json.object().put("signature", "boom").put("statements", statements).finish()
-  developer.post("/scripts", body)
-}
-
 // Returns a client who has a new worker's key of this developer's.
 pub fn hire_worker(developer: TestClient) -> TestClient {
   reply = developer.post("/worker-keys", `{"label":"rack 1"}`)
   as_user("{developer.name}'s worker").with_header("authorization", "Bearer {reply.text_at("key")}")
 }
 
-// Submits a script, and returns its path.
-pub fn submit(developer: TestClient, statements: List<Statement>) -> Text {
-  "/scripts/{post_script(developer, statements).text_at("id")}"
+// A setting that's none isn't sent, so the server's own default applies.
+data ScriptBody is Json {
+  signature: Text = "boom",
+  statements: List<Statement>,
+  tries: Int? = none,
+  rate_runs: Int? = none,
+  lease_seconds: Int? = none,
+}
+
+// Submits a script whose signature is "boom", and returns the reply.
+pub fn post_script(developer: TestClient, statements: List<Statement>) -> Reply {
+  developer.post("/scripts", json.encode(ScriptBody { statements }))
+}
+
+// Submits a script whose signature is "boom", and returns its path.
+pub fn submit(
+  developer: TestClient,
+  statements: List<Statement>,
+  tries: Int? = none,
+  rate_runs: Int? = none,
+  lease_seconds: Int? = none,
+) -> Text {
+  body = json.encode(ScriptBody { statements, tries, rate_runs, lease_seconds })
+  "/scripts/{developer.post("/scripts", body).text_at("id")}"
 }
 
 // A candidate that a worker has claimed and downloaded.
@@ -94,27 +109,13 @@ pub fn submit_confirmed(
   developer: TestClient,
   worker: TestClient,
   statements: List<Statement>,
+  tries: Int? = none,
+  rate_runs: Int? = none,
+  lease_seconds: Int? = none,
 ) -> Text {
-  script = submit(developer, statements)
+  script = submit(developer, statements, tries, rate_runs, lease_seconds)
   expect report(worker, must_claim(worker, script), crashed("boom")).status() == 200
   script
-}
-
-// Submits `size` statements with these settings, and returns the script's path.
-pub fn submit_flaky(
-  developer: TestClient,
-  size: Size,
-  tries: Int = 1,
-  rate_runs: Int = 0,
-  lease_seconds: Int = 300,
-) -> Text {
-  body = json.object()
-    .put("signature", "boom")
-    .put("statements", numbered(size))
-    .put("tries", tries)
-    .put("rate_runs", rate_runs)
-    .put("lease_seconds", lease_seconds)
-  "/scripts/{developer.post("/scripts", body.finish()).text_at("id")}"
 }
 
 pub fn send_tries(developer: TestClient, script: Str, tries: Int) -> Reply {

@@ -1,7 +1,7 @@
 import server/scenarios { TestClient, anonymous, kill, start }
 import ./scenes {
-  crashed, hire_worker, must_claim, passed, positions_in, report, submit, numbered, post_script,
-  sign_up, submit_flaky, with_server,
+  crashed, hire_worker, must_claim, numbered, passed, positions_in, post_script, report, sign_up,
+  submit, with_server,
 }
 
 test "a script is saved once for each idempotency key, and survives a crash" with scenarios {
@@ -101,7 +101,7 @@ test "a script's progress shows its settings, or their defaults" with scenarios 
     ann = sign_up("ann")
     plain = ann.get(submit(ann, numbered(1)))
     expect plain.int_at("tries") == 1 and plain.int_at("rate_runs") == 0
-    most = ann.get(submit_flaky(ann, 1, tries: 100, rate_runs: 100))
+    most = ann.get(submit(ann, numbered(1), tries: 100, rate_runs: 100))
     expect most.int_at("tries") == 100 and most.int_at("rate_runs") == 100
     expect plain.json_at("rate") == "null" and most.json_at("rate") == "null"
   })

@@ -2,15 +2,16 @@
 import tasks
 import server/scenarios { wait }
 import ./scenes {
-  abandoned, claim_exactly, expect_no_result, positions_in, try_claim, try_renew, crashed,
-  hire_worker, must_claim, passed, report, sign_up, status_of, submit_flaky, with_server,
+  abandoned, claim_exactly, crashed, expect_no_result, hire_worker, must_claim, numbered, passed,
+  positions_in, report, sign_up, status_of, submit, submit_confirmed, try_claim, try_renew,
+  with_server,
 }
 
 test "it takes `tries` misses to rule the submitted script out, and one crash to adopt it"
     with scenarios {
   with_server(() => {
     ann = sign_up("ann")
-    (worker, script) = (hire_worker(ann), submit_flaky(ann, 2, tries: 3))
+    (worker, script) = (hire_worker(ann), submit(ann, numbered(2), tries: 3))
     for outcome in [passed, abandoned, crashed("bang")] {
       claimed = must_claim(worker, script)
       for _ in 0..2 { expect report(worker, claimed, outcome).status() == 200 }
@@ -26,7 +27,7 @@ test "it takes `tries` misses to rule the submitted script out, and one crash to
 test "a candidate has one more lease than results, and no more than it still needs" with scenarios {
   with_server(() => {
     ann = sign_up("ann")
-    (worker, script) = (hire_worker(ann), submit_flaky(ann, 2, tries: 3))
+    (worker, script) = (hire_worker(ann), submit(ann, numbered(2), tries: 3))
     first = claim_exactly(worker, script, [[0, 1]])[0]
     for _ in 0..2 { expect report(worker, first, passed).status() == 200 }
 
@@ -49,8 +50,8 @@ test "a candidate has one more lease than results, and no more than it still nee
 test "one holder's crash is adopted, and cancels the other's claim" with scenarios {
   with_server(() => {
     ann = sign_up("ann")
-    (worker, script) = (hire_worker(ann), submit_flaky(ann, 2, tries: 3))
-    _ = report(worker, must_claim(worker, script), crashed("boom"))
+    worker = hire_worker(ann)
+    script = submit_confirmed(ann, worker, numbered(2), tries: 3)
     _ = report(worker, claim_exactly(worker, script, [[0], [1]])[0], passed)
 
     held = claim_exactly(worker, script, [[0], [0]])
@@ -73,7 +74,7 @@ test "one holder's crash is adopted, and cancels the other's claim" with scenari
 test "workers who claim at the same time only get the room that there is" with scenarios {
   with_server(() => {
     ann = sign_up("ann")
-    (worker, script) = (hire_worker(ann), submit_flaky(ann, 2, tries: 5))
+    (worker, script) = (hire_worker(ann), submit(ann, numbered(2), tries: 5))
     _ = report(worker, must_claim(worker, script), passed)
     claims = simulate(only: [], () => tasks.map_index(3, _ => try_claim(worker, script)))
     expect claims.count(claimed => claimed is not none) == 2
@@ -84,7 +85,7 @@ test "a candidate waits while it has lost three more claims than it has results,
     with scenarios {
   with_server(() => {
     ann = sign_up("ann")
-    (worker, script) = (hire_worker(ann), submit_flaky(ann, 2, tries: 5, lease_seconds: 1))
+    (worker, script) = (hire_worker(ann), submit(ann, numbered(2), tries: 5, lease_seconds: 1))
     for _ in 0..2 { _ = report(worker, must_claim(worker, script), passed) }
     held = must_claim(worker, script)
     for _ in 0..5 {

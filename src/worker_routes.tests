@@ -118,8 +118,7 @@ test "a lease lasts for as long as it's renewed in time" with scenarios {
   with_server(() => {
     ann = sign_up("ann")
     worker = hire_worker(ann)
-    body = `{"signature":"boom","lease_seconds":10,"statements":[{"sql":"s0"}]}`
-    script = "/scripts/{ann.post("/scripts", body).text_at("id")}"
+    script = submit(ann, numbered(1), lease_seconds: 10)
     claimed = must_claim(worker, script)
     for _ in 0..3 {
       wait(9s)
