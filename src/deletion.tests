@@ -1,10 +1,11 @@
 import sha256
 import server/scenarios { becomes_true, kill, start, stored_rows }
-import ./state { Losses }
 import ./attempt { Attempt, Report }
+import ./fixtures { key }
 import ./scenes {
   crashed, hire_worker, must_claim, numbered, report, sign_up, submit_confirmed, with_server,
 }
+import ./state { Losses }
 
 test "a deleted script is gone at once, and its rows soon follow, even after a crash"
     with scenarios {
@@ -32,27 +33,26 @@ test "a deleted script is gone at once, and its rows soon follow, even after a c
 
 test "a long history is removed in batches" {
   var state = State {}, tx = saved_state.fake_tx("", Moment.epoch())
-  key = ScriptKey { owner: "ann", id: "1" }
   stage =
     attempt.Stage.reported(Report { outcome: :no_crash, verdict: :no_crash, is_adopted: false })
   for number in 0..batch_size + 1 {
-    state.attempts.insert((key, "{number}"), Attempt {
+    state.attempts.insert((key(), "{number}"), Attempt {
       fingerprint: [0; 32],
       expires_at: tx.now,
       stage,
     })
 
-    state.losses.insert((key, sha256.sha256("{number}")), Losses { is_given_up: true })
+    state.losses.insert((key(), sha256.sha256("{number}")), Losses { is_given_up: true })
   }
 
-  state.deletions.put(key, Deletion { due: tx.now })
+  state.deletions.put(key(), Deletion { due: tx.now })
   for left in [batch_size + 2, 2] {
-    due = state.deletions.get(key)?.due else panic("the deletion has gone")
-    sweep(edit state, edit tx, key)
+    due = state.deletions.get(key())?.due else panic("the deletion has gone")
+    sweep(edit state, edit tx, key())
     expect state.attempts.size() + state.losses.size() == left
-    expect state.deletions.get(key)?.due == due + 1ms
+    expect state.deletions.get(key())?.due == due + 1ms
   }
 
-  sweep(edit state, edit tx, key)
+  sweep(edit state, edit tx, key())
   expect state.attempts.size() == 0 and state.losses.size() == 0 and state.deletions.size() == 0
 }

@@ -2,17 +2,16 @@
 // what it was handed and what it reported, and the search is judged by those.
 import random
 import server/saved_state
-import ./attempt { Crashed, Outcome }
+import ./attempt { Outcome }
+import ./fixtures { crash, key, submitted }
 import ./quotas { Quotas }
 import ./scenes { numbered }
-import ./script { Position, Script }
+import ./script { Position }
 import ./script_routes
-import ./state { ScriptKey, State, Submission }
+import ./state { State }
 import ./work
 
 const size = 5
-
-fn key() -> ScriptKey { ScriptKey { owner: "ann", id: "1" } }
 
 // A candidate, and whether it's being run to measure it. Each has its own counts.
 data Subject { positions: List<Position>, is_measured: Bool = false }
@@ -30,7 +29,7 @@ type Farm {
   setup: Setup,
   limits: Quotas,
   tries: Int,
-  state: State = State {},
+  state: State,
   now: Moment = Moment.epoch(),
   claims: Int = 0,
   jobs: List<Job> = [],
@@ -44,19 +43,8 @@ type Farm {
 }
 
 fn Farm.new(setup: Setup, unreported_claims: Int) -> Farm {
-  var farm = Farm { setup, limits: Quotas { unreported_claims }, tries: setup.tries }
-  script = Frozen.of(Script(numbered(size)))
-  farm.state.submissions.insert(key(), Submission {
-    name: "",
-    signature: "boom",
-    lease_seconds: 1,
-    script,
-    tries: setup.tries,
-    rate_runs: setup.rate_runs,
-  })
-
-  farm.state.searches.insert(key(), :confirming)
-  farm
+  state = submitted(numbered(size), setup.tries, setup.rate_runs)
+  Farm { setup, limits: Quotas { unreported_claims }, tries: setup.tries, state }
 }
 
 // What a run of this candidate comes to, and whether it never gets that far. The whole
@@ -66,7 +54,7 @@ fn Farm.fate(self, positions: [Position]) -> (Outcome, Bool) {
   var luck = random.new(u64(@setup.seed) + u64(@results.values().sum()))
   is_crash =
     (positions.size == size or rng.below(4) == 0) and not (@setup.is_flaky and luck.below(2) == 0)
-  (if is_crash { :crashed(Crashed { signature: "boom" }) } else { :no_crash }, rng.below(4) == 0)
+  (if is_crash { crash("boom") } else { :no_crash }, rng.below(4) == 0)
 }
 
 fn Farm.results_of(self, subject: Subject) -> Int { @results.get(subject) else 0 }

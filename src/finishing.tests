@@ -1,7 +1,7 @@
 // Searches that can't be finished, which have to end all the same.
 import tasks
 import server/scenarios { TestClient, kill, start, wait }
-import ./attempt { Crashed, Signature }
+import ./fixtures { at, claim_at, confirmed, crash, key, submitted }
 import ./other_crash { OtherCrash }
 import ./quotas { Quotas }
 import ./rate { Rate, RateRuns }
@@ -9,67 +9,34 @@ import ./scenes {
   abandoned, crashed, expect_no_result, hire_worker, lose_claim, must_claim, numbered, passed,
   positions_in, report, sign_up, submit, submit_confirmed, try_claim, with_server,
 }
-import ./script { Position, Script }
-import ./state { Submission }
-
-fn key() -> ScriptKey { ScriptKey { owner: "ann", id: "1" } }
-
-fn at(seconds: Int) -> Moment { Moment.from_seconds(seconds) }
-
-fn crash(signature: Signature) -> Outcome { :crashed(Crashed { signature }) }
-
-// A state with one new script, whose signature is "boom" and whose leases last for a second.
-fn submitted(size: Size, rate_runs: RateRuns = 0) -> State {
-  var state = State {}
-  script = Frozen.of(Script(numbered(size)))
-  state.submissions.insert(key(), Submission {
-    name: "",
-    signature: "boom",
-    lease_seconds: 1,
-    script,
-    rate_runs,
-  })
-
-  state.searches.insert(key(), :confirming)
-  state
-}
-
-// The same, once a worker has reproduced its crash.
-fn confirmed(size: Size, rate_runs: RateRuns = 0) -> State {
-  var state = submitted(size, rate_runs)
-  _ = work.claim_next(edit state, key(), "whole", at(0))
-  expect work.record(edit state, key(), "whole", crash("boom")).is_adopted
-  state
-}
+import ./script { Position }
 
 test "a search with 10,000 other crashes ends at its next claim" {
-  var state = confirmed(4)
+  var state = confirmed(numbered(4))
   shortest = state.submission(key()).script.whole()
   for number in 1..10_000 {
     state.other_crashes.insert((key(), "{number}"), OtherCrash { signature: "{number}", shortest })
   }
 
-  expect work.claim_next(edit state, key(), "last", at(0)) is not none
+  expect claim_at(edit state, "last", at(0)) is not none
   _ = work.record(edit state, key(), "last", crash("bang"))
 
-  expect work.claim_next(edit state, key(), "over", at(0)) is none
+  expect claim_at(edit state, "over", at(0)) is none
   expect state.search(key()).stop_reason() == :too_many_other_crashes
   expect state.search(key()).best() == some(shortest)
   expect state.other_crashes.size() == 10_000
 }
 
 test "a search that has had all its claims stops, and then only saves late reports" {
-  var state = confirmed(4)
+  var state = confirmed(numbered(4))
   limits = Quotas { claims: 3 }
-  for id in ["a", "b"] {
-    expect work.claim_next(edit state, key(), id, at(0), limits) is not none
-  }
+  for id in ["a", "b"] { expect claim_at(edit state, id, at(0), limits) is not none }
 
-  expect work.claim_next(edit state, key(), "c", at(0), limits) is none
+  expect claim_at(edit state, "c", at(0), limits) is none
   stopped = state.search(key())
   expect stopped.stop_reason() == :too_many_claims and stopped.best()?.size() == 4
 
-  expect work.claim_next(edit state, key(), "d", at(0), limits) fails e and e.code == "ended"
+  expect claim_at(edit state, "d", at(0), limits) fails e and e.code == "ended"
   expect work.renew(edit state, key(), "a", at(0)) fails e and e.code == "canceled"
   expect work.record(edit state, key(), "a", crash("bang")).verdict is :other_crash
   expect not work.record(edit state, key(), "b", crash("boom")).is_adopted
@@ -77,20 +44,19 @@ test "a search that has had all its claims stops, and then only saves late repor
 }
 
 test "a quota only stops a search that has a candidate to offer" {
-  var state = confirmed(1)
+  var state = confirmed(numbered(1))
   limits = Quotas { claims: 2 }
-  expect work.claim_next(edit state, key(), "a", at(0), limits) is not none
-  expect work.claim_next(edit state, key(), "b", at(0), limits) is none
+  expect claim_at(edit state, "a", at(0), limits) is not none
+  expect claim_at(edit state, "b", at(0), limits) is none
   _ = work.record(edit state, key(), "a", :no_crash)
   expect state.search(key()).status() is :done
 }
 
 test "too many unreported claims stop nothing" {
-  var state = confirmed(4)
+  var state = confirmed(numbered(4))
   limits = Quotas { unreported_claims: 1 }
-  expect work.claim_next(edit state, key(), "a", at(0), limits) is not none
-  expect work.claim_next(edit state, key(), "b", at(0), limits) fails e
-    and e.code == "too_many_unreported"
+  expect claim_at(edit state, "a", at(0), limits) is not none
+  expect claim_at(edit state, "b", at(0), limits) fails e and e.code == "too_many_unreported"
   expect state.search(key()).status() is :shrinking
 }
 
@@ -221,19 +187,9 @@ test "workers who claim at the same time don't get a candidate a fourth time" wi
   })
 }
 
-// Returns the positions of the candidate that this claim gets.
-fn claim_at(
-  edit state: State,
-  id: Str,
-  now: Moment,
-  limits: Quotas = Quotas {},
-) -> List<Position>? {
-  work.claim_next(edit state, key(), id, now, limits)?.candidate.positions
-}
-
 test "abandoning a lost claim spares its candidate, unless that has been given up" {
   // A worker holds [0], so the cursor doesn't reach [1].
-  var state = confirmed(2)
+  var state = confirmed(numbered(2))
   expect claim_at(edit state, "held", at(0)) == some([0])
   for lost in 0..3 {
     expect claim_at(edit state, "lost {lost}", at(lost)) == some([1])
@@ -247,7 +203,7 @@ test "abandoning a lost claim spares its candidate, unless that has been given u
 }
 
 test "a long search ends with its last report, and is done if the late result has come" {
-  var state = confirmed(200), lost = List<Text>()
+  var state = confirmed(numbered(200)), lost = List<Text>()
   for number in 0..1_000 {
     positions = claim_at(edit state, "{number}", at(number)) else break
     if positions.size == 199 and not positions.has(199) {
@@ -268,7 +224,7 @@ test "a long search ends with its last report, and is done if the late result ha
 }
 
 test "lost claims count after they're forgotten, and what's given up stays so" {
-  var state = confirmed(2)
+  var state = confirmed(numbered(2))
   limits = Quotas { unreported_claims: 1 }
   given = List.filled_by(7, second => claim_at(edit state, "{second}", at(second), limits))
   expect given == [some([0]), some([0]), some([0]), some([1]), some([1]), some([1]), none]
@@ -276,7 +232,7 @@ test "lost claims count after they're forgotten, and what's given up stays so" {
 }
 
 test "a measuring counts its own lost claims after they're forgotten, and no earlier ones" {
-  var state = submitted(1, rate_runs: 2)
+  var state = submitted(numbered(1), rate_runs: 2)
   limits = Quotas { unreported_claims: 2 }
   for second in 0..3 {
     expect claim_at(edit state, "{second}", at(second), limits) == some([0])
@@ -292,7 +248,7 @@ test "a measuring counts its own lost claims after they're forgotten, and no ear
 }
 
 test "a quota stops a measuring, which keeps its rate" {
-  var state = confirmed(1, rate_runs: 2)
+  var state = confirmed(numbered(1), rate_runs: 2)
   limits = Quotas { claims: 3 }
   for (id, outcome) in [("empty", Outcome.no_crash), ("run", crash("boom"))] {
     expect claim_at(edit state, id, at(0), limits) is not none
@@ -305,7 +261,7 @@ test "a quota stops a measuring, which keeps its rate" {
 }
 
 test "the claim that gives up the last chunk gets the best script to measure" {
-  var state = confirmed(4, rate_runs: 1)
+  var state = confirmed(numbered(4), rate_runs: 1)
   for second in 0..3 {
     while claim_at(edit state, "{state.attempts.size()}", at(second)) is some(positions) {
       id = "{state.attempts.size() - 1}"

@@ -1,12 +1,9 @@
 import ./attempt { Attempt, Report }
+import ./fixtures { at, key }
 import ./other_crash { OtherCrash }
 import ./script { Script, Selection, Statement }
 
-fn key() -> ScriptKey { ScriptKey { owner: "ann", id: "1" } }
-
 fn candidate() -> Selection { Script([Statement { sql: "a" }]).whole() }
-
-fn at(seconds: Int) -> Moment { Moment.from_seconds(seconds) }
 
 // Two unreported claims, whose leases end after 20 and 10 seconds, an older one that was reported,
 // and one other crash.

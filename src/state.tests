@@ -1,24 +1,21 @@
 // These tests break each rule in `State.rules` on purpose. The routes never do, so nothing else
 // would notice if a rule were weakened or removed.
 import ./attempt { Crashed, Outcome, Purpose, Report, Verdict }
-import ./search { Search }
+import ./fixtures { crash, key, submitted }
 import ./script { Selection, Statement }
+import ./search { Search }
 
-fn key() -> ScriptKey { ScriptKey { owner: "ann", id: "1" } }
-
-// Three statements, of which the last needs the first.
-fn submission() -> Submission {
-  script =
-    Script([Statement { sql: "a" }, Statement { sql: "b" }, Statement { sql: "c", needs: [0] }])
-  Submission { name: "", signature: "boom", lease_seconds: 60, script: Frozen.of(script) }
+// A state with a new script of three statements, of which the last needs the first.
+fn with_script() -> State {
+  statements: List<Statement> = [
+    Statement { sql: "a" },
+    Statement { sql: "b" },
+    Statement { sql: "c", needs: [0] },
+  ]
+  submitted(statements, lease_seconds: 60)
 }
 
-fn submitted() -> State {
-  var state = State {}
-  state.submissions.insert(key(), submission())
-  state.searches.insert(key(), :confirming)
-  state
-}
+fn submission() -> Submission { with_script().submission(key()) }
 
 // Returns the name of the rule that refuses this edit, or "" if none does.
 fn refusal(before: State, make_edit: fn(edit State), user_id: Str = "ann") -> Text {
@@ -29,11 +26,12 @@ fn refusal(before: State, make_edit: fn(edit State), user_id: Str = "ann") -> Te
 }
 
 test "only its owner can change a script" {
-  expect refusal(submitted(), state => state.submissions.remove(key())) == ""
-  expect refusal(submitted(), state => state.submissions.remove(key()), "bo").contains("its owner")
-  expect refusal(submitted(), state => state.searches.remove(key()), "bo").contains("its owner")
+  expect refusal(with_script(), state => state.submissions.remove(key())) == ""
+  expect refusal(with_script(), state => state.submissions.remove(key()), "bo")
+    .contains("its owner")
+  expect refusal(with_script(), state => state.searches.remove(key()), "bo").contains("its owner")
   expect refusal(
-    submitted(),
+    with_script(),
     state => state.attempts.put((key(), "a"), attempt_on(all_but(1))),
     "bo",
   ).contains("its owner")
@@ -42,14 +40,14 @@ test "only its owner can change a script" {
 fn losses_key() -> (ScriptKey, Fingerprint) { (key(), attempt.fingerprint_of(all_but(1))) }
 
 test "only its owner can give up a script's candidate" {
-  expect refusal(submitted(), state => state.losses.put(losses_key(), Losses {})) == ""
-  expect refusal(submitted(), state => state.losses.put(losses_key(), Losses {}), "bo")
+  expect refusal(with_script(), state => state.losses.put(losses_key(), Losses {})) == ""
+  expect refusal(with_script(), state => state.losses.put(losses_key(), Losses {}), "bo")
     .contains("its owner")
 }
 
 test "a submission is never edited" {
   edited = Submission { ..submission(), signature: "bang" }
-  expect refusal(submitted(), state => state.submissions.put(key(), edited))
+  expect refusal(with_script(), state => state.submissions.put(key(), edited))
     .contains("never edited")
 }
 
@@ -58,7 +56,7 @@ fn set_tries(edit state: State, tries: Tries) {
 }
 
 test "only its owner can change a submission's tries, and only upward" {
-  var before = submitted()
+  var before = with_script()
   set_tries(edit before, 2)
   expect refusal(before, state => set_tries(edit state, 3)) == ""
   expect refusal(before, state => set_tries(edit state, 3), each("bo", "")).contains("its owner")
@@ -75,7 +73,7 @@ test "nothing else is edited along with a submission's tries" {
     else => edited.script = Frozen.of(Script(List.filled(3, Statement { sql: "x" })))
   }
 
-  expect refusal(submitted(), state => state.submissions.put(key(), edited))
+  expect refusal(with_script(), state => state.submissions.put(key(), edited))
     .contains("never edited")
 }
 
@@ -94,14 +92,14 @@ fn all_but(position: Int) -> Selection {
 }
 
 test "a candidate has all that its statements need" {
-  expect refusal(submitted(), state => state.attempts.put((key(), "a"), attempt_on(all_but(1))))
+  expect refusal(with_script(), state => state.attempts.put((key(), "a"), attempt_on(all_but(1))))
     == ""
-  expect refusal(submitted(), state => state.attempts.put((key(), "a"), attempt_on(all_but(0))))
+  expect refusal(with_script(), state => state.attempts.put((key(), "a"), attempt_on(all_but(0))))
     .contains("statements need")
 }
 
 test "the sweeper can only remove what a deleted script has left behind" {
-  var before = submitted()
+  var before = with_script()
   before.attempts.put((key(), "a"), attempt_on(all_but(1)))
   before.other_crashes.put((key(), "a"), OtherCrash { signature: "bang", shortest: all_but(1) })
   expect refusal(before, state => state.attempts.remove((key(), "a")), "").contains("its owner")
@@ -140,13 +138,11 @@ fn search_with(best: Selection) -> Search {
 
 // A state in which a worker has claimed `candidate`.
 fn with_claim(best: Selection, candidate: Selection) -> State {
-  var state = submitted()
+  var state = with_script()
   state.searches.put(key(), search_with(best))
   state.attempts.put((key(), "a"), attempt_on(candidate))
   state
 }
-
-fn crash(signature: Signature) -> Outcome { :crashed(Crashed { signature }) }
 
 // Saves a report of that claim.
 fn save_report(edit state: State, outcome: Outcome, verdict: Verdict, is_adopted: Bool = false) {
@@ -385,7 +381,7 @@ test "stopping a search keeps its best script, and its reason is final" {
 }
 
 test "a candidate that was given up is never tried again" {
-  var before = submitted()
+  var before = with_script()
   before.losses.put(losses_key(), Losses { is_given_up: true })
   expect refusal(before, state => state.attempts.put((key(), "a"), attempt_on(all_but(2)))) == ""
   expect refusal(before, state => state.attempts.put((key(), "a"), attempt_on(all_but(1))))
@@ -434,7 +430,7 @@ fn measuring(best: Selection) -> Search {
 
 // A state in which the best script is being measured, and a worker has claimed `candidate`.
 fn with_run(best: Selection, candidate: Selection, purpose: Purpose = :measuring) -> State {
-  var state = submitted()
+  var state = with_script()
   state.searches.put(key(), measuring(best))
   state.attempts.put((key(), "a"), Attempt { ..attempt_on(candidate), purpose })
   state

@@ -1,13 +1,12 @@
 // Whole searches, run by several workers at once against a pretend database engine.
 import tasks
 import server/scenarios { TestClient, kill, start, wait }
+import ./fixtures { at, claim_at, crash, key, submitted }
 import ./scenes {
   crashed, hire_worker, must_claim, numbered, passed, positions_in, report, sign_up, submit,
   submit_confirmed, try_claim, with_server,
 }
-import ./attempt { Crashed }
 import ./script { Position, Statement }
-import ./state { Submission }
 
 // Statement 9 needs 5, which needs 1.
 fn twelve_statements() -> List<Statement> {
@@ -110,39 +109,24 @@ test "leases and what was tried outlast a restart" with scenarios {
 // Statements 0 to 199 are a chain, which 202 needs. The crash takes the chain and 201, and 202 can
 // only go once 200 has. By then each removal from the chain has been ruled out.
 test "claims carry the search through more remembered candidates than one call looks at" {
-  var statements = numbered(203), state = State {}
+  var statements = numbered(203)
   for position in 1..200 { statements[position].needs = [Position(position - 1)] }
   statements[202].needs = [199]
-  (key, script) = (ScriptKey { owner: "ann", id: "1" }, Frozen.of(Script(statements)))
-  state.submissions.insert(key, Submission {
-    name: "",
-    signature: "boom",
-    lease_seconds: 60,
-    script,
-  })
 
-  state.searches.insert(key, :confirming)
-
-  var empty_claims = 0
+  var state = submitted(statements), empty_claims = 0
   for id in 0..1_000 {
-    if state.search(key).has_ended() { break }
-    lease = claim_next(edit state, key, "{id}", Moment.epoch()) else {
+    if state.search(key()).has_ended() { break }
+    kept = claim_at(edit state, "{id}", at(0)) else {
       empty_claims += 1
       continue
     }
 
-    kept = lease.candidate.positions
     is_crash = kept.has(199) and kept.has(201) and (kept.has(202) or not kept.has(200))
-    _ = record(
-      edit state,
-      key,
-      "{id}",
-      if is_crash { :crashed(Crashed { signature: "boom" }) } else { :no_crash },
-    )
+    _ = record(edit state, key(), "{id}", if is_crash { crash("boom") } else { :no_crash })
   }
 
-  expect empty_claims > 0 and state.search(key).status() is :done
-  expect state.search(key).best()?.size() == 201
+  expect empty_claims > 0 and state.search(key()).status() is :done
+  expect state.search(key()).best()?.size() == 201
 }
 
 test "of crashes that are reported at the same time, the shortest wins" with scenarios {
