@@ -1,10 +1,12 @@
 // Candidates that workers keep abandoning, which mustn't hold up their search.
-import server/scenarios { TestClient, kill, start }
+import server/scenarios { TestClient, kill, start, wait }
+import ./fixtures { at, claim_at, confirmed, key }
 import ./scenes {
   abandoned, crashed, expect_no_result, hire_worker, lose_claim, must_claim, numbered, passed,
   positions_in, report, sign_up, status_of, submit, submit_confirmed, try_claim, with_server,
 }
 import ./script { Position }
+import ./work
 
 // Claims this candidate so many times in turn, and abandons it each time.
 fn abandon(worker: TestClient, script: Str, candidate: List<Position>, times: Int) {
@@ -100,4 +102,35 @@ test "a claim that's abandoned late counts too" with scenarios {
     expect worker.post("{script}/claims", "").status() == 204
     expect_no_result(ann, script)
   })
+}
+
+test "an abandoned claim isn't lost, and the two counts aren't added" with scenarios {
+  with_server(() => {
+    ann = sign_up("ann")
+    (worker, script) = (hire_worker(ann), submit(ann, numbered(2), lease_seconds: 1))
+    for _ in 0..2 { _ = lose_claim(worker, script) }
+    for _ in 0..4 { _ = report(worker, must_claim(worker, script), abandoned) }
+    wait(1s)
+
+    seventh = must_claim(worker, script)
+    expect seventh.positions == [0, 1]
+    expect report(worker, seventh, crashed("boom")).json_at("adopted") == "true"
+    expect ann.get(script).text_at("status") == "shrinking"
+    expect ann.get(script).json_at("stop_reason") == "null"
+  })
+}
+
+test "abandoning a lost claim spares its candidate, unless that has been given up" {
+  // A worker holds [0], so the cursor doesn't reach [1].
+  var state = confirmed(numbered(2))
+  expect claim_at(edit state, "held", at(0)) == some([0])
+  for lost in 0..3 {
+    expect claim_at(edit state, "lost {lost}", at(lost)) == some([1])
+    for step in [500ms, 1s] { _ = work.renew(edit state, key(), "held", at(lost) + step) }
+  }
+
+  is_given_up = each(false, true)
+  if is_given_up { expect claim_at(edit state, "fourth", at(3)) is none }
+  _ = work.record(edit state, key(), "lost 0", :abandoned)
+  expect (claim_at(edit state, "again", at(3)) is none) == is_given_up
 }

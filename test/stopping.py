@@ -1,6 +1,6 @@
 #!/usr/bin/env python3
 # Takes searches that can't go on to their real limits, on the built server. The rules for stopping
-# are tested in src/finishing.tests and src/farm.tests.
+# are tested in src/quotas.tests, src/lost_claims.tests and src/farm.tests.
 import http.client, json, os, random, subprocess, time
 
 

@@ -1,64 +1,14 @@
-// Searches that can't be finished, which have to end all the same.
+// Claims whose leases end with no report, which mustn't hold up their search.
 import tasks
 import server/scenarios { TestClient, kill, start, wait }
 import ./fixtures { at, claim_at, confirmed, crash, key, submitted }
-import ./other_crash { OtherCrash }
 import ./quotas { Quotas }
-import ./rate { Rate, RateRuns }
 import ./scenes {
-  abandoned, crashed, expect_no_result, hire_worker, lose_claim, must_claim, numbered, passed,
-  positions_in, report, sign_up, submit, submit_confirmed, try_claim, with_server,
+  crashed, expect_no_result, hire_worker, lose_claim, must_claim, numbered, passed, positions_in,
+  report, sign_up, submit, submit_confirmed, try_claim, with_server,
 }
 import ./script { Position }
-
-test "a search with 10,000 other crashes ends at its next claim" {
-  var state = confirmed(numbered(4))
-  shortest = state.submission(key()).script.whole()
-  for number in 1..10_000 {
-    state.other_crashes.insert((key(), "{number}"), OtherCrash { signature: "{number}", shortest })
-  }
-
-  expect claim_at(edit state, "last", at(0)) is not none
-  _ = work.record(edit state, key(), "last", crash("bang"))
-
-  expect claim_at(edit state, "over", at(0)) is none
-  expect state.search(key()).stop_reason() == :too_many_other_crashes
-  expect state.search(key()).best() == some(shortest)
-  expect state.other_crashes.size() == 10_000
-}
-
-test "a search that has had all its claims stops, and then only saves late reports" {
-  var state = confirmed(numbered(4))
-  limits = Quotas { claims: 3 }
-  for id in ["a", "b"] { expect claim_at(edit state, id, at(0), limits) is not none }
-
-  expect claim_at(edit state, "c", at(0), limits) is none
-  stopped = state.search(key())
-  expect stopped.stop_reason() == :too_many_claims and stopped.best()?.size() == 4
-
-  expect claim_at(edit state, "d", at(0), limits) fails e and e.code == "ended"
-  expect work.renew(edit state, key(), "a", at(0)) fails e and e.code == "canceled"
-  expect work.record(edit state, key(), "a", crash("bang")).verdict is :other_crash
-  expect not work.record(edit state, key(), "b", crash("boom")).is_adopted
-  expect state.other_crashes.size() == 1 and state.search(key()) == stopped
-}
-
-test "a quota only stops a search that has a candidate to offer" {
-  var state = confirmed(numbered(1))
-  limits = Quotas { claims: 2 }
-  expect claim_at(edit state, "a", at(0), limits) is not none
-  expect claim_at(edit state, "b", at(0), limits) is none
-  _ = work.record(edit state, key(), "a", :no_crash)
-  expect state.search(key()).status() is :done
-}
-
-test "too many unreported claims stop nothing" {
-  var state = confirmed(numbered(4))
-  limits = Quotas { unreported_claims: 1 }
-  expect claim_at(edit state, "a", at(0), limits) is not none
-  expect claim_at(edit state, "b", at(0), limits) fails e and e.code == "too_many_unreported"
-  expect state.search(key()).status() is :shrinking
-}
+import ./work
 
 test "a submitted script that loses three claims stops its search for good" with scenarios {
   with_server(() => {
@@ -101,22 +51,6 @@ test "a removal that never gets a result is handed out three times, across resta
     expect_no_result(ann, script)
     best = ann.get("{script}/best")
     expect best.text_at("status") == "stopped" and positions_in(best) == [0, 1]
-  })
-}
-
-test "an abandoned claim isn't lost, and the two counts aren't added" with scenarios {
-  with_server(() => {
-    ann = sign_up("ann")
-    (worker, script) = (hire_worker(ann), submit(ann, numbered(2), lease_seconds: 1))
-    for _ in 0..2 { _ = lose_claim(worker, script) }
-    for _ in 0..4 { _ = report(worker, must_claim(worker, script), abandoned) }
-    wait(1s)
-
-    seventh = must_claim(worker, script)
-    expect seventh.positions == [0, 1]
-    expect report(worker, seventh, crashed("boom")).json_at("adopted") == "true"
-    expect ann.get(script).text_at("status") == "shrinking"
-    expect ann.get(script).json_at("stop_reason") == "null"
   })
 }
 
@@ -187,21 +121,6 @@ test "workers who claim at the same time don't get a candidate a fourth time" wi
   })
 }
 
-test "abandoning a lost claim spares its candidate, unless that has been given up" {
-  // A worker holds [0], so the cursor doesn't reach [1].
-  var state = confirmed(numbered(2))
-  expect claim_at(edit state, "held", at(0)) == some([0])
-  for lost in 0..3 {
-    expect claim_at(edit state, "lost {lost}", at(lost)) == some([1])
-    for step in [500ms, 1s] { _ = work.renew(edit state, key(), "held", at(lost) + step) }
-  }
-
-  is_given_up = each(false, true)
-  if is_given_up { expect claim_at(edit state, "fourth", at(3)) is none }
-  _ = work.record(edit state, key(), "lost 0", :abandoned)
-  expect (claim_at(edit state, "again", at(3)) is none) == is_given_up
-}
-
 test "a long search ends with its last report, and is done if the late result has come" {
   var state = confirmed(numbered(200)), lost = List<Text>()
   for number in 0..1_000 {
@@ -245,19 +164,6 @@ test "a measuring counts its own lost claims after they're forgotten, and no ear
   given = List.filled_by(4, run => claim_at(edit state, "run {run}", at(3 + run), limits))
   expect given == [some([0]), some([0]), some([0]), none]
   expect state.search(key()).stop_reason() == :no_result
-}
-
-test "a quota stops a measuring, which keeps its rate" {
-  var state = confirmed(numbered(1), rate_runs: 2)
-  limits = Quotas { claims: 3 }
-  for (id, outcome) in [("empty", Outcome.no_crash), ("run", crash("boom"))] {
-    expect claim_at(edit state, id, at(0), limits) is not none
-    _ = work.record(edit state, key(), id, outcome)
-  }
-
-  expect claim_at(edit state, "over", at(0), limits) is none
-  expect state.search(key()).stop_reason() == :too_many_claims
-  expect state.search(key()).rate() == Rate { runs: 1, crashes: 1 }
 }
 
 test "the claim that gives up the last chunk gets the best script to measure" {
