@@ -35,7 +35,7 @@ type Farm {
   jobs: List<Job> = [],
   results: Map<Subject, Int> = Map(),
   crashes: Map<Subject, Int> = Map(),
-  abandons: Map<Subject, Int> = Map(),
+  times_abandoned: Map<Subject, Int> = Map(),
   best: List<Position>? = none,
   shortest: List<Position>? = none,  // of all that were reported to crash, however late
   hopeless: Set<Subject> = Set(),
@@ -66,7 +66,7 @@ fn Farm.has_lost_too_many(self, subject: Subject) -> Bool {
 }
 
 fn Farm.has_abandoned_too_many(self, subject: Subject) -> Bool {
-  (@abandons.get(subject) else 0) >= @results_of(subject) + 5
+  (@times_abandoned.get(subject) else 0) >= @results_of(subject) + 5
 }
 
 fn Farm.has_room(self, subject: Subject) -> Bool {
@@ -98,15 +98,15 @@ fn Farm.take_one(edit self) -> Bool {
   true
 }
 
-fn Farm.report(edit self, at: Int, abandons: Bool = false) {
+fn Farm.report(edit self, at: Int, is_abandoned: Bool = false) {
   if not @state.attempts.has((key(), @jobs[at].id)) { return }  // It's forgotten, and stays lost.
   job = @jobs.remove(at)
   positions = job.subject.positions
-  outcome = if abandons { Outcome.abandoned } else { @fate(positions).0 }
+  outcome = if is_abandoned { Outcome.abandoned } else { @fate(positions).0 }
   is_spare = job.subject.is_measured and @results_of(job.subject) == @setup.rate_runs
-  is_counted = not abandons and not @has_ended() and not is_spare
+  is_counted = not is_abandoned and not @has_ended() and not is_spare
   _ = work.record(edit @state, key(), job.id, outcome)
-  if abandons { @abandons.increment(job.subject) }
+  if is_abandoned { @times_abandoned.increment(job.subject) }
   if @has_abandoned_too_many(job.subject) { _ = @hopeless.add(job.subject) }
   if outcome is :crashed(_) and positions.size < (@shortest?.size else size + 1) {
     @shortest = positions
@@ -127,8 +127,8 @@ fn Farm.raise_tries(edit self) {
 }
 
 // One worker claims a candidate, and reports on it at once.
-fn Farm.run_one(edit self, abandons: Bool = false) {
-  if not @has_ended() and @take_one() { @report(@jobs.size - 1, abandons) }
+fn Farm.run_one(edit self, is_abandoned: Bool = false) {
+  if not @has_ended() and @take_one() { @report(@jobs.size - 1, is_abandoned) }
 }
 
 fn Farm.let_leases_end(edit self) {
@@ -186,6 +186,19 @@ fn Farm.expect_fair_end(self) {
   expect missing.all(subject => @hopeless.has(subject))
 }
 
+// The most claims that a search can take, apart from abandoned ones, if no two leases overlap.
+fn Farm.most_claims(self) -> Int {
+  // When a candidate is last offered, it has at most `tries` - 1 results, and two more lost claims
+  // than that. There's a candidate for each subset of the statements.
+  to_try = (2 * @tries + 1) * 2.pow(size)
+
+  // By the same count, a measuring takes 2 * `rate_runs` + 1, which is at most three for each run.
+  to_measure = 3 * Int(@setup.rate_runs)
+
+  // The last claim may get nothing, and only end the search.
+  to_try + to_measure + 1
+}
+
 type Small = u8 where it < 16
 
 type Step =
@@ -197,6 +210,7 @@ type Step =
   | abandon_some(Small)
   | raise_tries
 
+// Takes the drawn steps, works until the search ends, and expects that end to be fair.
 fn run_farm(take farm: Farm, steps: [Step]) {
   for step in steps {
     if farm.has_ended() { break }
@@ -205,22 +219,22 @@ fn run_farm(take farm: Farm, steps: [Step]) {
         if not farm.take_one() { break }
       }
       :answer(which) | :abandon(which) => if not farm.jobs.is_empty() {
-        farm.report(which % farm.jobs.size, abandons: step is :abandon(_))
+        farm.report(which % farm.jobs.size, is_abandoned: step is :abandon(_))
       }
       :let_leases_end => farm.let_leases_end()
       :run_some(count) => for _ in 0..=count { farm.run_one() }
-      :abandon_some(count) => for _ in 0..=count % 7 { farm.run_one(abandons: true) }
+      :abandon_some(count) => for _ in 0..=count % 7 { farm.run_one(is_abandoned: true) }
       :raise_tries => if farm.setup.may_raise { farm.raise_tries() }
     }
 
     farm.expect_fair_rate()
   }
 
-  // From here on, each claim gets a result, is lost or is abandoned. There are only so many
-  // candidates, and `take_one` checks that each is only abandoned so often.
+  // From here on, each claim gets a result, is lost or is abandoned. Abandoned ones don't count
+  // toward the bound, since `take_one` checks that each candidate is only abandoned so often.
   var rng = random.new(u64(farm.setup.seed))
   abandoned_in_ten = [0, 7, 10][rng.below(3)]  // of the runs that get no result
-  var claims_left = (2 * farm.tries + 1) * 2.pow(size) + 3 * Int(farm.setup.rate_runs) + 1
+  var claims_left = farm.most_claims()
   while not farm.has_ended() {
     expect claims_left > 0
     claims_left -= 1
@@ -230,7 +244,7 @@ fn run_farm(take farm: Farm, steps: [Step]) {
       if not farm.fate(farm.jobs[newest].subject.positions).1 {
         farm.report(newest)
       } else if rng.below(10) < abandoned_in_ten {
-        farm.report(newest, abandons: true)
+        farm.report(newest, is_abandoned: true)
         claims_left += 1
       }
     }
@@ -256,7 +270,7 @@ test "however claims end, the search does too, and is only done if every removal
   run_farm(Farm(setup, unreported_claims: room + 1), steps)
 }
 
-test "the same holds with any tries, and the rate counts just the runs that measured" (
+test "a search ends fairly with any tries, and its rate counts just the runs that measured" (
   setup: Setup,
   room: Small,
   steps: List<Step>,
@@ -264,7 +278,7 @@ test "the same holds with any tries, and the rate counts just the runs that meas
   run_farm(Farm(setup, unreported_claims: room + 1), steps)
 }
 
-test "the same holds if tries is raised while a run is out to measure the best script" (
+test "a search ends fairly if tries is raised while a run is out to measure the best script" (
   setup: Setup,
   room: Small,
   steps: List<Step>,
@@ -279,7 +293,7 @@ test "the same holds if tries is raised while a run is out to measure the best s
   run_farm(farm, steps)
 }
 
-test "the same holds if results come for candidates that have been given up" (
+test "a search ends fairly if results come for candidates that have been given up" (
   setup: Setup,
   steps: List<Step>,
 ) {
