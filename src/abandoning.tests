@@ -2,8 +2,9 @@
 import server/scenarios { TestClient, kill, start, wait }
 import ./fixtures { at, claim_at, confirmed, key }
 import ./scenes {
-  abandoned, crashed, expect_no_result, hire_worker, lose_claim, must_claim, numbered, passed,
-  positions_in, report, sign_up, status_of, submit, submit_confirmed, try_claim, with_server,
+  abandoned, claim_exactly, crashed, expect_no_result, hire_worker, lose_claim, must_claim,
+  numbered, passed, positions_in, raise_tries, report, sign_up, status_of, submit, submit_confirmed,
+  try_claim, with_server,
 }
 import ./script { Position }
 import ./work
@@ -133,4 +134,24 @@ test "abandoning a lost claim spares its candidate, unless that has been given u
   if is_given_up { expect claim_at(edit state, "fourth", at(3)) is none }
   _ = work.record(edit state, key(), "lost 0", :abandoned)
   expect (claim_at(edit state, "again", at(3)) is none) == is_given_up
+}
+
+test "a measuring that a raise has paused keeps its abandoned claims" with scenarios {
+  with_server(() => {
+    ann = sign_up("ann")
+    worker = hire_worker(ann)
+    script = submit_confirmed(ann, worker, numbered(2), rate_runs: 2)
+    for removal in claim_exactly(worker, script, [[0], [1]]) { _ = report(worker, removal, passed) }
+    abandon(worker, script, [0, 1], times: 4)
+
+    raise_tries(ann, script, 2)
+    expect status_of(ann, script) == "shrinking"
+    for again in claim_exactly(worker, script, [[0], [1]]) { _ = report(worker, again, passed) }
+    abandon(worker, script, [0, 1], times: 1)
+
+    expect worker.post("{script}/claims", "").status() == 204
+    expect_no_result(ann, script)
+    expect ann.get(script).int_at("claims") == 10
+    expect ann.get(script).json_at("rate") == `{"runs":0,"crashes":0}`
+  })
 }

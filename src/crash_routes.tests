@@ -63,3 +63,26 @@ test "other crashes are listed in pages" with scenarios {
     expect ann.get("{script}/other-crashes?limit=3").json_at("next") == "null"
   })
 }
+
+test "a different crash's signature may have 2,000 bytes, and its first shortest script is kept"
+    with scenarios {
+  with_server(() => {
+    ann = sign_up("ann")
+    worker = hire_worker(ann)
+    script = submit_confirmed(ann, worker, numbered(4))
+    claims = List.filled_by(3, _ => must_claim(worker, script))
+    expect claims.map(claimed => claimed.positions) == [[0, 1], [2, 3], [0, 1, 2]]
+
+    refused = report(worker, claims[2], crashed("x".repeat(2_001)))
+    expect refused.status() == 400 and refused.text_at("field") == "signature"
+    expect ann.get("{script}/other-crashes").int_at("crashes.size") == 0
+
+    signature = "x".repeat(2_000)
+    for claimed in reverse claims { _ = report(worker, claimed, crashed(signature)) }
+    listed = ann.get("{script}/other-crashes")
+    expect listed.int_at("crashes.size") == 1 and listed.int_at("crashes.0.times_seen") == 3
+    saved = ann.get("{script}/other-crashes/{listed.text_at("crashes.0.id")}")
+    expect saved.text_at("signature") == signature and positions_in(saved) == [2, 3]
+    expect ann.get("{script}/other-crashes/unknown").status() == 404
+  })
+}

@@ -2,8 +2,8 @@
 import tasks
 import server/scenarios { TestClient, becomes_true, kill, start, stored_rows, wait }
 import ./scenes {
-  Claimed, crashed, expect_no_result, hire_worker, lose_claim, must_claim, numbered, passed,
-  positions_in, report, sign_up, status_of, submit, submit_confirmed, with_server,
+  Claimed, claim_exactly, crashed, expect_no_result, hire_worker, lose_claim, must_claim, numbered,
+  passed, positions_in, report, sign_up, status_of, submit, submit_confirmed, with_server,
 }
 import ./script { Position }
 
@@ -119,5 +119,46 @@ test "whatever fails, late reproductions that are acknowledged leave one that's 
         expect positions_in(ann.get("{script}/late")).size <= claimed.positions.size
       }
     }
+  })
+}
+
+test "measuring runs that come after `done` change no rate and give no late script" with scenarios {
+  with_server(() => {
+    ann = sign_up("ann")
+    worker = hire_worker(ann)
+    script = submit_confirmed(ann, worker, numbered(1), rate_runs: 1, lease_seconds: 1)
+    _ = report(worker, claim_exactly(worker, script, [[]])[0], passed)
+    lost = List.filled_by(2, _ => lose_claim(worker, script))
+    _ = report(worker, must_claim(worker, script), passed)
+    expect status_of(ann, script) == "done"
+
+    expect report(worker, lost[0], crashed("boom")).body
+      == `{"verdict":"reproduced","adopted":false}`
+    _ = report(worker, lost[1], crashed("bang"))
+    expect ann.get(script).json_at("rate") == `{"runs":1,"crashes":0}`
+    expect ann.get(script).int_at("other_crashes") == 1
+    expect_late(ann, script, none)
+  })
+}
+
+test "a chunk that was given up can become the late script" with scenarios {
+  with_server(() => {
+    ann = sign_up("ann")
+    worker = hire_worker(ann)
+    var statements = numbered(3)
+    statements[1].needs = [0]
+    script = submit_confirmed(ann, worker, statements, lease_seconds: 1)
+    lost = List.filled_by(3, _ => lose_claim(worker, script))
+    expect lost.all(claimed => claimed.positions == [0])
+    for removal in claim_exactly(worker, script, [[2], [0, 1], [0, 2]]) {
+      _ = report(worker, removal, passed)
+    }
+
+    expect status_of(ann, script) == "done" and ann.get(script).int_at("best_size") == 3
+    expect ann.get(script).int_at("claims") == 7
+
+    expect report(worker, lost[0], crashed("boom")).json_at("adopted") == "false"
+    expect_late(ann, script, some([0]))
+    expect status_of(ann, script) == "done" and ann.get(script).int_at("best_size") == 3
   })
 }

@@ -1,4 +1,4 @@
-import server/scenarios { TestClient, anonymous, kill, start }
+import server/scenarios { TestClient, anonymous, kill, start, wait }
 import ./scenes {
   crashed, hire_worker, must_claim, numbered, passed, positions_in, post_script, report, sign_up,
   submit, with_server,
@@ -141,4 +141,33 @@ test "a script that doesn't crash, or crashes differently, isn't shrunk" with sc
     expect ann.get("{script}/best").text_at("error") == "no_best"
     expect worker.post("{script}/claims", "").text_at("error") == "ended"
   })
+}
+
+fn post_named(developer: TestClient, name: Str) -> scenarios.Reply {
+  body = json.object().put("name", name).put("signature", "boom").put("statements", numbered(1))
+  developer.post("/scripts", body.finish())
+}
+
+test "scripts are listed in the order of their submission, with names of up to 200 bytes"
+    with scenarios {
+  with_server(() => {
+    ann = sign_up("ann")
+    worker = hire_worker(ann)
+    names: List<Text> = ["b", "é".repeat(100), "a"]
+    ids = names.map(name => {
+      wait(1ms)
+      post_named(ann, name).text_at("id")
+    })
+
+    refused = post_named(ann, "é".repeat(101))
+    expect refused.status() == 400 and refused.text_at("field") == "name"
+    _ = report(worker, must_claim(worker, "/scripts/{ids[1]}"), passed)
+
+    expect names_in(ann.get("/scripts")) == names
+    expect names_in(worker.get("/work")) == ["b", "a"]
+  })
+}
+
+fn names_in(reply: scenarios.Reply) -> List<Text> {
+  List.filled_by(reply.int_at("scripts.size"), at => reply.text_at("scripts.{at}.name"))
 }
