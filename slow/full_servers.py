@@ -4,13 +4,14 @@
 import pathlib, sys
 
 sys.path.insert(0, str(pathlib.Path(__file__).resolve().parent.parent / "test"))
-from deleting import check, crashed, other_crashes, rng
+from deleting import check, other_crashes, rng
+from harness import ABANDONED, BOOM, PASSED, crashed
 
 
 def long_signatures(developer, size):
     while True:
         developer.submit(size, tries=100)
-        developer.run(crashed("boom"))
+        developer.run(BOOM)
         for number in range(2_000):
             developer.run(crashed(f"{number}".ljust(rng.randrange(500, 1_000), "!")))
 
@@ -18,9 +19,9 @@ def long_signatures(developer, size):
 def misses(developer, size):
     while True:
         developer.submit(size, tries=100)
-        developer.run(crashed("boom"))
+        developer.run(BOOM)
         for number in range(100 * size):
-            developer.run({"outcome": "no_crash" if number % 2 == 0 else "abandoned"})
+            developer.run(PASSED if number % 2 == 0 else ABANDONED)
 
 
 check(other_crashes, 5_000, megabytes=64)

@@ -1,80 +1,46 @@
 #!/usr/bin/env python3
 # Fills the built server's memory, and deletes what filled it. The room has to be back within a
 # minute. The tests in src/ have no memory limit, so they can't show this.
-import http.client, itertools, json, os, random, subprocess, time
+import itertools, random, time
+from harness import BOOM, Full, Server, crashed
 
 rng = random.Random(1)
 
 
-class Full(Exception):
-    pass
+# Tries again for `patience` seconds. A server that's nearly full refuses only now and then.
+def retry_while_full(request, patience=2):
+    deadline = time.monotonic() + patience
+    while True:
+        try:
+            return request()
+        except Full:
+            if time.monotonic() >= deadline:
+                raise
+            time.sleep(0.1)
 
 
-class Server:
-    def __init__(self, data, megabytes):
-        self.data, self.megabytes = data, megabytes
-        self.start()
-
-    def start(self):
-        settings = {**os.environ, "DATA": self.data, "STET_MEMORY": f"{self.megabytes}M"}
-        self.process = subprocess.Popen(
-            [os.environ["PROGRAM"]], env=settings, stdout=subprocess.PIPE, stderr=open(f"{self.data}.log", "a")
-        )
-        assert self.process.stdout.readline(), f"the server didn't start on {self.data}"
-        self.connection = http.client.HTTPConnection("127.0.0.1", os.environ["PORT"])
-
-    def stop(self):
-        self.process.kill()
-        self.process.wait()
-
-    def call(self, method, path, token=None, body=None):
-        headers = {"content-type": "application/json"}
-        if token:
-            headers["authorization"] = f"Bearer {token}"
-        self.connection.request(method, path, None if body is None else json.dumps(body), headers)
-        reply = self.connection.getresponse()
-        text = reply.read()
-        if reply.status >= 500 and b"memory" in text:
-            raise Full(self.data, method, path)
-        assert reply.status < 300, (self.data, method, path, reply.status, text)
-        return json.loads(text) if text else None
-
-
-class Developer:
-    def __init__(self, server, name):
-        self.server, self.scripts = server, []
-        self.token = server.call("POST", "/join", body={"name": name, "password": "a long password"})["token"]
-
-    # She tries again for `patience` seconds. A server that's nearly full refuses only now and then.
-    def post(self, path, body=None, patience=2):
-        deadline = time.monotonic() + patience
-        while True:
-            try:
-                return self.server.call("POST", path, self.token, body)
-            except Full:
-                if time.monotonic() >= deadline:
-                    raise
-                time.sleep(0.1)
+# A developer who retries each request, and works on her newest script.
+class PatientDeveloper:
+    def __init__(self, client):
+        self.client, self.scripts = client, []
 
     def submit(self, size, patience=2, **settings):
         statements = [{"sql": f"SELECT {position}"} for position in range(size)]
-        reply = self.post("/scripts", {"signature": "boom", "statements": statements, **settings}, patience)
-        self.scripts.append(f"/scripts/{reply['id']}")
+        self.scripts.append(retry_while_full(lambda: self.client.submit(statements, **settings), patience))
 
-    # Claims a candidate of her newest script, and reports on it.
+    def claim(self):
+        return retry_while_full(lambda: self.client.claim(self.scripts[-1]))
+
+    # Claims a candidate, and reports on it.
     def run(self, outcome):
-        claim = self.post(f"{self.scripts[-1]}/claims")
-        self.post(f"{self.scripts[-1]}/claims/{claim['id']}/report", outcome)
-
-
-def crashed(signature):
-    return {"outcome": "crashed", "signature": signature}
+        claimed = self.claim()
+        retry_while_full(lambda: self.client.report(self.scripts[-1], claimed, outcome))
 
 
 # Each of these fills the server with one kind of row, from scripts of `size` statements.
 def other_crashes(developer, size):
     developer.submit(size)
-    developer.run(crashed("boom"))
+    developer.run(BOOM)
     for number in itertools.count():
         developer.run(crashed(f"SIGSEGV at {number:#014x}"))
 
@@ -87,35 +53,31 @@ def scripts(developer, size):
 def unreported_claims(developer, size):
     while True:
         developer.submit(size)
-        developer.run(crashed("boom"))
+        developer.run(BOOM)
         for _ in range(60):
-            developer.post(f"{developer.scripts[-1]}/claims")
+            developer.claim()
 
 
 def check(fill, size, megabytes, restarts=False):
-    server = Server(f"{fill.__name__} of {size} in {megabytes}M{', restarted' * restarts}", megabytes)
-    try:
-        ann, bo = Developer(server, "ann"), Developer(server, "bo")
+    with Server(f"{fill.__name__} of {size} in {megabytes}M{', restarted' * restarts}", megabytes) as server:
+        ann, bo = PatientDeveloper(server.join("ann")), PatientDeveloper(server.join("bo"))
         try:
             fill(ann, size)
-            raise AssertionError(f"{server.data}: it didn't fill up")
+            raise AssertionError(f"{server.name}: it didn't fill up")
         except Full:
             pass
 
         for script in ann.scripts:
-            server.call("DELETE", script, ann.token)
+            ann.client.call("DELETE", script)
         deadline = time.monotonic() + 60
         if restarts:
-            server.stop()
-            server.start()
+            server.kill_and_restart()
 
         # Even a full server may take a few small scripts, so first ask for a third of its memory.
         for _ in range(megabytes // 4):
             bo.submit(20_000, patience=deadline - time.monotonic())
         for _ in range(20):
             bo.submit(1_000, patience=0)
-    finally:
-        server.stop()
 
 
 if __name__ == "__main__":
