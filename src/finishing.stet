@@ -1,5 +1,5 @@
 // Proves that workers can always move a search on. `State.rules` proves that only raising `tries`
-// moves it back, and search.stet that it can only move so far. Nothing calls this code.
+// moves it back, and search_proofs.stet that it can only move so far. Nothing calls this code.
 import ./attempt { Outcome, fingerprint_of }
 import ./evidence
 import ./state { ScriptKey, State }

@@ -5,13 +5,17 @@
 // round and round, until every one of them has been settled since the last success.
 //
 // A candidate is settled once it has been ruled out or given up, and only then does the cursor move
-// past it. So one that was abandoned, or whose worker went away, is offered again with no
-// bookkeeping.
+// past it. The caller says which candidates are settled, and which can't be offered for now. So one
+// whose claim was abandoned or lost comes up again, until the caller's counts have it given up.
 //
 // If the sweep ends with every single removal ruled out, the best script may then be measured.
 //
 // If it comes to take more misses to rule a candidate out, the single removals are swept once more.
 // A measuring is paused meanwhile: it gets no new runs, but still counts those that are out.
+//
+// What only claims and proofs call, such as `awaited` and `ahead`, is in search_proofs.stet.
+part search_proofs
+
 import server/store
 import ./attempt { Fingerprint, fingerprint_of }
 import ./rate { Rate, RateRuns }
@@ -109,32 +113,6 @@ fn Progress.has_rate(self) -> Bool {
   @rate_runs > 0 and (@was_measuring or @status() is :measuring | :done)
 }
 
-// Whether the statement at `at` is among those behind the cursor that count as cleared.
-spec fn Progress.has_cleared(self, at: Int) -> Bool {
-  @cursor.end <= at < @cursor.end + @cursor.cleared
-    or at + @best.size() < @cursor.end + @cursor.cleared
-}
-
-// Whether the search has settled the removal of the best script's statement at `at`.
-pub spec fn Search.has_cleared(self, at: Int) -> Bool {
-  self is :confirmed(progress) and 0 <= at < progress.best.size() and progress.has_cleared(at)
-}
-
-// Whether it knows that it has no report to rule this removal out.
-pub spec fn Search.is_unanswered(self, removal: Fingerprint) -> Bool {
-  self is :confirmed(progress) and progress.unanswered.has(removal)
-}
-
-// A search is measuring or done only once it has cleared every statement, with none unanswered.
-// `advance` leaves one unanswered unless its removal is ruled out, and `adopt` and `reopen` start
-// again with none cleared.
-pub proof fn done_means_all_cleared(search: Search) {
-  claim if search.status() is :measuring | :done and search.best() is some(best) {
-    (every at in 0..best.size() { search.has_cleared(at) })
-      and every removal: Fingerprint { not search.is_unanswered(removal) }
-  }
-}
-
 pub fn Search.status(self) -> Status {
   match self {
     :confirming => :confirming
@@ -179,12 +157,6 @@ pub fn Search.rate(self) -> Rate? {
   }
 }
 
-// Whether it has the rate that `earlier` had, or has only just begun to measure.
-pub spec fn Search.keeps_rate_of(self, earlier: Search) -> Bool {
-  @rate() == earlier.rate()
-    or (earlier.rate() is none and @rate() is some(rate) and rate.runs == 0 and rate.crashes == 0)
-}
-
 // This search, ended early with the best script and the rate that it has.
 pub fn Search.stopped_for(self, reason: StopReason) -> Search {
   :stopped(Stop { reason, best: @best(), rate: @rate() })
@@ -209,86 +181,6 @@ fn Progress.distance(self) -> (Int, Int, Int) {
   if @is_swept() { return (0, 0, 0) }
   left = if @cursor.chunk_size == 1 { @best.size() - @cursor.cleared } else { @cursor.end }
   (@best.size(), @cursor.chunk_size, left + runs_left)
-}
-
-// The candidate at the cursor. However it's settled, that moves the search on. Only proofs call it.
-pub fn Search.awaited(self, script: Script) -> Selection? {
-  claim (result is not none) == @is_trying()
-
-  match self {
-    :confirming => script.whole()
-    :not_reproduced | :stopped(_) => none
-    :confirmed(progress) => if progress.is_swept() {
-      none
-    } else {
-      progress.cursor.candidate(script, progress.best)
-    }
-  }
-}
-
-// The search as it would be once the candidate that it awaits was ruled out. Only claims call it.
-fn Search.passed(self) -> Search {
-  if not @is_trying() { return self }
-  :confirmed(progress) = self else return :not_reproduced
-  :confirmed(Progress { ..progress, cursor: progress.cursor.next(progress.best.size()) })
-}
-
-// The same, for `count` candidates in a row.
-pub spec fn Search.ahead(self, count: Int) -> Search {
-  if count <= 0 { self } else { @ahead(count - 1).passed() }
-}
-
-// What `question` says of the candidate that the search awaits. Its answer is optional so that
-// a claim can tell `false` from a call that doesn't return.
-fn Search.ask(self, script: Script, question: readonly fn(Fingerprint) -> Bool) -> Bool? {
-  question(fingerprint_of(try @awaited(script)))
-}
-
-// Optional for the same reason.
-fn Search.awaited_fingerprint(self, script: Script) -> Fingerprint? {
-  fingerprint_of(try @awaited(script))
-}
-
-// The fingerprints of the next `count` candidates.
-pub spec fn Search.upcoming(self, script: Script, count: Int) -> [Fingerprint] {
-  if count <= 0 { return [] }
-  earlier = @upcoming(script, count - 1)
-  if @ahead(count - 1).awaited_fingerprint(script) is some(last) {
-    earlier + [last]
-  } else {
-    earlier
-  }
-}
-
-// Those of them that are single removals.
-spec fn Search.upcoming_removals(self, script: Script, count: Int) -> [Fingerprint] {
-  if count <= 0 { return [] }
-  earlier = @upcoming_removals(script, count - 1)
-  :confirmed(progress) = @ahead(count - 1) else return earlier
-  if progress.cursor.chunk_size == 1
-      and @ahead(count - 1).awaited_fingerprint(script) is some(last) {
-    earlier + [last]
-  } else {
-    earlier
-  }
-}
-
-// All that it could have left unanswered, once it had passed `count` candidates.
-pub spec fn Search.in_doubt(self, script: Script, count: Int) -> [Fingerprint] {
-  :confirmed(progress) = self else return []
-  progress.unanswered + @upcoming_removals(script, count)
-}
-
-// Whether this is `other`, but with just these removals unanswered.
-pub spec fn Search.is_with_unanswered(self, other: Search, unanswered: [Fingerprint]) -> Bool {
-  self is :confirmed(own)
-    and other is :confirmed(others)
-    and own.best == others.best
-    and own.cursor == others.cursor
-    and own.unanswered == unanswered
-    and own.rate_runs == others.rate_runs
-    and own.rate == others.rate
-    and own.was_measuring == others.was_measuring
 }
 
 // A candidate to offer, or none if there's nothing to try for now, and those that came before it.
@@ -577,35 +469,4 @@ fn Progress.drop_answered(edit self, is_ruled_out: readonly fn(Fingerprint) -> B
   claim every removal in old @unanswered { is_ruled_out(removal) or @unanswered.has(removal) }
 
   @unanswered.retain(removal => not is_ruled_out(removal))
-}
-
-// Every search ends, whatever its candidates' results are, and whichever are given up. Nothing
-// calls this.
-pub fn searches_end(
-  take search: Search,
-  script: Script,
-  rate_runs: RateRuns,
-  crashes: readonly fn(Selection) -> Bool,
-  is_ruled_out: readonly fn(Fingerprint) -> Bool,
-) -> Bool {
-  claim terminates
-  claim result
-
-  while search.next_candidate(script, _ => false).candidate is some(candidate) {
-    decreases (search.distance().0, search.distance().1, search.distance().2)
-
-    if crashes(candidate) {
-      _ = search.adopt(candidate, rate_runs)
-    } else {
-      search.advance(script, other => other == fingerprint_of(candidate), is_ruled_out)
-    }
-  }
-
-  while search.best() is some(best) and search.is_measuring(best) {
-    decreases search.distance().2
-
-    search.count_run(best, crashes(best))
-  }
-
-  search.has_ended()
 }
