@@ -18,6 +18,24 @@ pub fn reached(state: State, key: ScriptKey, quotas: Quotas) -> StopReason? {
   none
 }
 
+// Whether a search may stop for this reason. One that names a quota needs that quota to be used up,
+// and if both are, it has to name the claims. `no_result` names none, so it isn't judged here.
+// This doesn't call `reached`, which is the code that it checks.
+pub spec fn is_right_reason(
+  reason: StopReason,
+  state: State,
+  key: ScriptKey,
+  limits: Quotas,
+) -> Bool {
+  has_claims_left = state.attempts.count_in(:under(key)) < limits.claims
+  match reason {
+    :no_result => true
+    :too_many_claims => not has_claims_left
+    :too_many_other_crashes =>
+      has_claims_left and state.other_crashes.count_in(:under(key)) >= limits.other_crashes
+  }
+}
+
 // Fails unless the script has room for another claim. Workers that died never report, so to make
 // room this may forget the claim whose lease ended longest ago.
 pub fn make_room_for_claim(edit state: State, key: ScriptKey, now: Moment, quotas: Quotas) {

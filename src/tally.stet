@@ -1,5 +1,7 @@
 // How a candidate's claims stand, which decides whether another worker may have it.
 import ./attempt { Fingerprint, Purpose, fingerprint_of }
+import ./evidence
+import ./losses
 import ./model
 import ./search { Search }
 import ./state { RowKey, ScriptKey, State }
@@ -25,6 +27,43 @@ pub fn Tally.allows_claim(self) -> Bool { @has_room() and not @has_wasted_too_ma
 
 // Whether it would be offered but for its wasted claims, and no worker is left to bring a result.
 pub fn Tally.is_hopeless(self) -> Bool { @has_room() and @has_wasted_too_many() and @live == 0 }
+
+// Whether this candidate has had `tries` misses.
+pub fn is_ruled_out(state: State, key: ScriptKey, fingerprint: Fingerprint) -> Bool {
+  claim result == model.has_ruling(state, key, fingerprint)
+  claim if evidence.verdicts_are_fair(state) and state.submissions.has(key) {
+    result == evidence.has_misses(state, key, fingerprint)
+  }
+
+  prove if evidence.verdicts_are_fair(state) {
+    model.has_ruling(state, key, fingerprint) == evidence.has_misses(state, key, fingerprint)
+  } by {
+    evidence.rulings_have_misses(state, key, fingerprint)
+  }
+
+  state.tries(key) is some(tries) and misses(state, key, fingerprint) >= tries
+}
+
+// Whether the search may move past this candidate.
+pub fn is_settled(state: State, key: ScriptKey, fingerprint: Fingerprint) -> Bool {
+  claim result == model.is_settled(state, key, fingerprint)
+
+  is_ruled_out(state, key, fingerprint) or losses.is_given_up(state, key, fingerprint)
+}
+
+// Whether a claim has to skip this candidate for now.
+pub fn is_taken(state: State, key: ScriptKey, fingerprint: Fingerprint, now: Moment) -> Bool {
+  claim result == model.is_taken(state, key, fingerprint, now)
+
+  is_settled(state, key, fingerprint) or not of_trying(state, key, fingerprint, now).allows_claim()
+}
+
+// Whether a claim that skips this candidate is to give it up.
+pub fn is_hopeless(state: State, key: ScriptKey, fingerprint: Fingerprint, now: Moment) -> Bool {
+  claim result == model.is_hopeless(state, key, fingerprint, now)
+
+  not is_settled(state, key, fingerprint) and of_trying(state, key, fingerprint, now).is_hopeless()
+}
 
 // A candidate that has crashed with the signature is never tried again, so all the results of one
 // that is are misses.

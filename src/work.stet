@@ -7,44 +7,9 @@ import ./model
 import ./other_crash { OtherCrash }
 import ./quotas { Quotas }
 import ./script { Script, Selection }
-import ./search { Next, Search, StopReason, window }
+import ./search { Next, Search, window }
 import ./state { ScriptKey, State }
 import ./tally
-
-fn is_ruled_out(state: State, key: ScriptKey, fingerprint: Fingerprint) -> Bool {
-  claim result == model.has_ruling(state, key, fingerprint)
-  claim if evidence.verdicts_are_fair(state) and state.submissions.has(key) {
-    result == evidence.has_misses(state, key, fingerprint)
-  }
-
-  prove if evidence.verdicts_are_fair(state) {
-    model.has_ruling(state, key, fingerprint) == evidence.has_misses(state, key, fingerprint)
-  } by {
-    evidence.rulings_have_misses(state, key, fingerprint)
-  }
-
-  state.tries(key) is some(tries) and tally.misses(state, key, fingerprint) >= tries
-}
-
-fn is_settled(state: State, key: ScriptKey, fingerprint: Fingerprint) -> Bool {
-  claim result == model.is_settled(state, key, fingerprint)
-
-  is_ruled_out(state, key, fingerprint) or losses.is_given_up(state, key, fingerprint)
-}
-
-fn is_taken(state: State, key: ScriptKey, fingerprint: Fingerprint, now: Moment) -> Bool {
-  claim result == model.is_taken(state, key, fingerprint, now)
-
-  is_settled(state, key, fingerprint)
-    or not tally.of_trying(state, key, fingerprint, now).allows_claim()
-}
-
-fn is_hopeless(state: State, key: ScriptKey, fingerprint: Fingerprint, now: Moment) -> Bool {
-  claim result == model.is_hopeless(state, key, fingerprint, now)
-
-  not is_settled(state, key, fingerprint)
-    and tally.of_trying(state, key, fingerprint, now).is_hopeless()
-}
 
 // The search once it has moved past what has been settled.
 fn advanced(state: State, key: ScriptKey, script: Script, search: Search) -> Search {
@@ -67,8 +32,8 @@ fn advanced(state: State, key: ScriptKey, script: Script, search: Search) -> Sea
   var moved = search
   moved.advance(
     script,
-    fingerprint => is_settled(state, key, fingerprint),
-    fingerprint => is_ruled_out(state, key, fingerprint),
+    fingerprint => tally.is_settled(state, key, fingerprint),
+    fingerprint => tally.is_ruled_out(state, key, fingerprint),
   )
 
   spec count = model.settled_count(state, key, script, search)
@@ -79,17 +44,17 @@ fn advanced(state: State, key: ScriptKey, script: Script, search: Search) -> Sea
   prove if search is :confirmed(_) and moved != search {
     moved.is_with_unanswered(
       search.ahead(count),
-      search.in_doubt(script, count).filter(removal => not is_ruled_out(state, key, removal)),
+      search.in_doubt(script, count).filter(removal => not tally.is_ruled_out(state, key, removal)),
     )
   }
 
   prove if search is :confirmed(_) and moved != search {
-    search.in_doubt(script, count).filter(removal => not is_ruled_out(state, key, removal))
+    search.in_doubt(script, count).filter(removal => not tally.is_ruled_out(state, key, removal))
       == model.unanswered(state, key, search.in_doubt(script, count))
   } by {
     filter_same(
       search.in_doubt(script, count),
-      removal => not is_ruled_out(state, key, removal),
+      removal => not tally.is_ruled_out(state, key, removal),
       removal => not model.has_ruling(state, key, removal),
     )
   }
@@ -124,7 +89,7 @@ fn free_candidate(
 
   claim result.candidate == if count == window { none } else { search.ahead(count).awaited(script) }
 
-  search.next_candidate(script, fingerprint => is_taken(state, key, fingerprint, now))
+  search.next_candidate(script, fingerprint => tally.is_taken(state, key, fingerprint, now))
 }
 
 fn hopeless_among(
@@ -139,7 +104,7 @@ fn hopeless_among(
       == (skipped.has(fingerprint) and model.is_hopeless(state, key, fingerprint, now))
   }
 
-  skipped.filter(fingerprint => is_hopeless(state, key, fingerprint, now))
+  skipped.filter(fingerprint => tally.is_hopeless(state, key, fingerprint, now))
 }
 
 // Finds the candidate to offer, and gives up the hopeless ones before it. Also returns the search,
@@ -201,17 +166,6 @@ fn offer_best(
   (search, if standing.allows_claim() { best } else { none })
 }
 
-// Whether any quota that this reason names has been reached, and is the first that has.
-spec fn fits_quotas(reason: StopReason, state: State, key: ScriptKey, limits: Quotas) -> Bool {
-  has_claims_left = state.attempts.count_in(:under(key)) < limits.claims
-  match reason {
-    :no_result => true
-    :too_many_claims => not has_claims_left
-    :too_many_other_crashes =>
-      has_claims_left and state.other_crashes.count_in(:under(key)) >= limits.other_crashes
-  }
-}
-
 // Saves how far the search has come, and returns the candidate to offer, or none if there's none to
 // try for now. If a quota leaves no room for that candidate, the search stops instead.
 pub fn choose(edit state: State, key: ScriptKey, now: Moment, limits: Quotas) -> Selection? {
@@ -237,7 +191,7 @@ pub fn choose(edit state: State, key: ScriptKey, now: Moment, limits: Quotas) ->
   }
 
   claim if succeeds and state.searches.row(key)?.stop_reason() is some(reason) {
-    fits_quotas(reason, old state, key, limits)
+    quotas.is_right_reason(reason, old state, key, limits)
   }
 
   submission = state.submission(key)
@@ -312,7 +266,7 @@ pub fn claim_next(
 
   // A search only stops for a quota that it has reached.
   claim if succeeds and state.searches.row(key)?.stop_reason() is some(reason) {
-    fits_quotas(reason, old state, key, limits)
+    quotas.is_right_reason(reason, old state, key, limits)
   }
 
   candidate = try choose(edit state, key, now, limits)
@@ -376,7 +330,7 @@ pub fn renew(edit state: State, key: ScriptKey, id: Str, now: Moment) -> Moment 
   :claimed(candidate) = attempt.stage else fail already_reported()
   is_needed = match attempt.purpose {
     :trying =>
-      state.search(key).wants(candidate) and not is_ruled_out(state, key, attempt.fingerprint)
+      state.search(key).wants(candidate) and not tally.is_ruled_out(state, key, attempt.fingerprint)
     :measuring => state.search(key).is_measuring(candidate)
   }
 
