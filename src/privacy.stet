@@ -6,13 +6,14 @@ import server/saved_state { Tx }
 import ./access
 import ./agreement { agree }
 import ./attempt { Outcome }
+import ./choosing
 import ./crash_routes
 import ./quotas { Quotas }
+import ./script { Selection }
 import ./script_routes
 import ./state { ScriptKey, State, Submission, Tries }
-import ./worker_routes
 import ./work
-import ./script { Selection }
+import ./worker_routes
 
 // main.stet proves that there are no other routes, so that a new one can't be left out unnoticed.
 pub table is_listed(route: Str) -> Bool {
@@ -198,7 +199,7 @@ spec fn are_alike<T>(one: Half<T>, other: Half<T>, owner: Str) -> Bool {
 
 fn chosen(state: State, key: ScriptKey, now: Moment) -> Half<Selection?> {
   var after = copy state
-  choice = answer(() => work.choose(edit after, key, now, Quotas {}))
+  choice = answer(() => choosing.choose(edit after, key, now, Quotas {}))
   Half { after, answer: choice }
 }
 
