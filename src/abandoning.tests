@@ -1,13 +1,14 @@
 // Candidates that workers keep abandoning, which mustn't hold up their search.
 import server/scenarios { TestClient, kill, start, wait }
 import ./fixtures { at, claim_at, confirmed, key }
+import ./leases
+import ./reports
 import ./scenes {
   abandoned, claim_exactly, crashed, expect_no_result, hire_worker, lose_claim, must_claim,
   numbered, passed, positions_in, raise_tries, report, sign_up, status_of, submit, submit_confirmed,
   try_claim, with_server,
 }
 import ./script { Position }
-import ./work
 
 // Claims this candidate so many times in turn, and abandons it each time.
 fn abandon(worker: TestClient, script: Str, candidate: List<Position>, times: Int) {
@@ -127,12 +128,12 @@ test "abandoning a lost claim spares its candidate, unless that has been given u
   expect claim_at(edit state, "held", at(0)) == some([0])
   for lost in 0..3 {
     expect claim_at(edit state, "lost {lost}", at(lost)) == some([1])
-    for step in [500ms, 1s] { _ = work.renew(edit state, key(), "held", at(lost) + step) }
+    for step in [500ms, 1s] { _ = leases.renew(edit state, key(), "held", at(lost) + step) }
   }
 
   is_given_up = each(false, true)
   if is_given_up { expect claim_at(edit state, "fourth", at(3)) is none }
-  _ = work.record(edit state, key(), "lost 0", :abandoned)
+  _ = reports.record(edit state, key(), "lost 0", :abandoned)
   expect (claim_at(edit state, "again", at(3)) is none) == is_given_up
 }
 

@@ -4,12 +4,13 @@ import random
 import server/saved_state
 import ./attempt { Outcome }
 import ./fixtures { crash, key, submitted }
+import ./leases
 import ./quotas { Quotas }
+import ./reports
 import ./scenes { numbered }
 import ./script { Position }
 import ./script_routes
 import ./state { State }
-import ./work
 
 const size = 5
 
@@ -82,7 +83,7 @@ fn Farm.take_one(edit self) -> Bool {
   @claims += 1
   id = "{@claims}"
   var changed = copy @state  // The store undoes a change that's refused.
-  offered = work.claim_next(edit changed, key(), id, @now, @limits) catch e {
+  offered = leases.claim_next(edit changed, key(), id, @now, @limits) catch e {
     expect e.code == "too_many_unreported"
     expect @jobs.count(job => job.expires_at > @now) == @limits.unreported_claims
     return false
@@ -105,7 +106,7 @@ fn Farm.report(edit self, at: Int, is_abandoned: Bool = false) {
   outcome = if is_abandoned { Outcome.abandoned } else { @fate(positions).0 }
   is_spare = job.subject.is_measured and @results_of(job.subject) == @setup.rate_runs
   is_counted = not is_abandoned and not @has_ended() and not is_spare
-  _ = work.record(edit @state, key(), job.id, outcome)
+  _ = reports.record(edit @state, key(), job.id, outcome)
   if is_abandoned { @times_abandoned.increment(job.subject) }
   if @has_abandoned_too_many(job.subject) { _ = @hopeless.add(job.subject) }
   if outcome is :crashed(_) and positions.size < (@shortest?.size else size + 1) {

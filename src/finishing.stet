@@ -2,9 +2,10 @@
 // moves it back, and search_proofs.stet that it can only move so far. Nothing calls this code.
 import ./attempt { Outcome, fingerprint_of }
 import ./evidence
+import ./leases
+import ./reports
 import ./state { ScriptKey, State }
 import ./tally
-import ./work
 
 // A claim on an unfinished script is never refused, unless too many are unreported. It moves the
 // search on, or else the candidate that it awaits is out: with this worker, or under a live lease.
@@ -19,7 +20,7 @@ pub fn claims_make_progress(edit state: State, key: ScriptKey, id: Str, now: Mom
   }
 
   is_out = tally.of_trying(state, key, fingerprint_of(awaited), now).live > 0
-  lease = work.claim_next(edit state, key, id, now)
+  lease = leases.claim_next(edit state, key, id, now)
   state.search(key).distance() < before.distance() or lease?.candidate == some(awaited) or is_out
 }
 
@@ -39,7 +40,7 @@ pub fn measuring_claims_make_progress(
   }
 
   is_out = tally.of_measuring(state, key, before, now).live > 0
-  lease = work.claim_next(edit state, key, id, now)
+  lease = leases.claim_next(edit state, key, id, now)
   state.search(key).distance() < before.distance() or lease?.candidate == before.best() or is_out
 }
 
@@ -59,7 +60,7 @@ pub fn reports_make_progress(edit state: State, key: ScriptKey, id: Str, outcome
     :measuring => before.status() is :measuring and before.best() == some(candidate)
   }
 
-  _ = work.record(edit state, key, id, outcome)
+  _ = reports.record(edit state, key, id, outcome)
   has_moved = state.search(key).distance() < before.distance()
   saved = state.attempts.get((key, id)) else return false
   :reported(report) = saved.stage else return false

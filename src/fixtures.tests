@@ -1,10 +1,11 @@
 // Helpers for the tests that work on a plain State, with no server.
 import ./attempt { Crashed, Outcome, Signature }
+import ./leases
 import ./quotas { Quotas }
 import ./rate { RateRuns }
+import ./reports
 import ./script { Position, Script, Statement }
 import ./state { LeaseSeconds, ScriptKey, State, Submission, Tries }
-import ./work
 
 // The key of the one script that these states have.
 pub fn key() -> ScriptKey { ScriptKey { owner: "ann", id: "1" } }
@@ -32,7 +33,7 @@ pub fn submitted(
 pub fn confirmed(statements: List<Statement>, rate_runs: RateRuns = 0) -> State {
   var state = submitted(statements, rate_runs: rate_runs)
   _ = claim_at(edit state, "whole", at(0))
-  expect work.record(edit state, key(), "whole", crash("boom")).is_adopted
+  expect reports.record(edit state, key(), "whole", crash("boom")).is_adopted
   state
 }
 
@@ -43,5 +44,5 @@ pub fn claim_at(
   now: Moment,
   limits: Quotas = Quotas {},
 ) -> List<Position>? {
-  work.claim_next(edit state, key(), id, now, limits)?.candidate.positions
+  leases.claim_next(edit state, key(), id, now, limits)?.candidate.positions
 }

@@ -3,12 +3,12 @@ import tasks
 import server/scenarios { TestClient, kill, start, wait }
 import ./fixtures { at, claim_at, confirmed, crash, key, submitted }
 import ./quotas { Quotas }
+import ./reports
 import ./scenes {
   crashed, expect_no_result, hire_worker, lose_claim, must_claim, numbered, passed, positions_in,
   report, sign_up, submit, submit_confirmed, try_claim, with_server,
 }
 import ./script { Position }
-import ./work
 
 test "a submitted script that loses three claims stops its search for good" with scenarios {
   with_server(() => {
@@ -131,11 +131,11 @@ test "a long search ends with its last report, and is done if the late result ha
     }
 
     if positions.size == 199 and not positions.has(0) and each(true, false) {
-      _ = work.record(edit state, key(), lost[0], :no_crash)
+      _ = reports.record(edit state, key(), lost[0], :no_crash)
       lost.clear()
     }
 
-    _ = work.record(edit state, key(), "{number}", :no_crash)
+    _ = reports.record(edit state, key(), "{number}", :no_crash)
     if state.search(key()).has_ended() { break }
   }
 
@@ -157,9 +157,9 @@ test "a measuring counts its own lost claims after they're forgotten, and no ear
     expect claim_at(edit state, "{second}", at(second), limits) == some([0])
   }
 
-  _ = work.record(edit state, key(), "2", crash("boom"))
+  _ = reports.record(edit state, key(), "2", crash("boom"))
   expect claim_at(edit state, "empty", at(3), limits) == some([])
-  _ = work.record(edit state, key(), "empty", :no_crash)
+  _ = reports.record(edit state, key(), "empty", :no_crash)
 
   given = List.filled_by(4, run => claim_at(edit state, "run {run}", at(3 + run), limits))
   expect given == [some([0]), some([0]), some([0]), none]
@@ -171,7 +171,7 @@ test "the claim that gives up the last chunk gets the best script to measure" {
   for second in 0..3 {
     while claim_at(edit state, "{state.attempts.size()}", at(second)) is some(positions) {
       id = "{state.attempts.size() - 1}"
-      if positions != [0, 1] { _ = work.record(edit state, key(), id, :no_crash) }
+      if positions != [0, 1] { _ = reports.record(edit state, key(), id, :no_crash) }
     }
   }
 

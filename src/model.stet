@@ -1,6 +1,6 @@
-// A slow, plain version of how work.stet consults a script's attempts and losses. It's proved to
-// give the same answers, and it reads rows with no index or loop, so a proof can compare it in two
-// states.
+// A slow, plain version of how tally.stet, advancing.stet and choosing.stet consult a script's
+// rows. It's proved to give the same answers, and it reads rows with no index or loop, so a proof
+// can compare it in two states.
 import server/store
 import ./attempt { Attempt, Fingerprint, Purpose, fingerprint_of }
 import ./script { Script, Selection }

@@ -8,11 +8,11 @@ import ./agreement { agree }
 import ./attempt { Outcome }
 import ./choosing
 import ./crash_routes
+import ./leases
 import ./quotas { Quotas }
 import ./script { Selection }
 import ./script_routes
 import ./state { ScriptKey, State, Submission, Tries }
-import ./work
 import ./worker_routes
 
 // main.stet proves that there are no other routes, so that a new one can't be left out unnoticed.
@@ -209,9 +209,9 @@ fn handed_out(
   id: Str,
   candidate: Selection,
   now: Moment,
-) -> Half<work.Lease> {
+) -> Half<leases.Lease> {
   var after = copy state
-  lease = answer(() => work.hand_out(edit after, key, id, candidate, now, Quotas {}))
+  lease = answer(() => leases.hand_out(edit after, key, id, candidate, now, Quotas {}))
   Half { after, answer: lease }
 }
 

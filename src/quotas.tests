@@ -1,10 +1,11 @@
 import ./attempt { Attempt, Outcome, Report }
 import ./fixtures { at, claim_at, confirmed, crash, key }
+import ./leases
 import ./other_crash { OtherCrash }
 import ./rate { Rate }
+import ./reports
 import ./scenes { numbered }
 import ./script { Script, Selection, Statement }
-import ./work
 
 fn candidate() -> Selection { Script([Statement { sql: "a" }]).whole() }
 
@@ -55,7 +56,7 @@ test "a search with 10,000 other crashes ends at its next claim" {
   }
 
   expect claim_at(edit state, "last", at(0)) is not none
-  _ = work.record(edit state, key(), "last", crash("bang"))
+  _ = reports.record(edit state, key(), "last", crash("bang"))
 
   expect claim_at(edit state, "over", at(0)) is none
   expect state.search(key()).stop_reason() == :too_many_other_crashes
@@ -73,9 +74,9 @@ test "a search that has had all its claims stops, and then only saves late repor
   expect stopped.stop_reason() == :too_many_claims and stopped.best()?.size() == 4
 
   expect claim_at(edit state, "d", at(0), limits) fails e and e.code == "ended"
-  expect work.renew(edit state, key(), "a", at(0)) fails e and e.code == "canceled"
-  expect work.record(edit state, key(), "a", crash("bang")).verdict is :other_crash
-  expect not work.record(edit state, key(), "b", crash("boom")).is_adopted
+  expect leases.renew(edit state, key(), "a", at(0)) fails e and e.code == "canceled"
+  expect reports.record(edit state, key(), "a", crash("bang")).verdict is :other_crash
+  expect not reports.record(edit state, key(), "b", crash("boom")).is_adopted
   expect state.other_crashes.size() == 1 and state.search(key()) == stopped
 }
 
@@ -84,7 +85,7 @@ test "a quota only stops a search that has a candidate to offer" {
   limits = Quotas { claims: 2 }
   expect claim_at(edit state, "a", at(0), limits) is not none
   expect claim_at(edit state, "b", at(0), limits) is none
-  _ = work.record(edit state, key(), "a", :no_crash)
+  _ = reports.record(edit state, key(), "a", :no_crash)
   expect state.search(key()).status() is :done
 }
 
@@ -101,7 +102,7 @@ test "a quota stops a measuring, which keeps its rate" {
   limits = Quotas { claims: 3 }
   for (id, outcome) in [("empty", Outcome.no_crash), ("run", crash("boom"))] {
     expect claim_at(edit state, id, at(0), limits) is not none
-    _ = work.record(edit state, key(), id, outcome)
+    _ = reports.record(edit state, key(), id, outcome)
   }
 
   expect claim_at(edit state, "over", at(0), limits) is none

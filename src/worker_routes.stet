@@ -5,9 +5,10 @@ import server/saved_state { Tx }
 import server/verbs { Verbs }
 import ./access
 import ./attempt { Outcome, Verdict }
+import ./leases
+import ./reports
 import ./script { Line }
 import ./state { ScriptKey, State, database }
-import ./work
 
 pub fn add_routes(edit router: http.Router<Text>) {
   router.with(access.for_workers, group => {
@@ -52,7 +53,7 @@ fn claim_candidate(caller: SignedIn<Text>, request: Request, id: Str) -> Respons
 
 pub fn claim_reply(edit state: State, tx: Tx, id: Str, claim_id: Str) -> Response {
   key = access.key_to_write(tx, id)
-  lease = work.claim_next(edit state, key, claim_id, tx.now) else return http.empty(204)
+  lease = leases.claim_next(edit state, key, claim_id, tx.now) else return http.empty(204)
   http.json_of(201, NewClaim {
     id: claim_id,
     size: lease.candidate.size(),
@@ -76,7 +77,7 @@ pub fn statements_reply(state: State, caller: SignedIn<Text>, id: Str, claim_id:
   }
 
   key = access.key_to_read(caller, id)
-  :claimed(candidate) = state.attempt(key, claim_id).stage else fail work.already_reported()
+  :claimed(candidate) = state.attempt(key, claim_id).stage else fail reports.already_reported()
   Candidate { statements: state.submission(key).script.lines(candidate) }
 }
 
@@ -87,7 +88,7 @@ fn renew_lease(caller: SignedIn<Text>, request: Request, id: Str, claim_id: Str)
 }
 
 pub fn renew_reply(edit state: State, tx: Tx, id: Str, claim_id: Str) -> Response {
-  expires_at = work.renew(edit state, access.key_to_write(tx, id), claim_id, tx.now)
+  expires_at = leases.renew(edit state, access.key_to_write(tx, id), claim_id, tx.now)
   http.json_of(200, Renewed { expires_at })
 }
 
@@ -120,6 +121,6 @@ pub fn report_reply(
       and saved.outcome == outcome
   }
 
-  report = work.record(edit state, access.key_to_write(tx, id), claim_id, outcome)
+  report = reports.record(edit state, access.key_to_write(tx, id), claim_id, outcome)
   http.json_of(200, Receipt { verdict: report.verdict, adopted: report.is_adopted })
 }

@@ -2,6 +2,7 @@
 import tasks
 import server/scenarios { TestClient, kill, start, wait }
 import ./fixtures { at, claim_at, crash, key, submitted }
+import ./reports
 import ./scenes {
   crashed, hire_worker, must_claim, numbered, passed, positions_in, report, sign_up, submit,
   submit_confirmed, try_claim, with_server,
@@ -122,7 +123,7 @@ test "claims carry the search through more remembered candidates than one call l
     }
 
     is_crash = kept.has(199) and kept.has(201) and (kept.has(202) or not kept.has(200))
-    _ = record(edit state, key(), "{id}", if is_crash { crash("boom") } else { :no_crash })
+    _ = reports.record(edit state, key(), "{id}", if is_crash { crash("boom") } else { :no_crash })
   }
 
   expect empty_claims > 0 and state.search(key()).status() is :done
