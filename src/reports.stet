@@ -23,16 +23,24 @@ pub fn record(edit state: State, key: ScriptKey, id: Str, outcome: Outcome) -> R
     }
   }
 
-  var search = state.search(key)
+  var search = state.search(key), is_adopted = false
   verdict = outcome.verdict(submission.signature)
-  if verdict is :reproduced and search.has_ended() { save_late(edit state, key, search, candidate) }
-  if attempt.purpose is :measuring and verdict is not :abandoned {
-    search.count_run(candidate, is_crash: verdict is :reproduced)
-  }
-
-  is_adopted = verdict is :reproduced and search.adopt(candidate, submission.rate_runs)
-  if verdict is :other_crash and outcome is :crashed(crash) {
-    save_other_crash(edit state, key, crash.signature, candidate)
+  match verdict {
+    // `save_late` is for a search that had ended before this report. So it has to come before
+    // anything that can end the search, as `count_run`, `adopt` and `advanced` all can.
+    :reproduced => if search.has_ended() {
+      save_late(edit state, key, search, candidate)
+    } else {
+      if attempt.purpose is :measuring { search.count_run(candidate, is_crash: true) }
+      is_adopted = search.adopt(candidate, submission.rate_runs)
+    }
+    :other_crash | :no_crash => {
+      if attempt.purpose is :measuring { search.count_run(candidate, is_crash: false) }
+      if outcome is :crashed(crash) {
+        save_other_crash(edit state, key, crash.signature, candidate)
+      }
+    }
+    :abandoned => {}
   }
 
   report = Report { outcome, verdict, is_adopted }
