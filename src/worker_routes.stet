@@ -53,6 +53,8 @@ fn claim_candidate(caller: SignedIn<Text>, request: Request, id: Str) -> Respons
 
 pub fn claim_reply(edit state: State, tx: Tx, id: Str, claim_id: Str) -> Response {
   key = access.key_to_write(tx, id)
+
+  // allow(slow-guard): no proof shows that a random id is new, and the guard looks up one key.
   lease = leases.claim_next(edit state, key, claim_id, tx.now) else return http.empty(204)
   http.json_of(201, NewClaim {
     id: claim_id,
