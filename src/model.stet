@@ -75,6 +75,25 @@ pub proof fn is_only_list(
   same_members_sorted(found, claims_on(attempts, key, fingerprint, kind), (a, b) => a < b)
 }
 
+// An index that has just a candidate's claims of one kind counts as many as this model does.
+pub proof fn index_has_same_count(
+  attempts: Attempts,
+  key: ScriptKey,
+  fingerprint: Fingerprint,
+  kind: Kind,
+  indexed: SpecMap<RowKey, Attempt>,
+) {
+  require every row_key: RowKey {
+    indexed.has(row_key) == is_counted(attempts, key, fingerprint, kind, row_key)
+  }
+
+  claim indexed.size() == claims_on(attempts, key, fingerprint, kind).size
+
+  listed = claims_on(attempts, key, fingerprint, kind)
+  pigeonhole(indexed.keys(), row_key => row_key, listed)
+  pigeonhole(listed, row_key => row_key, indexed.keys())
+}
+
 pub spec fn misses(state: State, key: ScriptKey, fingerprint: Fingerprint) -> Int {
   claims_on(state.attempts, key, fingerprint, :missed).size
 }

@@ -46,24 +46,32 @@ pub SubmissionIndexes is store.Indexes<ScriptKey, Submission> {
   fn add_keys(edit self, key: ScriptKey, _submission: Submission) { @owner.add(key.owner) }
 }
 
+// The index key of a candidate's claims for one purpose. The store's keys can't hold a variant, so
+// `purpose_key` turns the purpose into a Bool.
+pub type PurposeKey = (ScriptKey, Fingerprint, Bool)
+
+pub fn purpose_key(key: ScriptKey, fingerprint: Fingerprint, purpose: Purpose) -> PurposeKey {
+  (key, fingerprint, purpose is :measuring)
+}
+
 pub data AttemptIndexes {
-  leases: store.Index<(ScriptKey, Fingerprint, Bool)>,  // The Bool is true if it's for measuring.
+  leases: store.Index<PurposeKey>,
   unreported: store.Index<ScriptKey>,
-  misses: store.Index<(ScriptKey, Fingerprint)>,           // the memory of what has been tried
-  abandoned: store.Index<(ScriptKey, Fingerprint, Bool)>,  // The Bool is as in `leases`.
+  misses: store.Index<(ScriptKey, Fingerprint)>,  // the memory of what has been tried
+  abandoned: store.Index<PurposeKey>,
 }
 
 pub AttemptIndexes is store.Indexes<(ScriptKey, Text), Attempt> {
   fn add_keys(edit self, key: (ScriptKey, Text), attempt: Attempt) {
     match attempt.stage {
       :claimed(_) => {
-        @leases.add((key.0, attempt.fingerprint, attempt.purpose is :measuring))
+        @leases.add(purpose_key(key.0, attempt.fingerprint, attempt.purpose))
         @unreported.add(key.0)
       }
       :reported(report) => if attempt.purpose is :trying and report.verdict.is_miss() {
         @misses.add((key.0, attempt.fingerprint))
       } else if report.verdict is :abandoned {
-        @abandoned.add((key.0, attempt.fingerprint, attempt.purpose is :measuring))
+        @abandoned.add(purpose_key(key.0, attempt.fingerprint, attempt.purpose))
       }
     }
   }

@@ -4,13 +4,16 @@ import ./evidence
 import ./losses
 import ./model
 import ./search { Search }
-import ./state { RowKey, ScriptKey, State }
+import ./state { RowKey, ScriptKey, State, purpose_key }
 
 // A candidate isn't offered while its lost claims outnumber its results by this many.
 const lost_margin = 3
 
 // The same for its abandoned claims. The two counts aren't added.
 const abandoned_margin = 5
+
+// The store's `count_by` counts no higher than this.
+const max_index_count = 1 << 50
 
 // `needed` is how many results it takes in all.
 pub data Tally { needed: Int, results: Int, live: Int, lost: Int, abandoned: Int }
@@ -68,10 +71,11 @@ pub fn is_hopeless(state: State, key: ScriptKey, fingerprint: Fingerprint, now: 
 // A candidate that has crashed with the signature is never tried again, so all the results of one
 // that is are misses.
 pub fn of_trying(state: State, key: ScriptKey, fingerprint: Fingerprint, now: Moment) -> Tally {
-  claim result.results == min(model.misses(state, key, fingerprint), 1 << 50)
+  claim result.results == min(model.misses(state, key, fingerprint), max_index_count)
   claim result.live == model.live_leases(state, key, fingerprint, :trying, now)
   claim result.lost == model.lost_claims(state, key, fingerprint, :trying, now)
-  claim result.abandoned == min(model.abandoned_claims(state, key, fingerprint, :trying), 1 << 50)
+  claim result.abandoned
+    == min(model.abandoned_claims(state, key, fingerprint, :trying), max_index_count)
 
   (live, lost) = live_and_lost(state, key, fingerprint, :trying, now)
   needed = state.tries(key) else panic("a search has a submission")
@@ -136,18 +140,15 @@ fn unreported_claims(
         and attempt.stage is :claimed(_))
   }
 
-  state.attempts.all_with_key(it => it.leases, (key, fingerprint, purpose is :measuring)).keys()
+  state.attempts.all_with_key(it => it.leases, purpose_key(key, fingerprint, purpose)).keys()
 }
 
 pub fn misses(state: State, key: ScriptKey, fingerprint: Fingerprint) -> Int {
-  claim result == min(model.misses(state, key, fingerprint), 1 << 50)  // An index counts no higher.
+  claim result == min(model.misses(state, key, fingerprint), max_index_count)
 
   count = state.attempts.count_by(it => it.misses, (key, fingerprint))
-  spec indexed = state.attempts.rows_with(it => it.misses, (key, fingerprint)).keys()
-  spec listed = model.claims_on(state.attempts, key, fingerprint, :missed)
-
-  proof pigeonhole(indexed, row_key => row_key, listed)
-  proof pigeonhole(listed, row_key => row_key, indexed)
+  spec indexed = state.attempts.rows_with(it => it.misses, (key, fingerprint))
+  proof model.index_has_same_count(state.attempts, key, fingerprint, :missed, indexed)
   count
 }
 
@@ -157,14 +158,11 @@ fn abandoned_claims(
   fingerprint: Fingerprint,
   purpose: Purpose,
 ) -> Int {
-  claim result == min(model.abandoned_claims(state, key, fingerprint, purpose), 1 << 50)
+  claim result == min(model.abandoned_claims(state, key, fingerprint, purpose), max_index_count)
 
-  index_key = (key, fingerprint, purpose is :measuring)
+  index_key = purpose_key(key, fingerprint, purpose)
   count = state.attempts.count_by(it => it.abandoned, index_key)
-  spec indexed = state.attempts.rows_with(it => it.abandoned, index_key).keys()
-  spec listed = model.claims_on(state.attempts, key, fingerprint, :abandoned(purpose))
-
-  proof pigeonhole(indexed, row_key => row_key, listed)
-  proof pigeonhole(listed, row_key => row_key, indexed)
+  spec indexed = state.attempts.rows_with(it => it.abandoned, index_key)
+  proof model.index_has_same_count(state.attempts, key, fingerprint, :abandoned(purpose), indexed)
   count
 }
