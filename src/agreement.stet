@@ -23,7 +23,7 @@ pub spec fn agree(one: State, other: State, owner: Str) -> Bool {
       }
     }
     and every key: (ScriptKey, Fingerprint) {
-      if key.0.owner == owner { identical(one.losses.row(key), other.losses.row(key)) }
+      if key.0.owner == owner { identical(one.waste.row(key), other.waste.row(key)) }
     }
 }
 
@@ -37,7 +37,7 @@ pub proof fn of_own_keys(one: State, other: State, caller: SignedIn<Text>) {
 pub spec fn have_same_counts(one: State, other: State, key: ScriptKey) -> Bool {
   one.attempts.count_in(:under(key)) == other.attempts.count_in(:under(key))
     and one.other_crashes.count_in(:under(key)) == other.other_crashes.count_in(:under(key))
-    and one.losses.count_in(:under(key)) == other.losses.count_in(:under(key))
+    and one.waste.count_in(:under(key)) == other.waste.count_in(:under(key))
 }
 
 // This is ordinary code, since a lemma can't suppose that `keys_in` returns.
@@ -47,7 +47,7 @@ pub fn of_counts(one: State, other: State, key: ScriptKey) {
 
   of_keys(one.attempts.keys_in(:under(key)), other.attempts.keys_in(:under(key)))
   of_keys(one.other_crashes.keys_in(:under(key)), other.other_crashes.keys_in(:under(key)))
-  (first, second) = (one.losses.keys_in(:under(key)), other.losses.keys_in(:under(key)))
+  (first, second) = (one.waste.keys_in(:under(key)), other.waste.keys_in(:under(key)))
   proof same_members_sorted(first, second, (a, b) => a < b)
 }
 

@@ -4,19 +4,19 @@ import error
 import ./advancing { advanced, save_search }
 import ./attempt { Fingerprint, fingerprint_of }
 import ./evidence
-import ./losses
 import ./model
 import ./quotas { Quotas }
 import ./script { Script, Selection }
 import ./search { Next, Search, window }
 import ./state { ScriptKey, State }
 import ./tally
+import ./waste
 
 // Saves how far the search has come, and returns the candidate to offer, or none if there's none to
 // try for now. If a quota leaves no room for that candidate, the search stops instead.
 pub fn choose(edit state: State, key: ScriptKey, now: Moment, limits: Quotas) -> Selection? {
   claim if succeeds and evidence.is_sound(old state) { evidence.is_sound(state) }
-  claim identical(state, State { ..old state, searches: state.searches, losses: state.losses })
+  claim identical(state, State { ..old state, searches: state.searches, waste: state.waste })
   claim if succeeds {
     state.searches.differs_only_at((old state).searches, key)
       and state.searches.row(key) is some(later)
@@ -70,7 +70,7 @@ fn look_ahead(
   search: Search,
   now: Moment,
 ) -> (Search, Selection?) {
-  claim identical(state, State { ..old state, losses: state.losses })
+  claim identical(state, State { ..old state, waste: state.waste })
   claim if evidence.is_sound(old state)
       and (old state).submissions.row(key) is some(submission)
       and submission.script.statements == script.statements
@@ -90,7 +90,7 @@ fn look_ahead(
   hopeless = hopeless_among(state, key, next.skipped, now)
   if hopeless.is_empty() { return (caught_up, next.candidate) }
 
-  losses.give_up(edit state, key, hopeless)
+  waste.give_up(edit state, key, hopeless)
   (advanced(state, key, script, caught_up), next.candidate)
 }
 

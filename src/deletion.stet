@@ -31,7 +31,7 @@ fn sweep(edit state: State, edit tx: Tx, key: ScriptKey) {
   var left = batch_size
   left -= state.other_crashes.remove_range(:under(key), left).size
   left -= state.attempts.remove_range(:under(key), left).size
-  _ = state.losses.remove_range(:under(key), left)
+  _ = state.waste.remove_range(:under(key), left)
   if not state.has_history(key) {
     state.deletions.remove(key)
   } else {

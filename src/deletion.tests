@@ -5,7 +5,7 @@ import ./fixtures { key }
 import ./scenes {
   crashed, hire_worker, must_claim, numbered, report, sign_up, submit_confirmed, with_server,
 }
-import ./state { Losses }
+import ./state { Waste }
 
 test "a deleted script is gone at once, and its rows soon follow, even after a crash"
     with scenarios {
@@ -42,17 +42,17 @@ test "a long history is removed in batches" {
       stage,
     })
 
-    state.losses.insert((key(), sha256.sha256("{number}")), Losses { is_given_up: true })
+    state.waste.insert((key(), sha256.sha256("{number}")), Waste { is_given_up: true })
   }
 
   state.deletions.put(key(), Deletion { due: tx.now })
   for left in [batch_size + 2, 2] {
     due = state.deletions.get(key())?.due else panic("the deletion has gone")
     sweep(edit state, edit tx, key())
-    expect state.attempts.size() + state.losses.size() == left
+    expect state.attempts.size() + state.waste.size() == left
     expect state.deletions.get(key())?.due == due + 1ms
   }
 
   sweep(edit state, edit tx, key())
-  expect state.attempts.size() == 0 and state.losses.size() == 0 and state.deletions.size() == 0
+  expect state.attempts.size() == 0 and state.waste.size() == 0 and state.deletions.size() == 0
 }

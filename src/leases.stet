@@ -86,7 +86,7 @@ pub fn hand_out(
     evidence.is_sound(state)
   }
 
-  claim identical(state, State { ..old state, attempts: state.attempts, losses: state.losses })
+  claim identical(state, State { ..old state, attempts: state.attempts, waste: state.waste })
 
   quotas.make_room_for_claim(edit state, key, now, limits)
   prove if evidence.is_sound(old state) { evidence.is_sound(state) }

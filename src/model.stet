@@ -126,7 +126,7 @@ pub spec fn has_room(state: State, key: ScriptKey, fingerprint: Fingerprint, now
 }
 
 pub spec fn is_given_up(state: State, key: ScriptKey, fingerprint: Fingerprint) -> Bool {
-  state.losses.row((key, fingerprint)) is some(losses) and losses.is_given_up
+  state.waste.row((key, fingerprint)) is some(waste) and waste.is_given_up
 }
 
 // Those whose leases have ended with no report, and those that were forgotten.
@@ -138,7 +138,7 @@ pub spec fn lost_claims(
   now: Moment,
 ) -> Int {
   saved = claims_on(state.attempts, key, fingerprint, :lost(purpose, now)).size
-  saved + (state.losses.row((key, fingerprint))?.forgotten_for(purpose) else 0)
+  saved + (state.waste.row((key, fingerprint))?.forgotten_for(purpose) else 0)
 }
 
 pub spec fn has_lost_too_many(
@@ -314,7 +314,7 @@ pub spec fn have_same_history(one: State, other: State, key: ScriptKey) -> Bool 
       identical(one.attempts.row((key, id)), other.attempts.row((key, id)))
     })
     and every fingerprint: Fingerprint {
-      identical(one.losses.row((key, fingerprint)), other.losses.row((key, fingerprint)))
+      identical(one.waste.row((key, fingerprint)), other.waste.row((key, fingerprint)))
     }
 }
 

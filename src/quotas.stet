@@ -1,9 +1,9 @@
 // Limits on what one script may store. They're only tested at a new claim, so that no report is
 // turned away.
 import error
-import ./losses
 import ./search { StopReason }
 import ./state { RowKey, ScriptKey, State }
+import ./waste
 
 pub data Quotas {
   claims: Int = 1_000_000,
@@ -40,7 +40,7 @@ pub spec fn is_right_reason(
 // room this may forget the claim whose lease ended longest ago.
 pub fn make_room_for_claim(edit state: State, key: ScriptKey, now: Moment, quotas: Quotas) {
   // All that it can do is forget claims of this script whose leases ended with no report.
-  claim identical(state, State { ..old state, attempts: state.attempts, losses: state.losses })
+  claim identical(state, State { ..old state, attempts: state.attempts, waste: state.waste })
   claim every row_key: RowKey {
     identical(state.attempts.row(row_key), (old state).attempts.row(row_key))
       or (row_key.0 == key
@@ -52,7 +52,7 @@ pub fn make_room_for_claim(edit state: State, key: ScriptKey, now: Moment, quota
 
   claim if succeeds {
     claim_to_forget(old state, key, now, quotas) returns lapsed and match lapsed {
-      some(row_key) => losses.is_forgotten(old state, state, row_key)
+      some(row_key) => waste.is_forgotten(old state, state, row_key)
       none => identical(state, old state)
     }
   }
@@ -66,7 +66,7 @@ pub fn make_room_for_claim(edit state: State, key: ScriptKey, now: Moment, quota
     }
   }
 
-  if claim_to_forget(state, key, now, quotas) is some(lapsed) { losses.forget(edit state, lapsed) }
+  if claim_to_forget(state, key, now, quotas) is some(lapsed) { waste.forget(edit state, lapsed) }
 }
 
 // Returns none if there's room already.

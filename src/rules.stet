@@ -16,7 +16,7 @@ pub fn only_owner_changes(before: State, after: State, user_id: Str) -> Bool {
     and after.other_crashes.all_changes(before.other_crashes, ((key, _), _, now) => {
       key.owner == user_id or (now is none and not after.submissions.has(key))
     })
-    and after.losses.all_changes(before.losses, ((key, _), _, now) => {
+    and after.waste.all_changes(before.waste, ((key, _), _, now) => {
       key.owner == user_id or (now is none and not after.submissions.has(key))
     })
     and after.late_scripts.all_changes(before.late_scripts, (key, _, now) => {
@@ -37,7 +37,7 @@ pub fn scripts_start_afresh(before: State, after: State) -> Bool {
     if was is not none or now is none { return true }
     after.attempts.count_under(key) == 0
       and after.other_crashes.count_under(key) == 0
-      and after.losses.count_under(key) == 0
+      and after.waste.count_under(key) == 0
       and not after.late_scripts.has(key)
   })
 }
@@ -212,13 +212,13 @@ pub fn searches_move_forward(before: State, after: State) -> Bool {
 // A candidate that was given up stays so until its script is deleted, and gets no new claim,
 // except to measure it if it has become the best script.
 pub fn giving_up_is_final(before: State, after: State) -> Bool {
-  after.losses.all_changes(before.losses, ((key, _), was, now) => {
-    losses = now else return not after.submissions.has(key)
-    losses.is_given_up or was?.is_given_up != some(true)
+  after.waste.all_changes(before.waste, ((key, _), was, now) => {
+    waste = now else return not after.submissions.has(key)
+    waste.is_given_up or was?.is_given_up != some(true)
   })
     and after.attempts.all_changes(before.attempts, ((key, _), was, now) => {
       (none, some(attempt)) = (was, now) else return true
-      attempt.purpose is :measuring or not before.losses_of(key, attempt.fingerprint).is_given_up
+      attempt.purpose is :measuring or not before.waste_of(key, attempt.fingerprint).is_given_up
     })
 }
 
@@ -227,10 +227,10 @@ pub fn lost_claims_are_counted(before: State, after: State) -> Bool {
   after.attempts.all_changes(before.attempts, ((key, _), was, now) => {
     (some(attempt), none) = (was, now) else return true
     not after.submissions.has(key)
-      or after.losses_of(key, attempt.fingerprint).forgotten_for(attempt.purpose)
-        > before.losses_of(key, attempt.fingerprint).forgotten_for(attempt.purpose)
+      or after.waste_of(key, attempt.fingerprint).forgotten_for(attempt.purpose)
+        > before.waste_of(key, attempt.fingerprint).forgotten_for(attempt.purpose)
   })
-    and after.losses.all_changes(before.losses, (_, was, now) => {
+    and after.waste.all_changes(before.waste, (_, was, now) => {
       (some(earlier), some(later)) = (was, now) else return true
       later.forgotten >= earlier.forgotten
         and later.forgotten_measuring >= earlier.forgotten_measuring

@@ -77,12 +77,15 @@ pub AttemptIndexes is store.Indexes<(ScriptKey, Text), Attempt> {
   }
 }
 
-// What has come of a candidate's lost claims. Most candidates have no row. `forgotten` counts
-// those that were removed to make room, which are lost for good, and `forgotten_measuring` those
-// that were for measuring.
-pub data Losses { is_given_up: Bool = false, forgotten: Size = 0, forgotten_measuring: Size = 0 }
+// What has come of a candidate's wasted claims, which are those that were lost or abandoned. Most
+// candidates have no row.
+pub data Waste {
+  is_given_up: Bool = false,      // because it had too many of either kind
+  forgotten: Size = 0,            // its lost claims for trying that were removed to make room
+  forgotten_measuring: Size = 0,  // the same, for measuring
+}
 
-pub fn Losses.forgotten_for(self, purpose: Purpose) -> Size {
+pub fn Waste.forgotten_for(self, purpose: Purpose) -> Size {
   match purpose {
     :trying => @forgotten
     :measuring => @forgotten_measuring
@@ -105,13 +108,13 @@ pub type State {
   pub attempts: store.Table<(ScriptKey, Text), Attempt, store.InMemory, AttemptIndexes> =
     store.Table(),
   pub other_crashes: store.Table<(ScriptKey, Text), OtherCrash> = store.Table(),
-  pub losses: store.Table<(ScriptKey, Fingerprint), Losses> = store.Table(),
+  pub waste: store.Table<(ScriptKey, Fingerprint), Waste> = store.Table(),
   // The shortest reproduction that came after its search had ended, if it beats the best script.
   pub late_scripts: store.Table<ScriptKey, Selection> = store.Table(),
   pub deletions: store.Table<ScriptKey, Deletion, store.InMemory, DeletionIndexes> = store.Table(),
 }
 
-pub State is store.Tables
+pub State is store.Tables { waste as "losses" }
 
 pub const database = saved_state.Database<State>.new()
 
@@ -132,15 +135,15 @@ pub fn State.attempt(self, key: ScriptKey, id: Str) -> Attempt {
   error.found(@attempts.get((key, id)))
 }
 
-pub fn State.losses_of(self, key: ScriptKey, fingerprint: Fingerprint) -> Losses {
-  @losses.get((key, fingerprint)) else Losses {}
+pub fn State.waste_of(self, key: ScriptKey, fingerprint: Fingerprint) -> Waste {
+  @waste.get((key, fingerprint)) else Waste {}
 }
 
 // Whether any claim on this script has left a row behind.
 pub fn State.has_history(self, key: ScriptKey) -> Bool {
   @attempts.count_under(key) > 0
     or @other_crashes.count_under(key) > 0
-    or @losses.count_under(key) > 0
+    or @waste.count_under(key) > 0
     or @late_scripts.has(key)
 }
 
@@ -159,7 +162,7 @@ pub State is saved_state.Stored {
       searches: _,
       attempts: _,
       other_crashes: _,
-      losses: _,
+      waste: _,
       late_scripts: _,
       deletions: _,
     } = after

@@ -37,11 +37,11 @@ test "only its owner can change a script" {
   ).contains("its owner")
 }
 
-fn losses_key() -> (ScriptKey, Fingerprint) { (key(), attempt.fingerprint_of(all_but(1))) }
+fn waste_key() -> (ScriptKey, Fingerprint) { (key(), attempt.fingerprint_of(all_but(1))) }
 
 test "only its owner can give up a script's candidate" {
-  expect refusal(with_script(), state => state.losses.put(losses_key(), Losses {})) == ""
-  expect refusal(with_script(), state => state.losses.put(losses_key(), Losses {}), "bo")
+  expect refusal(with_script(), state => state.waste.put(waste_key(), Waste {})) == ""
+  expect refusal(with_script(), state => state.waste.put(waste_key(), Waste {}), "bo")
     .contains("its owner")
 }
 
@@ -121,7 +121,7 @@ test "a new script has no history" {
       signature: "bang",
       shortest: all_but(1),
     })
-    2 => before.losses.put(losses_key(), Losses {})
+    2 => before.waste.put(waste_key(), Waste {})
     else => before.late_scripts.put(key(), all_but(1))
   }
 
@@ -382,41 +382,41 @@ test "stopping a search keeps its best script, and its reason is final" {
 
 test "a candidate that was given up is never tried again" {
   var before = with_script()
-  before.losses.put(losses_key(), Losses { is_given_up: true })
+  before.waste.put(waste_key(), Waste { is_given_up: true })
   expect refusal(before, state => state.attempts.put((key(), "a"), attempt_on(all_but(2)))) == ""
   expect refusal(before, state => state.attempts.put((key(), "a"), attempt_on(all_but(1))))
     .contains("given up")
-  expect refusal(before, state => state.losses.put(losses_key(), Losses {})).contains("given up")
-  expect refusal(before, state => state.losses.remove(losses_key())).contains("given up")
+  expect refusal(before, state => state.waste.put(waste_key(), Waste {})).contains("given up")
+  expect refusal(before, state => state.waste.remove(waste_key())).contains("given up")
 
   before.submissions.remove(key())
-  expect refusal(before, state => state.losses.remove(losses_key()), "") == ""
+  expect refusal(before, state => state.waste.remove(waste_key()), "") == ""
 }
 
 test "a forgotten claim still counts as lost" {
   var before = with_claim(whole(), all_but(1))
-  before.losses.put(losses_key(), Losses { forgotten: 1 })
+  before.waste.put(waste_key(), Waste { forgotten: 1 })
   expect refusal(before, state => state.attempts.remove((key(), "a"))).contains("as lost")
-  expect refusal(before, state => state.losses.put(losses_key(), Losses {})).contains("as lost")
+  expect refusal(before, state => state.waste.put(waste_key(), Waste {})).contains("as lost")
   expect refusal(before, state => {
     state.attempts.remove((key(), "a"))
-    state.losses.put(losses_key(), Losses { forgotten: 2 })
+    state.waste.put(waste_key(), Waste { forgotten: 2 })
   }) == ""
 }
 
 test "a forgotten claim counts as lost for its own purpose" {
   var before = with_claim(whole(), all_but(1))
   _ = before.attempts.update((key(), "a"), row => row.purpose = :measuring)
-  before.losses.put(losses_key(), Losses { forgotten_measuring: 1 })
-  expect refusal(before, state => state.losses.put(losses_key(), Losses {})).contains("as lost")
+  before.waste.put(waste_key(), Waste { forgotten_measuring: 1 })
+  expect refusal(before, state => state.waste.put(waste_key(), Waste {})).contains("as lost")
 
-  (losses, is_fair) = each(
-    (Losses { forgotten_measuring: 2 }, true),
-    (Losses { forgotten: 1, forgotten_measuring: 1 }, false),
+  (waste, is_fair) = each(
+    (Waste { forgotten_measuring: 2 }, true),
+    (Waste { forgotten: 1, forgotten_measuring: 1 }, false),
   )
   expect refusal(before, state => {
     state.attempts.remove((key(), "a"))
-    state.losses.put(losses_key(), losses)
+    state.waste.put(waste_key(), waste)
   }).contains("as lost") == not is_fair
 }
 
@@ -474,7 +474,7 @@ test "a claim is for measuring only if it was handed out for that" {
 test "of the candidates that were given up, only the best script may be measured" {
   var before = with_run(all_but(1), all_but(1))
   candidate = each(all_but(1), all_but(2))
-  before.losses.put((key(), attempt.fingerprint_of(candidate)), Losses { is_given_up: true })
+  before.waste.put((key(), attempt.fingerprint_of(candidate)), Waste { is_given_up: true })
   run = Attempt { ..attempt_on(candidate), purpose: :measuring }
   expect (refusal(before, state => state.attempts.put((key(), "b"), run)) == "")
     == (candidate == all_but(1))

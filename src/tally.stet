@@ -1,10 +1,10 @@
 // How a candidate's claims stand, which decides whether another worker may have it.
 import ./attempt { Fingerprint, Purpose, fingerprint_of }
 import ./evidence
-import ./losses
 import ./model
 import ./search { Search }
 import ./state { RowKey, ScriptKey, State, purpose_key }
+import ./waste
 
 // A candidate isn't offered while its lost claims outnumber its results by this many.
 const lost_margin = 3
@@ -22,6 +22,7 @@ pub data Tally { needed: Int, results: Int, live: Int, lost: Int, abandoned: Int
 // that one run wasn't enough.
 fn Tally.has_room(self) -> Bool { @live <= @results and @live < @needed - @results }
 
+// A wasted claim is one that's lost or abandoned.
 fn Tally.has_wasted_too_many(self) -> Bool {
   @lost - @results >= lost_margin or @abandoned - @results >= abandoned_margin
 }
@@ -51,7 +52,7 @@ pub fn is_ruled_out(state: State, key: ScriptKey, fingerprint: Fingerprint) -> B
 pub fn is_settled(state: State, key: ScriptKey, fingerprint: Fingerprint) -> Bool {
   claim result == model.is_settled(state, key, fingerprint)
 
-  is_ruled_out(state, key, fingerprint) or losses.is_given_up(state, key, fingerprint)
+  is_ruled_out(state, key, fingerprint) or waste.is_given_up(state, key, fingerprint)
 }
 
 // Whether a claim has to skip this candidate for now.
@@ -121,7 +122,7 @@ fn live_and_lost(
 
   prove lost.strictly_sorted((a, b) => a < b)
   proof model.is_only_list(state.attempts, key, fingerprint, :lost(purpose, now), lost)
-  (live.size, lost.size + state.losses_of(key, fingerprint).forgotten_for(purpose))
+  (live.size, lost.size + state.waste_of(key, fingerprint).forgotten_for(purpose))
 }
 
 fn unreported_claims(
