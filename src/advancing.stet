@@ -51,7 +51,7 @@ pub fn advanced(state: State, key: ScriptKey, script: Script, search: Search) ->
     filter_same(
       search.in_doubt(script, count),
       removal => not tally.is_ruled_out(state, key, removal),
-      removal => not model.has_ruling(state, key, removal),
+      removal => not model.is_ruled_out(state, key, removal),
     )
   }
 

@@ -30,17 +30,17 @@ spec fn are_misses(
   }
 }
 
-// Whether this candidate has had `tries` misses, each from its own claim.
-pub spec fn has_misses(state: State, key: ScriptKey, fingerprint: Fingerprint) -> Bool {
+// Whether the workers' reports show `tries` misses of this candidate, each from its own claim.
+pub spec fn shows_ruled_out(state: State, key: ScriptKey, fingerprint: Fingerprint) -> Bool {
   state.submissions.row(key) is some(submission) and any claims: List<RowKey> {
     claims.size >= submission.tries
       and are_misses(state, key, fingerprint, submission.signature, claims)
   }
 }
 
-pub proof fn rulings_have_misses(state: State, key: ScriptKey, fingerprint: Fingerprint) {
+pub proof fn agrees_with_model(state: State, key: ScriptKey, fingerprint: Fingerprint) {
   require verdicts_are_fair(state)
-  claim model.has_ruling(state, key, fingerprint) == has_misses(state, key, fingerprint)
+  claim model.is_ruled_out(state, key, fingerprint) == shows_ruled_out(state, key, fingerprint)
 
   if state.submissions.row(key) is some(submission) {
     listed = model.claims_on(state.attempts, key, fingerprint, :missed)
@@ -74,7 +74,7 @@ pub spec fn is_backed(state: State, key: ScriptKey, search: Search) -> Bool {
   submission = state.submissions.row(key) else return false
   script = submission.script
   if search is :not_reproduced {
-    return has_misses(state, key, fingerprint_of(script.whole()))
+    return shows_ruled_out(state, key, fingerprint_of(script.whole()))
   }
 
   if search is :confirmed(_) and search.rate_runs() != submission.rate_runs { return false }
@@ -82,7 +82,7 @@ pub spec fn is_backed(state: State, key: ScriptKey, search: Search) -> Bool {
   (every position in best.positions { position < script.size() }) and every at in 0..best.size() {
     if search.has_cleared(at) {
       removal = fingerprint_of(script.without(best, at, at + 1))
-      has_misses(state, key, removal) or search.is_unanswered(removal)
+      shows_ruled_out(state, key, removal) or search.is_unanswered(removal)
     }
   }
 }
@@ -117,11 +117,11 @@ pub proof fn ends_have_reports(state: State, key: ScriptKey) {
   claim if state.searches.row(key) is some(search) {
     state.submissions.row(key) is some(submission)
       and (if search.status() is :not_reproduced {
-        has_misses(state, key, fingerprint_of(submission.script.whole()))
+        shows_ruled_out(state, key, fingerprint_of(submission.script.whole()))
       })
       and (if search.status() is :measuring | :done {
         search.best() is some(best) and every at in 0..best.size() {
-          has_misses(state, key, fingerprint_of(submission.script.without(best, at, at + 1)))
+          shows_ruled_out(state, key, fingerprint_of(submission.script.without(best, at, at + 1)))
         }
       })
   }

@@ -40,7 +40,7 @@ pub fn claim_next(
       and if search.status() is :measuring {
         search.best() == some(lease.candidate) and model.may_measure(old state, key, search, now)
       } else {
-        not model.has_ruling(old state, key, fingerprint_of(lease.candidate))
+        not model.is_ruled_out(old state, key, fingerprint_of(lease.candidate))
           and not model.is_given_up(old state, key, fingerprint_of(lease.candidate))
           and model.has_room(old state, key, fingerprint_of(lease.candidate), now)
           and not model.has_lost_too_many(old state, key, fingerprint_of(lease.candidate), now)
@@ -113,7 +113,7 @@ pub fn renew(edit state: State, key: ScriptKey, id: Str, now: Moment) -> Moment 
     succeeds
       == (held.expires_at > now and not search.has_ended() and match held.purpose {
         :trying => not (search.best() is some(best) and best.size() <= running.size())
-          and not model.has_ruling(old state, key, held.fingerprint)
+          and not model.is_ruled_out(old state, key, held.fingerprint)
         :measuring => search.best() == some(running)
           and search.rate() is some(rate)
           and rate.runs < search.rate_runs()

@@ -98,7 +98,7 @@ pub spec fn misses(state: State, key: ScriptKey, fingerprint: Fingerprint) -> In
   claims_on(state.attempts, key, fingerprint, :missed).size
 }
 
-pub spec fn has_ruling(state: State, key: ScriptKey, fingerprint: Fingerprint) -> Bool {
+pub spec fn is_ruled_out(state: State, key: ScriptKey, fingerprint: Fingerprint) -> Bool {
   state.submissions.row(key) is some(submission)
     and misses(state, key, fingerprint) >= submission.tries
 }
@@ -173,7 +173,7 @@ pub spec fn has_wasted_too_many(
 }
 
 pub spec fn is_settled(state: State, key: ScriptKey, fingerprint: Fingerprint) -> Bool {
-  has_ruling(state, key, fingerprint) or is_given_up(state, key, fingerprint)
+  is_ruled_out(state, key, fingerprint) or is_given_up(state, key, fingerprint)
 }
 
 pub spec fn is_open(state: State, key: ScriptKey, fingerprint: Fingerprint, now: Moment) -> Bool {
@@ -280,7 +280,7 @@ pub spec fn is_advanced(
   if count == 0 { return moved == search }
   if search is :confirming {
     return moved
-      == if has_ruling(state, key, fingerprint_of(script.whole())) {
+      == if is_ruled_out(state, key, fingerprint_of(script.whole())) {
         :not_reproduced
       } else {
         search.stopped_for(:no_result)
@@ -294,7 +294,7 @@ pub spec fn is_advanced(
 }
 
 pub spec fn unanswered(state: State, key: ScriptKey, removals: [Fingerprint]) -> [Fingerprint] {
-  removals.filter(removal => not has_ruling(state, key, removal))
+  removals.filter(removal => not is_ruled_out(state, key, removal))
 }
 
 pub spec fn hopeless_among(
@@ -358,8 +358,8 @@ pub proof fn advances_agree(
 
   filter_same(
     search.in_doubt(script, settled_count(one, key, script, search)),
-    removal => not has_ruling(one, key, removal),
-    removal => not has_ruling(other, key, removal),
+    removal => not is_ruled_out(one, key, removal),
+    removal => not is_ruled_out(other, key, removal),
   )
 }
 

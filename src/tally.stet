@@ -32,17 +32,19 @@ pub fn Tally.allows_claim(self) -> Bool { @has_room() and not @has_wasted_too_ma
 // Whether it would be offered but for its wasted claims, and no worker is left to bring a result.
 pub fn Tally.is_hopeless(self) -> Bool { @has_room() and @has_wasted_too_many() and @live == 0 }
 
-// Whether this candidate has had `tries` misses.
+// Whether this candidate has had `tries` misses. This is the code that runs, and it reads an index.
+// It's proved to agree with the model, which counts saved verdicts, and with the evidence, which
+// goes by what the workers sent.
 pub fn is_ruled_out(state: State, key: ScriptKey, fingerprint: Fingerprint) -> Bool {
-  claim result == model.has_ruling(state, key, fingerprint)
+  claim result == model.is_ruled_out(state, key, fingerprint)
   claim if evidence.verdicts_are_fair(state) and state.submissions.has(key) {
-    result == evidence.has_misses(state, key, fingerprint)
+    result == evidence.shows_ruled_out(state, key, fingerprint)
   }
 
   prove if evidence.verdicts_are_fair(state) {
-    model.has_ruling(state, key, fingerprint) == evidence.has_misses(state, key, fingerprint)
+    model.is_ruled_out(state, key, fingerprint) == evidence.shows_ruled_out(state, key, fingerprint)
   } by {
-    evidence.rulings_have_misses(state, key, fingerprint)
+    evidence.agrees_with_model(state, key, fingerprint)
   }
 
   state.tries(key) is some(tries) and misses(state, key, fingerprint) >= tries
