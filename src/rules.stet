@@ -1,27 +1,31 @@
 // The rules that every change has to pass, whichever route or job makes it. They test what workers
 // sent, and not the verdicts that the code came to.
-import ./attempt { Attempt, Report, fingerprint_of }
+import ./attempt { Attempt, Report, Signature, fingerprint_of }
 import ./other_crash
 import ./rate { Rate }
 import ./script { Selection }
 import ./state { ScriptKey, State, Submission }
 
-// The sweeper has no user, and may only remove what a deleted script has left behind.
 pub fn only_owner_changes(before: State, after: State, user_id: Str) -> Bool {
   after.submissions.all_changes(before.submissions, (key, _, _) => key.owner == user_id)
     and after.searches.all_changes(before.searches, (key, _, _) => key.owner == user_id)
     and after.attempts.all_changes(before.attempts, ((key, _), _, now) => {
-      key.owner == user_id or (now is none and not after.submissions.has(key))
+      may_change_history(after, key, user_id, is_removal: now is none)
     })
     and after.other_crashes.all_changes(before.other_crashes, ((key, _), _, now) => {
-      key.owner == user_id or (now is none and not after.submissions.has(key))
+      may_change_history(after, key, user_id, is_removal: now is none)
     })
     and after.waste.all_changes(before.waste, ((key, _), _, now) => {
-      key.owner == user_id or (now is none and not after.submissions.has(key))
+      may_change_history(after, key, user_id, is_removal: now is none)
     })
     and after.late_scripts.all_changes(before.late_scripts, (key, _, now) => {
-      key.owner == user_id or (now is none and not after.submissions.has(key))
+      may_change_history(after, key, user_id, is_removal: now is none)
     })
+}
+
+// The sweeper has no user, and may only remove what a deleted script has left behind.
+fn may_change_history(after: State, key: ScriptKey, user_id: Str, is_removal: Bool) -> Bool {
+  key.owner == user_id or (is_removal and not after.submissions.has(key))
 }
 
 pub fn submissions_are_fixed(before: State, after: State) -> Bool {
@@ -94,6 +98,34 @@ pub fn best_only_shrinks(before: State, after: State) -> Bool {
   })
 }
 
+// Whether `holds` is true of each claim that this change reports as a crash. It's given the
+// script's key, the claim's candidate and the signature that the worker sent.
+fn all_new_crashes(
+  before: State,
+  after: State,
+  holds: readonly fn(ScriptKey, Selection, Signature) -> Bool,
+) -> Bool {
+  after.attempts.all_changes(before.attempts, ((key, _), was, now) => {
+    some(:claimed(candidate)) = was?.stage else return true
+    some(:reported(report)) = now?.stage else return true
+    :crashed(crash) = report.outcome else return true
+    holds(key, candidate, crash.signature)
+  })
+}
+
+// Whether this change has a report that `candidate` crashed with `signature`.
+fn reports_crash(
+  before: State,
+  after: State,
+  key: ScriptKey,
+  candidate: Selection,
+  signature: Str,
+) -> Bool {
+  not all_new_crashes(before, after, (script_key, claimed, sent) => {
+    not (script_key == key and claimed == candidate and sent == signature)
+  })
+}
+
 pub fn best_was_reproduced(before: State, after: State) -> Bool {
   after.searches.all_changes(before.searches, (key, was, now) => {
     best = now?.best() else return true
@@ -105,11 +137,8 @@ pub fn best_was_reproduced(before: State, after: State) -> Bool {
 
 // Until the search ends, no reported reproduction is shorter than the best script.
 pub fn reproductions_are_adopted(before: State, after: State) -> Bool {
-  after.attempts.all_changes(before.attempts, ((key, _), was, now) => {
-    some(:claimed(candidate)) = was?.stage else return true
-    some(:reported(report)) = now?.stage else return true
-    :crashed(crash) = report.outcome else return true
-    after.submissions.get(key)?.signature != some(crash.signature)
+  all_new_crashes(before, after, (key, candidate, signature) => {
+    after.submissions.get(key)?.signature != some(signature)
       or (before.searches.get(key) is some(search) and search.has_ended())
       or (after.searches.get(key)?.best() is some(best) and best.size() <= candidate.size())
   })
@@ -118,11 +147,8 @@ pub fn reproductions_are_adopted(before: State, after: State) -> Bool {
 // However late a reproduction comes, the best script or the late one is then no longer than it. The
 // late one only gives way to a shorter one, and is kept for as long as the submitted script is.
 pub fn reproductions_are_kept(before: State, after: State) -> Bool {
-  after.attempts.all_changes(before.attempts, ((key, _), was, now) => {
-    some(:claimed(candidate)) = was?.stage else return true
-    some(:reported(report)) = now?.stage else return true
-    :crashed(crash) = report.outcome else return true
-    after.submissions.get(key)?.signature != some(crash.signature)
+  all_new_crashes(before, after, (key, candidate, signature) => {
+    after.submissions.get(key)?.signature != some(signature)
       or (after.searches.get(key)?.best() is some(best) and best.size() <= candidate.size())
       or (after.late_scripts.get(key) is some(late) and late.size() <= candidate.size())
   })
@@ -144,32 +170,13 @@ pub fn late_scripts_were_reproduced(before: State, after: State) -> Bool {
   })
 }
 
-// Whether this change has a report that `candidate` crashed with `signature`.
-fn reports_crash(
-  before: State,
-  after: State,
-  key: ScriptKey,
-  candidate: Selection,
-  signature: Str,
-) -> Bool {
-  not after.attempts.all_changes(before.attempts, ((script_key, _), was, now) => {
-    some(:claimed(claimed)) = was?.stage else return true
-    some(:reported(report)) = now?.stage else return true
-    :crashed(crash) = report.outcome else return true
-    not (script_key == key and claimed == candidate and crash.signature == signature)
-  })
-}
-
 // It's saved with its report, under its own signature and with a script that's no longer than the
 // candidate. It's then kept for as long as the submitted script is.
 pub fn other_crashes_are_saved(before: State, after: State) -> Bool {
-  after.attempts.all_changes(before.attempts, ((key, _), was, now) => {
-    some(:claimed(candidate)) = was?.stage else return true
-    some(:reported(report)) = now?.stage else return true
-    :crashed(crash) = report.outcome else return true
-    if after.submissions.get(key)?.signature == some(crash.signature) { return true }
-    entry = after.other_crashes.get((key, other_crash.id_of(crash.signature))) else return false
-    entry.signature == crash.signature and entry.shortest.size() <= candidate.size()
+  all_new_crashes(before, after, (key, candidate, signature) => {
+    if after.submissions.get(key)?.signature == some(signature) { return true }
+    entry = after.other_crashes.get((key, other_crash.id_of(signature))) else return false
+    entry.signature == signature and entry.shortest.size() <= candidate.size()
   })
     and after.other_crashes.all_changes(before.other_crashes, ((key, _), was, now) => {
       entry = now else return not after.submissions.has(key)
