@@ -136,7 +136,7 @@ pub fn best_was_reproduced(before: State, after: State) -> Bool {
 }
 
 // Until the search ends, no reported reproduction is shorter than the best script.
-pub fn reproductions_are_adopted(before: State, after: State) -> Bool {
+pub fn timely_reproductions_are_adopted(before: State, after: State) -> Bool {
   all_new_crashes(before, after, (key, candidate, signature) => {
     after.submissions.get(key)?.signature != some(signature)
       or (before.searches.get(key) is some(search) and search.has_ended())
@@ -144,19 +144,22 @@ pub fn reproductions_are_adopted(before: State, after: State) -> Bool {
   })
 }
 
-// However late a reproduction comes, the best script or the late one is then no longer than it. The
-// late one only gives way to a shorter one, and is kept for as long as the submitted script is.
-pub fn reproductions_are_kept(before: State, after: State) -> Bool {
+// However late a reproduction comes, the best script or the late one is then no longer than it.
+pub fn no_reproduction_is_lost(before: State, after: State) -> Bool {
   all_new_crashes(before, after, (key, candidate, signature) => {
     after.submissions.get(key)?.signature != some(signature)
       or (after.searches.get(key)?.best() is some(best) and best.size() <= candidate.size())
       or (after.late_scripts.get(key) is some(late) and late.size() <= candidate.size())
   })
-    and after.late_scripts.all_changes(before.late_scripts, (key, was, now) => {
-      late = now else return not after.submissions.has(key)
-      earlier = was else return true
-      late.size() < earlier.size()
-    })
+}
+
+// A late script only gives way to a shorter one, and is kept as long as the submitted script is.
+pub fn late_script_only_shrinks(before: State, after: State) -> Bool {
+  after.late_scripts.all_changes(before.late_scripts, (key, was, now) => {
+    late = now else return not after.submissions.has(key)
+    earlier = was else return true
+    late.size() < earlier.size()
+  })
 }
 
 pub fn late_scripts_were_reproduced(before: State, after: State) -> Bool {

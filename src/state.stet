@@ -214,15 +214,21 @@ pub State is saved_state.Stored {
 
     is_adopted = tx.keeps_rule(
       "a shorter reproduction is adopted",
-      rules.reproductions_are_adopted(before, after),
+      rules.timely_reproductions_are_adopted(before, after),
     )
     proved require is_adopted
 
     is_readable = tx.keeps_rule(
       "a reproduction leaves a script to read that's no longer",
-      rules.reproductions_are_kept(before, after),
+      rules.no_reproduction_is_lost(before, after),
     )
     proved require is_readable
+
+    is_late_shorter = tx.keeps_rule(
+      "the late script only gets shorter",
+      rules.late_script_only_shrinks(before, after),
+    )
+    proved require is_late_shorter
 
     is_late = tx.keeps_rule(
       "a late script crashed with the signature after the end, and beats the best one",

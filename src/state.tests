@@ -250,18 +250,23 @@ fn report_late(edit state: State, signature: Signature, late: Selection) {
   state.late_scripts.put(key(), late)
 }
 
-test "a reproduction leaves a script to read that's no longer, until its script is deleted" {
-  var before = with_late_claim(whole(), all_but(1))
+test "a reproduction leaves a script to read that's no longer" {
+  before = with_late_claim(whole(), all_but(1))
   expect refusal(before, state => report_late(edit state, "boom", all_but(1))) == ""
   expect refusal(before, state => save_report(edit state, crash("boom"), :reproduced))
     .contains("to read")
+}
+
+test "the late script only gets shorter, until its script is deleted" {
+  var before = with_late_claim(whole(), all_but(1))
+  before.late_scripts.put(key(), all_but(2))
 
   // The first wins a tie.
-  before.late_scripts.put(key(), all_but(2))
   expect refusal(before, state => report_late(edit state, "boom", all_but(2))) == ""
-  expect refusal(before, state => report_late(edit state, "boom", all_but(1))).contains("to read")
+  expect refusal(before, state => report_late(edit state, "boom", all_but(1)))
+    .contains("late script only")
 
-  expect refusal(before, state => state.late_scripts.remove(key())).contains("to read")
+  expect refusal(before, state => state.late_scripts.remove(key())).contains("late script only")
   expect refusal(before, state => state.late_scripts.remove(key()), each("bo", ""))
     .contains("its owner")
   before.submissions.remove(key())
@@ -275,12 +280,12 @@ test "a late script crashed with the signature after the end, and beats the best
     refusal(ended, state => report_late(edit state, "bang", all_but(1))),
     refusal(ended, state => report_late(edit state, "boom", all_but(2))),
   ] {
-    expect broken.contains("late script")
+    expect broken.contains("late script crashed")
   }
 
   before = each(with_claim(all_but(2), all_but(1)), with_late_claim(all_but(2), all_but(1)))
   expect refusal(before, state => report_late(edit state, "boom", all_but(1)))
-    .contains("late script")
+    .contains("late script crashed")
 }
 
 test "a different crash is saved, and kept" {
