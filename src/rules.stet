@@ -35,7 +35,8 @@ pub fn submissions_are_fixed(before: State, after: State) -> Bool {
   })
 }
 
-// Otherwise it would be judged by the reports on a deleted script that had the same id.
+// A new script has no history, so that it can't be judged by the reports on a deleted script that
+// had the same id.
 pub fn scripts_start_afresh(before: State, after: State) -> Bool {
   after.submissions.all_changes(before.submissions, (key, was, now) => {
     if was is not none or now is none { return true }
@@ -173,8 +174,8 @@ pub fn late_scripts_were_reproduced(before: State, after: State) -> Bool {
   })
 }
 
-// It's saved with its report, under its own signature and with a script that's no longer than the
-// candidate. It's then kept for as long as the submitted script is.
+// A different crash is saved with its report, under its own signature and with a script that's no
+// longer than the candidate. It's then kept for as long as the submitted script is.
 pub fn other_crashes_are_saved(before: State, after: State) -> Bool {
   all_new_crashes(before, after, (key, candidate, signature) => {
     if after.submissions.get(key)?.signature == some(signature) { return true }
@@ -188,7 +189,7 @@ pub fn other_crashes_are_saved(before: State, after: State) -> Bool {
     })
 }
 
-// An entry is never for the submitted signature, and only shows a script that caused its crash.
+// Another crash is never saved for the submitted signature, and only shows a script that caused it.
 pub fn other_crashes_happened(before: State, after: State) -> Bool {
   after.other_crashes.all_changes(before.other_crashes, ((key, id), was, now) => {
     entry = now else return true
@@ -200,7 +201,7 @@ pub fn other_crashes_happened(before: State, after: State) -> Bool {
   })
 }
 
-// So is the `tries` that it ended with, which says how sure its answer is.
+// A search that has ended never changes. Nor does its `tries`, which says how sure its answer is.
 pub fn ends_are_final(before: State, after: State) -> Bool {
   after.searches.all_changes(before.searches, (_, was, now) => {
     now is none or not (was is some(search) and search.has_ended())
