@@ -33,7 +33,7 @@ These are the ones that neither SPEC.md nor README.md gives.
 
 ### Reports
 - A claim has one report. A different second one gets 409 `already_reported`, and so does a download of its statements. A repeat changes nothing, so a report that was saved by a release with no `/late` never gives a late script.
-- A result is any report other than `abandoned`. Both kinds count even if the claim was late or canceled, or its candidate was given up, and the claim is then no longer lost. Until the search ends, a crash with my signature outweighs any number of misses.
+- Any report, even `abandoned`, counts though its claim was late or canceled, or its candidate was given up. The claim is then no longer lost. Until the search ends, a crash with my signature outweighs any number of misses.
 - Signatures are compared byte for byte, so a worker has to strip addresses and other noise from them. It also has to cut them to 2,000 bytes, or its report gets 400 and isn't saved.
 - Other crashes are kept for each script, one for each signature.
 
@@ -42,7 +42,7 @@ These are the ones that neither SPEC.md nor README.md gives.
 - A script keeps at most 1,000 claims that have no report. A new claim then makes it forget the one whose lease ended longest ago, whose report gets 404. That one still counts as lost for its candidate, but not toward the 1,000,000. If no lease has ended, the new claim gets 409 `too_many_unreported`.
 
 ### Measuring, raising and quotas
-- A measuring has its own claims. Their results aren't adopted, and rule nothing out, and earlier claims on the best script stay canceled. Adopting a shorter candidate ends it, even if it's paused: its claims are canceled, the rate goes back to null, and the sweep goes on from where it was.
+- A measuring has its own claims. Their results aren't adopted, and rule nothing out, and earlier claims on the best script stay canceled. While a raise has it paused, it keeps its lost and abandoned claims, and gets no new ones. An empty best script has no removals to try again, so its measuring is never paused.
+- A search that stops once measuring has begun keeps its rate, even if that has no runs. Adopting a shorter candidate ends a measuring, even if it's paused: its claims are canceled, the rate goes back to null, and the sweep goes on from where it was.
 - A raise applies to the claims that are out, so a live one that was canceled because its candidate was ruled out can be renewed if it no longer is. A raise never ends a search by itself: if the removals already have enough misses, it's `shrinking` until claims or reports have moved it past them.
-- A measuring that a raise has paused keeps its lost and abandoned claims, and gets no new ones until the removals are ruled out again. An empty best script has no removals, so its measuring isn't paused.
-- A quota stops a search at the next claim that would have got a candidate. Candidates are given up before the quotas are tested, so a search with nothing else to offer ends as `done` or with `no_result`. If both quotas are reached, the reason is `too_many_claims`. The best script can be submitted as a new one, with its needs numbered afresh.
+- A quota stops a search at the next claim that would have got a candidate. Candidates are given up before the quotas are tested, so a search with nothing else to offer ends as `done` or with `no_result`. The best script can be submitted as a new one, with its needs numbered afresh.

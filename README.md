@@ -1,17 +1,18 @@
 # Script shrinker
 
-An HTTP service that shrinks a database crash script. A developer submits her statements, says which need earlier ones, and gives the crash's signature. Her workers claim smaller candidates, run them and report what happened. The service keeps those that crash the same way, until no single statement can be removed. It never runs any SQL itself.
+This HTTP service shrinks a script that crashes a database. It's for an engine developer who has thousands of statements, of which only a few matter.
+
+You submit the statements, say which of them need earlier ones, and give the crash's signature. Your test machines, which are called *workers*, then *claim* shorter *candidates*, run them and report what happened. The shortest candidate that has crashed with your signature is your *best script*, and the search goes on until no single statement can be removed from it. The service never runs any SQL itself.
+
+## Running it
+Build and start the server with this command:
 
     stet build && tmp/main
 
-That serves http://127.0.0.1:8080 and saves in data/. Set `HOST`, `PORT` and `DATA` to change those, and `HOSTS` to the names that it's called by. All of the data is also kept in memory, up to three quarters of `STET_MEMORY` or of the machine's.
-
-**Run it on a network that only trusted people can reach.** Anyone who can reach it may join, and there's no quota of bytes. One account can fill its memory, and then everyone's submissions and claims get 507. Deleting a script frees its room however full the server is. That takes about 15 s for one that has had 1,000,000 claims.
-
-Until it has more room, a full server may also refuse a report with 507, which the worker should send again, and a large script's download with 503. If it holds a large script, a write may get 500 `unsure` instead, and a report or a deletion is then safe to repeat.
+It serves http://127.0.0.1:8080 and saves in data/. Set `HOST`, `PORT` and `DATA` to change those, and `HOSTS` to the names that it's called by. **Run it on a network that only trusted people can reach,** because anyone who can reach it may join.
 
 ## An example
-This shrinks five statements to three. The pretend engine crashes if it runs both the insert and the vacuum.
+Run this in a second terminal, on a machine that has curl and Python. It joins as a developer, submits five statements, and acts as a worker until they have shrunk to three. Its pretend engine crashes if it runs both the insert and the vacuum.
 
 ```sh
 api=http://127.0.0.1:8080
@@ -42,6 +43,7 @@ done
 
 curl -s $script/best -H "$ann"
 ```
+It prints the best script:
 ```json
 {"status":"done","signature":"SIGSEGV in btree_merge","rate":null,"statements":[{"position":0,"sql":"CREATE TABLE t (a int)"},{"position":2,"sql":"INSERT INTO t VALUES (1)"},{"position":4,"sql":"VACUUM"}]}
 ```
@@ -74,7 +76,7 @@ Callers send a bearer token. A refusal's body is `{"error": CODE, "message": …
 A developer may have 100 scripts. Each may have 20,000 statements and 200,000 needs, in 16 MiB of JSON, with a name of 200 bytes, a signature of 2,000 bytes and a lease of a day.
 
 ## Crashes that only show sometimes
-A miss is a run that ends without your signature. It takes `tries` misses to rule a candidate out, and just one crash to adopt it.
+A *result* is any report other than `abandoned`, and a *miss* is a result without your signature. It takes `tries` misses to rule a candidate out, and just one crash to adopt it. A *single removal* is a candidate that takes one statement out of the best script, along with whatever needs it. A search is only `done` once all of those are ruled out.
 
 **Choosing `tries`.** If a candidate crashes on a share p of its runs, and the runs are independent, the chance of wrongly ruling it out is (1 − p)^`tries`:
 
@@ -105,7 +107,7 @@ Here are 200 searches for each setting, by one worker, on 200 statements of whic
 - A raise saves the whole script again, which takes about 0.1 s for the largest. A server that's full refuses it, as it does a submission.
 
 ## Searches that stop
-A claim is lost when its lease has ended and it has no report. A candidate isn't offered while it has three more lost claims than results, since it may be taking its machines down. Nor is it offered while it has five more `abandoned` reports than results, late or not. The two counts aren't added. If no worker still holds it, it's given up, and the search goes on without it. Measuring has both limits too, and counts only its own claims.
+A claim is *lost* when its lease has ended and it has no report. A candidate whose claim is lost or abandoned is offered again, up to a point. It isn't offered while it has three more lost claims than results, since it may be taking its machines down. Nor is it offered while it has five more `abandoned` reports than results, late or not. The two counts aren't added. If no worker still holds it, it's given up, and the search goes on without it. Measuring has both limits too, and counts only its own claims.
 
 **A worker that abandons everything can stop a search,** and that's final. So have one that can't run anything stop claiming.
 
@@ -120,60 +122,63 @@ A stopped search has ended, just as a `done` one has. Its best script, its rate 
 ## Reproductions after the end
 A slow worker may report your signature after the search has ended. The shortest such candidate is kept as the *late script*, if there's no best script or it's shorter than that, and the first wins a tie. The progress gives its size as `late_size`, which is otherwise null. It isn't adopted, so the status, best script and rate stay as they were.
 
-## What's proved, and what's tested
-The service takes a worker's word for what happened, and the proofs take the store's word for what's saved. These gaps apply to every rule below:
-- **The rules are about a script as it was saved.** That `POST /scripts` saves the statements, signature and settings that you sent is only tested.
+## When the server is full
+The server keeps all of its data in memory as well as on disk, up to three quarters of `STET_MEMORY` or of the machine's memory. There's no quota of bytes, so one account can fill it for everyone. Until it has more room, this is what happens:
+- Submissions and claims get 507.
+- A report may get 507 too, and the worker should then send it again.
+- A large script's download may get 503.
+- If the server holds a large script, a write may get 500 `unsure` instead. A report or a deletion is then safe to repeat.
+- A small server may refuse logins. At `STET_MEMORY=64M`, a full server refused them with 503, even after a restart, though an existing session could still delete. From 128M to 1G, logging in worked.
+
+Deleting a script frees its room however full the server is. That takes about 15 s for one that has had 1,000,000 claims.
+
+## What's proved, and what's only tested
+This table has the rules that must always hold, numbered as in NOTES.md. *Proved and checked* means that no route or job can break the rule, and that the server also checks it before it saves each change.
+
+| | Rule | How far it's proved | What that leaves out |
+|-|-|-|-|
+| 1 | The best script only gets shorter. | Proved and checked | |
+| 2 | Every candidate and best script has only your statements, in their original order, and none twice. | Proved | |
+| 3 | The best script was reported to crash with exactly your signature. | Proved and checked | |
+| 4 | A different crash is never adopted. It's kept, with the shortest candidate that was reported to cause it. | Proved and checked | That two signatures don't share a SHA-256 hash is checked at each report. |
+| 5 | No candidate has a statement without those that it needs. | Proved and checked | For the best script while it's measured, the proof rests on a check at each claim. |
+| 6 | A search is only `done` if every single removal has had `tries` misses, each from its own claim, and only `not_reproduced` if the whole script has. That holds for a raised `tries` too, and both answers are final. | Proved | The proof of the misses starts from an empty store, and they aren't checked as the server runs. It assumes that no two candidates share a SHA-256 hash. |
+| 7 | Nobody else can change your scripts, see them, or learn of them from a count, an order or a refusal. | Changing is proved and checked. The rest is **partly proved**. | The proof covers the part of each route that reads and edits the data. Making ids, the rest of each handler and the accounts' routes are only tested. Developers share a machine, so one can still slow another's requests, or fill the disk or the memory. |
+| 8 | A search ends if its workers keep claiming, whether their claims get results, are lost or are abandoned. | **Partly proved** | Each step below is proved, but that they add up to the rule is reasoned and tested. How many runs it takes isn't proved, so it may end at a quota. |
+| 9 | `stopped` is final, and keeps the best script and the other crashes. | Proved and checked | |
+| 10 | A rate counts only the runs that were handed out to measure its best script, each once. It's final once the search has ended. | Proved and checked | |
+| 11 | Only you can change `tries`, it only goes up, and nothing else that you submitted changes. | Proved and checked | That your workers can't raise it is only tested. |
+| 12 | Raising `tries` loses no best script, report or other crash. | Proved and checked | |
+| 13 | Deleting a script frees its room, however full the server is. | **Only tested** | That all of its data is removed is only tested too. A small, full server may not let you log in to delete it. |
+| 14 | However late a report of your signature is taken, it leaves a best or late script that's no longer than its candidate. | Proved and checked | It doesn't cover reports that were saved by a release with no `/late`. |
+
+These gaps apply to every proof:
+- **They take others' word.** The service takes a worker's word for what happened, and the proofs take the store's word for what's saved.
+- **They're about a script as it was saved.** That `POST /scripts` saves the statements, signature and settings that you sent is only tested.
+- **They cover what three replies say.** `/best` sends the saved best script, status and rate, `/late` sends the saved late script, and neither refuses if you have one. A claim's `statements` are those of its saved candidate. What any other reply says is only tested, including the status and `late_size` in `GET /scripts/:id`.
 - **They take the caller as given, and count your workers as you.** Signing in is only tested. So is keeping a worker's key off your own routes, such as those that raise `tries` or delete a script.
 - **They say nothing of a request that can't be served,** because it's malformed, it panics, it runs out of time or memory, or the server is full.
 
-**Proved for every route and job,** and checked again at every change (src/rules.stet):
-- Only a script's owner can change it.
-- Nothing that was submitted ever changes, except that `tries` may go up until the search ends. A new script starts with no reports, crashes or lost claims.
-- No candidate is handed out that has a statement without those it needs. For the best script while it's measured, that's checked at each claim.
-- The best script only gets shorter.
-- A candidate only becomes the best script by a report that it crashed with exactly your signature. Until the search ends, every such report on a shorter candidate is adopted.
-- However late a report of your signature comes, it leaves a best script or a late script that's no longer than its candidate, until you delete yours. A late script was reported with exactly your signature after the end, is shorter than any best script, and only gives way to a shorter one. This doesn't cover reports that were saved by a release with no `/late`.
-- A report stays with the candidate that was claimed, and is saved with the right verdict. It's never edited, and is kept until the script is deleted.
-- A different crash is never adopted. It's kept until the script is deleted, with its signature and the shortest candidate that was reported to cause it. That two signatures don't share a SHA-256 hash is checked at each report.
-- A rate starts from zero for each best script, and counts only runs that were handed out to measure that script. Until it has all its runs or the search ends, each of their results adds one run, and one crash if it has exactly your signature.
-- A candidate that was given up stays so, and is never handed out again, except to measure it if a late report has made it the best script. A lost claim that's forgotten to make room still counts as lost.
-- Only raising `tries` can set a search back. Once it's `done`, `not_reproduced` or `stopped`, its status, best script and rate never change, even if a late report has your crash. Stopping keeps its best script and its rate.
+The rules that are checked are in src/rules.stet. Rule 2 is proved in src/script.stet, rule 6 in src/evidence.stet, rule 7 in src/privacy.stet, and the steps of rule 8 mostly in src/finishing.stet.
 
-**Proved for every route and job,** from an empty store on, but not checked as the server runs (src/evidence.stet):
-- A search is only `measuring` or `done` if every single removal from its best script has had `tries` misses, each from its own claim. A single removal takes out one statement and whatever needs it. A search is only `not_reproduced` if the whole script has had as many.
-- That's the `tries` that it has now, however late it was raised. Misses are matched to candidates by a SHA-256 hash, so this assumes that no two candidates share one.
-- A search is only `done` with a rate of exactly `rate_runs` runs. If that's 0, it's never `measuring`, and is done with no rate.
+### Why a search ends
+An unfinished search is always waiting for one candidate, or for runs of its best script. A claim gets what the search is waiting for, or finds that a worker holds it, or moves the search on, and it isn't refused while fewer than 1,000 claims are unreported. Its first report is taken, unless the claim was lost and then forgotten to make room. A result that the search is waiting for moves it on, or is one of the `tries` misses that will. Lost and abandoned claims are counted, and a candidate that has too many of either isn't offered. Finally, a search can only move on so many times between raises of `tries`, of which there are 99 at most.
 
-**Proved of the search** (src/script.stet, src/search.stet, src/work.stet, src/tally.stet, src/quotas.stet and the routes' `…_reply` functions):
-- Every candidate and best script has its statements in their original order, with their original text, and none twice.
-- `GET /scripts/:id/best` sends the saved best script, status and rate, and `/late` sends the saved late script. Neither refuses if you have one. A claim's `statements` are those of its saved candidate. What any other reply says is only tested, including the status and `late_size` in `GET /scripts/:id`.
-- Removing a chunk takes out that chunk and whatever needs it, and nothing else.
-- A report that's acknowledged has been saved, with the outcome that the worker sent, even if its claim was late or canceled.
-- A candidate isn't offered once it's ruled out, to more workers than may hold it, or while it has three more lost claims than results, or five more abandoned ones. It isn't given up before it has reached one of those two limits, or while a worker holds it.
-- Measuring has the same limits on offers, and counts only its own claims toward them. So a best script is measured even if it had been given up before it was adopted.
-- A search only stops with `too_many_claims` or `too_many_other_crashes` if it has reached that quota. If it has reached both, the reason is `too_many_claims`. The quotas' sizes aren't proved, and no test reaches 1,000,000 claims.
-- Dead workers can't use up a script's 1,000 unreported claims, since a new claim can always make room by forgetting a lost one. No other kind is forgotten. A forgotten claim's report is refused, and it's only tested that none is forgotten while there's room.
-- A lease lasts for `lease_seconds` from its claim or renewal. It can be renewed exactly if it's live, it has no report, the search hasn't ended and the run is still needed. A candidate's run is needed while it isn't ruled out, and is shorter than any best script. A measuring run is needed while its script is the best one, and the rate needs more runs.
-- A new `tries` is taken exactly if the caller has that script, its search hasn't ended and the number is no lower. It's then saved, and the search goes on with the same best script, rate, claims, reports and other crashes. A refusal, or the number that it already has, changes nothing.
+### The smaller rules
+| Subject | What's proved | What's only tested |
+|-|-|-|
+| Shrinking | Removing a chunk takes out just that chunk and whatever needs it. Until the end, every shorter reproduction is adopted. | A search takes few runs when few statements matter. |
+| Reports | One that's acknowledged is saved, with its candidate, the outcome that was sent and the right verdict, and is never edited. | Acknowledged reports survive crashes and disk faults. Another crash's `times_seen` is right. |
+| Offers | A candidate isn't offered once it's ruled out or given up, except to measure it. No offer passes the limits on workers, lost claims or abandoned claims. | A refused claim gets the right error. |
+| Leases | A lease lasts for `lease_seconds`. It can be renewed exactly if it's live, it has no report and the search still needs its run. That's so until the search ends, while its candidate isn't ruled out and is shorter than any best script, or while it measures a best script whose rate needs more runs. | A refused renewal gets the right error. |
+| Giving up | A candidate isn't given up before it reaches a limit, or while a worker holds it, and it then stays so. | A search only stops with `no_result` if a result that it needs is missing. |
+| Forgetting | A new claim can always make room by forgetting a lost one, which still counts as lost. No other kind is forgotten. | None is forgotten while there's room. That matters because a forgotten claim's report is refused. |
+| Quotas | A search only stops for a quota that it has reached, and for `too_many_claims` if it has reached both. | A search does stop at a quota. The quotas' sizes aren't proved, and no test reaches 1,000,000 claims. |
+| Measuring | It only starts once every single removal is ruled out, and counts only its own claims toward the limits. A search is only `done` with exactly `rate_runs` runs, or with no rate if that's 0. Rule 6's gaps apply here too. | |
+| Raising | A new `tries` is taken exactly if the script is yours, its search hasn't ended and the number is no lower. A refusal, or the same number, changes nothing. Only a raise can set a search back. | A raise leaves the sweep where it was. A refused one gets the right error. |
+| Late scripts | A late script was reported with exactly your signature after the end, is shorter than any best script, and only gives way to a shorter one. | |
 
-**A search ends if its workers keep claiming, whether their claims get results, are lost or are abandoned.** Each step below is proved (src/finishing.stet), but that they add up to this rule is reasoned and tested. How many runs it takes isn't proved, so it may end at a quota.
-- An unfinished search is always waiting for one candidate, or for runs of its best script.
-- A claim gets what the search is waiting for, or finds that a worker holds it, or moves the search on. It isn't refused while fewer than 1,000 claims are unreported.
-- A claim's first report is taken, unless the claim was forgotten. A result that the search is waiting for moves it on, or is one of the `tries` misses that will.
-- Lost and abandoned claims can't hold it up for ever, since they're counted, and a candidate that has too many of either isn't offered.
-- A search can only move on so many times between raises of `tries`, of which there are 99 at most.
-
-**Proved of each route for scripts, claims and crashes** (src/privacy.stet):
-- Its reply or refusal is the same whatever other developers have stored, and so is what it saves for the caller. So no count, order or refusal shows anything about another's scripts.
-- That covers the part of each route that reads and edits the data. Making ids, the rest of each handler and the accounts' routes are only tested, mainly by running the server with and without a developer's script and comparing what outsiders are sent. A route that isn't listed in src/privacy.stet fails the proof.
-- Developers share a machine, so one can still slow another's requests, or fill the disk or the memory.
-
-**Also only tested:**
-- Acknowledged reports survive crashes and disk faults.
-- A search takes few runs when few statements matter, and a raise leaves its sweep where it was.
-- A search does stop at a quota, and only stops with `no_result` if a result that it needs is missing.
-- A refused claim, renewal or raise gets the right error.
-- Another crash's `times_seen` is right.
-- All of a deleted script's data is removed, and its room comes back.
+### Running the checks
+`stet prove --thorough` runs the proofs, and `stet test --thorough --scripts` runs the tests.
 
 Five scripts try the built server. test/largest.py shrinks the largest allowed script, and test/flaky.py takes it through the most tries and the longest measuring. test/stopping.py reaches the quota of other crashes and gives up the largest candidates. test/restart.py checks that what fitted in memory fits after a restart. test/deleting.py fills the memory and deletes what filled it, and slow/full_servers.py, which is run by hand, has its longer cases.
