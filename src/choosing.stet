@@ -14,6 +14,9 @@ import ./waste
 
 // Saves how far the search has come, and returns the candidate to offer, or none if there's none to
 // try for now. If a quota leaves no room for that candidate, the search stops instead.
+//
+// This is the first half of `leases.claim_next`, which is what a route calls. Its only other caller
+// is privacy.stet, for which a whole claim is too long to prove in one go.
 pub fn choose(edit state: State, key: ScriptKey, now: Moment, limits: Quotas) -> Selection? {
   claim if succeeds and evidence.is_sound(old state) { evidence.is_sound(state) }
   claim identical(state, State { ..old state, searches: state.searches, waste: state.waste })
