@@ -29,7 +29,7 @@ These are the ones that neither SPEC.md nor README.md gives.
 - What has been tried is remembered by position, so candidates with the same text may each be run.
 - A claim gets the first candidate that has room for another worker. That's tested at each claim, so a late result takes no lease away unless it rules the candidate out.
 - Workers can run at most 64 candidates ahead of a script's oldest unanswered one. So a worker that goes silent may hold up the others until its lease ends.
-- A candidate that's still shorter than a new best script goes on, even during measuring. It may win even though it has statements that the best script has dropped.
+- A candidate is `canceled` once it's no shorter than the best script, other claims have ruled it out, or the search has ended. One that's still shorter goes on, even during measuring. It may win even though it has statements that the best script has dropped.
 
 ### Reports
 - A claim has one report. A different second one gets 409 `already_reported`, and so does a download of its statements. A repeat changes nothing, so a report that was saved by a release with no `/late` never gives a late script.

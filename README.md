@@ -142,7 +142,7 @@ This table has the rules that must always hold, numbered as in NOTES.md. *Proved
 | 3 | The best script was reported to crash with exactly your signature. | Proved and checked | |
 | 4 | A different crash is never adopted. It's kept, with the shortest candidate that was reported to cause it. | Proved and checked | That two signatures don't share a SHA-256 hash is checked at each report. |
 | 5 | No candidate has a statement without those that it needs. | Proved and checked | For the best script while it's measured, the proof rests on a check at each claim. |
-| 6 | A search is only `done` if every single removal has had `tries` misses, each from its own claim, and only `not_reproduced` if the whole script has. That holds for a raised `tries` too, and both answers are final. | Proved | The proof of the misses starts from an empty store, and they aren't checked as the server runs. It assumes that no two candidates share a SHA-256 hash. |
+| 6 | A search is only `done` if every single removal has had `tries` misses, each from its own claim, and only `not_reproduced` if the whole script has. That holds for a raised `tries` too, and both answers are final. | Proved | The proof of the misses starts from an empty store, and they aren't checked as the server runs. It assumes that no two candidates share a SHA-256 hash. A late report may still show that a removal works, which doesn't change the answer. |
 | 7 | Nobody else can change your scripts, see them, or learn of them from a count, an order or a refusal. | Changing is proved and checked. The rest is **partly proved**. | The proof covers the part of each route that reads and edits the data. Making ids, the rest of each handler and the accounts' routes are only tested. Developers share a machine, so one can still slow another's requests, or fill the disk or the memory. |
 | 8 | A search ends if its workers keep claiming, whether their claims get results, are lost or are abandoned. | **Partly proved** | Each step below is proved, but that they add up to the rule is reasoned and tested. How many runs it takes isn't proved, so it may end at a quota. |
 | 9 | `stopped` is final, and keeps the best script and the other crashes. | Proved and checked | |
